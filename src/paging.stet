@@ -1,0 +1,5 @@
+// What the lists have in common.
+import server/http
+
+pub type PageSize = Int where 1 <= it <= 200
+pub data Wanted is http.Query { from: Text = "", limit: PageSize = 50 }

@@ -1,0 +1,21 @@
+// These tests break each rule in `State.rules` on purpose. The routes never do, so nothing else
+// would notice if a rule were weakened or removed.
+
+// Returns whether the rules let a caller with this id and role make the edit.
+fn is_allowed(before: State, user_id: Str, role: Int, make_edit: fn(edit State)) -> Bool {
+  var after = copy before, tx = saved_state.fake_tx(user_id, Moment.epoch(), role)
+  make_edit(edit after)
+  saved_state.run_rules(before, after, edit tx)
+  tx.broken_rule is none
+}
+
+fn add_layer(edit state: State) {
+  id = layers.company()
+  layer = Layer { id, entries: Map(), written_by: "ada", written_at: Moment.epoch() }
+  state.layers.put(layer_key(id), layer)
+}
+
+test "only an administrator changes a layer" {
+  expect is_allowed(State {}, "ada", access.admin_role, add_layer)
+  expect not is_allowed(State {}, "bo", 0, add_layer)
+}
