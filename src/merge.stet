@@ -1,0 +1,174 @@
+// How the layers that apply to a host merge into one desired value for a setting.
+import ./layers { Entry, Layer, LayerId, Value }
+
+// What one layer says about the setting.
+pub data Contribution { layer: LayerId, entry: Entry }
+
+pub type ConflictReason = equal_ranks_disagree | extends_a_non_list
+
+pub data Conflict { reason: ConflictReason, sides: List<Contribution> }
+pub data Desired { value: Value, sources: List<Contribution> }
+pub type Resolution = unmanaged | conflict(Conflict) | desired(Desired)
+
+// The settings that any of these layers mention, in order of name.
+pub fn settings_in(stack: [Layer]) -> List<Text> {
+  var names = Set<Text>()
+  for layer in stack {
+    for name, _ in layer.entries { names.add(name) }
+  }
+
+  names.keys().sorted()
+}
+
+pub fn contributions_to(stack: [Layer], setting: Str) -> List<Contribution> {
+  stack.filter_map(layer => Contribution { layer: layer.id, entry: try layer.entries.get(setting) })
+}
+
+// Two layers of one rank disagree unless they say the same, or both only add to a list.
+spec fn is_tie(a: Contribution, b: Contribution) -> Bool {
+  a.layer.rank == b.layer.rank and match (a.entry, b.entry) {
+    (:set(one), :set(other)) => one != other
+    (:extend(_), :extend(_)) => false
+    else => true
+  }
+}
+
+pub spec fn has_tie(all: [Contribution]) -> Bool {
+  any a in all {
+    any b in all { is_tie(a, b) }
+  }
+}
+
+// A contribution counts unless a higher rank sets the value.
+spec fn counts(all: [Contribution], one: Contribution) -> Bool {
+  every other in all {
+    if other.entry is :set(_) { other.layer.rank.level <= one.layer.rank.level }
+  }
+}
+
+spec fn extends_non_list(all: [Contribution]) -> Bool {
+  (any base in all {
+    counts(all, base) and base.entry is :set(value) and value is not :list(_)
+  }) and (any extension in all { counts(all, extension) and extension.entry is :extend(_) })
+}
+
+spec fn supplies(entry: Entry, item: Text) -> Bool {
+  match entry {
+    :set(:list(items)) | :extend(items) => items.has(item)
+    :set(_) => false
+  }
+}
+
+// The sources account for the whole value. Either each of them sets exactly that value, or it's a
+// list with all of their items and no others.
+pub spec fn is_traced(value: Value, sources: [Contribution]) -> Bool {
+  sources.size > 0
+    and if has_extension(sources) {
+      value is :list(items) and every item: Text {
+        items.has(item) == any source in sources { supplies(source.entry, item) }
+      }
+    } else {
+      every source in sources { source.entry is :set(given) and given == value }
+    }
+}
+
+spec fn has_extension(sources: [Contribution]) -> Bool {
+  any source in sources { source.entry is :extend(_) }
+}
+
+spec fn has_non_list(sources: [Contribution]) -> Bool {
+  any source in sources { source.entry is :set(value) and value is not :list(_) }
+}
+
+spec fn set_the_same(sources: [Contribution]) -> Bool {
+  every a in sources {
+    every b in sources {
+      if a.entry is :set(one) and b.entry is :set(other) { one == other }
+    }
+  }
+}
+
+// A list's items are in the order of `all`, which should go from the lowest rank to the highest.
+pub fn resolve(all: [Contribution]) -> Resolution {
+  claim (result is :unmanaged) == all.is_empty()
+  claim (result is :conflict(_)) == (has_tie(all) or extends_non_list(all))
+  claim if result is :desired(desired) { is_traced(desired.value, desired.sources) }
+  claim if result is :desired(desired) {
+    every one: Contribution {
+      desired.sources.has(one) == (all.has(one) and counts(all, one))
+    }
+  }
+
+  if all.is_empty() { return :unmanaged }
+
+  // This looks at every rank, so a higher layer can't hide a disagreement below it.
+  sides = all.filter(one => all.any(other => disagree(one, other)))
+  if not sides.is_empty() {
+    return :conflict(Conflict { reason: :equal_ranks_disagree, sides })
+  }
+
+  sources = all.filter(one => not all.any(other => replaces(other, one)))
+  value =
+    combine(sources) else return :conflict(Conflict { reason: :extends_a_non_list, sides: sources })
+
+  :desired(Desired { value, sources })
+}
+
+fn disagree(a: Contribution, b: Contribution) -> Bool {
+  both_extend = a.entry is :extend(_) and b.entry is :extend(_)
+  a.layer.rank == b.layer.rank and not both_extend and a.entry != b.entry
+}
+
+fn replaces(higher: Contribution, lower: Contribution) -> Bool {
+  higher.entry is :set(_) and higher.layer.rank.level > lower.layer.rank.level
+}
+
+// Returns none if one source extends what another has set, and that isn't a list.
+fn combine(sources: [Contribution]) -> Value? {
+  proved require sources.size > 0 and set_the_same(sources)
+  claim if result is some(value) { is_traced(value, sources) }
+  claim (result is none) == (has_extension(sources) and has_non_list(sources))
+
+  var base: Value = :list([])
+  if sources.first_where(source => source.entry is :set(_))?.entry is some(:set(value)) {
+    base = value
+  }
+
+  if not sources.any(source => source.entry is :extend(_)) { return base }
+  :list(items) = base else return none
+  :list(extended(items, additions_in(sources)))
+}
+
+fn additions_in(sources: [Contribution]) -> List<Text> {
+  claim every item: Text {
+    result.has(item)
+      == any source in sources { source.entry is :extend(_) and supplies(source.entry, item) }
+  }
+
+  var additions = List<Text>()
+  for at, source in sources {
+    invariant every item: Text {
+      additions.has(item)
+        == any done in sources[..at] { done.entry is :extend(_) and supplies(done.entry, item) }
+    }
+
+    if source.entry is :extend(items) { additions.extend(items) }
+  }
+
+  additions
+}
+
+// Adds the items that the list doesn't have yet.
+fn extended(items: [Text], additions: [Text]) -> List<Text> {
+  claim every item: Text { result.has(item) == (items.has(item) or additions.has(item)) }
+
+  var all = copy items, seen = Set.of(items)
+  for item in additions {
+    if not seen.has(item) {
+      seen.add(item)
+      all.push(item)
+    }
+  }
+
+  all
+}
