@@ -9,11 +9,13 @@ import server/config
 import server/http
 import server/saved_state
 import ./access
+import ./host_routes
 import ./layer_routes
 import ./state { database }
 
 fn add_routes(edit router: http.Router<Text>) {
   layer_routes.add_routes(edit router)
+  host_routes.add_routes(edit router)
   router.health("/healthz", () => true)
 }
 

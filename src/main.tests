@@ -1,4 +1,5 @@
 // These tests run the real server on a simulated network, disk and clock.
+import json
 import server/scenarios { Reply, TestClient, anonymous, as_user, kill, start }
 
 with scenarios
@@ -15,6 +16,11 @@ fn admin() -> TestClient {
 
 fn put_layer(label: Str, entries: Str) -> Reply {
   admin().put("/layers/{label}", "\{\"settings\":{entries}}")
+}
+
+fn put_host(name: Str, roles: [Text] = [], site: Str = "oslo", team: Str = "shop") -> Reply {
+  body = json.object().put("site", site).put("roles", copy roles).put("team", team).finish()
+  admin().put("/hosts/{name}", body)
 }
 
 // Layers
@@ -59,5 +65,66 @@ test "a malformed layer is refused" {
 
     expect anonymous().put("/layers/company", `{"settings":{}}`).status() == 401
     expect admin().get("/layers").int_at("layers.size") == 0
+  })
+}
+
+// Hosts and their settings
+
+// As in "company:overridden site/oslo:supplied".
+fn trace_at(reply: Reply, path: Str) -> Text {
+  List
+    .filled_by(reply.int_at("{path}.trace.size"), at => {
+      "{reply.text_at("{path}.trace.{at}.layer")}:{reply.text_at("{path}.trace.{at}.effect")}"
+    })
+    .join(" ")
+}
+
+test "each of a host's values is traced to its own layers, and to no others" {
+  with_server(() => {
+    _ = put_layer("company", `{"dns":{"set":["a"]},"port":{"set":22}}`)
+    _ = put_layer("site/oslo", `{"dns":{"set":["b"]}}`)
+    _ = put_layer("role/web", `{"dns":{"extend":["w"]}}`)
+    _ = put_layer("role/db", `{"dns":{"extend":["d"]}}`)
+    _ = put_layer("host/web1", `{"port":{"set":2222}}`)
+    for label in ["site/lima", "role/oslo", "host/web"] {
+      _ = put_layer(label, `{"dns":{"set":[]},"other":{"set":1}}`)
+    }
+
+    expect put_host("web1", ["web", "db", "web"]).status() == 201
+    shown = admin().get("/hosts/web1/settings")
+    expect shown.int_at("settings.size") == 2
+    expect shown.json_at("settings.0.value") == `["b","d","w"]`
+    expect trace_at(shown, "settings.0")
+      == "company:overridden site/oslo:supplied role/db:supplied role/web:supplied"
+    expect shown.json_at("settings.0.trace.2.entry") == `{"extend":["d"]}`
+    expect shown.int_at("settings.1.value") == 2222
+    expect trace_at(shown, "settings.1") == "company:overridden host/web1:supplied"
+
+    expect put_host("web1", site: "lima").status() == 200
+    expect admin().get("/hosts/web1").text_at("site") == "lima"
+    expect admin().get("/hosts/web1/settings").json_at("settings.0.value") == "[]"
+    expect admin().get("/hosts/web2/settings").status() == 404
+  })
+}
+
+test "a conflict is listed for the hosts that have both roles, until the roles agree" {
+  with_server(() => {
+    _ = put_layer("company", `{"swap":{"set":5},"tz":{"set":"UTC"}}`)
+    _ = put_layer("role/web", `{"swap":{"set":60}}`)
+    _ = put_layer("role/db", `{"swap":{"set":1}}`)
+    _ = put_host("a", ["web"])
+    _ = put_host("b", ["web", "db"])
+
+    first = admin().get("/conflicts?limit=1")
+    expect first.int_at("hosts.size") == 0
+    second = admin().get("/conflicts?limit=1&from={first.text_at("next")}")
+    expect second.text_at("hosts.0.host") == "b" and second.int_at("hosts.0.settings.size") == 1
+    expect second.text_at("hosts.0.settings.0.conflict") == "equal_ranks_disagree"
+    expect not second.contains(`"value"`)
+    expect trace_at(second, "hosts.0.settings.0")
+      == "company:unused role/db:conflicting role/web:conflicting"
+
+    _ = put_layer("role/db", `{"swap":{"set":60}}`)
+    expect admin().get("/conflicts").int_at("hosts.size") == 0
   })
 }

@@ -19,3 +19,12 @@ test "only an administrator changes a layer" {
   expect is_allowed(State {}, "ada", access.admin_role, add_layer)
   expect not is_allowed(State {}, "bo", 0, add_layer)
 }
+
+fn add_host(edit state: State) {
+  state.hosts.put("web1", Host { site: "oslo", roles: [], team: "shop" })
+}
+
+test "only an administrator changes a host" {
+  expect is_allowed(State {}, "ada", access.admin_role, add_host)
+  expect not is_allowed(State {}, "bo", 0, add_host)
+}

@@ -1,0 +1,69 @@
+// Registering hosts, and explaining their settings.
+import error
+import json { Json }
+import server/http { Request, Response, Staff }
+import server/verbs { Verbs }
+import ./explain { Explanation }
+import ./hosts { Host, Roles }
+import ./layers { Name }
+import ./paging { Wanted }
+import ./state { database }
+
+pub fn add_routes(edit router: http.Router<Text>) {
+  router.read("GET /hosts", list)
+  router.read("GET /hosts/:name", show)
+  router.write("PUT /hosts/:name", put)
+  router.read("GET /hosts/:name/settings", show_settings)
+  router.read("GET /conflicts", list_conflicts)
+}
+
+data NewHost is Json { site: Name, roles: Roles = [], team: Name }
+data HostView is Json { name: Text, site: Text, roles: Roles, team: Text }
+data HostPage is Json { hosts: List<HostView>, next: Text? }
+
+fn view(name: Str, host: Host) -> HostView {
+  HostView { name, site: host.site, roles: host.roles, team: host.team }
+}
+
+fn list(_: Staff<Text>, request: Request, wanted: Wanted) -> HostPage {
+  database.read(request, state => {
+    page = state.hosts.all().page(wanted.from, wanted.limit, (name, host) => view(name, host))
+    HostPage { hosts: page.items, next: page.next }
+  })
+}
+
+fn show(_: Staff<Text>, request: Request, name: Name) -> HostView {
+  database.read(request, state => view(name, error.found(state.hosts.get(name))))
+}
+
+fn put(admin: Staff<Text>, request: Request, name: Name, new: NewHost) -> Response {
+  database.write(request, admin, (state, _) => {
+    host = Host { site: new.site, roles: new.roles, team: new.team }
+    status: u16 = if state.hosts.has(name) { 200 } else { 201 }
+    state.hosts.put(name, host)
+    http.json_of(status, view(name, host))
+  })
+}
+
+data HostSettings is Json { host: Text, settings: List<Explanation> }
+
+fn show_settings(_: Staff<Text>, request: Request, name: Name) -> HostSettings {
+  database.read(request, state => {
+    host = error.found(state.hosts.get(name))
+    HostSettings { host: name, settings: explain.all_settings(state, name, host) }
+  })
+}
+
+data ConflictPage is Json { hosts: List<HostSettings>, next: Text? }
+
+// `limit` counts the hosts that are examined, so that one request never merges a whole fleet. A
+// page can therefore be empty and still have a `next`.
+fn list_conflicts(_: Staff<Text>, request: Request, wanted: Wanted) -> ConflictPage {
+  database.read(request, state => {
+    page = state.hosts.all().page(wanted.from, wanted.limit, (name, host) => {
+      HostSettings { host: name, settings: explain.conflicts(state, name, host) }
+    })
+
+    ConflictPage { hosts: page.items.filter(item => not item.settings.is_empty()), next: page.next }
+  })
+}

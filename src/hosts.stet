@@ -1,0 +1,14 @@
+// The machines, and which layers apply to each.
+import ./layers { LayerId, Name }
+
+pub type Roles = List<Name> where it.size <= 16, "can't have more than 16 roles"
+
+pub data Host { site: Name, roles: Roles, team: Name }
+
+// From the lowest rank to the highest. The order in which the roles were listed doesn't matter.
+pub fn Host.layer_ids(self, name: Str) -> List<LayerId> {
+  var ids: List<LayerId> = [layers.company(), LayerId { rank: :site, name: @site }]
+  for role in @roles.sorted() { ids.push_unique(LayerId { rank: :role, name: role }) }
+  ids.push(LayerId { rank: :host, name })
+  ids
+}
