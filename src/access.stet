@@ -1,4 +1,74 @@
-// Who may do what.
+// Who may do what. Handlers and `State.rules` ask here, and don't test the caller themselves.
+import error
+import json { Json }
+import server/http { SignedIn }
+import ./hosts { Host }
+import ./layers { Name }
+import ./state { State }
 
 // The role that `sign_in` gives an administrator. A route that takes `Staff` needs it.
 pub const admin_role = 1
+
+// What an issued key is for. An owner's names a team, and an agent's names a host.
+pub type Grant = auditor | owner(Name) | agent(Name)
+pub Grant is Json
+
+// The key itself is never stored, only its hash.
+pub data Key { holder: Name, grant: Grant, hash: Text, issued_by: Text, issued_at: Moment }
+
+// Who is asking. Their `name` goes in the records of what they do.
+pub check Actor { pub readonly name: Text, standing: Standing }
+type Standing = admin | granted(Grant)
+
+// An administrator's id is their name, and anyone else's is the id of their key. Returns none if
+// that has been revoked.
+pub fn find_actor(state: State, id: Str, role: Int) -> Actor? {
+  if role >= admin_role { return Actor { name: id, standing: :admin } }
+  key = try state.keys.get(id)
+  Actor { name: key.holder, standing: :granted(key.grant) }
+}
+
+pub fn actor(state: State, caller: SignedIn<Text>) -> Actor {
+  find_actor(state, caller.id, caller.role) else fail error.new(401, code: "key_revoked")
+}
+
+// What can be done about one host.
+pub type Action = see
+
+// What an actor is to one host.
+type Relation = admin | auditor | its_owner | its_agent | stranger
+
+fn Actor.relation_to(self, name: Str, host: Host) -> Relation {
+  match @standing {
+    :admin => :admin
+    :granted(:auditor) => :auditor
+    :granted(:owner(team)) => if team == host.team { :its_owner } else { :stranger }
+    :granted(:agent(own)) => if own == name { :its_agent } else { :stranger }
+  }
+}
+
+table allows(relation: Relation, action: Action) -> Bool {
+  :admin or :auditor or :its_owner | :see => true
+  _                                | _    => false
+}
+
+// Returns the host, if the actor may do this to it. Another team's host gets 404.
+pub fn Actor.host(self, state: State, name: Str, action: Action) -> Host {
+  host = error.found(state.hosts.get(name))
+  relation = @relation_to(name, host)
+  if relation is :stranger { fail error.not_found() }
+  if not allows(relation, action) { fail error.forbidden(code: "not_allowed") }
+  host
+}
+
+// Fails unless the actor may see every layer and host.
+pub fn Actor.check_sees_all(self) {
+  if @standing is not (:admin | :granted(:auditor)) { fail error.forbidden(code: "not_allowed") }
+}
+
+// The team whose hosts the actor may list, or none if they may list every team's.
+pub fn Actor.listed_team(self) -> Text? {
+  if @standing is :granted(:owner(team)) { return team }
+  @check_sees_all()
+  none
+}

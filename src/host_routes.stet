@@ -1,13 +1,14 @@
 // Registering hosts, and explaining their settings.
-import error
 import json { Json }
-import server/http { Request, Response, Staff }
+import server/http { Request, Response, SignedIn, Staff }
+import server/store
 import server/verbs { Verbs }
+import ./access
 import ./explain { Explanation }
 import ./hosts { Host, Roles }
 import ./layers { Name }
 import ./paging { Wanted }
-import ./state { database }
+import ./state { State, database }
 
 pub fn add_routes(edit router: http.Router<Text>) {
   router.read("GET /hosts", list)
@@ -25,15 +26,30 @@ fn view(name: Str, host: Host) -> HostView {
   HostView { name, site: host.site, roles: host.roles, team: host.team }
 }
 
-fn list(_: Staff<Text>, request: Request, wanted: Wanted) -> HostPage {
+// One page of the hosts that the caller may see.
+fn page_of_hosts<T: Owned>(
+  state: State,
+  caller: SignedIn<Text>,
+  wanted: Wanted,
+  to_item: fn(Str, Host) -> T,
+) -> store.Page<T> {
+  if access.actor(state, caller).listed_team() is some(team) {
+    rows = state.hosts.all_with_key(it => it.team, team)
+    return rows.page(wanted.from, wanted.limit, (name, host) => some(to_item(name, host)))
+  }
+
+  state.hosts.all().page(wanted.from, wanted.limit, (name, host) => some(to_item(name, host)))
+}
+
+fn list(caller: SignedIn<Text>, request: Request, wanted: Wanted) -> HostPage {
   database.read(request, state => {
-    page = state.hosts.all().page(wanted.from, wanted.limit, (name, host) => view(name, host))
+    page = page_of_hosts(state, caller, wanted, view)
     HostPage { hosts: page.items, next: page.next }
   })
 }
 
-fn show(_: Staff<Text>, request: Request, name: Name) -> HostView {
-  database.read(request, state => view(name, error.found(state.hosts.get(name))))
+fn show(caller: SignedIn<Text>, request: Request, name: Name) -> HostView {
+  database.read(request, state => view(name, access.actor(state, caller).host(state, name, :see)))
 }
 
 fn put(admin: Staff<Text>, request: Request, name: Name, new: NewHost) -> Response {
@@ -47,9 +63,9 @@ fn put(admin: Staff<Text>, request: Request, name: Name, new: NewHost) -> Respon
 
 data HostSettings is Json { host: Text, settings: List<Explanation> }
 
-fn show_settings(_: Staff<Text>, request: Request, name: Name) -> HostSettings {
+fn show_settings(caller: SignedIn<Text>, request: Request, name: Name) -> HostSettings {
   database.read(request, state => {
-    host = error.found(state.hosts.get(name))
+    host = access.actor(state, caller).host(state, name, :see)
     HostSettings { host: name, settings: explain.all_settings(state, name, host) }
   })
 }
@@ -58,9 +74,9 @@ data ConflictPage is Json { hosts: List<HostSettings>, next: Text? }
 
 // `limit` counts the hosts that are examined, so that one request never merges a whole fleet. A
 // page can therefore be empty and still have a `next`.
-fn list_conflicts(_: Staff<Text>, request: Request, wanted: Wanted) -> ConflictPage {
+fn list_conflicts(caller: SignedIn<Text>, request: Request, wanted: Wanted) -> ConflictPage {
   database.read(request, state => {
-    page = state.hosts.all().page(wanted.from, wanted.limit, (name, host) => {
+    page = page_of_hosts(state, caller, wanted, (name, host) => {
       HostSettings { host: name, settings: explain.conflicts(state, name, host) }
     })
 

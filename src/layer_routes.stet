@@ -1,8 +1,9 @@
 // Writing and reading layers.
 import error
 import json { Json }
-import server/http { Request, Response, Staff }
+import server/http { Request, Response, SignedIn, Staff }
 import server/verbs { Verbs }
+import ./access
 import ./layers { Entries, Layer, LayerId, Name, Rank }
 import ./paging { Wanted }
 import ./state { database, layer_key }
@@ -37,21 +38,27 @@ fn named(rank: Rank, name: Name) -> LayerId {
   LayerId { rank, name }
 }
 
-fn list(_: Staff<Text>, request: Request, wanted: Wanted) -> LayerPage {
+fn list(caller: SignedIn<Text>, request: Request, wanted: Wanted) -> LayerPage {
   database.read(request, state => {
+    access.actor(state, caller).check_sees_all()
     page = state.layers.all().page(wanted.from, wanted.limit, (_, layer) => view(layer))
     LayerPage { layers: page.items, next: page.next }
   })
 }
 
-fn show_company(_: Staff<Text>, request: Request) -> LayerView { show(request, layers.company()) }
-
-fn show_named(_: Staff<Text>, request: Request, rank: Rank, name: Name) -> LayerView {
-  show(request, named(rank, name))
+fn show_company(caller: SignedIn<Text>, request: Request) -> LayerView {
+  show(caller, request, layers.company())
 }
 
-fn show(request: Request, id: LayerId) -> LayerView {
-  database.read(request, state => view(error.found(state.layers.get(layer_key(id)))))
+fn show_named(caller: SignedIn<Text>, request: Request, rank: Rank, name: Name) -> LayerView {
+  show(caller, request, named(rank, name))
+}
+
+fn show(caller: SignedIn<Text>, request: Request, id: LayerId) -> LayerView {
+  database.read(request, state => {
+    access.actor(state, caller).check_sees_all()
+    view(error.found(state.layers.get(layer_key(id))))
+  })
 }
 
 fn put_company(admin: Staff<Text>, request: Request, new: NewLayer) -> Response {

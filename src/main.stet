@@ -1,6 +1,7 @@
 // A service that builds each host's settings from layers, and corrects the hosts that drift.
 // NOTES.md lists the rules that must always hold, and README.md says what checks each of them.
 
+import codec
 import cores
 import settings
 import system
@@ -10,17 +11,26 @@ import server/http
 import server/saved_state
 import ./access
 import ./host_routes
+import ./key_routes
 import ./layer_routes
 import ./state { database }
 
 fn add_routes(edit router: http.Router<Text>) {
   layer_routes.add_routes(edit router)
   host_routes.add_routes(edit router)
+  key_routes.add_routes(edit router)
   router.health("/healthz", () => true)
 }
 
 fn sign_in(admins: config.Tokens, request: http.SignInRequest) -> auth.SignIn<Text> {
-  auth.by_proof(auth.verify_token(request.bearer(), admins), access.admin_role)
+  if auth.verify_token(request.bearer(), admins) is some(proof) {
+    return auth.by_proof(proof, access.admin_role)
+  }
+
+  auth.by_hash(request.bearer(), hash => {
+    (id, _) = database.state().keys.find(it => it.hash, codec.hex(hash)) else return :unknown
+    :found(id, 0)
+  })
 }
 
 fn main() {

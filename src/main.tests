@@ -23,6 +23,22 @@ fn put_host(name: Str, roles: [Text] = [], site: Str = "oslo", team: Str = "shop
   admin().put("/hosts/{name}", body)
 }
 
+fn issue_key(holder: Str, grant: Str) -> Reply {
+  admin().post("/keys", "\{\"holder\":\"{holder}\",\"grant\":{grant}}")
+}
+
+fn holder_of(key: Reply) -> TestClient {
+  as_user(key.text_at("holder")).with_header("authorization", "Bearer {key.text_at("key")}")
+}
+
+fn auditor() -> TestClient { holder_of(issue_key("ida", `"auditor"`)) }
+
+fn owner_of(team: Str) -> TestClient {
+  holder_of(issue_key("{team}-owner", "\{\"owner\":\"{team}\"}"))
+}
+
+fn agent_of(host: Str) -> TestClient { holder_of(issue_key(host, "\{\"agent\":\"{host}\"}")) }
+
 // Layers
 
 test "a layer is saved, replaced and deleted, and outlasts a crash" {
@@ -126,5 +142,79 @@ test "a conflict is listed for the hosts that have both roles, until the roles a
 
     _ = put_layer("role/db", `{"swap":{"set":60}}`)
     expect admin().get("/conflicts").int_at("hosts.size") == 0
+  })
+}
+
+// Keys and access
+
+test "a key is shown once, and works until it's revoked" {
+  with_server(() => {
+    key = issue_key("ida", `"auditor"`)
+    expect holder_of(key).get("/layers").status() == 200
+    listed = admin().get("/keys")
+    expect listed.text_at("keys.0.holder") == "ida" and not listed.contains(key.text_at("key"))
+
+    expect admin().delete("/keys/{key.text_at("id")}").status() == 204
+    expect holder_of(key).get("/layers").status() == 401
+    expect issue_key("web9", `{"agent":"web9"}`).status() == 409
+    expect issue_key("eve", `"admin"`).status() == 400
+  })
+}
+
+test "an owner lists only their own team's hosts, and loses one that moves" {
+  with_server(() => {
+    _ = put_host("web1")
+    _ = put_host("pay1", team: "bank")
+    owner = owner_of("shop")
+    listed = owner.get("/hosts")
+    expect listed.int_at("hosts.size") == 1 and listed.text_at("hosts.0.name") == "web1"
+
+    _ = put_host("web1", team: "bank")
+    expect owner.get("/hosts").int_at("hosts.size") == 0
+    expect owner.get("/hosts/web1").status() == 404
+  })
+}
+
+// The statuses are for an administrator, an auditor, web1's owner, another team's owner, web1's
+// agent and another host's agent.
+const access_table: List<(Text, Text, Text)> = [
+  ("GET /layers", "", "200 200 403 403 403 403"),
+  ("GET /layers/company", "", "200 200 403 403 403 403"),
+  ("GET /layers/role/web", "", "200 200 403 403 403 403"),
+  ("PUT /layers/company", `{"settings":{}}`, "200 403 403 403 403 403"),
+  ("PUT /layers/host/web1", `{"settings":{}}`, "201 403 403 403 403 403"),
+  ("DELETE /layers/company", "", "204 403 403 403 403 403"),
+  ("DELETE /layers/role/web", "", "204 403 403 403 403 403"),
+  ("GET /hosts", "", "200 200 200 200 403 403"),
+  ("GET /hosts/web1", "", "200 200 200 404 403 404"),
+  ("PUT /hosts/web1", `{"site":"lima","team":"shop"}`, "200 403 403 403 403 403"),
+  ("GET /hosts/web1/settings", "", "200 200 200 404 403 404"),
+  ("GET /conflicts", "", "200 200 200 200 403 403"),
+  ("GET /keys", "", "200 403 403 403 403 403"),
+  ("POST /keys", `{"holder":"eve","grant":"auditor"}`, "201 403 403 403 403 403"),
+  ("DELETE /keys/none", "", "404 403 403 403 403 403"),
+]
+
+test "each route answers only those who may use it" {
+  with_server(() => {
+    _ = put_layer("company", `{}`)
+    _ = put_layer("role/web", `{}`)
+    _ = put_host("web1", ["web"])
+    _ = put_host("pay1", team: "bank")
+    callers = [
+      admin(),
+      auditor(),
+      owner_of("shop"),
+      owner_of("bank"),
+      agent_of("web1"),
+      agent_of("pay1"),
+    ]
+    for (route, body, expected) in access_table {
+      (method, rest) = route.cut(' ')
+      path = rest else ""
+      statuses = callers.map(caller => "{caller.call(method, path, body).status()}")
+      expect (route, statuses.join(" ")) == (route, expected)
+      expect anonymous().call(method, path, body).status() == 401
+    }
   })
 }

@@ -1,16 +1,30 @@
 // The stored data, and the rules that every change to it has to pass.
+import error
 import server/saved_state { Tx }
 import server/store
-import ./access
+import ./access { Key }
 import ./hosts { Host }
 import ./layers { Layer, LayerId }
 
 pub type State {
   pub layers: store.Table<(Text, Text), Layer> = store.Table(),  // by `layer_key`
-  pub hosts: store.Table<Text, Host> = store.Table(),
+  pub hosts: store.Table<Text, Host, store.InMemory, HostIndexes> = store.Table(),
+  pub keys: store.Table<Text, Key, store.InMemory, KeyIndexes> = store.Table(),
 }
 
 pub State is store.Tables
+
+pub data HostIndexes { team: store.Index<Text> }
+
+pub HostIndexes is store.Indexes<Text, Host> {
+  fn add_keys(edit self, _name: Text, host: Host) { @team.add(host.team) }
+}
+
+pub data KeyIndexes { hash: store.Index<Text> }
+
+pub KeyIndexes is store.Indexes<Text, Key> {
+  fn add_keys(edit self, _id: Text, key: Key) { @hash.add_unique(key.hash) }
+}
 
 pub const database = saved_state.Database<State>.new()
 
@@ -22,9 +36,16 @@ pub fn State.stack_for(self, name: Str, host: Host) -> List<Layer> {
 }
 
 pub State is saved_state.Stored {
+  // A key can be revoked while a request that used it is waiting for its turn.
+  fn check_caller(self, user: saved_state.AppUser, _now: Moment) {
+    if access.find_actor(self, user.id, user.role) is none {
+      fail error.new(401, code: "key_revoked")
+    }
+  }
+
   fn rules(before: State, after: State, edit tx: Tx) {
     // A new table won't compile until it's listed here.
-    State { layers: _, hosts: _ } = after
+    State { layers: _, hosts: _, keys: _ } = after
 
     by_admin = tx.role >= access.admin_role
     tx.guard_rule(
@@ -35,6 +56,11 @@ pub State is saved_state.Stored {
     tx.guard_rule(
       "only an administrator changes a host",
       after.hosts.all_changes(before.hosts, (_, _, _) => by_admin),
+    )
+
+    tx.guard_rule(
+      "only an administrator changes a key",
+      after.keys.all_changes(before.keys, (_, _, _) => by_admin),
     )
   }
 }

@@ -28,3 +28,18 @@ test "only an administrator changes a host" {
   expect is_allowed(State {}, "ada", access.admin_role, add_host)
   expect not is_allowed(State {}, "bo", 0, add_host)
 }
+
+fn add_key(edit state: State, id: Str, grant: access.Grant) {
+  state.keys.put(id, Key {
+    holder: "bo",
+    grant,
+    hash: id,
+    issued_by: "ada",
+    issued_at: Moment.epoch(),
+  })
+}
+
+test "only an administrator changes a key" {
+  expect is_allowed(State {}, "ada", access.admin_role, state => add_key(edit state, "k", :auditor))
+  expect not is_allowed(State {}, "bo", 0, state => add_key(edit state, "k", :auditor))
+}
