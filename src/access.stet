@@ -33,7 +33,7 @@ pub fn actor(state: State, caller: SignedIn<Text>) -> Actor {
 }
 
 // What can be done about one host.
-pub type Action = see
+pub type Action = see | check_in
 
 // What an actor is to one host.
 type Relation = admin | auditor | its_owner | its_agent | stranger
@@ -48,8 +48,14 @@ fn Actor.relation_to(self, name: Str, host: Host) -> Relation {
 }
 
 table allows(relation: Relation, action: Action) -> Bool {
-  :admin or :auditor or :its_owner | :see => true
-  _                                | _    => false
+  :admin or :auditor or :its_owner | :see      => true
+  :its_agent                       | :check_in => true
+  _                                | _         => false
+}
+
+// Returns false if there's no such host.
+pub fn Actor.may(self, state: State, name: Str, action: Action) -> Bool {
+  state.hosts.get(name) is some(host) and allows(@relation_to(name, host), action)
 }
 
 // Returns the host, if the actor may do this to it. Another team's host gets 404.

@@ -19,11 +19,17 @@ pub fn add_routes(edit router: http.Router<Text>) {
 }
 
 data NewHost is Json { site: Name, roles: Roles = [], team: Name }
-data HostView is Json { name: Text, site: Text, roles: Roles, team: Text }
+data HostView is Json { name: Text, site: Text, roles: Roles, team: Text, last_check_in: Moment? }
 data HostPage is Json { hosts: List<HostView>, next: Text? }
 
-fn view(name: Str, host: Host) -> HostView {
-  HostView { name, site: host.site, roles: host.roles, team: host.team }
+fn view(state: State, name: Str, host: Host) -> HostView {
+  HostView {
+    name,
+    site: host.site,
+    roles: host.roles,
+    team: host.team,
+    last_check_in: state.last_check_ins.get(name),
+  }
 }
 
 // One page of the hosts that the caller may see.
@@ -43,13 +49,16 @@ fn page_of_hosts<T: Owned>(
 
 fn list(caller: SignedIn<Text>, request: Request, wanted: Wanted) -> HostPage {
   database.read(request, state => {
-    page = page_of_hosts(state, caller, wanted, view)
+    page = page_of_hosts(state, caller, wanted, (name, host) => view(state, name, host))
     HostPage { hosts: page.items, next: page.next }
   })
 }
 
 fn show(caller: SignedIn<Text>, request: Request, name: Name) -> HostView {
-  database.read(request, state => view(name, access.actor(state, caller).host(state, name, :see)))
+  database.read(
+    request,
+    state => view(state, name, access.actor(state, caller).host(state, name, :see)),
+  )
 }
 
 fn put(admin: Staff<Text>, request: Request, name: Name, new: NewHost) -> Response {
@@ -57,7 +66,7 @@ fn put(admin: Staff<Text>, request: Request, name: Name, new: NewHost) -> Respon
     host = Host { site: new.site, roles: new.roles, team: new.team }
     status: u16 = if state.hosts.has(name) { 200 } else { 201 }
     state.hosts.put(name, host)
-    http.json_of(status, view(name, host))
+    http.json_of(status, view(state, name, host))
   })
 }
 

@@ -10,6 +10,7 @@ import server/config
 import server/http
 import server/saved_state
 import ./access
+import ./drift_routes
 import ./host_routes
 import ./key_routes
 import ./layer_routes
@@ -19,6 +20,7 @@ fn add_routes(edit router: http.Router<Text>) {
   layer_routes.add_routes(edit router)
   host_routes.add_routes(edit router)
   key_routes.add_routes(edit router)
+  drift_routes.add_routes(edit router)
   router.health("/healthz", () => true)
 }
 

@@ -145,6 +145,55 @@ test "a conflict is listed for the hosts that have both roles, until the roles a
   })
 }
 
+// Check-ins
+
+// Registers web1 under a company layer with these entries, and returns its agent.
+fn web1_with(entries: Str) -> TestClient {
+  _ = put_layer("company", entries)
+  _ = put_host("web1", ["web", "db"])
+  agent_of("web1")
+}
+
+fn report(agent: TestClient, actual: Str) -> Reply {
+  agent.post("/hosts/{agent.name}/check-ins", "\{\"actual\":{actual}}")
+}
+
+// As in "port=22 swap:conflict", for one correction and one setting that's left alone.
+fn orders(reply: Reply) -> Text {
+  corrections = List.filled_by(reply.int_at("corrections.size"), at => {
+    "{reply.text_at("corrections.{at}.setting")}={reply.json_at("corrections.{at}.value")}"
+  })
+
+  left_alone = List.filled_by(reply.int_at("left_alone.size"), at => {
+    "{reply.text_at("left_alone.{at}.setting")}:{reply.text_at("left_alone.{at}.reason")}"
+  })
+
+  (corrections + left_alone).join(" ")
+}
+
+test "an agent gets just the corrections that it needs" {
+  with_server(() => {
+    agent = web1_with(`{"dns":{"set":["a","b"]},"port":{"set":22}}`)
+    expect not admin().get("/hosts/web1").contains("last_check_in")
+    expect orders(report(agent, `{"dns":["a","b"],"port":22,"other":1}`)) == ""
+    expect admin().get("/hosts/web1").contains("last_check_in")
+    expect orders(report(agent, `{"dns":["b","a"],"port":"22"}`)) == `dns=["a","b"] port=22`
+    expect orders(report(agent, `{"port":null}`)) == `dns=["a","b"] port=22`
+  })
+}
+
+test "a setting in conflict is left alone, and the others are still corrected" {
+  with_server(() => {
+    agent = web1_with(`{"port":{"set":22},"swap":{"set":5}}`).with_header("idempotency-key", "same")
+    expect orders(report(agent, `{}`)) == "port=22 swap=5"
+    _ = put_layer("role/web", `{"swap":{"set":60}}`)
+    _ = put_layer("role/db", `{"swap":{"set":1}}`)
+    expect orders(report(agent, `{}`)) == "port=22 swap:conflict"
+    _ = admin().delete("/layers/role/web")
+    expect orders(report(agent, `{}`)) == "port=22 swap=1"
+  })
+}
+
 // Keys and access
 
 test "a key is shown once, and works until it's revoked" {
@@ -189,6 +238,7 @@ const access_table: List<(Text, Text, Text)> = [
   ("GET /hosts/web1", "", "200 200 200 404 403 404"),
   ("PUT /hosts/web1", `{"site":"lima","team":"shop"}`, "200 403 403 403 403 403"),
   ("GET /hosts/web1/settings", "", "200 200 200 404 403 404"),
+  ("POST /hosts/web1/check-ins", `{"actual":{}}`, "403 403 403 404 200 404"),
   ("GET /conflicts", "", "200 200 200 200 403 403"),
   ("GET /keys", "", "200 403 403 403 403 403"),
   ("POST /keys", `{"holder":"eve","grant":"auditor"}`, "201 403 403 403 403 403"),

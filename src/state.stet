@@ -10,6 +10,7 @@ pub type State {
   pub layers: store.Table<(Text, Text), Layer> = store.Table(),  // by `layer_key`
   pub hosts: store.Table<Text, Host, store.InMemory, HostIndexes> = store.Table(),
   pub keys: store.Table<Text, Key, store.InMemory, KeyIndexes> = store.Table(),
+  pub last_check_ins: store.Table<Text, Moment> = store.Table(),  // by host
 }
 
 pub State is store.Tables
@@ -35,6 +36,10 @@ pub fn State.stack_for(self, name: Str, host: Host) -> List<Layer> {
   host.layer_ids(name).filter_map(id => @layers.get(layer_key(id)))
 }
 
+fn may(state: State, tx: Tx, host: Str, action: access.Action) -> Bool {
+  access.find_actor(state, tx.user_id, tx.role) is some(actor) and actor.may(state, host, action)
+}
+
 pub State is saved_state.Stored {
   // A key can be revoked while a request that used it is waiting for its turn.
   fn check_caller(self, user: saved_state.AppUser, _now: Moment) {
@@ -45,7 +50,7 @@ pub State is saved_state.Stored {
 
   fn rules(before: State, after: State, edit tx: Tx) {
     // A new table won't compile until it's listed here.
-    State { layers: _, hosts: _, keys: _ } = after
+    State { layers: _, hosts: _, keys: _, last_check_ins: _ } = after
 
     by_admin = tx.role >= access.admin_role
     tx.guard_rule(
@@ -61,6 +66,14 @@ pub State is saved_state.Stored {
     tx.guard_rule(
       "only an administrator changes a key",
       after.keys.all_changes(before.keys, (_, _, _) => by_admin),
+    )
+
+    tx.guard_rule(
+      "only its own agent checks in for a host",
+      after.last_check_ins.all_changes(
+        before.last_check_ins,
+        (host, _, _) => may(before, tx, host, :check_in),
+      ),
     )
   }
 }

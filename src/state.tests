@@ -43,3 +43,19 @@ test "only an administrator changes a key" {
   expect is_allowed(State {}, "ada", access.admin_role, state => add_key(edit state, "k", :auditor))
   expect not is_allowed(State {}, "bo", 0, state => add_key(edit state, "k", :auditor))
 }
+
+// The key "agent" is web1's, and "owner" is its team's.
+fn one_host() -> State {
+  var state = State {}
+  add_host(edit state)
+  add_key(edit state, "agent", :agent("web1"))
+  add_key(edit state, "owner", :owner("shop"))
+  add_key(edit state, "stranger", :agent("web2"))
+  state
+}
+
+test "only its own agent checks in for a host" {
+  who = each("agent", "owner", "stranger", "")
+  expect is_allowed(one_host(), who, 0, state => state.last_check_ins.put("web1", Moment.epoch()))
+    == (who == "agent")
+}

@@ -1,0 +1,15 @@
+// What to do about one setting when a host reports its actual value.
+import ./layers { Value }
+import ./merge { Resolution }
+
+pub type Verdict = unmanaged | conflict | in_sync | correct(Value)
+
+// `actual` is none if the host doesn't have the setting.
+pub fn judge(resolution: Resolution, actual: Value?) -> Verdict {
+  match resolution {
+    :unmanaged => :unmanaged
+    :conflict(_) => :conflict
+    :desired(desired) if actual == some(desired.value) => :in_sync
+    :desired(desired) => :correct(desired.value)
+  }
+}
