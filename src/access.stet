@@ -2,6 +2,7 @@
 import error
 import json { Json }
 import server/http { SignedIn }
+import ./exceptions { Stamp }
 import ./hosts { Host }
 import ./layers { Name }
 import ./state { State }
@@ -32,8 +33,10 @@ pub fn actor(state: State, caller: SignedIn<Text>) -> Actor {
   find_actor(state, caller.id, caller.role) else fail error.new(401, code: "key_revoked")
 }
 
-// What can be done about one host.
-pub type Action = see | check_in
+pub fn Actor.stamp(self, now: Moment) -> Stamp { Stamp { by: @name, at: now } }
+
+// What can be done about one host. Looking after it means requesting or canceling its exceptions.
+pub type Action = see | check_in | look_after
 
 // What an actor is to one host.
 type Relation = admin | auditor | its_owner | its_agent | stranger
@@ -48,9 +51,10 @@ fn Actor.relation_to(self, name: Str, host: Host) -> Relation {
 }
 
 table allows(relation: Relation, action: Action) -> Bool {
-  :admin or :auditor or :its_owner | :see      => true
-  :its_agent                       | :check_in => true
-  _                                | _         => false
+  :admin or :auditor or :its_owner | :see        => true
+  :admin or :its_owner             | :look_after => true
+  :its_agent                       | :check_in   => true
+  _                                | _           => false
 }
 
 // Returns false if there's no such host.
@@ -69,7 +73,16 @@ pub fn Actor.host(self, state: State, name: Str, action: Action) -> Host {
 
 // Fails unless the actor may see every layer and host.
 pub fn Actor.check_sees_all(self) {
-  if @standing is not (:admin | :granted(:auditor)) { fail error.forbidden(code: "not_allowed") }
+  if not @sees_all() { fail error.forbidden(code: "not_allowed") }
+}
+
+fn Actor.sees_all(self) -> Bool { @standing is :admin | :granted(:auditor) }
+
+// Fails unless the actor may see the records of this host, or of all hosts if it's none.
+pub fn Actor.check_sees_records(self, state: State, host: Str?) {
+  if @sees_all() { return }
+  name = host else fail error.forbidden("Name a host of yours with ?host=.", code: "not_allowed")
+  _ = @host(state, name, :see)
 }
 
 // The team whose hosts the actor may list, or none if they may list every team's.

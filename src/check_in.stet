@@ -11,7 +11,7 @@ pub data Report { actual: Map<Text, Value?> }
 pub Report is Json
 
 pub data Correction { setting: Text, value: Value }
-pub type Reason = conflict
+pub type Reason = conflict | excepted
 pub data LeftAlone { setting: Text, reason: Reason }
 pub data Answer { corrections: List<Correction>, left_alone: List<LeftAlone> }
 pub Answer is Json
@@ -20,7 +20,8 @@ data Finding { setting: Text, verdict: Verdict }
 
 pub fn run(edit state: State, name: Str, host: Host, report: Report, now: Moment) -> Answer {
   stack = state.stack_for(name, host)
-  findings = merge.settings_in(stack).map(setting => assess(stack, setting, report))
+  findings =
+    merge.settings_in(stack).map(setting => assess(state, name, stack, setting, report, now))
   state.last_check_ins.put(name, now)
   Answer {
     corrections: findings.filter_map(correction_for),
@@ -28,9 +29,20 @@ pub fn run(edit state: State, name: Str, host: Host, report: Report, now: Moment
   }
 }
 
-fn assess(stack: [Layer], setting: Str, report: Report) -> Finding {
+fn assess(
+  state: State,
+  host: Str,
+  stack: [Layer],
+  setting: Str,
+  report: Report,
+  now: Moment,
+) -> Finding {
   resolution = merge.resolve(merge.contributions_to(stack, setting))
-  Finding { setting, verdict: drift.judge(resolution, report.actual.get(setting) else none) }
+  actual = report.actual.get(setting) else none
+  Finding {
+    setting,
+    verdict: drift.judge(resolution, actual, state.is_excepted(host, setting, now)),
+  }
 }
 
 fn correction_for(finding: Finding) -> Correction? {
@@ -41,6 +53,7 @@ fn correction_for(finding: Finding) -> Correction? {
 fn left_alone(finding: Finding) -> LeftAlone? {
   reason: Reason = match finding.verdict {
     :conflict => :conflict
+    :excepted => :excepted
     :unmanaged | :in_sync | :correct(_) => return none
   }
 

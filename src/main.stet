@@ -11,6 +11,7 @@ import server/http
 import server/saved_state
 import ./access
 import ./drift_routes
+import ./exception_routes
 import ./host_routes
 import ./key_routes
 import ./layer_routes
@@ -21,6 +22,7 @@ fn add_routes(edit router: http.Router<Text>) {
   host_routes.add_routes(edit router)
   key_routes.add_routes(edit router)
   drift_routes.add_routes(edit router)
+  exception_routes.add_routes(edit router)
   router.health("/healthz", () => true)
 }
 

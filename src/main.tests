@@ -1,6 +1,7 @@
 // These tests run the real server on a simulated network, disk and clock.
 import json
-import server/scenarios { Reply, TestClient, anonymous, as_user, kill, start }
+import tasks
+import server/scenarios { Reply, TestClient, anonymous, as_user, kill, start, wait }
 
 with scenarios
 
@@ -194,6 +195,87 @@ test "a setting in conflict is left alone, and the others are still corrected" {
   })
 }
 
+// Exceptions
+
+fn ask_exception(owner: TestClient, setting: Str, span: Duration, host: Str = "web1") -> Reply {
+  body = json.object().put("host", host).put("setting", setting).put("reason", "a migration")
+  owner.post("/exceptions", body.put("until", Clock.now() + span).finish())
+}
+
+fn approve(id: Str) -> Reply { admin().post("/exceptions/{id}/approve", "") }
+
+// Returns the id of an exception that's in force.
+fn grant_exception(setting: Str, span: Duration) -> Text {
+  approve(ask_exception(admin(), setting, span).text_at("id")).text_at("id")
+}
+
+test "an exception stops corrections from its approval to its end, for one setting of one host" {
+  with_server(() => {
+    agent = web1_with(`{"port":{"set":22},"swap":{"set":5}}`).with_header("idempotency-key", "same")
+    _ = put_host("web2")
+    id = ask_exception(owner_of("shop"), "port", 2h).text_at("id")
+    expect admin().get("/exceptions?status=pending").text_at("exceptions.0.requested.by")
+      == "shop-owner"
+    expect orders(report(agent, `{}`)) == "port=22 swap=5"
+
+    expect approve(id).text_at("status") == "in_force"
+    expect admin().get("/exceptions?status=pending").int_at("exceptions.size") == 0
+    expect admin().get("/exceptions?host=web2").int_at("exceptions.size") == 0
+    expect orders(report(agent_of("web2"), `{}`)) == "port=22 swap=5"
+    kill()
+    start([])
+    wait(119m)
+    expect orders(report(agent, `{}`)) == "swap=5 port:excepted"
+
+    wait(1m)
+    expect orders(report(agent, `{}`)) == "port=22 swap=5"
+    expect admin().get("/exceptions/{id}").text_at("status") == "expired"
+  })
+}
+
+test "of two exceptions that overlap, each holds until it's canceled" {
+  with_server(() => {
+    (agent, owner) = (web1_with(`{"port":{"set":22}}`), owner_of("shop"))
+    for id in [grant_exception("port", 1h), grant_exception("port", 2h)] {
+      expect orders(report(agent, `{}`)) == "port:excepted"
+      expect owner.post("/exceptions/{id}/cancel", "").text_at("status") == "canceled"
+    }
+
+    expect orders(report(agent, `{}`)) == "port=22"
+  })
+}
+
+test "an exception needs an end in the future, and can't be approved once it's over" {
+  with_server(() => {
+    _ = put_host("web1")
+    expect ask_exception(admin(), "port", -1ms).status() == 400
+    expect admin().post("/exceptions", `{"host":"web1","setting":"a","reason":"b"}`).status() == 400
+
+    late = ask_exception(admin(), "port", 1h).text_at("id")
+    denied = ask_exception(admin(), "port", 5h).text_at("id")
+    expect admin().post("/exceptions/{denied}/cancel", "").status() == 200
+    wait(1h)
+    expect approve(late).status() == 409 and approve(denied).status() == 409
+  })
+}
+
+test "an exception that's withdrawn as it's approved ends up canceled" {
+  with_server(() => {
+    (agent, owner) = (web1_with(`{"port":{"set":22}}`), owner_of("shop"))
+    id = ask_exception(owner, "port", 1h).text_at("id")
+    statuses = simulate(only: [], () => tasks.map_index(3, at => {
+      if at == 0 {
+        owner.post("/exceptions/{id}/cancel", "").status()
+      } else {
+        approve(id).status()
+      }
+    }))
+
+    expect statuses[0] == 200 and statuses[1..].has(409)
+    expect orders(report(agent, `{}`)) == "port=22"
+  })
+}
+
 // Keys and access
 
 test "a key is shown once, and works until it's revoked" {
@@ -240,6 +322,16 @@ const access_table: List<(Text, Text, Text)> = [
   ("GET /hosts/web1/settings", "", "200 200 200 404 403 404"),
   ("POST /hosts/web1/check-ins", `{"actual":{}}`, "403 403 403 404 200 404"),
   ("GET /conflicts", "", "200 200 200 200 403 403"),
+  ("GET /exceptions", "", "200 200 403 403 403 403"),
+  ("GET /exceptions?host=web1", "", "200 200 200 404 403 404"),
+  (
+    "POST /exceptions",
+    `{"host":"web1","setting":"a","reason":"b","until":"2099-01-01T00:00:00Z"}`,
+    "201 403 201 404 403 404",
+  ),
+  ("GET /exceptions/ID", "", "200 200 200 404 403 404"),
+  ("POST /exceptions/ID/approve", "", "200 403 403 403 403 403"),
+  ("POST /exceptions/ID/cancel", "", "200 403 409 404 403 404"),
   ("GET /keys", "", "200 403 403 403 403 403"),
   ("POST /keys", `{"holder":"eve","grant":"auditor"}`, "201 403 403 403 403 403"),
   ("DELETE /keys/none", "", "404 403 403 403 403 403"),
@@ -259,9 +351,10 @@ test "each route answers only those who may use it" {
       agent_of("web1"),
       agent_of("pay1"),
     ]
+    id = ask_exception(admin(), "port", 1h).text_at("id")
     for (route, body, expected) in access_table {
       (method, rest) = route.cut(' ')
-      path = rest else ""
+      path = (rest else "").replace("ID", id)
       statuses = callers.map(caller => "{caller.call(method, path, body).status()}")
       expect (route, statuses.join(" ")) == (route, expected)
       expect anonymous().call(method, path, body).status() == 401

@@ -3,6 +3,7 @@ import error
 import server/saved_state { Tx }
 import server/store
 import ./access { Key }
+import ./exceptions { Exception }
 import ./hosts { Host }
 import ./layers { Layer, LayerId }
 
@@ -11,6 +12,7 @@ pub type State {
   pub hosts: store.Table<Text, Host, store.InMemory, HostIndexes> = store.Table(),
   pub keys: store.Table<Text, Key, store.InMemory, KeyIndexes> = store.Table(),
   pub last_check_ins: store.Table<Text, Moment> = store.Table(),  // by host
+  pub exceptions: store.Table<Text, Exception, store.InMemory, ExceptionIndexes> = store.Table(),
 }
 
 pub State is store.Tables
@@ -27,6 +29,15 @@ pub KeyIndexes is store.Indexes<Text, Key> {
   fn add_keys(edit self, _id: Text, key: Key) { @hash.add_unique(key.hash) }
 }
 
+pub data ExceptionIndexes { host: store.Index<Text>, setting: store.Index<(Text, Text)> }
+
+pub ExceptionIndexes is store.Indexes<Text, Exception> {
+  fn add_keys(edit self, _id: Text, exception: Exception) {
+    @host.add(exception.host)
+    @setting.add((exception.host, exception.setting))
+  }
+}
+
 pub const database = saved_state.Database<State>.new()
 
 pub fn layer_key(id: LayerId) -> (Text, Text) { (id.rank.name, id.name) }
@@ -34,6 +45,32 @@ pub fn layer_key(id: LayerId) -> (Text, Text) { (id.rank.name, id.name) }
 // The layers that have been written for a host, from the lowest rank to the highest.
 pub fn State.stack_for(self, name: Str, host: Host) -> List<Layer> {
   host.layer_ids(name).filter_map(id => @layers.get(layer_key(id)))
+}
+
+pub spec fn State.has_exception(self, host: Str, setting: Str, now: Moment) -> Bool {
+  any id: Text {
+    @exceptions.row(id) is some(row)
+      and row.host == host
+      and row.setting == setting
+      and exceptions.protects(row, now)
+  }
+}
+
+pub fn State.is_excepted(self, host: Str, setting: Str, now: Moment) -> Bool {
+  claim result == @has_exception(host, setting, now)
+
+  rows = @exceptions.all_with_key(it => it.setting, (host, setting)).values()
+  rows.any(row => row.status(now) is :in_force)
+}
+
+// An exception is never removed or reworded. All that can happen is its approval, by an
+// administrator, and its cancellation.
+fn is_next_step(earlier: Exception?, later: Exception?, by_admin: Bool) -> Bool {
+  new = later else return false
+  was = earlier else return new.approved is none and new.canceled is none
+  was.canceled is none
+    and new == Exception { ..was, approved: new.approved, canceled: new.canceled }
+    and (new.approved == was.approved or (was.approved is none and by_admin))
 }
 
 fn may(state: State, tx: Tx, host: Str, action: access.Action) -> Bool {
@@ -50,7 +87,7 @@ pub State is saved_state.Stored {
 
   fn rules(before: State, after: State, edit tx: Tx) {
     // A new table won't compile until it's listed here.
-    State { layers: _, hosts: _, keys: _, last_check_ins: _ } = after
+    State { layers: _, hosts: _, keys: _, last_check_ins: _, exceptions: _ } = after
 
     by_admin = tx.role >= access.admin_role
     tx.guard_rule(
@@ -73,6 +110,22 @@ pub State is saved_state.Stored {
       after.last_check_ins.all_changes(
         before.last_check_ins,
         (host, _, _) => may(before, tx, host, :check_in),
+      ),
+    )
+
+    tx.guard_rule(
+      "only those who look after a host change its exceptions",
+      after.exceptions.all_changes(
+        before.exceptions,
+        (_, _, new) => new is some(row) and may(before, tx, row.host, :look_after),
+      ),
+    )
+
+    tx.guard_rule(
+      "an exception keeps its terms, and only an administrator approves it",
+      after.exceptions.all_changes(
+        before.exceptions,
+        (_, was, new) => is_next_step(was, new, by_admin),
       ),
     )
   }

@@ -59,3 +59,57 @@ test "only its own agent checks in for a host" {
   expect is_allowed(one_host(), who, 0, state => state.last_check_ins.put("web1", Moment.epoch()))
     == (who == "agent")
 }
+
+fn stamp() -> exceptions.Stamp { exceptions.Stamp { by: "bo", at: Moment.epoch() } }
+
+fn add_exception(edit state: State) {
+  until = Moment.epoch() + 1h
+  state.exceptions.put("e", Exception {
+    host: "web1",
+    setting: "port",
+    reason: "test",
+    until,
+    requested: stamp(),
+  })
+}
+
+fn edit_exception(edit state: State, change: fn(edit Exception)) {
+  expect state.exceptions.update("e", change)
+}
+
+test "only those who look after a host change its exceptions" {
+  who = each("agent", "owner", "stranger", "")
+  expect is_allowed(one_host(), who, 0, add_exception) == (who == "owner")
+}
+
+test "an exception keeps its terms, and only an administrator approves it" {
+  var before = one_host()
+  add_exception(edit before)
+  expect is_allowed(
+    before,
+    "ada",
+    1,
+    state => edit_exception(edit state, row => row.approved = stamp()),
+  )
+  expect not is_allowed(
+    before,
+    "owner",
+    0,
+    state => edit_exception(edit state, row => row.approved = stamp()),
+  )
+  expect not is_allowed(
+    before,
+    "ada",
+    1,
+    state => edit_exception(edit state, row => row.until += 1h),
+  )
+  expect not is_allowed(before, "ada", 1, state => state.exceptions.remove("e"))
+
+  edit_exception(edit before, row => row.canceled = stamp())
+  expect not is_allowed(
+    before,
+    "ada",
+    1,
+    state => edit_exception(edit state, row => row.canceled = none),
+  )
+}

@@ -1,0 +1,126 @@
+// Requesting, approving and canceling exceptions.
+import error
+import json { Json }
+import server/http { Request, Response, SignedIn, Staff }
+import server/rate
+import server/verbs { Verbs }
+import ./access
+import ./exceptions { Exception, Remark, Stamp, Status }
+import ./layers { Name, SettingName }
+import ./paging { PageSize }
+import ./state { database }
+
+pub fn add_routes(edit router: http.Router<Text>) {
+  router.read("GET /exceptions", list)
+  router.read("GET /exceptions/:id", show)
+  router.write("POST /exceptions", request_exception)
+  router.write("POST /exceptions/:id/approve", approve)
+  router.write("POST /exceptions/:id/cancel", cancel)
+}
+
+data ExceptionView is Json {
+  id: Text,
+  host: Text,
+  setting: Text,
+  reason: Text,
+  until: Moment,
+  status: Status,
+  requested: Stamp,
+  approved: Stamp?,
+  canceled: Stamp?,
+}
+
+fn view(id: Str, exception: Exception, now: Moment) -> ExceptionView {
+  Exception { host, setting, reason, until, requested, approved, canceled } = exception
+  ExceptionView {
+    id,
+    host,
+    setting,
+    reason,
+    until,
+    status: exception.status(now),
+    requested,
+    approved,
+    canceled,
+  }
+}
+
+data Wanted is http.Query { host: Name?, status: Status?, from: Text = "", limit: PageSize = 50 }
+data ExceptionPage is Json { exceptions: List<ExceptionView>, next: Text? }
+
+fn Wanted.pick(self, id: Str, exception: Exception, now: Moment) -> ExceptionView? {
+  if @status is some(status) and status != exception.status(now) { return none }
+  view(id, exception, now)
+}
+
+fn list(caller: SignedIn<Text>, request: Request, wanted: Wanted) -> ExceptionPage {
+  now = Clock.now()
+  database.read(request, state => {
+    access.actor(state, caller).check_sees_records(state, wanted.host)
+    page = if wanted.host is some(host) {
+      rows = state.exceptions.all_with_key(it => it.host, host).reversed()
+      rows.page(wanted.from, wanted.limit, (id, row) => wanted.pick(id, row, now))
+    } else {
+      rows = state.exceptions.all().reversed()
+      rows.page(wanted.from, wanted.limit, (id, row) => wanted.pick(id, row, now))
+    }
+
+    ExceptionPage { exceptions: page.items, next: page.next }
+  })
+}
+
+fn show(caller: SignedIn<Text>, request: Request, id: Str) -> ExceptionView {
+  now = Clock.now()
+  database.read(request, state => {
+    exception = error.found(state.exceptions.get(id))
+    access.actor(state, caller).check_sees_records(state, exception.host)
+    view(id, exception, now)
+  })
+}
+
+data NewException is Json { host: Name, setting: SettingName, reason: Remark, until: Moment }
+
+// Exceptions are kept for good, so this limits how fast one caller can add them to a host.
+const request_rate = rate.Rate { name: "exceptions", n: 2000, per: 24h, burst: 2000 }
+
+fn request_exception(caller: SignedIn<Text>, request: Request, new: NewException) -> Response {
+  rate.enforce(request_rate, "{caller.id}/{new.host}")
+  database.write(request, caller, (state, tx) => {
+    actor = access.actor(state, caller)
+    _ = actor.host(state, new.host, :look_after)
+    error.check(new.until > tx.now, "`until` has to be in the future.", code: "already_over")
+    NewException { host, setting, reason, until } = new
+    exception = Exception { host, setting, reason, until, requested: actor.stamp(tx.now) }
+    id = tx.new_id()
+    state.exceptions.insert(id, exception)
+    http.json_of(201, view(id, exception, tx.now))
+  })
+}
+
+fn approve(admin: Staff<Text>, request: Request, id: Str) -> Response {
+  database.write(request, admin, (state, tx) => {
+    var exception = error.found(state.exceptions.get(id))
+    if exception.status(tx.now) is not :pending {
+      fail error.conflict("Only a pending exception can be approved.", code: "not_pending")
+    }
+
+    exception.approved = Stamp { by: tx.user_id, at: tx.now }
+    state.exceptions.put(id, exception)
+    http.json_of(200, view(id, exception, tx.now))
+  })
+}
+
+fn cancel(caller: SignedIn<Text>, request: Request, id: Str) -> Response {
+  database.write(request, caller, (state, tx) => {
+    var exception = error.found(state.exceptions.get(id))
+    actor = access.actor(state, caller)
+    _ = actor.host(state, exception.host, :look_after)
+    if not exception.is_open(tx.now) {
+      fail error.conflict("That exception is already over.", code: "already_over")
+    }
+
+    exception.canceled = actor.stamp(tx.now)
+    state.exceptions.put(id, exception)
+    http.json_of(200, view(id, exception, tx.now))
+  })
+}
