@@ -1,59 +1,76 @@
 // One check-in: an agent's report goes in, and its corrections come out.
 import json { Json }
-import ./drift { Verdict }
+import ./drift { Observation, Verdict, Watch }
 import ./hosts { Host }
 import ./layers { Layer, Value }
 import ./merge
 import ./state { State }
 
-// A setting that's left out of `actual`, or is null, is one that the host doesn't have.
-pub data Report { actual: Map<Text, Value?> }
+// A setting that's left out of `actual`, or is null, is one that the host doesn't have. `applied`
+// has the ids of the corrections that the agent has made since it last had an answer.
+pub data Report { actual: Map<Text, Value?>, applied: Set<Text> = Set() }
 pub Report is Json
 
-pub data Correction { setting: Text, value: Value }
-pub type Reason = conflict | excepted
+pub data CheckIn { id: Text, host: Text, report: Report, at: Moment }
+
+pub data Correction { id: Text, setting: Text, value: Value }
+pub type Reason = conflict | excepted | contested
 pub data LeftAlone { setting: Text, reason: Reason }
 pub data Answer { corrections: List<Correction>, left_alone: List<LeftAlone> }
 pub Answer is Json
 
-data Finding { setting: Text, verdict: Verdict }
+// What a check-in makes of one setting, and what to remember about it afterward.
+data Finding { setting: Text, verdict: Verdict, watch: Watch }
 
-pub fn run(edit state: State, name: Str, host: Host, report: Report, now: Moment) -> Answer {
-  stack = state.stack_for(name, host)
-  findings =
-    merge.settings_in(stack).map(setting => assess(state, name, stack, setting, report, now))
-  state.last_check_ins.put(name, now)
+pub fn run(edit state: State, host: Host, check_in: CheckIn) -> Answer {
+  stack = state.stack_for(check_in.host, host)
+  findings = settings_to_assess(state, stack, check_in.host)
+    .map(setting => assess(state, stack, check_in, setting))
+  record(edit state, check_in, findings)
   Answer {
     corrections: findings.filter_map(correction_for),
     left_alone: findings.filter_map(left_alone),
   }
 }
 
-fn assess(
-  state: State,
-  host: Str,
-  stack: [Layer],
-  setting: Str,
-  report: Report,
-  now: Moment,
-) -> Finding {
-  resolution = merge.resolve(merge.contributions_to(stack, setting))
-  actual = report.actual.get(setting) else none
-  Finding {
-    setting,
-    verdict: drift.judge(resolution, actual, state.is_excepted(host, setting, now)),
+// This includes the settings that have left the layers, so that what's kept about them is closed.
+fn settings_to_assess(state: State, stack: [Layer], host: Str) -> List<Text> {
+  var names = Set.of(merge.settings_in(stack))
+  for (_, setting) in state.watches.all().under(host).keys() { names.add(setting) }
+  names.keys()
+}
+
+fn assess(state: State, stack: [Layer], check_in: CheckIn, setting: Str) -> Finding {
+  var watch = state.watches.get((check_in.host, setting)) else Watch {}
+  seen = Observation {
+    resolution: merge.resolve(merge.contributions_to(stack, setting)),
+    actual: check_in.report.actual.get(setting) else none,
+    is_excepted: state.is_excepted(check_in.host, setting, check_in.at),
+    is_applied: watch.correction is some(issued) and check_in.report.applied.has(issued.id),
+    at: check_in.at,
+  }
+
+  verdict = watch.observe(seen, "{check_in.id}:{setting}")
+  Finding { setting, verdict, watch }
+}
+
+fn record(edit state: State, check_in: CheckIn, findings: [Finding]) {
+  state.last_check_ins.put(check_in.host, check_in.at)
+  for finding in findings {
+    state.save_watch(check_in.host, finding.setting, finding.watch)
   }
 }
 
 fn correction_for(finding: Finding) -> Correction? {
-  :correct(value) = finding.verdict else return none
-  Correction { setting: finding.setting, value }
+  :correct(issued) = finding.verdict else return none
+  Correction { id: issued.id, setting: finding.setting, value: issued.value }
 }
 
 fn left_alone(finding: Finding) -> LeftAlone? {
   reason: Reason = match finding.verdict {
     :conflict => :conflict
     :excepted => :excepted
+    :contested => :contested
     :unmanaged | :in_sync | :correct(_) => return none
   }
 

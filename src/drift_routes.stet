@@ -3,7 +3,7 @@ import server/http { Request, Response, SignedIn }
 import server/rules
 import server/verbs { Verbs }
 import ./access
-import ./check_in { Report }
+import ./check_in { CheckIn, Report }
 import ./layers { Name }
 import ./state { database }
 
@@ -18,6 +18,8 @@ fn take_report(caller: SignedIn<Text>, request: Request, name: Name, report: Rep
   // A stored response could repeat a correction that should no longer be made.
   database.write(request, rules.caller(caller).ignore_idempotency_key(), (state, tx) => {
     host = access.actor(state, caller).host(state, name, :check_in)
-    http.json_of(200, check_in.run(edit state, name, host, report, tx.now))
+    answer =
+      check_in.run(edit state, host, CheckIn { id: tx.new_id(), host: name, report, at: tx.now })
+    http.json_of(200, answer)
   })
 }

@@ -106,6 +106,7 @@ fn approve(admin: Staff<Text>, request: Request, id: Str) -> Response {
 
     exception.approved = Stamp { by: tx.user_id, at: tx.now }
     state.exceptions.put(id, exception)
+    state.forget_correction(exception.host, exception.setting)
     http.json_of(200, view(id, exception, tx.now))
   })
 }

@@ -155,8 +155,9 @@ fn web1_with(entries: Str) -> TestClient {
   agent_of("web1")
 }
 
-fn report(agent: TestClient, actual: Str) -> Reply {
-  agent.post("/hosts/{agent.name}/check-ins", "\{\"actual\":{actual}}")
+fn report(agent: TestClient, actual: Str, applied: [Text] = []) -> Reply {
+  body = "\{\"actual\":{actual},\"applied\":{json.encode(copy applied)}}"
+  agent.post("/hosts/{agent.name}/check-ins", body)
 }
 
 // As in "port=22 swap:conflict", for one correction and one setting that's left alone.
@@ -273,6 +274,78 @@ test "an exception that's withdrawn as it's approved ends up canceled" {
 
     expect statuses[0] == 200 and statuses[1..].has(409)
     expect orders(report(agent, `{}`)) == "port=22"
+  })
+}
+
+// Contested values
+
+const port_22 = `{"port":{"set":22}}`
+
+// The port is corrected, is seen to be right, and changes back, this many times. Returns the last
+// answer.
+fn undo_port(agent: TestClient, times: Int) -> Text {
+  var answer = orders(report(agent, `{"port":80}`))
+  for _ in 0..times {
+    expect orders(report(agent, `{"port":22}`)) == ""
+    answer = orders(report(agent, `{"port":80}`))
+  }
+
+  answer
+}
+
+test "the third undone correction makes a value contested, and it stays so" {
+  with_server(() => {
+    agent = web1_with(port_22)
+    expect undo_port(agent, 2) == "port=22"
+    kill()
+    start([])
+    expect undo_port(agent, 1) == "port:contested"
+
+    // It outlasts a match, time, a spell outside the layers and a new desired value.
+    expect orders(report(agent, `{"port":22}`)) == ""
+    wait(40 * 24h)
+    _ = put_layer("company", `{}`)
+    expect orders(report(agent, `{"port":80}`)) == ""
+    _ = put_layer("company", `{"port":{"set":23},"swap":{"set":5}}`)
+    expect orders(report(agent, `{"port":80}`)) == "swap=5 port:contested"
+  })
+}
+
+test "a value that changes back before the next check-in is contested too" {
+  with_server(() => {
+    agent = web1_with(port_22)
+    var answer = report(agent, `{"port":80}`)
+    for _ in 0..3 {
+      expect orders(answer) == "port=22"
+      answer = report(agent, `{"port":80}`, [answer.text_at("corrections.0.id")])
+    }
+
+    expect orders(answer) == "port:contested"
+  })
+}
+
+test "copies of one report, sent at once, count as one reversal and get one correction" {
+  with_server(() => {
+    agent = web1_with(port_22)
+    first = report(agent, `{"port":80}`).text_at("corrections.0.id")
+    answers =
+      simulate(only: [], () => tasks.map_index(4, _ => report(agent, `{"port":80}`, [first])))
+    ids = Set.of(answers.map(answer => answer.text_at("corrections.0.id")))
+    expect ids.size == 1 and not ids.has(first)
+    expect undo_port(agent, 1) == "port=22"
+    expect undo_port(agent, 1) == "port:contested"
+  })
+}
+
+test "a change that's made under an exception isn't a reversal" {
+  with_server(() => {
+    agent = web1_with(port_22)
+    expect undo_port(agent, 2) == "port=22"
+    _ = report(agent, `{"port":22}`)
+    _ = grant_exception("port", 1h)
+    if each(true, false) { expect undo_port(agent, 3) == "port:excepted" }
+    wait(2h)
+    expect orders(report(agent, `{"port":80}`)) == "port=22"
   })
 }
 

@@ -3,6 +3,7 @@ import error
 import server/saved_state { Tx }
 import server/store
 import ./access { Key }
+import ./drift { Watch }
 import ./exceptions { Exception }
 import ./hosts { Host }
 import ./layers { Layer, LayerId }
@@ -13,6 +14,7 @@ pub type State {
   pub keys: store.Table<Text, Key, store.InMemory, KeyIndexes> = store.Table(),
   pub last_check_ins: store.Table<Text, Moment> = store.Table(),  // by host
   pub exceptions: store.Table<Text, Exception, store.InMemory, ExceptionIndexes> = store.Table(),
+  pub watches: store.Table<(Text, Text), Watch> = store.Table(),  // by host and setting
 }
 
 pub State is store.Tables
@@ -63,6 +65,22 @@ pub fn State.is_excepted(self, host: Str, setting: Str, now: Moment) -> Bool {
   rows.any(row => row.status(now) is :in_force)
 }
 
+// Most check-ins change nothing, and then this writes nothing. An empty watch has no row.
+pub fn State.save_watch(edit self, host: Str, setting: Str, watch: Watch) {
+  if watch == (@watches.get((host, setting)) else Watch {}) { return }
+  if watch == Watch {} {
+    @watches.remove((host, setting))
+  } else {
+    @watches.put((host, setting), watch)
+  }
+}
+
+// An exception may begin and end between two check-ins. What changes under it undoes nothing.
+pub fn State.forget_correction(edit self, host: Str, setting: Str) {
+  watch = @watches.get((host, setting)) else return
+  @save_watch(host, setting, Watch { ..watch, correction: none })
+}
+
 // An exception is never removed or reworded. All that can happen is its approval, by an
 // administrator, and its cancellation.
 fn is_next_step(earlier: Exception?, later: Exception?, by_admin: Bool) -> Bool {
@@ -87,7 +105,7 @@ pub State is saved_state.Stored {
 
   fn rules(before: State, after: State, edit tx: Tx) {
     // A new table won't compile until it's listed here.
-    State { layers: _, hosts: _, keys: _, last_check_ins: _, exceptions: _ } = after
+    State { layers: _, hosts: _, keys: _, last_check_ins: _, exceptions: _, watches: _ } = after
 
     by_admin = tx.role >= access.admin_role
     tx.guard_rule(
@@ -127,6 +145,13 @@ pub State is saved_state.Stored {
         before.exceptions,
         (_, was, new) => is_next_step(was, new, by_admin),
       ),
+    )
+
+    tx.guard_rule(
+      "no correction is saved for a setting while its exception is in force",
+      after.watches.all_changes(before.watches, ((host, setting), _, new) => {
+        new?.correction is none or not after.is_excepted(host, setting, tx.now)
+      }),
     )
   }
 }

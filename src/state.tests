@@ -113,3 +113,12 @@ test "an exception keeps its terms, and only an administrator approves it" {
     state => edit_exception(edit state, row => row.canceled = none),
   )
 }
+
+test "no correction is saved for a setting while its exception is in force" {
+  var before = one_host()
+  add_exception(edit before)
+  watch = Watch { correction: drift.Issued { id: "c", value: :number(22) } }
+  expect is_allowed(before, "agent", 0, state => state.save_watch("web1", "port", watch))
+  edit_exception(edit before, row => row.approved = stamp())
+  expect not is_allowed(before, "agent", 0, state => state.save_watch("web1", "port", watch))
+}
