@@ -35,7 +35,8 @@ pub fn actor(state: State, caller: SignedIn<Text>) -> Actor {
 
 pub fn Actor.stamp(self, now: Moment) -> Stamp { Stamp { by: @name, at: now } }
 
-// What can be done about one host. Looking after it means requesting or canceling its exceptions.
+// What can be done about one host. Looking after it means requesting or canceling its exceptions,
+// and releasing its contested settings.
 pub type Action = see | check_in | look_after
 
 // What an actor is to one host.

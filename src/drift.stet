@@ -1,6 +1,7 @@
 // What to do about one setting when a host reports its actual value, and how a value that keeps
 // changing back comes to be contested.
 import json { Json }
+import ./exceptions { Remark, Stamp }
 import ./layers { Value }
 import ./merge { Resolution }
 
@@ -19,6 +20,16 @@ pub data Watch {
   correction: Issued? = none,
   reversals: List<Reversal> = [],
   contested_at: Moment? = none,
+}
+
+// A contest that a person has looked into and released.
+pub data PastContest {
+  host: Text,
+  setting: Text,
+  contested_at: Moment,
+  reversals: List<Reversal>,
+  released: Stamp,
+  note: Remark,
 }
 
 pub data Observation {

@@ -10,6 +10,7 @@ import server/config
 import server/http
 import server/saved_state
 import ./access
+import ./contest_routes
 import ./drift_routes
 import ./exception_routes
 import ./host_routes
@@ -23,6 +24,7 @@ fn add_routes(edit router: http.Router<Text>) {
   key_routes.add_routes(edit router)
   drift_routes.add_routes(edit router)
   exception_routes.add_routes(edit router)
+  contest_routes.add_routes(edit router)
   router.health("/healthz", () => true)
 }
 

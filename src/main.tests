@@ -349,6 +349,37 @@ test "a change that's made under an exception isn't a reversal" {
   })
 }
 
+fn release(person: TestClient, setting: Str, host: Str = "web1") -> Reply {
+  body = json.object().put("host", host).put("setting", setting).put("note", "It was cron.")
+  person.post("/contests/release", body.finish())
+}
+
+test "a person sees the evidence and releases a contest, and the count starts again" {
+  with_server(() => {
+    (agent, owner) = (web1_with(port_22), owner_of("shop"))
+    _ = put_host("web")
+    _ = undo_port(agent, 2)
+    expect admin().get("/contests").int_at("contests.size") == 0
+    expect release(owner, "port").status() == 409
+
+    _ = undo_port(agent, 1)
+    open = owner.get("/contests?host=web1")
+    expect open.text_at("contests.0.setting") == "port"
+    expect open.int_at("contests.0.reversals.size") == 3
+    expect open.int_at("contests.0.reversals.2.found") == 80
+    expect owner.get("/contests?host=web").int_at("contests.size") == 0
+
+    expect release(owner, "port").status() == 200
+    expect admin().get("/contests").int_at("contests.size") == 0
+    past = admin().get("/contests/released")
+    expect past.text_at("contests.0.released.by") == "shop-owner"
+    expect past.text_at("contests.0.note") == "It was cron."
+    expect owner.get("/contests/released?host=web").int_at("contests.size") == 0
+    expect undo_port(agent, 2) == "port=22"
+    expect undo_port(agent, 1) == "port:contested"
+  })
+}
+
 // Keys and access
 
 test "a key is shown once, and works until it's revoked" {
@@ -405,6 +436,11 @@ const access_table: List<(Text, Text, Text)> = [
   ("GET /exceptions/ID", "", "200 200 200 404 403 404"),
   ("POST /exceptions/ID/approve", "", "200 403 403 403 403 403"),
   ("POST /exceptions/ID/cancel", "", "200 403 409 404 403 404"),
+  ("GET /contests", "", "200 200 403 403 403 403"),
+  ("GET /contests?host=web1", "", "200 200 200 404 403 404"),
+  ("GET /contests/released", "", "200 200 403 403 403 403"),
+  ("GET /contests/released?host=web1", "", "200 200 200 404 403 404"),
+  ("POST /contests/release", `{"host":"web1","setting":"a","note":"b"}`, "409 403 409 404 403 404"),
   ("GET /keys", "", "200 403 403 403 403 403"),
   ("POST /keys", `{"holder":"eve","grant":"auditor"}`, "201 403 403 403 403 403"),
   ("DELETE /keys/none", "", "404 403 403 403 403 403"),

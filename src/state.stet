@@ -3,8 +3,8 @@ import error
 import server/saved_state { Tx }
 import server/store
 import ./access { Key }
-import ./drift { Watch }
-import ./exceptions { Exception }
+import ./drift { PastContest, Watch }
+import ./exceptions { Exception, Remark, Stamp }
 import ./hosts { Host }
 import ./layers { Layer, LayerId }
 
@@ -14,7 +14,8 @@ pub type State {
   pub keys: store.Table<Text, Key, store.InMemory, KeyIndexes> = store.Table(),
   pub last_check_ins: store.Table<Text, Moment> = store.Table(),  // by host
   pub exceptions: store.Table<Text, Exception, store.InMemory, ExceptionIndexes> = store.Table(),
-  pub watches: store.Table<(Text, Text), Watch> = store.Table(),  // by host and setting
+  pub watches: store.Table<(Text, Text), Watch, store.InMemory, WatchIndexes> = store.Table(),
+  pub past_contests: store.Table<Text, PastContest, store.InMemory, ContestIndexes> = store.Table(),
 }
 
 pub State is store.Tables
@@ -38,6 +39,20 @@ pub ExceptionIndexes is store.Indexes<Text, Exception> {
     @host.add(exception.host)
     @setting.add((exception.host, exception.setting))
   }
+}
+
+pub data WatchIndexes { contested: store.Index<(Text, Text)> }
+
+pub WatchIndexes is store.Indexes<(Text, Text), Watch> {
+  fn add_keys(edit self, host_and_setting: (Text, Text), watch: Watch) {
+    if watch.contested_at is not none { @contested.add(host_and_setting) }
+  }
+}
+
+pub data ContestIndexes { host: store.Index<Text> }
+
+pub ContestIndexes is store.Indexes<Text, PastContest> {
+  fn add_keys(edit self, _id: Text, past: PastContest) { @host.add(past.host) }
 }
 
 pub const database = saved_state.Database<State>.new()
@@ -81,6 +96,31 @@ pub fn State.forget_correction(edit self, host: Str, setting: Str) {
   @save_watch(host, setting, Watch { ..watch, correction: none })
 }
 
+// Ends a contest, and returns its record, or none if the setting isn't contested. The count of
+// reversals starts again.
+pub fn State.release(
+  edit self,
+  id: Str,
+  host: Str,
+  setting: Str,
+  released: Stamp,
+  note: Remark,
+) -> PastContest? {
+  watch = try @watches.get((host, setting))
+  past = PastContest {
+    host,
+    setting,
+    contested_at: try watch.contested_at,
+    reversals: watch.reversals,
+    released,
+    note,
+  }
+
+  @watches.remove((host, setting))
+  @past_contests.insert(id, past)
+  past
+}
+
 // An exception is never removed or reworded. All that can happen is its approval, by an
 // administrator, and its cancellation.
 fn is_next_step(earlier: Exception?, later: Exception?, by_admin: Bool) -> Bool {
@@ -105,7 +145,15 @@ pub State is saved_state.Stored {
 
   fn rules(before: State, after: State, edit tx: Tx) {
     // A new table won't compile until it's listed here.
-    State { layers: _, hosts: _, keys: _, last_check_ins: _, exceptions: _, watches: _ } = after
+    State {
+      layers: _,
+      hosts: _,
+      keys: _,
+      last_check_ins: _,
+      exceptions: _,
+      watches: _,
+      past_contests: _,
+    } = after
 
     by_admin = tx.role >= access.admin_role
     tx.guard_rule(
@@ -152,6 +200,20 @@ pub State is saved_state.Stored {
       after.watches.all_changes(before.watches, ((host, setting), _, new) => {
         new?.correction is none or not after.is_excepted(host, setting, tx.now)
       }),
+    )
+
+    tx.guard_rule(
+      "only a person who looks after the host ends a contest",
+      after.watches.all_changes(before.watches, ((host, _), was, new) => {
+        was?.contested_at is none
+          or new?.contested_at == was?.contested_at
+          or may(before, tx, host, :look_after)
+      }),
+    )
+
+    tx.guard_rule(
+      "a past contest is never changed",
+      after.past_contests.all_old_rows(before.past_contests, _ => false),
     )
   }
 }

@@ -122,3 +122,17 @@ test "no correction is saved for a setting while its exception is in force" {
   edit_exception(edit before, row => row.approved = stamp())
   expect not is_allowed(before, "agent", 0, state => state.save_watch("web1", "port", watch))
 }
+
+fn release_port(edit state: State) {
+  expect state.release("c", "web1", "port", stamp(), "It was cron.") is not none
+}
+
+test "only a person who looks after the host ends a contest, and its record stays" {
+  var before = one_host()
+  before.save_watch("web1", "port", Watch { contested_at: Moment.epoch() })
+  expect is_allowed(before, "owner", 0, release_port)
+  expect not is_allowed(before, "agent", 0, release_port)
+
+  release_port(edit before)
+  expect not is_allowed(before, "ada", 1, state => state.past_contests.remove("c"))
+}

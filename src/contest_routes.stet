@@ -1,0 +1,80 @@
+// Listing contested values, and releasing one that a person has looked into.
+import error
+import json { Json }
+import server/http { Request, Response, SignedIn }
+import server/verbs { Verbs }
+import ./access
+import ./drift { PastContest, Reversal, Watch }
+import ./exceptions { Remark, Stamp }
+import ./layers { Name, SettingName }
+import ./paging { OfHost }
+import ./state { database }
+
+pub fn add_routes(edit router: http.Router<Text>) {
+  router.read("GET /contests", list_open)
+  router.read("GET /contests/released", list_released)
+  router.write("POST /contests/release", release)
+}
+
+data ContestView is Json {
+  host: Text,
+  setting: Text,
+  contested_at: Moment,
+  reversals: List<Reversal>,
+  released: Stamp? = none,
+  note: Text? = none,
+}
+
+data ContestPage is Json { contests: List<ContestView>, next: Text? }
+
+fn open_view(key: (Text, Text), watch: Watch) -> ContestView? {
+  ContestView {
+    host: key.0,
+    setting: key.1,
+    contested_at: try watch.contested_at,
+    reversals: watch.reversals,
+  }
+}
+
+fn past_view(past: PastContest) -> ContestView {
+  PastContest { host, setting, contested_at, reversals, released, note } = past
+  ContestView { host, setting, contested_at, reversals, released, note }
+}
+
+fn list_open(caller: SignedIn<Text>, request: Request, wanted: OfHost) -> ContestPage {
+  database.read(request, state => {
+    access.actor(state, caller).check_sees_records(state, wanted.host)
+    var rows = state.watches.all_by(it => it.contested)
+    if wanted.host is some(host) { rows = rows.under(host) }
+    page = rows.page(wanted.from, wanted.limit, open_view)
+    ContestPage { contests: page.items, next: page.next }
+  })
+}
+
+fn list_released(caller: SignedIn<Text>, request: Request, wanted: OfHost) -> ContestPage {
+  database.read(request, state => {
+    access.actor(state, caller).check_sees_records(state, wanted.host)
+    page = if wanted.host is some(host) {
+      rows = state.past_contests.all_with_key(it => it.host, host).reversed()
+      rows.page(wanted.from, wanted.limit, (_, past) => past_view(past))
+    } else {
+      rows = state.past_contests.all().reversed()
+      rows.page(wanted.from, wanted.limit, (_, past) => past_view(past))
+    }
+
+    ContestPage { contests: page.items, next: page.next }
+  })
+}
+
+data Release is Json { host: Name, setting: SettingName, note: Remark }
+
+fn release(caller: SignedIn<Text>, request: Request, given: Release) -> Response {
+  database.write(request, caller, (state, tx) => {
+    actor = access.actor(state, caller)
+    _ = actor.host(state, given.host, :look_after)
+    past = state.release(tx.new_id(), given.host, given.setting, actor.stamp(tx.now), given.note)
+      else fail error.conflict("That setting isn't contested.", code: "not_contested")
+
+    http.json_of(200, past_view(past))
+  })
+}
