@@ -1,5 +1,6 @@
 // One check-in: an agent's report goes in, and its corrections come out.
 import json { Json }
+import ./differences { Progress }
 import ./drift { Observation, Verdict, Watch }
 import ./hosts { Host }
 import ./layers { Layer, Value }
@@ -20,7 +21,7 @@ pub data Answer { corrections: List<Correction>, left_alone: List<LeftAlone> }
 pub Answer is Json
 
 // What a check-in makes of one setting, and what to remember about it afterward.
-data Finding { setting: Text, verdict: Verdict, watch: Watch }
+data Finding { setting: Text, verdict: Verdict, watch: Watch, progress: Progress }
 
 pub fn run(edit state: State, host: Host, check_in: CheckIn) -> Answer {
   stack = state.stack_for(check_in.host, host)
@@ -37,6 +38,7 @@ pub fn run(edit state: State, host: Host, check_in: CheckIn) -> Answer {
 fn settings_to_assess(state: State, stack: [Layer], host: Str) -> List<Text> {
   var names = Set.of(merge.settings_in(stack))
   for (_, setting) in state.watches.all().under(host).keys() { names.add(setting) }
+  for (_, setting) in state.differences.all().under(host).keys() { names.add(setting) }
   names.keys()
 }
 
@@ -50,14 +52,21 @@ fn assess(state: State, stack: [Layer], check_in: CheckIn, setting: Str) -> Find
     at: check_in.at,
   }
 
-  verdict = watch.observe(seen, "{check_in.id}:{setting}")
-  Finding { setting, verdict, watch }
+  new_id = "{check_in.id}:{setting}"
+  verdict = watch.observe(seen, new_id)
+  progress =
+    differences.advance(state.differences.get((check_in.host, setting)), seen, verdict, new_id)
+  Finding { setting, verdict, watch, progress }
 }
 
 fn record(edit state: State, check_in: CheckIn, findings: [Finding]) {
   state.last_check_ins.put(check_in.host, check_in.at)
   for finding in findings {
     state.save_watch(check_in.host, finding.setting, finding.watch)
+    match finding.progress {
+      :lasts(difference) => state.differences.put((check_in.host, finding.setting), difference)
+      :over(ending) => state.end_difference(check_in.host, finding.setting, ending, check_in.at)
+    }
   }
 }
 

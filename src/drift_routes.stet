@@ -1,13 +1,19 @@
-// Agents' check-ins.
+// Agents' check-ins, and the differences that they show.
+import json { Json }
 import server/http { Request, Response, SignedIn }
 import server/rules
 import server/verbs { Verbs }
 import ./access
 import ./check_in { CheckIn, Report }
+import ./differences { Difference, Ending, PastDifference, Sighting }
 import ./layers { Name }
+import ./paging { OfHost }
 import ./state { database }
 
 pub fn add_routes(edit router: http.Router<Text>) {
+  router.read("GET /differences", list_open)
+  router.read("GET /differences/ended", list_ended)
+
   // This has room for a report on the largest layers that one host can have.
   router.with(http.Options { max_body: 8 << 20, cpu: 2s }, group => {
     group.write("POST /hosts/:name/check-ins", take_report)
@@ -21,5 +27,58 @@ fn take_report(caller: SignedIn<Text>, request: Request, name: Name, report: Rep
     answer =
       check_in.run(edit state, host, CheckIn { id: tx.new_id(), host: name, report, at: tx.now })
     http.json_of(200, answer)
+  })
+}
+
+data DifferenceView is Json {
+  id: Text,
+  host: Text,
+  setting: Text,
+  seconds: Int,
+  first: Sighting,
+  last: Sighting,
+  was_excepted: Bool,
+  was_contested: Bool,
+  ending: Ending? = none,
+  ended_at: Moment? = none,
+}
+
+data DifferencePage is Json { differences: List<DifferenceView>, next: Text? }
+
+fn view(host: Str, setting: Str, difference: Difference, end: Moment) -> DifferenceView {
+  Difference { id, first, last, was_excepted, was_contested } = difference
+  seconds = difference.seconds_until(end)
+  DifferenceView { id, host, setting, seconds, first, last, was_excepted, was_contested }
+}
+
+fn ended_view(past: PastDifference) -> DifferenceView {
+  lasted = view(past.host, past.setting, past.difference, past.ended_at)
+  DifferenceView { ..lasted, ending: past.ending, ended_at: past.ended_at }
+}
+
+fn list_open(caller: SignedIn<Text>, request: Request, wanted: OfHost) -> DifferencePage {
+  now = Clock.now()
+  database.read(request, state => {
+    access.actor(state, caller).check_sees_records(state, wanted.host)
+    var rows = state.differences.all()
+    if wanted.host is some(host) { rows = rows.under(host) }
+    page = rows.page(wanted.from, wanted.limit, (key, open) => view(key.0, key.1, open, now))
+    DifferencePage { differences: page.items, next: page.next }
+  })
+}
+
+// Those that began last come first.
+fn list_ended(caller: SignedIn<Text>, request: Request, wanted: OfHost) -> DifferencePage {
+  database.read(request, state => {
+    access.actor(state, caller).check_sees_records(state, wanted.host)
+    page = if wanted.host is some(host) {
+      rows = state.past_differences.all_with_key(it => it.host, host).reversed()
+      rows.page(wanted.from, wanted.limit, (_, past) => ended_view(past))
+    } else {
+      rows = state.past_differences.all().reversed()
+      rows.page(wanted.from, wanted.limit, (_, past) => ended_view(past))
+    }
+
+    DifferencePage { differences: page.items, next: page.next }
   })
 }

@@ -380,6 +380,67 @@ test "a person sees the evidence and releases a contest, and the count starts ag
   })
 }
 
+// Differences
+
+test "an auditor sees how long a difference has lasted, through an exception and a new value" {
+  with_server(() => {
+    (agent, ida) = (web1_with(port_22), auditor())
+    _ = report(agent, `{"port":80}`)
+    _ = grant_exception("port", 90m)
+    wait(1h)
+    _ = report(agent, `{"port":81}`)
+    _ = put_layer("company", `{"port":{"set":23}}`)
+    wait(1h)
+    _ = report(agent, `{}`)
+    wait(10m)
+
+    open = ida.get("/differences")
+    expect open.int_at("differences.size") == 1 and open.int_at("differences.0.seconds") == 7800
+    expect open.int_at("differences.0.first.desired") == 22
+    expect open.int_at("differences.0.first.actual") == 80
+    expect open.int_at("differences.0.last.desired") == 23
+    expect open.json_at("differences.0.last.actual") == "null"
+    expect ida.get("/differences?host=web").int_at("differences.size") == 0
+
+    _ = report(agent, `{"port":23}`)
+    kill()
+    start([])
+    wait(5h)
+    expect ida.get("/differences").int_at("differences.size") == 0
+    ended = ida.get("/differences/ended?host=web1")
+    expect ended.text_at("differences.0.id") == open.text_at("differences.0.id")
+    expect ended.int_at("differences.0.seconds") == 7800
+    expect ended.text_at("differences.0.ending") == "matched"
+    expect ended.json_at("differences.0.was_excepted") == "true"
+    expect ended.json_at("differences.0.was_contested") == "false"
+    expect ida.get("/differences/ended?host=web").int_at("differences.size") == 0
+  })
+}
+
+test "a difference ends when its setting no longer has a desired value" {
+  with_server(() => {
+    agent = web1_with(port_22)
+    _ = grant_exception("port", 1h)
+    _ = report(agent, `{"port":80}`)
+    (entries, ending) = each((`{}`, "unmanaged"), (`{"port":{"set":1}}`, "conflict"))
+    _ = put_layer("company", entries)
+    if ending == "conflict" { _ = put_layer("site/oslo", `{"port":{"extend":[]}}`) }
+    _ = report(agent, `{"port":80}`)
+    expect admin().get("/differences").int_at("differences.size") == 0
+    expect admin().get("/differences/ended").text_at("differences.0.ending") == ending
+  })
+}
+
+test "each time that a value changes back is a difference of its own" {
+  with_server(() => {
+    _ = undo_port(web1_with(port_22), 3)
+    expect admin().get("/differences").json_at("differences.0.was_contested") == "true"
+    first = admin().get("/differences/ended?limit=2")
+    rest = admin().get("/differences/ended?limit=2&from={first.text_at("next")}")
+    expect first.int_at("differences.size") == 2 and rest.int_at("differences.size") == 1
+  })
+}
+
 // Keys and access
 
 test "a key is shown once, and works until it's revoked" {
@@ -441,6 +502,10 @@ const access_table: List<(Text, Text, Text)> = [
   ("GET /contests/released", "", "200 200 403 403 403 403"),
   ("GET /contests/released?host=web1", "", "200 200 200 404 403 404"),
   ("POST /contests/release", `{"host":"web1","setting":"a","note":"b"}`, "409 403 409 404 403 404"),
+  ("GET /differences", "", "200 200 403 403 403 403"),
+  ("GET /differences?host=web1", "", "200 200 200 404 403 404"),
+  ("GET /differences/ended", "", "200 200 403 403 403 403"),
+  ("GET /differences/ended?host=web1", "", "200 200 200 404 403 404"),
   ("GET /keys", "", "200 403 403 403 403 403"),
   ("POST /keys", `{"holder":"eve","grant":"auditor"}`, "201 403 403 403 403 403"),
   ("DELETE /keys/none", "", "404 403 403 403 403 403"),

@@ -3,6 +3,7 @@ import error
 import server/saved_state { Tx }
 import server/store
 import ./access { Key }
+import ./differences { Difference, Ending, PastDifference }
 import ./drift { PastContest, Watch }
 import ./exceptions { Exception, Remark, Stamp }
 import ./hosts { Host }
@@ -16,6 +17,9 @@ pub type State {
   pub exceptions: store.Table<Text, Exception, store.InMemory, ExceptionIndexes> = store.Table(),
   pub watches: store.Table<(Text, Text), Watch, store.InMemory, WatchIndexes> = store.Table(),
   pub past_contests: store.Table<Text, PastContest, store.InMemory, ContestIndexes> = store.Table(),
+  pub differences: store.Table<(Text, Text), Difference> = store.Table(),  // by host and setting
+  pub past_differences: store.Table<Text, PastDifference, store.OnDisk, PastIndexes> =
+    store.Table(),
 }
 
 pub State is store.Tables
@@ -53,6 +57,12 @@ pub data ContestIndexes { host: store.Index<Text> }
 
 pub ContestIndexes is store.Indexes<Text, PastContest> {
   fn add_keys(edit self, _id: Text, past: PastContest) { @host.add(past.host) }
+}
+
+pub data PastIndexes { host: store.Index<Text> }
+
+pub PastIndexes is store.Indexes<Text, PastDifference> {
+  fn add_keys(edit self, _id: Text, past: PastDifference) { @host.add(past.host) }
 }
 
 pub const database = saved_state.Database<State>.new()
@@ -121,6 +131,14 @@ pub fn State.release(
   past
 }
 
+// Moves the setting's open difference, if it has one, into the history.
+pub fn State.end_difference(edit self, host: Str, setting: Str, ending: Ending, now: Moment) {
+  difference = @differences.get((host, setting)) else return
+  @differences.remove((host, setting))
+  past = PastDifference { host, setting, difference, ending, ended_at: difference.reach(now) }
+  @past_differences.insert(difference.id, past)
+}
+
 // An exception is never removed or reworded. All that can happen is its approval, by an
 // administrator, and its cancellation.
 fn is_next_step(earlier: Exception?, later: Exception?, by_admin: Bool) -> Bool {
@@ -153,6 +171,8 @@ pub State is saved_state.Stored {
       exceptions: _,
       watches: _,
       past_contests: _,
+      differences: _,
+      past_differences: _,
     } = after
 
     by_admin = tx.role >= access.admin_role
@@ -214,6 +234,20 @@ pub State is saved_state.Stored {
     tx.guard_rule(
       "a past contest is never changed",
       after.past_contests.all_old_rows(before.past_contests, _ => false),
+    )
+
+    tx.guard_rule(
+      "a difference keeps its beginning, and goes into the history when it ends",
+      after.differences.all_changes(before.differences, (_, earlier, later) => {
+        was = earlier else return true
+        if later is some(new) { return new.id == was.id and new.first == was.first }
+        after.past_differences.get(was.id)?.difference == some(was)
+      }),
+    )
+
+    tx.guard_rule(
+      "a past difference is never changed",
+      after.past_differences.all_old_rows(before.past_differences, _ => false),
     )
   }
 }

@@ -136,3 +136,23 @@ test "only a person who looks after the host ends a contest, and its record stay
   release_port(edit before)
   expect not is_allowed(before, "ada", 1, state => state.past_contests.remove("c"))
 }
+
+test "a difference can't be lost, restarted or rewritten" {
+  var before = one_host()
+  key: (Text, Text) = ("web1", "port")
+  sighting = differences.Sighting { at: Moment.epoch(), desired: some(:number(22)), actual: none }
+  before.differences.put(key, Difference { id: "d", first: sighting, last: sighting })
+  expect is_allowed(
+    before,
+    "agent",
+    0,
+    state => state.end_difference("web1", "port", :matched, Moment.epoch()),
+  )
+  expect not is_allowed(before, "ada", 1, state => state.differences.remove(key))
+  expect not is_allowed(before, "ada", 1, state => {
+    _ = state.differences.update(key, open => open.first.at += 1h)
+  })
+
+  before.end_difference("web1", "port", :matched, Moment.epoch())
+  expect not is_allowed(before, "ada", 1, state => state.past_differences.remove("d"))
+}
