@@ -16,7 +16,7 @@ pub data Difference {
 }
 
 // A setting that's in conflict or unmanaged has no desired value to differ from.
-pub type Ending = matched | conflict | unmanaged
+pub type Ending = matched | conflict | unmanaged | host_retired
 
 pub data PastDifference {
   host: Text,

@@ -1,4 +1,5 @@
-// Registering hosts, and explaining their settings.
+// Registering and retiring hosts, and explaining their settings.
+import error
 import json { Json }
 import server/http { Request, Response, SignedIn, Staff }
 import server/store
@@ -14,6 +15,7 @@ pub fn add_routes(edit router: http.Router<Text>) {
   router.read("GET /hosts", list)
   router.read("GET /hosts/:name", show)
   router.write("PUT /hosts/:name", put)
+  router.write("DELETE /hosts/:name", retire)
   router.read("GET /hosts/:name/settings", show_settings)
   router.read("GET /conflicts", list_conflicts)
 }
@@ -67,6 +69,14 @@ fn put(admin: Staff<Text>, request: Request, name: Name, new: NewHost) -> Respon
     status: u16 = if state.hosts.has(name) { 200 } else { 201 }
     state.hosts.put(name, host)
     http.json_of(status, view(state, name, host))
+  })
+}
+
+fn retire(admin: Staff<Text>, request: Request, name: Name) -> Response {
+  database.write(request, admin, (state, tx) => {
+    if not state.hosts.has(name) { fail error.not_found() }
+    state.retire(edit tx, name)
+    http.empty(204)
   })
 }
 

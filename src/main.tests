@@ -441,6 +441,47 @@ test "each time that a value changes back is a difference of its own" {
   })
 }
 
+// Retiring a host
+
+test "a retired host leaves its history, and a new one with its name starts afresh" {
+  with_server(() => {
+    old_agent = web1_with(`{"port":{"set":22}}`)
+    _ = put_host("web10")
+    neighbor = agent_of("web10")
+    for agent in [old_agent, neighbor] { _ = undo_port(agent, 3) }
+    _ = grant_exception("port", 5h)
+    pending = ask_exception(admin(), "port", 5h).text_at("id")
+    wait(1h)
+
+    expect admin().delete("/hosts/web1").status() == 204
+    expect admin().get("/hosts/web1").status() == 404
+    ended = auditor().get("/differences/ended?host=web1")
+    expect ended.text_at("differences.0.ending") == "host_retired"
+    expect ended.int_at("differences.0.seconds") == 3600
+    expect admin().get("/contests/released?host=web1").int_at("contests.size") == 1
+
+    expect put_host("web1").status() == 201
+    expect not admin().get("/hosts/web1").contains("last_check_in")
+    expect report(old_agent, `{}`).status() == 401
+    expect approve(pending).status() == 409
+    expect undo_port(agent_of("web1"), 2) == "port=22"
+    expect orders(report(neighbor, `{}`)) == "port:contested"
+  })
+}
+
+test "a check-in that races with its host's retirement leaves nothing open" {
+  with_server(() => {
+    agent = web1_with(port_22)
+    statuses = simulate(only: [], () => tasks.map_index(2, at => {
+      if at == 0 { admin().delete("/hosts/web1").status() } else { report(agent, `{}`).status() }
+    }))
+
+    recorded = admin().get("/differences/ended").int_at("differences.size")
+    expect statuses[0] == 204 and (statuses[1], recorded) is (200, 1) | (401, 0)
+    expect admin().get("/differences").int_at("differences.size") == 0
+  })
+}
+
 // Keys and access
 
 test "a key is shown once, and works until it's revoked" {
@@ -506,6 +547,7 @@ const access_table: List<(Text, Text, Text)> = [
   ("GET /differences?host=web1", "", "200 200 200 404 403 404"),
   ("GET /differences/ended", "", "200 200 403 403 403 403"),
   ("GET /differences/ended?host=web1", "", "200 200 200 404 403 404"),
+  ("DELETE /hosts/none", "", "404 403 403 403 403 403"),
   ("GET /keys", "", "200 403 403 403 403 403"),
   ("POST /keys", `{"holder":"eve","grant":"auditor"}`, "201 403 403 403 403 403"),
   ("DELETE /keys/none", "", "404 403 403 403 403 403"),

@@ -30,10 +30,13 @@ pub HostIndexes is store.Indexes<Text, Host> {
   fn add_keys(edit self, _name: Text, host: Host) { @team.add(host.team) }
 }
 
-pub data KeyIndexes { hash: store.Index<Text> }
+pub data KeyIndexes { hash: store.Index<Text>, agent_of: store.Index<Text> }
 
 pub KeyIndexes is store.Indexes<Text, Key> {
-  fn add_keys(edit self, _id: Text, key: Key) { @hash.add_unique(key.hash) }
+  fn add_keys(edit self, _id: Text, key: Key) {
+    @hash.add_unique(key.hash)
+    if key.grant is :agent(host) { @agent_of.add(host) }
+  }
 }
 
 pub data ExceptionIndexes { host: store.Index<Text>, setting: store.Index<(Text, Text)> }
@@ -139,6 +142,30 @@ pub fn State.end_difference(edit self, host: Str, setting: Str, ending: Ending, 
   @past_differences.insert(difference.id, past)
 }
 
+// Closes all that's open for the host, so that another machine which takes its name inherits no
+// key, exception or contest. Its history and its layer are kept.
+pub fn State.retire(edit self, edit tx: Tx, host: Str) {
+  stamp = Stamp { by: tx.user_id, at: tx.now }
+  for id in @keys.all_with_key(it => it.agent_of, host).keys() { @keys.remove(id) }
+  for (id, exception) in @exceptions.all_with_key(it => it.host, host).to_list() {
+    if exception.is_open(tx.now) {
+      @exceptions.put(id, Exception { ..exception, canceled: stamp })
+    }
+  }
+
+  for (_, setting) in @watches.all().under(host).keys() {
+    _ = @release(tx.new_id(), host, setting, stamp, "The host was retired.")
+    @watches.remove((host, setting))
+  }
+
+  for (_, setting) in @differences.all().under(host).keys() {
+    @end_difference(host, setting, :host_retired, tx.now)
+  }
+
+  @last_check_ins.remove(host)
+  @hosts.remove(host)
+}
+
 // An exception is never removed or reworded. All that can happen is its approval, by an
 // administrator, and its cancellation.
 fn is_next_step(earlier: Exception?, later: Exception?, by_admin: Bool) -> Bool {
@@ -193,10 +220,11 @@ pub State is saved_state.Stored {
 
     tx.guard_rule(
       "only its own agent checks in for a host",
-      after.last_check_ins.all_changes(
-        before.last_check_ins,
-        (host, _, _) => may(before, tx, host, :check_in),
-      ),
+      after.last_check_ins.all_changes(before.last_check_ins, (host, _, new) => if new is none {
+        by_admin
+      } else {
+        may(before, tx, host, :check_in)
+      }),
     )
 
     tx.guard_rule(
