@@ -11,27 +11,37 @@ pub type Effect = supplied | overridden | conflicting | unused
 pub data Step { layer: Text, entry: Entry, effect: Effect, written_by: Text, written_at: Moment }
 
 // It has either a `value` or a `conflict`. `trace` goes from the lowest rank to the highest.
-pub data Explanation { setting: Text, value: Value?, conflict: ConflictReason?, trace: List<Step> }
-pub Explanation is Json
-
-pub fn all_settings(state: State, name: Str, host: Host) -> List<Explanation> {
-  stack = state.stack_for(name, host)
-  merge.settings_in(stack).map(setting => explanation(stack, setting))
+pub data Explanation {
+  setting: Text,
+  value: Value?,
+  conflict: ConflictReason?,
+  is_excepted: Bool,
+  contested_at: Moment?,
+  trace: List<Step>,
 }
 
-pub fn conflicts(state: State, name: Str, host: Host) -> List<Explanation> {
+pub Explanation is Json
+
+pub fn all_settings(state: State, name: Str, host: Host, now: Moment) -> List<Explanation> {
+  stack = state.stack_for(name, host)
+  merge.settings_in(stack).map(setting => explanation(state, name, stack, setting, now))
+}
+
+pub fn conflicts(state: State, name: Str, host: Host, now: Moment) -> List<Explanation> {
   stack = state.stack_for(name, host)
   merge.settings_in(stack)
     .filter(setting => merge.resolve(merge.contributions_to(stack, setting)) is :conflict(_))
-    .map(setting => explanation(stack, setting))
+    .map(setting => explanation(state, name, stack, setting, now))
 }
 
-fn explanation(stack: [Layer], setting: Str) -> Explanation {
+fn explanation(state: State, host: Str, stack: [Layer], setting: Str, now: Moment) -> Explanation {
   resolution = merge.resolve(merge.contributions_to(stack, setting))
   Explanation {
     setting,
     value: if resolution is :desired(desired) { desired.value } else { none },
     conflict: if resolution is :conflict(conflict) { conflict.reason } else { none },
+    is_excepted: state.is_excepted(host, setting, now),
+    contested_at: state.watches.get((host, setting))?.contested_at,
     trace: stack.filter_map(layer => Step {
       layer: layer.id.label(),
       entry: try layer.entries.get(setting),

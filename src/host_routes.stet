@@ -83,9 +83,10 @@ fn retire(admin: Staff<Text>, request: Request, name: Name) -> Response {
 data HostSettings is Json { host: Text, settings: List<Explanation> }
 
 fn show_settings(caller: SignedIn<Text>, request: Request, name: Name) -> HostSettings {
+  now = Clock.now()
   database.read(request, state => {
     host = access.actor(state, caller).host(state, name, :see)
-    HostSettings { host: name, settings: explain.all_settings(state, name, host) }
+    HostSettings { host: name, settings: explain.all_settings(state, name, host, now) }
   })
 }
 
@@ -94,9 +95,10 @@ data ConflictPage is Json { hosts: List<HostSettings>, next: Text? }
 // `limit` counts the hosts that are examined, so that one request never merges a whole fleet. A
 // page can therefore be empty and still have a `next`.
 fn list_conflicts(caller: SignedIn<Text>, request: Request, wanted: Wanted) -> ConflictPage {
+  now = Clock.now()
   database.read(request, state => {
     page = page_of_hosts(state, caller, wanted, (name, host) => {
-      HostSettings { host: name, settings: explain.conflicts(state, name, host) }
+      HostSettings { host: name, settings: explain.conflicts(state, name, host, now) }
     })
 
     ConflictPage { hosts: page.items.filter(item => not item.settings.is_empty()), next: page.next }

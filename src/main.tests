@@ -380,6 +380,17 @@ test "a person sees the evidence and releases a contest, and the count starts ag
   })
 }
 
+test "a host's settings show which are excepted or contested" {
+  with_server(() => {
+    _ = undo_port(web1_with(port_22), 3)
+    _ = put_layer("host/web1", `{"swap":{"set":5}}`)
+    _ = grant_exception("swap", 1h)
+    shown = admin().get("/hosts/web1/settings")
+    expect shown.json_at("settings.0").contains(`"is_excepted":false,"contested_at":"2027-`)
+    expect shown.json_at("settings.1").contains(`"is_excepted":true,"trace"`)
+  })
+}
+
 // Differences
 
 test "an auditor sees how long a difference has lasted, through an exception and a new value" {
