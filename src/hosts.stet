@@ -1,7 +1,8 @@
 // The machines, and which layers apply to each.
 import ./layers { LayerId, Name }
 
-pub type Roles = List<Name> where it.size <= 16, "can't have more than 16 roles"
+// With the limit on a layer's size, this keeps a check-in small enough for one change to the store.
+pub type Roles = List<Name> where it.size <= 10, "can't have more than 10 roles"
 
 pub data Host { site: Name, roles: Roles, team: Name }
 

@@ -1,0 +1,132 @@
+#!/usr/bin/env python3
+"""Runs the built server with the largest layers and reports that it accepts, and with a kill."""
+import json
+import os
+import subprocess
+import time
+import urllib.error
+import urllib.request
+from concurrent.futures import ThreadPoolExecutor
+
+ADMIN = "a-token-that-is-only-for-this-test"
+ROLES = [f"r{n}" for n in range(10)]
+LAYERS = ["company", "site/oslo", *(f"role/{role}" for role in ROLES), "host/big"]
+
+
+def call(method, path, body=None, token=ADMIN, status=200):
+    data = None if body is None else json.dumps(body, separators=(",", ":")).encode()
+    headers = {"authorization": f"Bearer {token}", "content-type": "application/json"}
+    request = urllib.request.Request(os.environ["URL"] + path, data, headers, method=method)
+    began = time.monotonic()
+    try:
+        response = urllib.request.urlopen(request, timeout=60)
+    except urllib.error.HTTPError as refusal:
+        response = refusal
+    text = response.read()
+    if time.monotonic() - began > 0.1:
+        print(f"{method} {path[:40]}: {time.monotonic() - began:.2f} s, {len(text)} bytes")
+    assert response.status == status, (method, path, response.status, text[:300])
+    return json.loads(text) if text else None
+
+
+def start():
+    environment = dict(os.environ, ADMIN_TOKENS=f"ada:{ADMIN}")
+    server = subprocess.Popen([os.environ["PROGRAM"]], env=environment, stdout=subprocess.PIPE)
+    assert server.stdout.readline(), "the server didn't start"
+    return server
+
+
+def every(path, field):
+    items, cursor = [], ""
+    while cursor is not None:
+        page = call("GET", f"{path}&limit=200&from={cursor}")
+        items += page[field]
+        cursor = page.get("next")
+    return items
+
+
+def add_host(name, roles):
+    call("PUT", f"/hosts/{name}", {"site": "oslo", "roles": roles, "team": "shop"}, status=201)
+    return call("POST", "/keys", {"holder": name, "grant": {"agent": name}}, status=201)["key"]
+
+
+def check_in(host, key, actual, corrections=()):
+    report = {"actual": actual, "applied": [correction["id"] for correction in corrections]}
+    return call("POST", f"/hosts/{host}/check-ins", report, key)
+
+
+def values(corrections):
+    return {correction["setting"]: correction["value"] for correction in corrections}
+
+
+def write_layers(entries_of, status=200):
+    for n, layer in enumerate(LAYERS):
+        call("PUT", f"/layers/{layer}", {"settings": entries_of(n)}, status=status)
+
+
+def most_settings(key):
+    # Replacing every setting at once ends as many differences as it opens.
+    for padding, status in [("w", 201), ("x", 200)]:
+        write_layers(lambda n: {f"{n}.{i}".ljust(110, padding): {"set": i} for i in range(1000)}, status)
+        corrections = check_in("big", key, {})["corrections"]
+        assert len(corrections) == 13_000
+    assert len(call("GET", "/hosts/big/settings")["settings"]) == 13_000
+    assert check_in("big", key, values(corrections), corrections)["corrections"] == []
+    for _ in range(3):
+        answer = check_in("big", key, {}, corrections)
+        corrections = answer["corrections"]
+    assert len(answer["left_alone"]) == 13_000
+    assert len(every("/contests?host=big", "contests")) == 13_000
+    call("DELETE", "/hosts/big", status=204)
+
+
+def longest_list(key):
+    write_layers(lambda n: {"list": {"extend": [f"{n * 16_000 + i:x}" for i in range(16_000)]}})
+    corrections = check_in("big", key, {"list": "x" * 8_000_000})["corrections"]
+    assert len(corrections[0]["value"]) == 208_000
+    assert check_in("big", key, values(corrections))["corrections"] == []
+    assert len(call("GET", "/hosts/big/settings")["settings"][0]["trace"]) == 13
+
+
+def most_conflicts():
+    write_layers(lambda n: {f"s{i}": {"set": n} for i in range(1000)})
+    assert len(call("GET", "/conflicts")["hosts"][0]["settings"]) == 1000
+
+
+def over_the_limits():
+    call("PUT", "/layers/company", {"settings": {f"s{i}": {"set": 1} for i in range(1001)}}, status=400)
+    call("PUT", "/hosts/big", {"site": "a", "roles": ROLES + ["more"], "team": "a"}, status=400)
+
+
+def fleet():
+    write_layers(lambda n: {f"s{n}.{i}": {"set": i} for i in range(50)})
+
+    def converge(n):
+        key = add_host(f"h{n}", ROLES[:2])
+        corrections = check_in(f"h{n}", key, {})["corrections"]
+        assert len(corrections) == 200
+        assert check_in(f"h{n}", key, values(corrections), corrections)["corrections"] == []
+
+    with ThreadPoolExecutor(8) as pool:
+        list(pool.map(converge, range(200)))
+    assert every("/conflicts?", "hosts") == []
+
+
+server = start()
+try:
+    most_settings(add_host("big", ROLES))
+    agent_key = add_host("big", ROLES)
+    longest_list(agent_key)
+    most_conflicts()
+    over_the_limits()
+    fleet()
+
+    server.kill()
+    server.wait()
+    server = start()
+    assert len(every("/differences/ended?host=big", "differences")) == 3 * 13_000 + 1
+    assert len(every("/differences/ended?host=h199", "differences")) == 200
+    server.terminate()
+    assert server.wait(20) == 0
+finally:
+    server.kill()
