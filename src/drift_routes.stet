@@ -1,6 +1,7 @@
 // Agents' check-ins, and the differences that they show.
 import json { Json }
 import server/http { Request, Response, SignedIn }
+import server/rate
 import server/rules
 import server/verbs { Verbs }
 import ./access
@@ -20,7 +21,12 @@ pub fn add_routes(edit router: http.Router<Text>) {
   })
 }
 
+// Each check-in can add to the history, so this keeps a runaway agent from adding at full speed.
+const check_in_rate = rate.Rate { name: "check_ins", n: 1200, per: 1h, burst: 300 }
+
 fn take_report(caller: SignedIn<Text>, request: Request, name: Name, report: Report) -> Response {
+  rate.enforce(check_in_rate, caller.id)
+
   // A stored response could repeat a correction that should no longer be made.
   database.write(request, rules.caller(caller).ignore_idempotency_key(), (state, tx) => {
     host = access.actor(state, caller).host(state, name, :check_in)

@@ -196,6 +196,18 @@ test "a setting in conflict is left alone, and the others are still corrected" {
   })
 }
 
+test "a runaway agent is slowed down, and others aren't" {
+  with_server(() => {
+    agent = web1_with(`{}`)
+    _ = put_host("web2")
+    statuses = List.filled_by(310, _ => report(agent, `{}`).status())
+    expect statuses[..300].all(status => status == 200) and statuses.has(429)
+    expect report(agent_of("web2"), `{}`).status() == 200
+    wait(1m)
+    expect report(agent, `{}`).status() == 200
+  })
+}
+
 // Exceptions
 
 fn ask_exception(owner: TestClient, setting: Str, span: Duration, host: Str = "web1") -> Reply {
