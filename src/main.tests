@@ -1,6 +1,8 @@
 // These tests run the real server on a simulated network, disk and clock.
 import json
 import tasks
+import server/access_test { Customer }
+import server/request_search
 import server/scenarios { Reply, TestClient, anonymous, as_user, kill, start, wait }
 
 with scenarios
@@ -598,5 +600,68 @@ test "each route answers only those who may use it" {
       expect (route, statuses.join(" ")) == (route, expected)
       expect anonymous().call(method, path, body).status() == 401
     }
+  })
+}
+
+// A team with a host, and one of each kind of record. The next two tests find the routes
+// themselves.
+fn set_up_team(name: Str) -> Customer {
+  host = "{name}-host"
+  _ = put_layer("host/{host}", "\{\"port\":\{\"set\":22},\"motd\":\{\"set\":\"{name}\"}}")
+  _ = put_layer("company", `{}`)
+  _ = put_layer("role/{name}-a", `{"swap":{"set":1}}`)
+  _ = put_layer("role/{name}-b", `{"swap":{"set":2}}`)
+  _ = put_host(host, ["{name}-a", "{name}-b"], team: name)
+  (owner, agent) = (owner_of(name), agent_of(host))
+  spare = issue_key("{name}-spare", "\{\"owner\":\"{name}\"}")
+  for round in 0..2 {
+    for port in [80, 22, 80, 22, 80, 22, 80] { _ = report(agent, "\{\"port\":{port}}") }
+    if round == 0 { expect release(owner, "port", host).status() == 200 }
+  }
+
+  expect approve(ask_exception(owner, "motd", 24h, host).text_at("id")).status() == 200
+  _ = ask_exception(owner, "port", 24h, host)
+  Customer {
+    people: [owner, agent],
+    staff: [admin()],
+    staff_only: ["/layers/*", "/keys/*", "PUT DELETE /hosts/:name", "/exceptions/:id/approve"],
+    leavers: [(holder_of(spare), admin().new_request("DELETE", "/keys/{spare.text_at("id")}", ""))],
+  }
+}
+
+test "no route shows or changes another team's records" {
+  set_time_limit(5m)
+  access_test.run(with_server, set_up_team)
+}
+
+test "no sequence of requests breaks a rule or causes a panic" (seed: request_search.Seed) {
+  set_time_limit(5m)
+  request_search.run(with_server, seed, set_up_team)
+}
+
+// Failures
+
+// Each run has a different crash, power loss, full disk or failed sync.
+test "whatever fails, an approval that was confirmed holds, and a difference is recorded once" {
+  set_time_limit(2m)
+  with_server(() => {
+    agent = web1_with(`{"port":{"set":22},"swap":{"set":5}}`)
+    _ = report(agent, `{}`)
+    id = ask_exception(admin(), "port", 1000h).text_at("id")
+    replies = simulate(() => tasks.map_index(2, at => if at == 0 {
+      approve(id)
+    } else {
+      report(agent, `{"swap":5}`)
+    }))
+
+    is_in_force = admin().get("/exceptions/{id}").text_at("status") == "in_force"
+    if replies[0].end is :status(200) { expect is_in_force }
+    ended = admin().get("/differences/ended").int_at("differences.size")
+    if replies[1].end is :status(200) { expect ended == 1 }
+    expect ended + admin().get("/differences").int_at("differences.size") == 2
+
+    expect orders(report(agent, `{"swap":5}`))
+      == if is_in_force { "port:excepted" } else { "port=22" }
+    expect admin().get("/differences/ended").int_at("differences.size") == 1
   })
 }
