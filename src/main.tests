@@ -4,6 +4,7 @@ import tasks
 import server/access_test { Customer }
 import server/request_search
 import server/scenarios { Reply, TestClient, anonymous, as_user, kill, start, wait }
+import ./model { Model, Place, Saying }
 
 with scenarios
 
@@ -663,5 +664,92 @@ test "whatever fails, an approval that was confirmed holds, and a difference is 
     expect orders(report(agent, `{"swap":5}`))
       == if is_in_force { "port:excepted" } else { "port=22" }
     expect admin().get("/differences/ended").int_at("differences.size") == 1
+  })
+}
+
+// Against a model
+
+type Actual = right | absent | one | other_list
+
+type Action =
+  | write(Place, Saying)
+  | check_in(actual: Actual, says_applied: Bool)
+  | flap
+  | except(is_long: Bool)
+  | cancel_exceptions
+  | release
+  | pass(is_long: Bool)
+  | crash
+
+type Actions = List<Action> where it.size <= 30
+
+// Both get the same report, and have to give the same orders. `ids` are the last corrections.
+fn report_to_both(
+  agent: TestClient,
+  edit model: Model,
+  edit ids: List<Text>,
+  actual: Actual,
+  says_applied: Bool,
+) {
+  desired = model.desired()
+  value: Text = match actual {
+    :right if desired != "" and desired != "conflict" => desired
+    :right | :absent => "null"
+    :one => "1"
+    :other_list => `["b","a"]`
+  }
+
+  answer = report(agent, "\{\"s\":{value}}", if says_applied { ids } else { [] })
+  expect orders(answer) == model.report(value, says_applied)
+  if answer.int_at("corrections.size") > 0 { ids = [answer.text_at("corrections.0.id")] }
+}
+
+test "the server agrees with a plain model" (actions: Actions) {
+  set_time_limit(5m)
+  with_server(() => {
+    agent = web1_with(`{"s":{"set":1}}`)
+    var model = Model {}, ids = List<Text>(), granted = List<Text>()
+    for action in actions {
+      match action {
+        :write(place, saying) => {
+          entry = "\{\"s\":\{\"{saying.verb}\":{saying.value}}}"
+          _ = put_layer(place.label, if saying is :nothing { `{}` } else { entry })
+          model.sayings[Int(place)] = saying
+        }
+        :check_in(actual, says_applied) =>
+          report_to_both(agent, edit model, edit ids, actual, says_applied)
+        :flap => for actual in [Actual.absent, :right, :absent] {
+          report_to_both(agent, edit model, edit ids, actual, false)
+        }
+        :except(is_long) => {
+          hours = if is_long { 400 } else { 1 }
+          granted.push(grant_exception("s", 1h * hours))
+          model.except_for(hours)
+        }
+        :cancel_exceptions => {
+          for id in granted { _ = admin().post("/exceptions/{id}/cancel", "") }
+          model.excepted_until = 0
+        }
+        :release => expect release(admin(), "s").status() == if model.release() { 200 } else { 409 }
+        :pass(is_long) => {
+          hours = if is_long { 15 * 24 } else { 1 }
+          wait(1h * hours)
+          model.hour += hours
+        }
+        :crash => {
+          kill()
+          start([])
+        }
+      }
+    }
+
+    report_to_both(agent, edit model, edit ids, :right, false)
+    ended = admin().get("/differences/ended?limit=200")
+    hours = List.filled_by(
+      ended.int_at("differences.size"),
+      at => ended.int_at("differences.{at}.seconds") / 3600,
+    )
+    expect hours.reversed() == model.hours_lasted
+    expect (admin().get("/contests").int_at("contests.size") == 1) == model.is_contested
   })
 }
