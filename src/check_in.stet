@@ -23,7 +23,38 @@ pub Answer is Json
 // What a check-in makes of one setting, and what to remember about it afterward.
 data Finding { setting: Text, verdict: Verdict, watch: Watch, progress: Progress }
 
+// What has to be true of every correction that goes out. The setting has no exception in force, no
+// contest and no tie, the host differs, and the value comes from its layers.
+spec fn is_justified(
+  state: State,
+  said: [merge.Contribution],
+  check_in: CheckIn,
+  setting: Str,
+  value: Value,
+) -> Bool {
+  not state.has_exception(check_in.host, setting, check_in.at)
+    and state.watches.row((check_in.host, setting))?.contested_at is none
+    and not merge.has_tie(said)
+    and check_in.report.actual.get(setting) != some(some(value))
+}
+
 pub fn run(edit state: State, host: Host, check_in: CheckIn) -> Answer {
+  spec stack_before = (old state).stack_for(check_in.host, host)
+  claim every correction in result.corrections {
+    is_justified(
+      old state,
+      merge.contributions_to(stack_before, correction.setting),
+      check_in,
+      correction.setting,
+      correction.value,
+    )
+  }
+
+  claim every correction in result.corrections {
+    merge.resolve(merge.contributions_to(stack_before, correction.setting)) is :desired(desired)
+      and desired.value == correction.value
+  }
+
   stack = state.stack_for(check_in.host, host)
   findings = settings_to_assess(state, stack, check_in.host)
     .map(setting => assess(state, stack, check_in, setting))
@@ -43,6 +74,29 @@ fn settings_to_assess(state: State, stack: [Layer], host: Str) -> List<Text> {
 }
 
 fn assess(state: State, stack: [Layer], check_in: CheckIn, setting: Str) -> Finding {
+  claim result.setting == setting
+
+  // Nothing else stops a correction, but for a contest that begins with this check-in.
+  claim if result.watch.contested_at is none
+      and merge.resolve(merge.contributions_to(stack, setting)) is :desired(desired) {
+    (result.verdict is :correct(_)) == is_justified(
+      state,
+      merge.contributions_to(stack, setting),
+      check_in,
+      setting,
+      desired.value,
+    )
+  }
+
+  claim if result.verdict is :correct(issued) {
+    is_justified(state, merge.contributions_to(stack, setting), check_in, setting, issued.value)
+  }
+
+  claim if result.verdict is :correct(issued) {
+    merge.resolve(merge.contributions_to(stack, setting)) is :desired(desired)
+      and desired.value == issued.value
+  }
+
   var watch = state.watches.get((check_in.host, setting)) else Watch {}
   seen = Observation {
     resolution: merge.resolve(merge.contributions_to(stack, setting)),
@@ -51,6 +105,15 @@ fn assess(state: State, stack: [Layer], check_in: CheckIn, setting: Str) -> Find
     is_applied: watch.correction is some(issued) and check_in.report.applied.has(issued.id),
     at: check_in.at,
   }
+
+  prove if seen.resolution is :desired(desired) {
+    (seen.actual == some(desired.value))
+      == (check_in.report.actual.get(setting) == some(some(desired.value)))
+  }
+
+  prove seen.is_excepted == state.has_exception(check_in.host, setting, check_in.at)
+  prove (watch.contested_at is none)
+    == (state.watches.row((check_in.host, setting))?.contested_at is none)
 
   new_id = "{check_in.id}:{setting}"
   verdict = watch.observe(seen, new_id)

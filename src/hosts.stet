@@ -8,8 +8,17 @@ pub data Host { site: Name, roles: Roles, team: Name }
 
 // From the lowest rank to the highest. The order in which the roles were listed doesn't matter.
 pub fn Host.layer_ids(self, name: Str) -> List<LayerId> {
+  claim every id: LayerId {
+    result.has(id) == match id.rank {
+      :company => id.name == ""
+      :site => id.name == @site
+      :role => any role in @roles { role == id.name }
+      :host => id.name == name
+    }
+  }
+
   var ids: List<LayerId> = [layers.company(), LayerId { rank: :site, name: @site }]
-  for role in @roles.sorted() { ids.push_unique(LayerId { rank: :role, name: role }) }
+  ids.append(Set.of(@roles).keys().sorted().map(role => LayerId { rank: :role, name: role }))
   ids.push(LayerId { rank: :host, name })
   ids
 }

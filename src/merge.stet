@@ -21,6 +21,12 @@ pub fn settings_in(stack: [Layer]) -> List<Text> {
 }
 
 pub fn contributions_to(stack: [Layer], setting: Str) -> List<Contribution> {
+  claim every one: Contribution {
+    result.has(one) == any layer in stack {
+      layer.id == one.layer and layer.entries.get(setting) == some(one.entry)
+    }
+  }
+
   stack.filter_map(layer => Contribution { layer: layer.id, entry: try layer.entries.get(setting) })
 }
 
