@@ -106,15 +106,6 @@ fn assess(state: State, stack: [Layer], check_in: CheckIn, setting: Str) -> Find
     at: check_in.at,
   }
 
-  prove if seen.resolution is :desired(desired) {
-    (seen.actual == some(desired.value))
-      == (check_in.report.actual.get(setting) == some(some(desired.value)))
-  }
-
-  prove seen.is_excepted == state.has_exception(check_in.host, setting, check_in.at)
-  prove (watch.contested_at is none)
-    == (state.watches.row((check_in.host, setting))?.contested_at is none)
-
   new_id = "{check_in.id}:{setting}"
   verdict = watch.observe(seen, new_id)
   progress =

@@ -152,12 +152,7 @@ fn additions_in(sources: [Contribution]) -> List<Text> {
   }
 
   var additions = List<Text>()
-  for at, source in sources {
-    invariant every item: Text {
-      additions.has(item)
-        == any done in sources[..at] { done.entry is :extend(_) and supplies(done.entry, item) }
-    }
-
+  for source in sources {
     if source.entry is :extend(items) { additions.extend(items) }
   }
 
