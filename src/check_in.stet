@@ -7,12 +7,7 @@ import ./layers { Layer, Value }
 import ./merge
 import ./state { State }
 
-// A setting that's left out of `actual`, or is null, is one that the host doesn't have. `applied`
-// has the ids of the corrections that the agent has made since it last had an answer.
-pub data Report { actual: Map<Text, Value?>, applied: Set<Text> = Set() }
-pub Report is Json
-
-pub data CheckIn { id: Text, host: Text, report: Report, at: Moment }
+pub data CheckIn { id: Text, host: Text, actual: Map<Text, Value?>, applied: Set<Text>, at: Moment }
 
 pub data Correction { id: Text, setting: Text, value: Value }
 pub type Reason = conflict | excepted | contested
@@ -35,7 +30,7 @@ spec fn is_justified(
   not state.has_exception(check_in.host, setting, check_in.at)
     and state.watches.row((check_in.host, setting))?.contested_at is none
     and not merge.has_tie(said)
-    and check_in.report.actual.get(setting) != some(some(value))
+    and check_in.actual.get(setting) != some(some(value))
 }
 
 pub fn run(edit state: State, host: Host, check_in: CheckIn) -> Answer {
@@ -100,9 +95,9 @@ fn assess(state: State, stack: [Layer], check_in: CheckIn, setting: Str) -> Find
   var watch = state.watches.get((check_in.host, setting)) else Watch {}
   seen = Observation {
     resolution: merge.resolve(merge.contributions_to(stack, setting)),
-    actual: check_in.report.actual.get(setting) else none,
+    actual: check_in.actual.get(setting) else none,
     is_excepted: state.is_excepted(check_in.host, setting, check_in.at),
-    is_applied: watch.correction is some(issued) and check_in.report.applied.has(issued.id),
+    is_applied: watch.correction is some(issued) and check_in.applied.has(issued.id),
     at: check_in.at,
   }
 

@@ -5,9 +5,9 @@ import server/rate
 import server/rules
 import server/verbs { Verbs }
 import ./access
-import ./check_in { CheckIn, Report }
+import ./check_in { CheckIn }
 import ./differences { Difference, Ending, PastDifference, Sighting }
-import ./layers { Name }
+import ./layers { Name, Value }
 import ./paging { OfHost }
 import ./state { database }
 
@@ -21,17 +21,29 @@ pub fn add_routes(edit router: http.Router<Text>) {
   })
 }
 
+// A setting that's left out of `actual`, or is null, is one that the host doesn't have. `applied`
+// has the ids of the corrections that the agent has made since it last had an answer.
+data Report is Json { actual: Map<Text, Value?>, applied: List<Text> = [] }
+
 // Each check-in can add to the history, so this keeps a runaway agent from adding at full speed.
 const check_in_rate = rate.Rate { name: "check_ins", n: 1200, per: 1h, burst: 300 }
 
 fn take_report(caller: SignedIn<Text>, request: Request, name: Name, report: Report) -> Response {
   rate.enforce(check_in_rate, caller.id)
 
+  applied = Set.of(report.applied)
+
   // A stored response could repeat a correction that should no longer be made.
   database.write(request, rules.caller(caller).ignore_idempotency_key(), (state, tx) => {
     host = access.actor(state, caller).host(state, name, :check_in)
-    answer =
-      check_in.run(edit state, host, CheckIn { id: tx.new_id(), host: name, report, at: tx.now })
+    answer = check_in.run(edit state, host, CheckIn {
+      id: tx.new_id(),
+      host: name,
+      actual: report.actual,
+      applied,
+      at: tx.now,
+    })
+
     http.json_of(200, answer)
   })
 }

@@ -339,6 +339,15 @@ test "a value that changes back before the next check-in is contested too" {
   })
 }
 
+test "a correction that was sent twice can be listed twice as applied" {
+  with_server(() => {
+    agent = web1_with(port_22)
+    ids = List.filled_by(2, _ => report(agent, `{}`).text_at("corrections.0.id"))
+    expect ids[0] == ids[1]
+    expect orders(report(agent, `{"port":22}`, ids)) == ""
+  })
+}
+
 test "copies of one report, sent at once, count as one reversal and get one correction" {
   with_server(() => {
     agent = web1_with(port_22)
