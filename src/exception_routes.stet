@@ -78,7 +78,10 @@ fn show(caller: SignedIn<Text>, request: Request, id: Str) -> ExceptionView {
   })
 }
 
-data NewException is Json { host: Name, setting: SettingName, reason: Remark, until: Moment }
+// A later time can't be written in RFC 3339, so it could break other people's reading of the list.
+type EndTime = Moment where it.seconds() < 253_402_300_800, "must be before the year 10000"
+
+data NewException is Json { host: Name, setting: SettingName, reason: Remark, until: EndTime }
 
 // Exceptions are kept for good, so this limits how fast one caller can add them to a host.
 const request_rate = rate.Rate { name: "exceptions", n: 2000, per: 24h, burst: 2000 }

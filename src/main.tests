@@ -267,6 +267,10 @@ test "an exception needs an end in the future, and can't be approved once it's o
     expect ask_exception(admin(), "port", -1ms).status() == 400
     expect admin().post("/exceptions", `{"host":"web1","setting":"a","reason":"b"}`).status() == 400
 
+    far = `{"host":"web1","setting":"a","reason":"b","until":"9999-12-31T23:59:59Z"}`
+    expect admin().post("/exceptions", far).status() == 201
+    expect admin().post("/exceptions", far.replace("Z", "-01:00")).status() == 400
+
     late = ask_exception(admin(), "port", 1h).text_at("id")
     denied = ask_exception(admin(), "port", 5h).text_at("id")
     expect admin().post("/exceptions/{denied}/cancel", "").status() == 200
