@@ -19,3 +19,35 @@
 6. The record of how long a difference lasted is never lost or rewritten.
 7. Only administrators change layers or approve exceptions. An agent speaks only for its own host,
    and a team owner only for their team's hosts.
+
+## Other rules
+- Two roles that both extend a list don't disagree. Their items go in the order of the roles' names.
+  One that sets a list does disagree with one that extends it.
+- Extending adds only the items that the list lacks, and starts from an empty list if nothing is
+  below. The order of a list's items matters when it's compared.
+- There's one layer for each site, role or host. It may be written before any host uses it, and
+  `PUT` replaces all of it, so the last writer wins. Earlier versions aren't kept.
+- A setting that a report leaves out, or gives as null, is one that the host doesn't have. A setting
+  that no layer mentions is ignored, and no correction ever removes one.
+- A report with any other kind of value, such as a fraction, gets 400. Agents send those as text.
+- A correction is undone if the host had the value, or the agent said that it applied it, and the
+  host now has any other. That doesn't count if the desired value has changed since, or an exception
+  has been approved. A correction that's never made is sent again, and is never contested.
+- A contest outlasts a match, a new desired value and the setting's removal from the layers.
+  Releasing it starts the count of reversals again.
+- Check-ins ignore `idempotency-key`, since a stored answer could hold a correction that's now barred.
+- An exception has to end before the year 10000, and how soon is for the approver to judge. It may
+  name a setting that no layer has yet. An administrator may approve their own request. It
+  stays with the host if that changes team, or if the requester's key is revoked.
+- A difference goes on through an exception, a contest or a new desired value. It ends at a check-in
+  that finds the setting matching, in conflict or in no layer, or when the host is retired. It goes
+  on for as long as a host is silent.
+- Records of differences and reversals keep only the size and beginning of a value over 4 KiB.
+- Retiring a host revokes its agents' keys, cancels its exceptions, and closes its contests and
+  differences. Its history and its layer are kept, and go with its name.
+- A key works until it's revoked, even if the administrator who issued it has gone.
+- Names of hosts, sites, roles, teams and key holders are up to 253 lower-case letters, digits, dots,
+  dashes and underscores. A setting's name is any 1 to 255 bytes, and its case matters.
+- A layer has at most 1,000 settings and 128 KiB, a host 10 roles, and a report 8 MiB. An agent may
+  check in 1,200 times an hour, in bursts of 300, and a caller may request 2,000 exceptions a day
+  for one host.
