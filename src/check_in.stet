@@ -4,7 +4,7 @@ import ./differences { Progress }
 import ./drift { Observation, Verdict, Watch }
 import ./hosts { Host }
 import ./layers { Layer, Value }
-import ./merge
+import ./merge { Contribution }
 import ./state { State }
 
 pub data CheckIn { id: Text, host: Text, actual: Map<Text, Value?>, applied: Set<Text>, at: Moment }
@@ -22,7 +22,7 @@ data Finding { setting: Text, verdict: Verdict, watch: Watch, progress: Progress
 // contest and no tie, the host differs, and the value comes from its layers.
 spec fn is_justified(
   state: State,
-  said: [merge.Contribution],
+  said: [Contribution],
   check_in: CheckIn,
   setting: Str,
   value: Value,
@@ -48,6 +48,14 @@ pub fn run(edit state: State, host: Host, check_in: CheckIn) -> Answer {
   claim every correction in result.corrections {
     merge.resolve(merge.contributions_to(stack_before, correction.setting)) is :desired(desired)
       and desired.value == correction.value
+  }
+
+  // What those claims merge is all that the host's saved layers say, and nothing else.
+  claim every setting: Text {
+    every one: Contribution {
+      merge.contributions_to(stack_before, setting).has(one)
+        == (old state).says(check_in.host, host, setting, one)
+    }
   }
 
   stack = state.stack_for(check_in.host, host)

@@ -6,16 +6,19 @@ pub type Roles = List<Name> where it.size <= 10, "can't have more than 10 roles"
 
 pub data Host { site: Name, roles: Roles, team: Name }
 
+// Whether this layer applies to the host, which has this name.
+pub spec fn Host.is_under(self, name: Str, id: LayerId) -> Bool {
+  match id.rank {
+    :company => id.name == ""
+    :site => id.name == @site
+    :role => any role in @roles { role == id.name }
+    :host => id.name == name
+  }
+}
+
 // From the lowest rank to the highest. The order in which the roles were listed doesn't matter.
 pub fn Host.layer_ids(self, name: Str) -> List<LayerId> {
-  claim every id: LayerId {
-    result.has(id) == match id.rank {
-      :company => id.name == ""
-      :site => id.name == @site
-      :role => any role in @roles { role == id.name }
-      :host => id.name == name
-    }
-  }
+  claim every id: LayerId { result.has(id) == @is_under(name, id) }
 
   var ids: List<LayerId> = [layers.company(), LayerId { rank: :site, name: @site }]
   ids.append(Set.of(@roles).keys().sorted().map(role => LayerId { rank: :role, name: role }))

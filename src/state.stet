@@ -8,6 +8,7 @@ import ./drift { PastContest, Watch }
 import ./exceptions { Exception, Remark, Stamp }
 import ./hosts { Host }
 import ./layers { Layer, LayerId }
+import ./merge { Contribution }
 
 pub type State {
   pub layers: store.Table<(Text, Text), Layer> = store.Table(),  // by `layer_key`
@@ -72,9 +73,33 @@ pub const database = saved_state.Database<State>.new()
 
 pub fn layer_key(id: LayerId) -> (Text, Text) { (id.rank.name, id.name) }
 
+// Whether a saved layer that applies to the host says this about the setting.
+pub spec fn State.says(self, name: Str, host: Host, setting: Str, one: Contribution) -> Bool {
+  host.is_under(name, one.layer)
+    and @layers.row(layer_key(one.layer)) is some(saved)
+    and saved.entries.get(setting) == some(one.entry)
+}
+
 // The layers that have been written for a host, from the lowest rank to the highest.
 pub fn State.stack_for(self, name: Str, host: Host) -> List<Layer> {
-  host.layer_ids(name).filter_map(id => @layers.get(layer_key(id)))
+  // It has each saved layer that applies to the host, and no other.
+  claim every id: LayerId {
+    if host.is_under(name, id) and @layers.row(layer_key(id)) is not none {
+      any layer in result { layer.id == id }
+    }
+  }
+
+  claim every layer in result {
+    host.is_under(name, layer.id) and identical(@layers.row(layer_key(layer.id)), some(layer))
+  }
+
+  host.layer_ids(name).filter_map(id => @layer(id))
+}
+
+fn State.layer(self, id: LayerId) -> Layer? {
+  layer = try @layers.get(layer_key(id))
+  if layer.id != id { panic("a layer is saved under its own id") }
+  layer
 }
 
 pub spec fn State.has_exception(self, host: Str, setting: Str, now: Moment) -> Bool {
@@ -207,6 +232,15 @@ pub State is saved_state.Stored {
       "only an administrator changes a layer",
       after.layers.all_changes(before.layers, (_, _, _) => by_admin),
     )
+
+    kept_layer_ids = tx.keeps_rule(
+      "a layer is saved under its own id",
+      after.layers.all_changes(before.layers, (key, _, new) => {
+        layer = new else return true
+        key == layer_key(layer.id)
+      }),
+    )
+    proved require kept_layer_ids
 
     tx.guard_rule(
       "only an administrator changes a host",

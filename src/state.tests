@@ -20,6 +20,13 @@ test "only an administrator changes a layer" {
   expect not is_allowed(State {}, "bo", 0, add_layer)
 }
 
+test "a layer is saved under its own id" {
+  expect not is_allowed(State {}, "ada", access.admin_role, state => {
+    add_layer(edit state)
+    _ = state.layers.update(layer_key(layers.company()), layer => layer.id.rank = :host)
+  })
+}
+
 fn add_host(edit state: State) {
   state.hosts.put("web1", Host { site: "oslo", roles: [], team: "shop" })
 }
