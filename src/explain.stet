@@ -2,7 +2,7 @@
 import json { Json }
 import ./hosts { Host }
 import ./layers { Entry, Layer, Value }
-import ./merge { ConflictReason, Resolution }
+import ./merge { ConflictReason, Contribution, Resolution }
 import ./state { State }
 
 // What became of one layer's entry. It's `unused` if other layers' conflict blocks the setting.
@@ -22,12 +22,53 @@ pub data Explanation {
 
 pub Explanation is Json
 
+// What a trace should say of one of the contributions.
+spec fn effect_among(all: [Contribution], one: Contribution) -> Effect {
+  if merge.has_conflict(all) {
+    if merge.is_side(all, one) { :conflicting } else { :unused }
+  } else {
+    if merge.counts(all, one) { :supplied } else { :overridden }
+  }
+}
+
+spec fn describes(step: Step, layer: Layer, setting: Str, all: [Contribution]) -> Bool {
+  layer.entries.get(setting) == some(step.entry)
+    and step.layer == layer.id.label()
+    and step.effect == effect_among(all, Contribution { layer: layer.id, entry: step.entry })
+    and step.written_by == layer.written_by
+    and step.written_at == layer.written_at
+}
+
 pub fn all_settings(state: State, name: Str, host: Host, now: Moment) -> List<Explanation> {
+  spec layers = state.stack_for(name, host)
+
+  // Each setting that a layer mentions is listed, and no other.
+  claim every setting: Text {
+    (any shown in result { shown.setting == setting })
+      == not merge.contributions_to(layers, setting).is_empty()
+  }
+
+  claim every shown in result {
+    shown == explanation(state, name, layers, shown.setting, now)
+  }
+
   stack = state.stack_for(name, host)
   merge.settings_in(stack).map(setting => explanation(state, name, stack, setting, now))
 }
 
 pub fn conflicts(state: State, name: Str, host: Host, now: Moment) -> List<Explanation> {
+  spec layers = state.stack_for(name, host)
+
+  // Each setting that's in conflict is listed, and no other.
+  claim every setting: Text {
+    (any shown in result { shown.setting == setting })
+      == merge.has_conflict(merge.contributions_to(layers, setting))
+  }
+
+  claim every shown in result {
+    shown == explanation(state, name, layers, shown.setting, now)
+  }
+
   stack = state.stack_for(name, host)
   merge.settings_in(stack)
     .filter(setting => merge.resolve(merge.contributions_to(stack, setting)) is :conflict(_))
@@ -35,7 +76,51 @@ pub fn conflicts(state: State, name: Str, host: Host, now: Moment) -> List<Expla
 }
 
 fn explanation(state: State, host: Str, stack: [Layer], setting: Str, now: Moment) -> Explanation {
+  proved require every a in stack {
+    every b in stack {
+      if a.id == b.id { identical(a, b) }
+    }
+  }
+
+  spec said = merge.contributions_to(stack, setting)
+  claim result.setting == setting
+
+  // It shows the value that a correction would ask for, or else why there's none.
+  claim if merge.resolve(said) is :desired(desired) {
+    result.value == some(desired.value)
+  } else {
+    result.value is none
+  }
+
+  claim (result.conflict is not none) == merge.has_conflict(said)
+  claim (result.conflict is some(:equal_ranks_disagree)) == merge.has_tie(said)
+  claim result.is_excepted == state.has_exception(host, setting, now)
+  claim result.contested_at == state.watches.row((host, setting))?.contested_at
+
+  // The trace has a true step for each layer that mentions the setting, and no other step.
+  claim every step in result.trace {
+    any layer in stack { describes(step, layer, setting, said) }
+  }
+
+  claim every layer in stack {
+    if layer.entries.has(setting) {
+      any step in result.trace { describes(step, layer, setting, said) }
+    }
+  }
+
   resolution = merge.resolve(merge.contributions_to(stack, setting))
+  prove every layer in stack {
+    if layer.entries.get(setting) is some(entry) {
+      said.has(Contribution { layer: layer.id, entry })
+    }
+  }
+
+  prove every layer in stack {
+    if layer.entries.get(setting) is some(entry) {
+      effect_of(layer, resolution) == effect_among(said, Contribution { layer: layer.id, entry })
+    }
+  }
+
   Explanation {
     setting,
     value: if resolution is :desired(desired) { desired.value } else { none },

@@ -12,9 +12,25 @@ pub type Resolution = unmanaged | conflict(Conflict) | desired(Desired)
 
 // The settings that any of these layers mention, in order of name.
 pub fn settings_in(stack: [Layer]) -> List<Text> {
+  claim every name: Text {
+    result.has(name) == any layer in stack { layer.entries.get(name) is not none }
+  }
+
   var names = Set<Text>()
-  for layer in stack {
-    for name, _ in layer.entries { names.add(name) }
+  for at, layer in stack {
+    invariant every name: Text {
+      names.has(name) == any done in stack[..at] { done.entries.get(name) is not none }
+    }
+
+    spec earlier = names
+    for name, _ in layer.entries {
+      invariant every other: Text {
+        names.has(other)
+          == (earlier.has(other) or (layer.entries.has(other) and not _rest.has(other)))
+      }
+
+      names.add(name)
+    }
   }
 
   names.keys().sorted()
@@ -46,7 +62,7 @@ pub spec fn has_tie(all: [Contribution]) -> Bool {
 }
 
 // A contribution counts unless a higher rank sets the value.
-spec fn counts(all: [Contribution], one: Contribution) -> Bool {
+pub spec fn counts(all: [Contribution], one: Contribution) -> Bool {
   every other in all {
     if other.entry is :set(_) { other.layer.rank.level <= one.layer.rank.level }
   }
@@ -56,6 +72,17 @@ spec fn extends_non_list(all: [Contribution]) -> Bool {
   (any base in all {
     counts(all, base) and base.entry is :set(value) and value is not :list(_)
   }) and (any extension in all { counts(all, extension) and extension.entry is :extend(_) })
+}
+
+pub spec fn has_conflict(all: [Contribution]) -> Bool { has_tie(all) or extends_non_list(all) }
+
+// Whether this is one side of a conflict. A tie is reported ahead of a bad extension.
+pub spec fn is_side(all: [Contribution], one: Contribution) -> Bool {
+  if has_tie(all) {
+    any other in all { is_tie(one, other) }
+  } else {
+    counts(all, one)
+  }
 }
 
 spec fn supplies(entry: Entry, item: Text) -> Bool {
@@ -97,7 +124,13 @@ spec fn set_the_same(sources: [Contribution]) -> Bool {
 // A list's items are in the order of `all`, which should go from the lowest rank to the highest.
 pub fn resolve(all: [Contribution]) -> Resolution {
   claim (result is :unmanaged) == all.is_empty()
-  claim (result is :conflict(_)) == (has_tie(all) or extends_non_list(all))
+  claim (result is :conflict(_)) == has_conflict(all)
+  claim if result is :conflict(conflict) {
+    (conflict.reason is :equal_ranks_disagree) == has_tie(all) and every one: Contribution {
+      conflict.sides.has(one) == (all.has(one) and is_side(all, one))
+    }
+  }
+
   claim if result is :desired(desired) { is_traced(desired.value, desired.sources) }
   claim if result is :desired(desired) {
     every one: Contribution {
