@@ -42,20 +42,66 @@ pub data Observation {
 
 pub type Verdict = unmanaged | conflict | in_sync | excepted | contested | correct(Issued)
 
-// Whether the host differs from a desired value, and has no exception for that.
-pub spec fn is_wrong(seen: Observation) -> Bool {
-  seen.resolution is :desired(desired)
-    and seen.actual != some(desired.value)
-    and not seen.is_excepted
+// Whether there's a desired value, and the host doesn't have it.
+pub spec fn differs(seen: Observation) -> Bool {
+  seen.resolution is :desired(desired) and seen.actual != some(desired.value)
 }
 
-// Whether a correction to today's desired value was made, and the value is wrong again.
+pub spec fn is_wrong(seen: Observation) -> Bool { differs(seen) and not seen.is_excepted }
+
+// Whether the watch has a correction to today's desired value, which no exception has voided.
+spec fn is_current(watch: Watch, seen: Observation) -> Bool {
+  seen.resolution is :desired(desired)
+    and not seen.is_excepted
+    and watch.correction?.value == some(desired.value)
+}
+
+// Whether such a correction was made, and the value is wrong again.
 spec fn is_undone(watch: Watch, seen: Observation) -> Bool {
   is_wrong(seen)
-    and seen.resolution is :desired(desired)
-    and watch.correction is some(issued)
-    and issued.value == desired.value
-    and (issued.has_landed or seen.is_applied)
+    and is_current(watch, seen)
+    and (watch.correction?.has_landed == some(true) or seen.is_applied)
+}
+
+// All that a report may do to what's remembered about a setting.
+pub spec fn remembers(was: Watch, seen: Observation, now: Watch) -> Bool {
+  counts_reversals(was, seen, now) and follows_correction(was, seen, now)
+}
+
+// Each reversal is recorded, and is kept for 30 days. The third starts a contest, and nothing else
+// does. No report ends a contest, or changes its evidence.
+spec fn counts_reversals(was: Watch, seen: Observation, now: Watch) -> Bool {
+  recent = was.reversals.filter(reversal => seen.at - reversal.at < 720h)
+  if was.contested_at is not none {
+    now.contested_at == was.contested_at and now.reversals == was.reversals
+  } else if is_undone(was, seen) {
+    now.reversals.last() is some(latest)
+      and latest.at == seen.at
+      and now.reversals == recent + [latest]
+      and if recent.size >= 2 {
+        now.contested_at == some(seen.at)
+      } else {
+        now.contested_at is none
+      }
+  } else {
+    now.reversals == recent and now.contested_at is none
+  }
+}
+
+// A correction is kept until it's undone or void, and has landed once the host is seen with it.
+spec fn follows_correction(was: Watch, seen: Observation, now: Watch) -> Bool {
+  if is_current(was, seen) and was.correction is some(issued) and not is_wrong(seen) {
+    now.correction == some(Issued { ..issued, has_landed: true })
+  } else if is_current(was, seen) and (was.contested_at is not none or not is_undone(was, seen)) {
+    now.correction == was.correction
+  } else if is_wrong(seen) and now.contested_at is none {
+    seen.resolution is :desired(desired)
+      and now.correction is some(issued)
+      and issued.value == desired.value
+      and not issued.has_landed
+  } else {
+    now.correction is none
+  }
 }
 
 // A new correction gets `new_id`. One that hasn't been made yet is sent again under its old id, so
@@ -67,14 +113,17 @@ pub fn Watch.observe(edit self, seen: Observation, new_id: Str) -> Verdict {
   }
 
   claim (result is :conflict) == (seen.resolution is :conflict(_))
+  claim (result is :excepted) == (differs(seen) and seen.is_excepted)
+  claim (result is :contested) == (is_wrong(seen) and @contested_at is not none)
 
-  // The third reversal in 30 days starts a contest, nothing else does, and no report ends one.
-  claim if (old @contested_at) is some(since) {
-    @contested_at == some(since)
-  } else {
-    (@contested_at is not none)
-      == (is_undone(old self, seen)
-        and (old @reversals).count(reversal => seen.at - reversal.at < 720h) >= 2)
+  claim remembers(old self, seen, self)
+  claim if result is :correct(issued) {
+    @correction == some(issued)
+      and (issued.id == new_id or (is_current(old self, seen) and not is_undone(old self, seen)))
+  }
+
+  claim if (old @contested_at) is none and is_undone(old self, seen) {
+    @reversals.last() is some(latest) and latest.found == abridged(seen.actual)
   }
 
   if @contested_at is none {
@@ -109,6 +158,53 @@ pub fn Watch.observe(edit self, seen: Observation, new_id: Str) -> Verdict {
   issued = @correction else Issued { id: new_id, value: desired.value }
   @correction = issued
   :correct(issued)
+}
+
+// Nothing calls the next two. They claim that neither harm can happen over a series of reports,
+// whatever was remembered at first.
+
+// The service doesn't go on fighting over a value. If it changes back three times in 30 days, the
+// third gets no correction. The host shows each correction either by having the value for a
+// check-in, or by saying that it applied it.
+pub fn gives_up_a_fight(
+  take watch: Watch,
+  wrong: Observation,
+  times: [Moment; 3],
+  is_seen_right: [Bool; 3],
+) -> Bool {
+  claim if is_wrong(wrong) and times[0] <= times[1] <= times[2] and times[2] - times[0] < 720h {
+    result
+  }
+
+  _ = watch.observe(wrong, "first")
+  _ = change_back(edit watch, wrong, times[0], is_seen_right[0])
+  _ = change_back(edit watch, wrong, times[1], is_seen_right[1])
+  change_back(edit watch, wrong, times[2], is_seen_right[2]) is :contested
+}
+
+fn change_back(edit watch: Watch, wrong: Observation, at: Moment, is_seen_right: Bool) -> Verdict {
+  if is_seen_right and wrong.resolution is :desired(desired) {
+    _ = watch.observe(Observation { ..wrong, actual: some(desired.value), at }, "unused")
+  }
+
+  watch.observe(Observation { ..wrong, is_applied: not is_seen_right, at }, "next")
+}
+
+// Nor does it give up on a host that never got its correction. However many times that host
+// reports a wrong value, it's sent the same correction.
+pub fn repeats_a_lost_correction(take watch: Watch, wrong: Observation, times: [Moment]) -> Bool {
+  claim result
+
+  :correct(first) = watch.observe(wrong, "first") else return true
+  for at in times {
+    invariant watch.correction == some(first) and watch.contested_at is none
+
+    later = Observation { ..wrong, is_applied: false, at }
+    :correct(again) = watch.observe(later, "next") else return false
+    if again != first { return false }
+  }
+
+  true
 }
 
 const max_recorded_bytes = 4096
