@@ -2,6 +2,7 @@
 import json { Json }
 import ./drift { Observation, Verdict, abridged }
 import ./layers { Value }
+import ./merge { Resolution }
 
 pub data Sighting { at: Moment, desired: Value?, actual: Value? }
 pub Sighting is Json { writes_null = true }
@@ -28,17 +29,45 @@ pub data PastDifference {
 
 pub type Progress = lasts(Difference) | over(Ending)
 
+// Whether `now` is the open difference after a check-in that shows it. Its beginning never moves,
+// it never gets shorter, and it remembers each reason for which it was left alone.
+pub spec fn continues(
+  open: Difference?,
+  at: Moment,
+  is_excepted: Bool,
+  is_contested: Bool,
+  now: Difference,
+) -> Bool {
+  now.was_excepted == (open?.was_excepted == some(true) or is_excepted)
+    and now.was_contested == (open?.was_contested == some(true) or is_contested)
+    and if open is some(was) {
+      now.id == was.id and now.first == was.first and now.last.at == max(was.last.at, at)
+    } else {
+      now.first.at == at and now.last == now.first
+    }
+}
+
+// Why a check-in that shows no difference ends one.
+pub spec fn ending_for(resolution: Resolution) -> Ending {
+  match resolution {
+    :unmanaged => :unmanaged
+    :conflict(_) => :conflict
+    :desired(_) => :matched
+  }
+}
+
 // Says what a check-in makes of a setting's open difference. One that it opens gets `new_id`.
 pub fn advance(open: Difference?, seen: Observation, verdict: Verdict, new_id: Str) -> Progress {
-  // A difference is recorded even if it's left alone, and its beginning never moves.
+  // A difference is recorded even if it's left alone.
   claim (result is :lasts(_))
     == (seen.resolution is :desired(desired) and seen.actual != some(desired.value))
-  claim if result is :lasts(lasting) {
-    if open is some(was) {
-      lasting.id == was.id and lasting.first == was.first
-    } else {
-      lasting.first.at == seen.at
-    }
+  claim match result {
+    :lasts(now) => continues(open, seen.at, verdict is :excepted, verdict is :contested, now)
+    :over(ending) => ending == ending_for(seen.resolution)
+  }
+
+  claim if result is :lasts(now) and seen.resolution is :desired(desired) {
+    now.last.desired == abridged(desired.value) and now.last.actual == abridged(seen.actual)
   }
 
   desired = match seen.resolution {
@@ -62,4 +91,10 @@ pub fn advance(open: Difference?, seen: Observation, verdict: Verdict, new_id: S
 // How far the difference has got by `now`. A clock that's set back doesn't shorten it.
 pub fn Difference.reach(self, now: Moment) -> Moment { max(now, @last.at) }
 
-pub fn Difference.seconds_until(self, end: Moment) -> Int { (@reach(end) - @first.at).seconds() }
+pub fn Difference.seconds_until(self, end: Moment) -> Int {
+  // It's the whole seconds from the first sighting to the end, or to the last one if that's later.
+  spec micros = max(end.micros(), @last.at.micros()) - @first.at.micros()
+  claim if @first.at <= @last.at { 0 <= result * 1_000_000 <= micros < (result + 1) * 1_000_000 }
+
+  (@reach(end) - @first.at).seconds()
+}

@@ -1,7 +1,7 @@
 import ./merge { Desired }
 
 fn seen_wrong(open: Difference?, at: Moment) -> Difference {
-  resolution: merge.Resolution = :desired(Desired { value: :number(22), sources: [] })
+  resolution: Resolution = :desired(Desired { value: :number(22), sources: [] })
   seen = Observation { resolution, actual: none, is_excepted: true, is_applied: false, at }
   :lasts(difference) = advance(open, seen, :excepted, "id") else panic("it should last")
   difference
