@@ -1,6 +1,6 @@
 // One check-in: an agent's report goes in, and its corrections come out.
 import json { Json }
-import ./differences { Progress }
+import ./differences { Difference, Progress }
 import ./drift { Observation, Verdict, Watch }
 import ./hosts { Host }
 import ./layers { Layer, Value }
@@ -33,6 +33,28 @@ spec fn is_justified(
     and check_in.actual.get(setting) != some(some(value))
 }
 
+// `watch` is what's remembered after the check-in.
+spec fn is_left_alone(seen: Observation, watch: Watch, reason: Reason) -> Bool {
+  match reason {
+    :conflict => seen.resolution is :conflict(_)
+    :excepted => drift.differs(seen) and seen.is_excepted
+    :contested => drift.is_wrong(seen) and watch.contested_at is not none
+  }
+}
+
+// After a check-in, a setting has an open difference exactly if it differs.
+spec fn is_recorded(was: Difference?, seen: Observation, watch: Watch, now: Difference?) -> Bool {
+  open = now else return not drift.differs(seen)
+  drift.differs(seen)
+    and differences.continues(
+      was,
+      seen.at,
+      seen.is_excepted,
+      is_left_alone(seen, watch, :contested),
+      open,
+    )
+}
+
 pub fn run(edit state: State, host: Host, check_in: CheckIn) -> Answer {
   spec stack_before = (old state).stack_for(check_in.host, host)
   claim every correction in result.corrections {
@@ -58,10 +80,93 @@ pub fn run(edit state: State, host: Host, check_in: CheckIn) -> Answer {
     }
   }
 
+  // Every wrong setting gets its correction, unless it has an exception or is now contested.
+  claim every setting: Text {
+    if observation(old state, stack_before, check_in, setting) returns seen {
+      (any correction in result.corrections { correction.setting == setting })
+        == (drift.is_wrong(seen) and state.watch(check_in.host, setting).contested_at is none)
+    }
+  }
+
+  // The agent is told of each setting that's left alone, and why.
+  claim every left: LeftAlone {
+    if observation(old state, stack_before, check_in, left.setting) returns seen {
+      result.left_alone.has(left)
+        == is_left_alone(seen, state.watch(check_in.host, left.setting), left.reason)
+    }
+  }
+
+  // What's remembered is saved for the next check-in, with the ids that the agent was given.
+  claim every setting: Text {
+    if observation(old state, stack_before, check_in, setting) returns seen {
+      drift.remembers(
+        (old state).watch(check_in.host, setting),
+        seen,
+        state.watch(check_in.host, setting),
+      )
+    }
+  }
+
+  claim every correction in result.corrections {
+    state.watch(check_in.host, correction.setting).correction?.id == some(correction.id)
+  }
+
+  // So is each difference.
+  claim every setting: Text {
+    if observation(old state, stack_before, check_in, setting) returns seen {
+      is_recorded(
+        (old state).differences.row((check_in.host, setting)),
+        seen,
+        state.watch(check_in.host, setting),
+        state.differences.row((check_in.host, setting)),
+      )
+    }
+  }
+
+  // Nothing changes for any other host.
+  claim every key: (Text, Text) {
+    key.0 == check_in.host or is_untouched(old state, state, key)
+  }
+
   stack = state.stack_for(check_in.host, host)
-  findings = settings_to_assess(state, stack, check_in.host)
-    .map(setting => assess(state, stack, check_in, setting))
+  settings = settings_to_assess(state, stack, check_in.host)
+  findings = settings.map(setting => assess(state, stack, check_in, setting))
+  prove every i in 0..findings.size { findings[i].setting == settings[i] }
+  prove every finding in findings {
+    is_sound(
+      finding,
+      old state,
+      check_in.host,
+      observation(old state, stack, check_in, finding.setting),
+    )
+  }
+
   record(edit state, check_in, findings)
+  prove every setting: Text {
+    if settings.has(setting) {
+      any finding in findings { finding.setting == setting }
+    }
+  }
+
+  prove every setting: Text {
+    if not settings.has(setting) {
+      is_untouched(old state, state, (check_in.host, setting))
+        and state.watch(check_in.host, setting) == Watch {}
+    }
+  }
+
+  prove every setting: Text {
+    if not settings.has(setting) and observation(old state, stack, check_in, setting) returns seen {
+      seen.resolution is :unmanaged
+    }
+  }
+
+  prove every finding in findings {
+    if finding.verdict is :correct(issued) {
+      state.watch(check_in.host, finding.setting).correction == some(issued)
+    }
+  }
+
   Answer {
     corrections: findings.filter_map(correction_for),
     left_alone: findings.filter_map(left_alone),
@@ -70,10 +175,56 @@ pub fn run(edit state: State, host: Host, check_in: CheckIn) -> Answer {
 
 // This includes the settings that have left the layers, so that what's kept about them is closed.
 fn settings_to_assess(state: State, stack: [Layer], host: Str) -> List<Text> {
+  claim every i in 0..result.size {
+    every j in 0..i { result[i] != result[j] }
+  }
+
+  claim every setting: Text {
+    result.has(setting)
+      or (merge.contributions_to(stack, setting).is_empty()
+        and state.watches.row((host, setting)) is none
+        and state.differences.row((host, setting)) is none)
+  }
+
   var names = Set.of(merge.settings_in(stack))
-  for (_, setting) in state.watches.all().under(host).keys() { names.add(setting) }
-  for (_, setting) in state.differences.all().under(host).keys() { names.add(setting) }
+  names.extend(state.settings_on_record(host))
+  prove every setting: Text {
+    if merge.contributions_to(stack, setting).first() is some(one) {
+      merge.contributions_to(stack, setting).has(one) and names.has(setting)
+    }
+  }
+
   names.keys()
+}
+
+fn observation(state: State, stack: [Layer], check_in: CheckIn, setting: Str) -> Observation {
+  claim result.resolution == merge.resolve(merge.contributions_to(stack, setting))
+  claim result.actual == (check_in.actual.get(setting) else none) and result.at == check_in.at
+  claim result.is_excepted == state.has_exception(check_in.host, setting, check_in.at)
+  claim result.is_applied
+    == (state.watch(check_in.host, setting).correction is some(issued)
+      and check_in.applied.has(issued.id))
+
+  pending = state.watches.get((check_in.host, setting))?.correction
+  Observation {
+    resolution: merge.resolve(merge.contributions_to(stack, setting)),
+    actual: check_in.actual.get(setting) else none,
+    is_excepted: state.is_excepted(check_in.host, setting, check_in.at),
+    is_applied: pending is some(issued) and check_in.applied.has(issued.id),
+    at: check_in.at,
+  }
+}
+
+// The finding has the right verdict for what was seen, and the right things to save.
+spec fn is_sound(finding: Finding, before: State, host: Str, seen: Observation) -> Bool {
+  Finding { setting, verdict, watch, progress } = finding
+  (verdict is :correct(_)) == (drift.is_wrong(seen) and watch.contested_at is none)
+    and (if verdict is :correct(issued) { watch.correction == some(issued) })
+    and (verdict is :conflict) == is_left_alone(seen, watch, :conflict)
+    and (verdict is :excepted) == is_left_alone(seen, watch, :excepted)
+    and (verdict is :contested) == is_left_alone(seen, watch, :contested)
+    and drift.remembers(before.watch(host, setting), seen, watch)
+    and is_recorded(before.differences.row((host, setting)), seen, watch, progress.open())
 }
 
 fn assess(state: State, stack: [Layer], check_in: CheckIn, setting: Str) -> Finding {
@@ -100,15 +251,10 @@ fn assess(state: State, stack: [Layer], check_in: CheckIn, setting: Str) -> Find
       and desired.value == issued.value
   }
 
-  var watch = state.watches.get((check_in.host, setting)) else Watch {}
-  seen = Observation {
-    resolution: merge.resolve(merge.contributions_to(stack, setting)),
-    actual: check_in.actual.get(setting) else none,
-    is_excepted: state.is_excepted(check_in.host, setting, check_in.at),
-    is_applied: watch.correction is some(issued) and check_in.applied.has(issued.id),
-    at: check_in.at,
-  }
+  claim is_sound(result, state, check_in.host, observation(state, stack, check_in, setting))
 
+  seen = observation(state, stack, check_in, setting)
+  var watch = state.watches.get((check_in.host, setting)) else Watch {}
   new_id = "{check_in.id}:{setting}"
   verdict = watch.observe(seen, new_id)
   progress =
@@ -116,9 +262,35 @@ fn assess(state: State, stack: [Layer], check_in: CheckIn, setting: Str) -> Find
   Finding { setting, verdict, watch, progress }
 }
 
+spec fn is_saved(state: State, host: Str, finding: Finding) -> Bool {
+  state.watch(host, finding.setting) == finding.watch
+    and state.differences.row((host, finding.setting)) == finding.progress.open()
+}
+
+spec fn is_untouched(before: State, after: State, key: (Text, Text)) -> Bool {
+  after.watches.row(key) == before.watches.row(key)
+    and after.differences.row(key) == before.differences.row(key)
+}
+
 fn record(edit state: State, check_in: CheckIn, findings: [Finding]) {
+  proved require every i in 0..findings.size {
+    every j in 0..i { findings[i].setting != findings[j].setting }
+  }
+
+  claim every finding in findings { is_saved(state, check_in.host, finding) }
+  claim every key: (Text, Text) {
+    (key.0 == check_in.host and any finding in findings { finding.setting == key.1 })
+      or is_untouched(old state, state, key)
+  }
+
   state.last_check_ins.put(check_in.host, check_in.at)
-  for finding in findings {
+  for at, finding in findings {
+    invariant every i in 0..at { is_saved(state, check_in.host, findings[i]) }
+    invariant every key: (Text, Text) {
+      (key.0 == check_in.host and any i in 0..at { findings[i].setting == key.1 })
+        or is_untouched(old state, state, key)
+    }
+
     state.save_watch(check_in.host, finding.setting, finding.watch)
     match finding.progress {
       :lasts(difference) => state.differences.put((check_in.host, finding.setting), difference)

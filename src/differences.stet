@@ -29,6 +29,10 @@ pub data PastDifference {
 
 pub type Progress = lasts(Difference) | over(Ending)
 
+pub spec fn Progress.open(self) -> Difference? {
+  if self is :lasts(difference) { difference } else { none }
+}
+
 // Whether `now` is the open difference after a check-in that shows it. Its beginning never moves,
 // it never gets shorter, and it remembers each reason for which it was left alone.
 pub spec fn continues(

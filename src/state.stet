@@ -118,6 +118,26 @@ pub fn State.is_excepted(self, host: Str, setting: Str, now: Moment) -> Bool {
   rows.any(row => row.status(now) is :in_force)
 }
 
+pub spec fn State.watch(self, host: Str, setting: Str) -> Watch {
+  @watches.row((host, setting)) else Watch {}
+}
+
+// The host's settings that have a watch or an open difference. One may be listed twice.
+pub fn State.settings_on_record(self, host: Str) -> List<Text> {
+  claim every setting: Text {
+    result.has(setting)
+      or (@watches.row((host, setting)) is none and @differences.row((host, setting)) is none)
+  }
+
+  keys = @watches.all().under(host).keys() + @differences.all().under(host).keys()
+  prove every setting: Text {
+    keys.has((host, setting))
+      or (@watches.row((host, setting)) is none and @differences.row((host, setting)) is none)
+  }
+
+  keys.map(key => key.1)
+}
+
 // Most check-ins change nothing, and then this writes nothing. An empty watch has no row.
 pub fn State.save_watch(edit self, host: Str, setting: Str, watch: Watch) {
   if watch == (@watches.get((host, setting)) else Watch {}) { return }
