@@ -221,6 +221,17 @@ fn is_next_step(earlier: Exception?, later: Exception?, by_admin: Bool) -> Bool 
     and (new.approved == was.approved or (was.approved is none and by_admin))
 }
 
+// A difference begins now, or is seen again now. It never gets shorter, even if the clock is set
+// back, and it never forgets that it was left alone.
+fn is_next_sighting(earlier: Difference?, new: Difference, now: Moment) -> Bool {
+  was = earlier else return new.first.at == now and new.last.at == now
+  new.id == was.id
+    and new.first == was.first
+    and new.last.at == max(was.last.at, now)
+    and (new.was_excepted or not was.was_excepted)
+    and (new.was_contested or not was.was_contested)
+}
+
 fn may(state: State, tx: Tx, host: Str, action: access.Action) -> Bool {
   access.find_actor(state, tx.user_id, tx.role) is some(actor) and actor.may(state, host, action)
 }
@@ -318,18 +329,34 @@ pub State is saved_state.Stored {
       after.past_contests.all_old_rows(before.past_contests, _ => false),
     )
 
-    tx.guard_rule(
-      "a difference keeps its beginning, and goes into the history when it ends",
-      after.differences.all_changes(before.differences, (_, earlier, later) => {
+    kept_lengths = tx.keeps_rule(
+      "a difference keeps its beginning and its length, and goes into the history when it ends",
+      after.differences.all_changes(before.differences, ((host, setting), earlier, later) => {
+        if later is some(new) { return is_next_sighting(earlier, new, tx.now) }
         was = earlier else return true
-        if later is some(new) { return new.id == was.id and new.first == was.first }
-        after.past_differences.get(was.id)?.difference == some(was)
+        after.past_differences.get(was.id) is some(past)
+          and (past.host, past.setting) == (host, setting)
+          and past.difference == was
       }),
     )
+    proved require kept_lengths
 
-    tx.guard_rule(
+    kept_endings = tx.keeps_rule(
+      "the history only gains a difference that has just ended",
+      after.past_differences.all_changes(before.past_differences, (id, _, new) => {
+        past = new else return true
+        before.differences.get((past.host, past.setting)) == some(past.difference)
+          and not after.differences.has((past.host, past.setting))
+          and id == past.difference.id
+          and past.ended_at == max(past.difference.last.at, tx.now)
+      }),
+    )
+    proved require kept_endings
+
+    kept_history = tx.keeps_rule(
       "a past difference is never changed",
       after.past_differences.all_old_rows(before.past_differences, _ => false),
     )
+    proved require kept_history
   }
 }

@@ -1,7 +1,7 @@
 // These tests break each rule in `State.rules` on purpose. The routes never do, so nothing else
 // would notice if a rule were weakened or removed.
 
-// Returns whether the rules let a caller with this id and role make the edit.
+// Returns whether the rules let a caller with this id and role make the edit, at the epoch.
 fn is_allowed(before: State, user_id: Str, role: Int, make_edit: fn(edit State)) -> Bool {
   var after = copy before, tx = saved_state.fake_tx(user_id, Moment.epoch(), role)
   make_edit(edit after)
@@ -162,4 +162,80 @@ test "a difference can't be lost, restarted or rewritten" {
 
   before.end_difference("web1", "port", :matched, Moment.epoch())
   expect not is_allowed(before, "ada", 1, state => state.past_differences.remove("d"))
+}
+
+const port: (Text, Text) = ("web1", "port")
+
+// It was first and last seen at these hours, and was both excepted and contested.
+fn seen_at(first: Int, last: Int) -> Difference {
+  sighting = differences.Sighting { at: Moment.epoch(), desired: some(:number(22)), actual: none }
+  Difference {
+    id: "d",
+    first: differences.Sighting { ..sighting, at: Moment.epoch() + 1h * first },
+    last: differences.Sighting { ..sighting, at: Moment.epoch() + 1h * last },
+    was_excepted: true,
+    was_contested: true,
+  }
+}
+
+fn differing(difference: Difference) -> State {
+  var state = one_host()
+  state.differences.put(port, difference)
+  state
+}
+
+fn may_save(before: State, difference: Difference) -> Bool {
+  is_allowed(before, "agent", 0, state => state.differences.put(port, difference))
+}
+
+test "a difference begins now, and only gets longer" {
+  (first, last) = (each(-5, -1, 0, 1), each(-3, 0, 1))
+  expect may_save(one_host(), seen_at(first, last)) == (first == 0 and last == 0)
+  expect may_save(differing(seen_at(-5, -2)), seen_at(first, last)) == (first == -5 and last == 0)
+
+  // Here the clock has been set back.
+  expect may_save(differing(seen_at(-5, 1)), seen_at(first, last)) == (first == -5 and last == 1)
+}
+
+test "a difference keeps its id, and that it was excepted or contested" {
+  (before, next) = (differing(seen_at(-5, -2)), seen_at(-5, 0))
+  expect not may_save(before, Difference { ..next, id: "other" })
+  expect not may_save(before, Difference { ..next, was_excepted: false })
+  expect not may_save(before, Difference { ..next, was_contested: false })
+}
+
+fn may_end(before: State, change: fn(edit PastDifference)) -> Bool {
+  is_allowed(before, "agent", 0, state => {
+    state.end_difference("web1", "port", :matched, Moment.epoch())
+    expect state.past_differences.update("d", change)
+  })
+}
+
+test "a difference goes into the history as it was, and ends now" {
+  before = differing(seen_at(-5, each(-2, 2)))
+  expect may_end(before, _ => {})
+  expect not may_end(before, past => past.ended_at += each(-1ms, 1ms))
+  expect not may_end(before, past => past.host = "web2")
+  expect not may_end(before, past => past.setting = "swap")
+  expect not may_end(before, past => past.difference.first.at += 1h)
+}
+
+test "the history can't gain a difference that's made up, still open, or listed twice" {
+  difference = seen_at(-5, -2)
+  past = PastDifference {
+    host: "web1",
+    setting: "port",
+    difference,
+    ending: :matched,
+    ended_at: Moment.epoch(),
+  }
+
+  for before in [one_host(), differing(difference)] {
+    expect not is_allowed(before, "ada", 1, state => state.past_differences.put("d", past))
+  }
+
+  expect not is_allowed(differing(difference), "agent", 0, state => {
+    state.differences.remove(port)
+    for id in ["d", "again"] { state.past_differences.put(id, past) }
+  })
 }
