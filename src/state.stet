@@ -57,10 +57,13 @@ pub WatchIndexes is store.Indexes<(Text, Text), Watch> {
   }
 }
 
-pub data ContestIndexes { host: store.Index<Text> }
+pub data ContestIndexes { host: store.Index<Text>, setting: store.Index<(Text, Text)> }
 
 pub ContestIndexes is store.Indexes<Text, PastContest> {
-  fn add_keys(edit self, _id: Text, past: PastContest) { @host.add(past.host) }
+  fn add_keys(edit self, _id: Text, past: PastContest) {
+    @host.add(past.host)
+    @setting.add((past.host, past.setting))
+  }
 }
 
 pub data PastIndexes { host: store.Index<Text> }
@@ -187,6 +190,14 @@ pub fn State.end_difference(edit self, host: Str, setting: Str, ending: Ending, 
   @past_differences.insert(difference.id, past)
 }
 
+spec fn State.has_new_record(self, before: State, key: (Text, Text)) -> Bool {
+  any id: Text {
+    before.past_contests.row(id) is none
+      and @past_contests.row(id) is some(past)
+      and (past.host, past.setting) == key
+  }
+}
+
 // Closes all that's open for the host, so that another machine which takes its name inherits no
 // key, exception or contest. Its history and its layer are kept.
 pub fn State.retire(edit self, edit tx: Tx, host: Str) {
@@ -198,7 +209,25 @@ pub fn State.retire(edit self, edit tx: Tx, host: Str) {
     }
   }
 
+  spec before = self
   for (_, setting) in @watches.all().under(host).keys() {
+    invariant every key: (Text, Text) {
+      identical(@watches.row(key), before.watches.row(key))
+        or (@watches.row(key) is none
+          and (before.watches.row(key)?.contested_at is none or @has_new_record(before, key)))
+    }
+
+    invariant every id: Text {
+      identical(@past_contests.row(id), before.past_contests.row(id))
+        or (before.past_contests.row(id) is none
+          and @past_contests.row(id) is some(past)
+          and before.watches.row((past.host, past.setting)) is some(was)
+          and was.contested_at == some(past.contested_at)
+          and was.reversals == past.reversals
+          and @watches.row((past.host, past.setting)) is none
+          and past.released.at == stamp.at)
+    }
+
     _ = @release(tx.new_id(), host, setting, stamp, "The host was retired.")
     @watches.remove((host, setting))
   }
@@ -324,10 +353,39 @@ pub State is saved_state.Stored {
       }),
     )
 
-    tx.guard_rule(
+    kept_contests = tx.keeps_rule(
+      "a contest keeps its evidence, and leaves a record when it ends",
+      after.watches.all_changes(before.watches, (key, earlier, later) => {
+        was = earlier else return true
+        if was.contested_at is none { return true }
+        if later is some(new) and new.contested_at is not none {
+          return new.contested_at == was.contested_at and new.reversals == was.reversals
+        }
+
+        records = after.past_contests.all_with_key(it => it.setting, key).keys()
+        records.any(id => not before.past_contests.has(id))
+      }),
+    )
+    proved require kept_contests
+
+    kept_releases = tx.keeps_rule(
+      "a contest's record has its evidence, and is made as it ends",
+      after.past_contests.all_changes(before.past_contests, (_, _, new) => {
+        past = new else return true
+        before.watches.get((past.host, past.setting)) is some(was)
+          and was.contested_at == some(past.contested_at)
+          and was.reversals == past.reversals
+          and after.watches.get((past.host, past.setting))?.contested_at is none
+          and past.released.at == tx.now
+      }),
+    )
+    proved require kept_releases
+
+    kept_past_contests = tx.keeps_rule(
       "a past contest is never changed",
       after.past_contests.all_old_rows(before.past_contests, _ => false),
     )
+    proved require kept_past_contests
 
     kept_lengths = tx.keeps_rule(
       "a difference keeps its beginning and its length, and goes into the history when it ends",

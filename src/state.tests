@@ -144,6 +144,53 @@ test "only a person who looks after the host ends a contest, and its record stay
   expect not is_allowed(before, "ada", 1, state => state.past_contests.remove("c"))
 }
 
+const port: (Text, Text) = ("web1", "port")
+
+fn start_contest(edit state: State) {
+  reversals: List<drift.Reversal> = [drift.Reversal { at: Moment.epoch(), found: none }]
+  state.watches.put(port, Watch { reversals, contested_at: Moment.epoch() })
+}
+
+fn may_edit_watch(before: State, change: fn(edit Watch)) -> Bool {
+  is_allowed(before, "ada", 1, state => { expect state.watches.update(port, change) })
+}
+
+test "not even an administrator can rewrite a contest, or end it with no record" {
+  var before = one_host()
+  start_contest(edit before)
+
+  // The record of an earlier contest doesn't stand in for this one's.
+  if each(false, true) {
+    release_port(edit before)
+    start_contest(edit before)
+  }
+
+  expect not is_allowed(before, "ada", 1, state => state.watches.remove(port))
+  expect not may_edit_watch(before, watch => watch.contested_at = none)
+  expect not may_edit_watch(before, watch => watch.contested_at = Moment.epoch() + 1h)
+  expect not may_edit_watch(before, watch => watch.reversals = [])
+}
+
+fn may_release(change: fn(edit State, edit PastContest)) -> Bool {
+  var before = one_host()
+  start_contest(edit before)
+  is_allowed(before, "owner", 0, state => {
+    release_port(edit state)
+    var past = state.past_contests.get("c") else panic("it was just released")
+    change(edit state, edit past)
+    state.past_contests.put("c", past)
+  })
+}
+
+test "a contest's record has its evidence, and is made as it ends" {
+  expect may_release((_, _) => {})
+  expect not may_release((_, past) => past.reversals = [])
+  expect not may_release((_, past) => past.contested_at += 1h)
+  expect not may_release((_, past) => past.released.at += 1h)
+  expect not may_release((_, past) => past.setting = "swap")
+  expect not may_release((state, _) => start_contest(edit state))
+}
+
 test "a difference can't be lost, restarted or rewritten" {
   var before = one_host()
   key: (Text, Text) = ("web1", "port")
@@ -163,8 +210,6 @@ test "a difference can't be lost, restarted or rewritten" {
   before.end_difference("web1", "port", :matched, Moment.epoch())
   expect not is_allowed(before, "ada", 1, state => state.past_differences.remove("d"))
 }
-
-const port: (Text, Text) = ("web1", "port")
 
 // It was first and last seen at these hours, and was both excepted and contested.
 fn seen_at(first: Int, last: Int) -> Difference {
