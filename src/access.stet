@@ -2,6 +2,7 @@
 import error
 import json { Json }
 import server/http { SignedIn }
+import server/saved_state { Tx }
 import ./exceptions { Stamp }
 import ./hosts { Host }
 import ./layers { Name }
@@ -24,6 +25,14 @@ type Standing = admin | granted(Grant)
 // An administrator's id is their name, and anyone else's is the id of their key. Returns none if
 // that has been revoked.
 pub fn find_actor(state: State, id: Str, role: Int) -> Actor? {
+  claim (result is none) == (role < admin_role and state.keys.row(id) is none)
+  claim if result is some(found) {
+    match found.standing {
+      :admin => role >= admin_role
+      :granted(grant) => role < admin_role and state.keys.row(id)?.grant == some(grant)
+    }
+  }
+
   if role >= admin_role { return Actor { name: id, standing: :admin } }
   key = try state.keys.get(id)
   Actor { name: key.holder, standing: :granted(key.grant) }
@@ -31,6 +40,11 @@ pub fn find_actor(state: State, id: Str, role: Int) -> Actor? {
 
 pub fn actor(state: State, caller: SignedIn<Text>) -> Actor {
   find_actor(state, caller.id, caller.role) else fail error.new(401, code: "key_revoked")
+}
+
+// Who a change is being made for. `State.rules` judges the same caller.
+pub fn writer(state: State, tx: Tx) -> Actor {
+  find_actor(state, tx.user_id, tx.role) else fail error.new(401, code: "key_revoked")
 }
 
 pub fn Actor.stamp(self, now: Moment) -> Stamp { Stamp { by: @name, at: now } }
@@ -58,13 +72,30 @@ table allows(relation: Relation, action: Action) -> Bool {
   _                                | _           => false
 }
 
+// An agent speaks only for its own host, an owner only for their team's, and an auditor only looks.
+// Nobody else checks in for a host, not even an administrator.
+spec fn Actor.is_entitled(self, state: State, name: Str, action: Action) -> Bool {
+  host = state.hosts.row(name) else return false
+  match @standing {
+    :admin => action is not :check_in
+    :granted(:auditor) => action is :see
+    :granted(:owner(team)) => team == host.team and action is not :check_in
+    :granted(:agent(own)) => own == name and action is :check_in
+  }
+}
+
 // Returns false if there's no such host.
 pub fn Actor.may(self, state: State, name: Str, action: Action) -> Bool {
+  claim result == @is_entitled(state, name, action)
+
   state.hosts.get(name) is some(host) and allows(@relation_to(name, host), action)
 }
 
 // Returns the host, if the actor may do this to it. Another team's host gets 404.
 pub fn Actor.host(self, state: State, name: Str, action: Action) -> Host {
+  claim succeeds == @is_entitled(state, name, action)
+  claim if succeeds { state.hosts.row(name) == some(result) }
+
   host = error.found(state.hosts.get(name))
   relation = @relation_to(name, host)
   if relation is :stranger { fail error.not_found() }

@@ -70,7 +70,7 @@ data Release is Json { host: Name, setting: SettingName, note: Remark }
 
 fn release(caller: SignedIn<Text>, request: Request, given: Release) -> Response {
   database.write(request, caller, (state, tx) => {
-    actor = access.actor(state, caller)
+    actor = access.writer(state, tx)
     _ = actor.host(state, given.host, :look_after)
     past = state.release(tx.new_id(), given.host, given.setting, actor.stamp(tx.now), given.note)
       else fail error.conflict("That setting isn't contested.", code: "not_contested")

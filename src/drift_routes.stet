@@ -35,7 +35,7 @@ fn take_report(caller: SignedIn<Text>, request: Request, name: Name, report: Rep
 
   // A stored response could repeat a correction that should no longer be made.
   database.write(request, rules.caller(caller).ignore_idempotency_key(), (state, tx) => {
-    host = access.actor(state, caller).host(state, name, :check_in)
+    host = access.writer(state, tx).host(state, name, :check_in)
     answer = check_in.run(edit state, host, CheckIn {
       id: tx.new_id(),
       host: name,

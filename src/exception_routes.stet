@@ -89,7 +89,7 @@ const request_rate = rate.Rate { name: "exceptions", n: 2000, per: 24h, burst: 2
 fn request_exception(caller: SignedIn<Text>, request: Request, new: NewException) -> Response {
   rate.enforce(request_rate, "{caller.id}/{new.host}")
   database.write(request, caller, (state, tx) => {
-    actor = access.actor(state, caller)
+    actor = access.writer(state, tx)
     _ = actor.host(state, new.host, :look_after)
     error.check(new.until > tx.now, "`until` has to be in the future.", code: "already_over")
     NewException { host, setting, reason, until } = new
@@ -107,6 +107,8 @@ fn approve(admin: Staff<Text>, request: Request, id: Str) -> Response {
       fail error.conflict("Only a pending exception can be approved.", code: "not_pending")
     }
 
+    // A request that lapsed before its host was retired is pending again if the clock goes back.
+    _ = access.writer(state, tx).host(state, exception.host, :look_after)
     exception.approved = Stamp { by: tx.user_id, at: tx.now }
     state.exceptions.put(id, exception)
     state.forget_correction(exception.host, exception.setting)
@@ -117,7 +119,7 @@ fn approve(admin: Staff<Text>, request: Request, id: Str) -> Response {
 fn cancel(caller: SignedIn<Text>, request: Request, id: Str) -> Response {
   database.write(request, caller, (state, tx) => {
     var exception = error.found(state.exceptions.get(id))
-    actor = access.actor(state, caller)
+    actor = access.writer(state, tx)
     _ = actor.host(state, exception.host, :look_after)
     if not exception.is_open(tx.now) {
       fail error.conflict("That exception is already over.", code: "already_over")

@@ -508,6 +508,17 @@ test "a retired host leaves its history, and a new one with its name starts afre
   })
 }
 
+test "a retired host's lapsed request can't be approved, even if the clock is set back" {
+  with_server(() => {
+    _ = put_host("web1")
+    id = ask_exception(admin(), "port", 1h).text_at("id")
+    wait(2h)
+    expect admin().delete("/hosts/web1").status() == 204
+    scenarios.move_clock(-2h)
+    expect approve(id).status() == 404
+  })
+}
+
 test "a check-in that races with its host's retirement leaves nothing open" {
   with_server(() => {
     agent = web1_with(port_22)

@@ -288,10 +288,11 @@ pub State is saved_state.Stored {
     } = after
 
     by_admin = tx.role >= access.admin_role
-    tx.guard_rule(
+    kept_layers = tx.keeps_rule(
       "only an administrator changes a layer",
       after.layers.all_changes(before.layers, (_, _, _) => by_admin),
     )
+    proved require kept_layers
 
     kept_layer_ids = tx.keeps_rule(
       "a layer is saved under its own id",
@@ -302,17 +303,19 @@ pub State is saved_state.Stored {
     )
     proved require kept_layer_ids
 
-    tx.guard_rule(
+    kept_hosts = tx.keeps_rule(
       "only an administrator changes a host",
       after.hosts.all_changes(before.hosts, (_, _, _) => by_admin),
     )
+    proved require kept_hosts
 
-    tx.guard_rule(
+    kept_keys = tx.keeps_rule(
       "only an administrator changes a key",
       after.keys.all_changes(before.keys, (_, _, _) => by_admin),
     )
+    proved require kept_keys
 
-    tx.guard_rule(
+    kept_check_ins = tx.keeps_rule(
       "only its own agent checks in for a host",
       after.last_check_ins.all_changes(before.last_check_ins, (host, _, new) => if new is none {
         by_admin
@@ -320,31 +323,54 @@ pub State is saved_state.Stored {
         may(before, tx, host, :check_in)
       }),
     )
+    proved require kept_check_ins
 
-    tx.guard_rule(
+    kept_own_watches = tx.keeps_rule(
+      "an agent changes only its own host's watches, and an owner only clears their team's",
+      after.watches.all_changes(before.watches, ((host, _), _, new) => {
+        by_admin
+          or may(before, tx, host, :check_in)
+          or (new is none and may(before, tx, host, :look_after))
+      }),
+    )
+    proved require kept_own_watches
+
+    kept_own_differences = tx.keeps_rule(
+      "only an administrator or a host's own agent changes its differences",
+      after.differences.all_changes(
+        before.differences,
+        ((host, _), _, _) => by_admin or may(before, tx, host, :check_in),
+      ),
+    )
+    proved require kept_own_differences
+
+    kept_own_exceptions = tx.keeps_rule(
       "only those who look after a host change its exceptions",
       after.exceptions.all_changes(
         before.exceptions,
         (_, _, new) => new is some(row) and may(before, tx, row.host, :look_after),
       ),
     )
+    proved require kept_own_exceptions
 
-    tx.guard_rule(
+    kept_terms = tx.keeps_rule(
       "an exception keeps its terms, and only an administrator approves it",
       after.exceptions.all_changes(
         before.exceptions,
         (_, was, new) => is_next_step(was, new, by_admin),
       ),
     )
+    proved require kept_terms
 
-    tx.guard_rule(
+    kept_excepted = tx.keeps_rule(
       "no correction is saved for a setting while its exception is in force",
       after.watches.all_changes(before.watches, ((host, setting), _, new) => {
         new?.correction is none or not after.is_excepted(host, setting, tx.now)
       }),
     )
+    proved require kept_excepted
 
-    tx.guard_rule(
+    kept_until_released = tx.keeps_rule(
       "only a person who looks after the host ends a contest",
       after.watches.all_changes(before.watches, ((host, _), was, new) => {
         was?.contested_at is none
@@ -352,6 +378,7 @@ pub State is saved_state.Stored {
           or may(before, tx, host, :look_after)
       }),
     )
+    proved require kept_until_released
 
     kept_contests = tx.keeps_rule(
       "a contest keeps its evidence, and leaves a record when it ends",

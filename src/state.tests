@@ -51,6 +51,8 @@ test "only an administrator changes a key" {
   expect not is_allowed(State {}, "bo", 0, state => add_key(edit state, "k", :auditor))
 }
 
+const port: (Text, Text) = ("web1", "port")
+
 // The key "agent" is web1's, and "owner" is its team's.
 fn one_host() -> State {
   var state = State {}
@@ -64,6 +66,22 @@ fn one_host() -> State {
 test "only its own agent checks in for a host" {
   who = each("agent", "owner", "stranger", "")
   expect is_allowed(one_host(), who, 0, state => state.last_check_ins.put("web1", Moment.epoch()))
+    == (who == "agent")
+}
+
+test "an agent changes only its own host's watches, and an owner only clears their team's" {
+  who = each("agent", "owner", "stranger", "")
+  var state = one_host()
+  watch = Watch { correction: drift.Issued { id: "c", value: :number(22) } }
+  expect is_allowed(state, who, 0, after => after.watches.put(port, watch)) == (who == "agent")
+  state.watches.put(port, watch)
+  expect is_allowed(state, who, 0, after => after.watches.remove(port))
+    == (who is "agent" | "owner")
+}
+
+test "only an administrator or a host's own agent changes its differences" {
+  who = each("agent", "owner", "stranger", "")
+  expect is_allowed(one_host(), who, 0, state => state.differences.put(port, seen_at(0, 0)))
     == (who == "agent")
 }
 
@@ -121,6 +139,13 @@ test "an exception keeps its terms, and only an administrator approves it" {
   )
 }
 
+test "an exception can't be saved already approved" {
+  expect not is_allowed(one_host(), "owner", 0, state => {
+    add_exception(edit state)
+    edit_exception(edit state, row => row.approved = stamp())
+  })
+}
+
 test "no correction is saved for a setting while its exception is in force" {
   var before = one_host()
   add_exception(edit before)
@@ -143,8 +168,6 @@ test "only a person who looks after the host ends a contest, and its record stay
   release_port(edit before)
   expect not is_allowed(before, "ada", 1, state => state.past_contests.remove("c"))
 }
-
-const port: (Text, Text) = ("web1", "port")
 
 fn start_contest(edit state: State) {
   reversals: List<drift.Reversal> = [drift.Reversal { at: Moment.epoch(), found: none }]
