@@ -728,6 +728,76 @@ fn report_to_both(
   if answer.int_at("corrections.size") > 0 { ids = [answer.text_at("corrections.0.id")] }
 }
 
+// The items of a list in a reply that are about this setting.
+fn about(
+  setting: Str,
+  list: json.Node,
+  describe: fn(json.Node) -> Text fails json.Error,
+) -> List<Text> {
+  var found = List<Text>()
+  for item in list.items() {
+    if item.at("setting").text() == setting { found.push(describe(item)) }
+  }
+
+  found
+}
+
+// As in `2 excepted company:{"set":1}:overridden host/web1:{"set":2}:supplied`.
+fn explained(shown: json.Node) -> Text {
+  var words = List<Text>()
+  if shown.at("value").has_value() { words.push(shown.at("value").json()) }
+  if shown.at("conflict").opt_text() is some(reason) { words.push(reason) }
+  if shown.at("is_excepted").bool() { words.push("excepted") }
+  if shown.at("contested_at").has_value() { words.push("contested") }
+  for step in shown.at("trace").items() {
+    words.push("{step.at("layer").text()}:{step.at("entry").json()}:{step.at("effect").text()}")
+  }
+
+  words.join(" ")
+}
+
+// As in "3h excepted=false contested=true matched".
+fn lasted(shown: json.Node) -> Text {
+  (was_excepted, was_contested) =
+    (shown.at("was_excepted").bool(), shown.at("was_contested").bool())
+  spell = "{shown.at("seconds").int() / 3600}h excepted={was_excepted} contested={was_contested}"
+  if shown.at("ending").opt_text() is some(ending) { "{spell} {ending}" } else { spell }
+}
+
+fn fetch(path: Str) -> json.Doc {
+  reply = admin().get(path)
+  expect reply.status() == 200
+  json.parse(reply.body)
+}
+
+fn expect_same_settings(model: Model) {
+  expected: List<Text> = if model.desired() == "" { [] } else { [model.explanation()] }
+  expect about("s", fetch("/hosts/web1/settings").at("settings"), explained) == expected
+
+  var conflicts = List<Text>()
+  listed = fetch("/conflicts")
+  for host in listed.at("hosts").items() {
+    if host.at("host").text() == "web1" { conflicts += about("s", host.at("settings"), explained) }
+  }
+
+  expect conflicts == if model.desired() == "conflict" { expected } else { [] }
+}
+
+fn expect_same_records(model: Model) {
+  open = about("s", fetch("/differences").at("differences"), lasted)
+  expect open.size <= 1 and open.first() == model.open_spell()
+  ended = about("s", fetch("/differences/ended?limit=200").at("differences"), lasted)
+  expect ended.reversed() == model.past_spells
+
+  // Each contest has just its three reversals.
+  evidence = about("s", fetch("/contests").at("contests"), reversals_in)
+  expect evidence == List.filled(if model.is_contested { 1 } else { 0 }, "3")
+  released = about("s", fetch("/contests/released").at("contests"), reversals_in)
+  expect released == List.filled(model.releases, "3")
+}
+
+fn reversals_in(contest: json.Node) -> Text { "{contest.at("reversals").items().count()}" }
+
 test "the server agrees with a plain model" (actions: Actions) {
   set_time_limit(5m)
   with_server(() => {
@@ -765,15 +835,12 @@ test "the server agrees with a plain model" (actions: Actions) {
           start([])
         }
       }
+
+      expect_same_settings(model)
     }
 
+    expect_same_records(model)
     report_to_both(agent, edit model, edit ids, :right, false)
-    ended = admin().get("/differences/ended?limit=200")
-    hours = List.filled_by(
-      ended.int_at("differences.size"),
-      at => ended.int_at("differences.{at}.seconds") / 3600,
-    )
-    expect hours.reversed() == model.hours_lasted
-    expect (admin().get("/contests").int_at("contests.size") == 1) == model.is_contested
+    expect_same_records(model)
   })
 }
