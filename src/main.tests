@@ -4,7 +4,7 @@ import tasks
 import server/access_test { Customer }
 import server/request_search
 import server/scenarios { Reply, TestClient, anonymous, as_user, kill, start, wait }
-import ./model { Model, Place, Saying }
+import ./model { Fleet, Machine, Place, Posting, Saying, Setting, Site }
 
 with scenarios
 
@@ -707,36 +707,136 @@ type Action =
 
 type Actions = List<Action> where it.size <= 30
 
-// Both get the same report, and have to give the same orders. `ids` are the last corrections.
-fn report_to_both(
-  agent: TestClient,
-  edit model: Model,
-  edit ids: List<Text>,
+// An agent, the values that it last reported, and the id of its last correction to each.
+data Agent { client: TestClient, values: [Text; 2] = ["null", "null"], ids: [Text; 2] = ["", ""] }
+
+// The model, and what the test keeps in order to do the same things to the server.
+data Both { fleet: Fleet, agents: List<Agent>, granted: List<(Machine, Setting, Text)> = [] }
+
+fn register(posting: Posting) -> Reply {
+  put_host(posting.machine.name, posting.roles(), posting.site.name)
+}
+
+fn new_agent(posting: Posting) -> Agent {
+  expect register(posting).status() == 201
+  Agent { client: agent_of(posting.machine.name) }
+}
+
+fn Both.new() -> Both {
+  fleet = Fleet {}
+  var both = Both { fleet, agents: fleet.postings.map(new_agent) }
+  for setting in Setting.all { both.write("company", setting, :one) }
+  both
+}
+
+fn Both.write(edit self, label: Str, setting: Setting, saying: Saying) {
+  @fleet.layers[(label, setting)] = saying
+  @fleet.hand_down()
+  expect put_layer(label, @fleet.entries(label)).status() is 200 | 201
+}
+
+// Both get the same report, and have to give the same orders. The other setting is as it was.
+fn Both.check_in(
+  edit self,
+  machine: Machine,
+  setting: Setting,
   actual: Actual,
   says_applied: Bool,
 ) {
-  desired = model.desired()
-  value: Text = match actual {
+  edit agent = @agents[Int(machine)]
+  desired = @fleet.model(machine, setting).desired()
+  agent.values[Int(setting)] = match actual {
     :right if desired != "" and desired != "conflict" => desired
     :right | :absent => "null"
     :one => "1"
     :other_list => `["b","a"]`
   }
 
-  answer = report(agent, "\{\"s\":{value}}", if says_applied { ids } else { [] })
-  expect orders(answer) == model.report(value, says_applied)
-  if answer.int_at("corrections.size") > 0 { ids = [answer.text_at("corrections.0.id")] }
+  applied: List<Text> = if says_applied { [agent.ids[Int(setting)]] } else { [] }
+  answer = report(agent.client, "\{\"s\":{agent.values[0]},\"s2\":{agent.values[1]}}", applied)
+  var expected = List<Text>()
+  for one in Setting.all {
+    order =
+      @fleet.model(machine, one).report(agent.values[Int(one)], says_applied and one == setting)
+    if order != "" { expected.push("{one.name}{order}") }
+  }
+
+  expected.sort_by(order => order.contains(":"))  // Corrections come first.
+  expect orders(answer) == expected.join(" ")
+  for at in 0..answer.int_at("corrections.size") {
+    corrected =
+      Setting.from_name(answer.text_at("corrections.{at}.setting")) else panic("no such setting")
+    agent.ids[Int(corrected)] = answer.text_at("corrections.{at}.id")
+  }
 }
 
-// The items of a list in a reply that are about this setting.
+fn Both.act(edit self, machine: Machine, setting: Setting, action: Action) {
+  match action {
+    :write(place, saying) => @write(@fleet.postings[Int(machine)].label(place), setting, saying)
+    :check_in(actual, says_applied) => @check_in(machine, setting, actual, says_applied)
+    :flap => for actual in [Actual.absent, :right, :absent] {
+      @check_in(machine, setting, actual, false)
+    }
+    :except(is_long) => {
+      hours = if is_long { 400 } else { 1 }
+      id = ask_exception(admin(), setting.name, 1h * hours, machine.name).text_at("id")
+      expect approve(id).status() == 200
+      @granted.push((machine, setting, id))
+      @fleet.model(machine, setting).except_for(hours)
+    }
+    :cancel_exceptions => {
+      for (its_machine, its_setting, id) in @granted {
+        if (its_machine, its_setting) == (machine, setting) {
+          _ = admin().post("/exceptions/{id}/cancel", "")
+        }
+      }
+
+      @fleet.model(machine, setting).excepted_until = 0
+    }
+    :release => {
+      status = if @fleet.model(machine, setting).release() { 200 } else { 409 }
+      expect release(admin(), setting.name, machine.name).status() == status
+    }
+    :pass(is_long) => {
+      hours = if is_long { 15 * 24 } else { 1 }
+      wait(1h * hours)
+      for edit model in @fleet.models { model.hour += hours }
+    }
+    :crash => {
+      kill()
+      start([])
+    }
+  }
+}
+
+fn Both.move(edit self, posting: Posting) {
+  expect register(posting).status() == 200
+  @fleet.postings[Int(posting.machine)] = posting
+  @fleet.hand_down()
+}
+
+// Retires the host, and registers a new one with its name.
+fn Both.renew(edit self, machine: Machine) {
+  expect admin().delete("/hosts/{machine.name}").status() == 204
+  expect report(@agents[Int(machine)].client, `{}`).status() == 401
+  for setting in Setting.all { @fleet.model(machine, setting).retire() }
+  @fleet.hand_down()
+  @agents[Int(machine)] = new_agent(@fleet.postings[Int(machine)])
+}
+
+// The items of a list in a reply that are about this setting, and don't name another host.
 fn about(
-  setting: Str,
+  machine: Machine,
+  setting: Setting,
   list: json.Node,
   describe: fn(json.Node) -> Text fails json.Error,
 ) -> List<Text> {
   var found = List<Text>()
   for item in list.items() {
-    if item.at("setting").text() == setting { found.push(describe(item)) }
+    host = item.at("host").opt_text() else machine.name
+    if host == machine.name and item.at("setting").text() == setting.name {
+      found.push(describe(item))
+    }
   }
 
   found
@@ -770,30 +870,46 @@ fn fetch(path: Str) -> json.Doc {
   json.parse(reply.body)
 }
 
-fn expect_same_settings(model: Model) {
-  expected: List<Text> = if model.desired() == "" { [] } else { [model.explanation()] }
-  expect about("s", fetch("/hosts/web1/settings").at("settings"), explained) == expected
-
-  var conflicts = List<Text>()
+fn expect_same_settings(fleet: Fleet) {
   listed = fetch("/conflicts")
-  for host in listed.at("hosts").items() {
-    if host.at("host").text() == "web1" { conflicts += about("s", host.at("settings"), explained) }
-  }
+  for posting in fleet.postings {
+    machine = posting.machine
+    shown = fetch("/hosts/{machine.name}/settings")
+    for setting in Setting.all {
+      model = fleet.model(machine, setting)
+      expected: List<Text> = if model.desired() == "" { [] } else { [model.explanation(posting)] }
+      expect about(machine, setting, shown.at("settings"), explained) == expected
 
-  expect conflicts == if model.desired() == "conflict" { expected } else { [] }
+      var conflicts = List<Text>()
+      for host in listed.at("hosts").items() {
+        if host.at("host").text() == machine.name {
+          conflicts += about(machine, setting, host.at("settings"), explained)
+        }
+      }
+
+      expect conflicts == if model.desired() == "conflict" { expected } else { [] }
+    }
+  }
 }
 
-fn expect_same_records(model: Model) {
-  open = about("s", fetch("/differences").at("differences"), lasted)
-  expect open.size <= 1 and open.first() == model.open_spell()
-  ended = about("s", fetch("/differences/ended?limit=200").at("differences"), lasted)
-  expect ended.reversed() == model.past_spells
+fn expect_same_records(fleet: Fleet) {
+  (open, ended) = (fetch("/differences"), fetch("/differences/ended?limit=200"))
+  (contests, released) = (fetch("/contests"), fetch("/contests/released"))
+  for machine in Machine.all {
+    for setting in Setting.all {
+      model = fleet.model(machine, setting)
+      spells = about(machine, setting, open.at("differences"), lasted)
+      expect spells.size <= 1 and spells.first() == model.open_spell()
+      expect about(machine, setting, ended.at("differences"), lasted).reversed()
+        == model.past_spells
 
-  // Each contest has just its three reversals.
-  evidence = about("s", fetch("/contests").at("contests"), reversals_in)
-  expect evidence == List.filled(if model.is_contested { 1 } else { 0 }, "3")
-  released = about("s", fetch("/contests/released").at("contests"), reversals_in)
-  expect released == List.filled(model.releases, "3")
+      // Each contest has just its three reversals.
+      expect about(machine, setting, contests.at("contests"), reversals_in)
+        == List.filled(if model.is_contested { 1 } else { 0 }, "3")
+      expect about(machine, setting, released.at("contests"), reversals_in)
+        == List.filled(model.releases, "3")
+    }
+  }
 }
 
 fn reversals_in(contest: json.Node) -> Text { "{contest.at("reversals").items().count()}" }
@@ -801,46 +917,55 @@ fn reversals_in(contest: json.Node) -> Text { "{contest.at("reversals").items().
 test "the server agrees with a plain model" (actions: Actions) {
   set_time_limit(5m)
   with_server(() => {
-    agent = web1_with(`{"s":{"set":1}}`)
-    var model = Model {}, ids = List<Text>(), granted = List<Text>()
+    var both = Both()
     for action in actions {
-      match action {
-        :write(place, saying) => {
-          entry = "\{\"s\":\{\"{saying.verb}\":{saying.value}}}"
-          _ = put_layer(place.label, if saying is :nothing { `{}` } else { entry })
-          model.sayings[Int(place)] = saying
-        }
-        :check_in(actual, says_applied) =>
-          report_to_both(agent, edit model, edit ids, actual, says_applied)
-        :flap => for actual in [Actual.absent, :right, :absent] {
-          report_to_both(agent, edit model, edit ids, actual, false)
-        }
-        :except(is_long) => {
-          hours = if is_long { 400 } else { 1 }
-          granted.push(grant_exception("s", 1h * hours))
-          model.except_for(hours)
-        }
-        :cancel_exceptions => {
-          for id in granted { _ = admin().post("/exceptions/{id}/cancel", "") }
-          model.excepted_until = 0
-        }
-        :release => expect release(admin(), "s").status() == if model.release() { 200 } else { 409 }
-        :pass(is_long) => {
-          hours = if is_long { 15 * 24 } else { 1 }
-          wait(1h * hours)
-          model.hour += hours
-        }
-        :crash => {
-          kill()
-          start([])
-        }
-      }
-
-      expect_same_settings(model)
+      both.act(:web1, :s, action)
+      expect_same_settings(both.fleet)
     }
 
-    expect_same_records(model)
-    report_to_both(agent, edit model, edit ids, :right, false)
-    expect_same_records(model)
+    expect_same_records(both.fleet)
+    both.check_in(:web1, :s, :right, false)
+    expect_same_records(both.fleet)
+  })
+}
+
+type FewActions = List<Action> where it.size <= 5
+type Upheaval = nothing | move(Site, is_db: Bool, is_web: Bool) | renew
+
+// Some things happen to one setting of one host, and then perhaps to the host. Most turns are too
+// short for a contest to come about by chance, so one may begin with a fight.
+data Turn {
+  machine: Machine,
+  setting: Setting,
+  has_fight: Bool,
+  actions: FewActions,
+  then: Upheaval,
+}
+
+type Turns = List<Turn> where it.size <= 8
+
+test "it agrees about several settings, as hosts move, change roles and retire" (turns: Turns) {
+  set_time_limit(5m)
+  with_server(() => {
+    var both = Both()
+    for turn in turns {
+      Turn { machine, setting, has_fight, actions, then } = turn
+      for action in List.filled(if has_fight { 3 } else { 0 }, Action.flap) + actions {
+        both.act(machine, setting, action)
+      }
+
+      expect_same_settings(both.fleet)
+      match then {
+        :nothing => {}
+        :move(site, is_db, is_web) => both.move(Posting { machine, site, is_db, is_web })
+        :renew => both.renew(machine)
+      }
+
+      expect_same_settings(both.fleet)
+      expect_same_records(both.fleet)
+    }
+
+    for machine in Machine.all { both.check_in(machine, :s, :right, false) }
+    expect_same_records(both.fleet)
   })
 }

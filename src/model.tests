@@ -1,13 +1,13 @@
-// A slow, plain version of the service, for one setting of one host. It shares no code with the
-// real one. Values are their JSON, and time is in hours.
+// A slow, plain version of the service. It shares no code with the real one. Values are their
+// JSON, and time is in hours. A Model is one setting of one host, and a Fleet has several.
 import json
 
-pub table Place | label: Str  | rank: Int {
-  company       | "company"   | 0
-  site          | "site/oslo" | 1
-  db            | "role/db"   | 2
-  web           | "role/web"  | 2
-  host          | "host/web1" | 3
+pub table Place | rank: Int {
+  company       | 0
+  site          | 1
+  db            | 2
+  web           | 2
+  host          | 3
 }
 
 pub table Saying | verb: Str | value: Str {
@@ -23,7 +23,7 @@ pub table Saying | verb: Str | value: Str {
 pub data Spell { since: Int, was_excepted: Bool = false, was_contested: Bool = false }
 
 pub data Model {
-  sayings: [Saying; 5] = [:one, :nothing, :nothing, :nothing, :nothing],
+  sayings: [Saying; 5] = [:nothing; 5],
   hour: Int = 0,
   excepted_until: Int = 0,
   asked_for: Text? = none,
@@ -59,7 +59,7 @@ pub fn Model.desired(self) -> Text {
 }
 
 // What a person should be shown, as `explained` in main.tests writes it.
-pub fn Model.explanation(self) -> Text {
+pub fn Model.explanation(self, posting: Posting) -> Text {
   desired = @desired()
   base = Place.all.last_where(place => @sayings[Int(place)].verb == "set")?.rank else 0
   var words = List<Text>()
@@ -86,7 +86,7 @@ pub fn Model.explanation(self) -> Text {
       (false, false) => "overridden"
     }
 
-    words.push("{place.label}:\{\"{saying.verb}\":{saying.value}}:{effect}")
+    words.push("{posting.label(place)}:\{\"{saying.verb}\":{saying.value}}:{effect}")
   }
 
   words.join(" ")
@@ -116,7 +116,14 @@ pub fn Model.release(edit self) -> Bool {
   true
 }
 
-// Returns what the agent should be told, as `orders` in main.tests writes it.
+// Only the history is left for a new host with the same name.
+pub fn Model.retire(edit self) {
+  _ = @release()
+  @end_spell("host_retired")
+  self = Model { hour: @hour, releases: @releases, past_spells: @past_spells }
+}
+
+// Returns what the agent should be told, as `orders` in main.tests writes it after the setting.
 pub fn Model.report(edit self, actual: Str, says_applied: Bool) -> Text {
   desired = @desired()
   if @asked_for != some(desired) { @asked_for = none }
@@ -128,13 +135,13 @@ pub fn Model.report(edit self, actual: Str, says_applied: Bool) -> Text {
     })
 
     @was_made = true
-    return if desired == "conflict" { "s:conflict" } else { "" }
+    return if desired == "conflict" { ":conflict" } else { "" }
   }
 
   spell = @spell else Spell { since: @hour }
   if @hour < @excepted_until {
     @spell = Spell { ..spell, was_excepted: true }
-    return "s:excepted"
+    return ":excepted"
   }
 
   if @asked_for.take() is not none and (@was_made or says_applied) {
@@ -143,8 +150,73 @@ pub fn Model.report(edit self, actual: Str, says_applied: Bool) -> Text {
   }
 
   @spell = Spell { ..spell, was_contested: spell.was_contested or @is_contested }
-  if @is_contested { return "s:contested" }
+  if @is_contested { return ":contested" }
   @asked_for = desired
   @was_made = false
-  "s={desired}"
+  "={desired}"
+}
+
+// One host's name begins with the other's, and so does one setting's.
+pub type Machine = web1 | web10
+pub type Setting = s | s2
+pub type Site = oslo | lima
+
+// Where a host is, and what it does.
+pub data Posting { machine: Machine, site: Site = :oslo, is_db: Bool = true, is_web: Bool = true }
+
+pub fn Posting.label(self, place: Place) -> Text {
+  match place {
+    :company => "company"
+    :site => "site/{@site.name}"
+    :db | :web => "role/{place.name}"
+    :host => "host/{@machine.name}"
+  }
+}
+
+fn Posting.has(self, place: Place) -> Bool {
+  (place is not :db or @is_db) and (place is not :web or @is_web)
+}
+
+// They're in the opposite order to the one in which they're merged.
+pub fn Posting.roles(self) -> List<Text> {
+  [Place.web, :db].filter(place => @has(place)).map(place => copy place.name)
+}
+
+pub data Fleet {
+  layers: Map<(Text, Setting), Saying> = Map(),  // by label
+  postings: [Posting; 2] = [Posting { machine: :web1 }, Posting { machine: :web10 }],
+  models: List<Model> = List.filled(4, Model {}),
+}
+
+pub fn Fleet.model(self, machine: Machine, setting: Setting) -> edit Model {
+  @models[Int(machine) * 2 + Int(setting)]
+}
+
+// Call this after a layer or a posting has changed.
+pub fn Fleet.hand_down(edit self) {
+  for posting in copy @postings {
+    for setting in Setting.all {
+      for place in Place.all {
+        saying = @layers.get((posting.label(place), setting)) else :nothing
+        @model(posting.machine, setting).sayings[Int(place)] = if posting.has(place) {
+          saying
+        } else {
+          :nothing
+        }
+      }
+    }
+  }
+}
+
+// The JSON of a layer's entries.
+pub fn Fleet.entries(self, label: Str) -> Text {
+  var entries = List<Text>()
+  for setting in Setting.all {
+    saying = @layers.get((label, setting)) else :nothing
+    if saying is not :nothing {
+      entries.push("\"{setting.name}\":\{\"{saying.verb}\":{saying.value}}")
+    }
+  }
+
+  "\{{entries.join(",")}}"
 }
