@@ -4,6 +4,7 @@ import tasks
 import server/access_test { Customer }
 import server/request_search
 import server/scenarios { Reply, TestClient, anonymous, as_user, kill, start, wait }
+import server/two_worlds
 import ./model { Fleet, Machine, Place, Posting, Saying, Setting, Site }
 
 with scenarios
@@ -657,6 +658,32 @@ fn set_up_team(name: Str) -> Customer {
 test "no route shows or changes another team's records" {
   set_time_limit(5m)
   access_test.run(with_server, set_up_team)
+}
+
+// An owner or an agent could otherwise learn of another team's host by a count, an id or a refusal.
+test "one team can't tell that another has a host, or what has happened to it" {
+  set_time_limit(5m)
+  two_worlds.run(with_server, worlds => {
+    (agent, owner, banker) = (web1_with(port_22), owner_of("shop"), owner_of("bank"))
+    _ = report(agent, `{"port":80}`)
+    _ = worlds.secretly(owner: banker, outsiders: [owner, agent, anonymous()], () => {
+      _ = put_host("pay1", ["pay"], site: "vault", team: "bank")
+      secret_agent = agent_of("pay1")
+      _ = undo_port(secret_agent, 3)
+      _ = release(banker, "port", "pay1")
+      _ = undo_port(secret_agent, 3)
+      _ = put_layer("host/pay1", `{"swap":{"set":1}}`)
+      _ = put_layer("site/vault", `{"motd":{"set":"x"}}`)
+      _ = put_layer("role/pay", `{"motd":{"extend":[]}}`)
+      approve(ask_exception(banker, "swap", 24h, "pay1").text_at("id"))
+    })
+
+    _ = report(agent, `{"port":22}`)
+    _ = ask_exception(owner, "port", 1h)
+    worlds.also_get([
+      "/hosts?limit=1", "/conflicts?limit=1", "/hosts/pay1", "/differences?host=pay1",
+    ])
+  })
 }
 
 test "no sequence of requests breaks a rule or causes a panic" (seed: request_search.Seed) {
