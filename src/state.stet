@@ -2,7 +2,7 @@
 import error
 import server/saved_state { Tx }
 import server/store
-import ./access { Key }
+import ./access { Actor, Key }
 import ./differences { Difference, Ending, PastDifference }
 import ./drift { PastContest, Watch }
 import ./exceptions { Exception, Remark, Stamp }
@@ -261,8 +261,8 @@ fn is_next_sighting(earlier: Difference?, new: Difference, now: Moment) -> Bool 
     and (new.was_contested or not was.was_contested)
 }
 
-fn may(state: State, tx: Tx, host: Str, action: access.Action) -> Bool {
-  access.find_actor(state, tx.user_id, tx.role) is some(actor) and actor.may(state, host, action)
+fn may(state: State, caller: Actor?, host: Str, action: access.Action) -> Bool {
+  caller is some(actor) and actor.may(state, host, action)
 }
 
 pub State is saved_state.Stored {
@@ -288,6 +288,7 @@ pub State is saved_state.Stored {
     } = after
 
     by_admin = tx.role >= access.admin_role
+    caller = access.find_actor(before, tx.user_id, tx.role)
     kept_layers = tx.keeps_rule(
       "only an administrator changes a layer",
       after.layers.all_changes(before.layers, (_, _, _) => by_admin),
@@ -320,7 +321,7 @@ pub State is saved_state.Stored {
       after.last_check_ins.all_changes(before.last_check_ins, (host, _, new) => if new is none {
         by_admin
       } else {
-        may(before, tx, host, :check_in)
+        may(before, caller, host, :check_in)
       }),
     )
     proved require kept_check_ins
@@ -329,8 +330,8 @@ pub State is saved_state.Stored {
       "an agent changes only its own host's watches, and an owner only clears their team's",
       after.watches.all_changes(before.watches, ((host, _), _, new) => {
         by_admin
-          or may(before, tx, host, :check_in)
-          or (new is none and may(before, tx, host, :look_after))
+          or may(before, caller, host, :check_in)
+          or (new is none and may(before, caller, host, :look_after))
       }),
     )
     proved require kept_own_watches
@@ -339,7 +340,7 @@ pub State is saved_state.Stored {
       "only an administrator or a host's own agent changes its differences",
       after.differences.all_changes(
         before.differences,
-        ((host, _), _, _) => by_admin or may(before, tx, host, :check_in),
+        ((host, _), _, _) => by_admin or may(before, caller, host, :check_in),
       ),
     )
     proved require kept_own_differences
@@ -348,7 +349,7 @@ pub State is saved_state.Stored {
       "only those who look after a host change its exceptions",
       after.exceptions.all_changes(
         before.exceptions,
-        (_, _, new) => new is some(row) and may(before, tx, row.host, :look_after),
+        (_, _, new) => new is some(row) and may(before, caller, row.host, :look_after),
       ),
     )
     proved require kept_own_exceptions
@@ -375,7 +376,7 @@ pub State is saved_state.Stored {
       after.watches.all_changes(before.watches, ((host, _), was, new) => {
         was?.contested_at is none
           or new?.contested_at == was?.contested_at
-          or may(before, tx, host, :look_after)
+          or may(before, caller, host, :look_after)
       }),
     )
     proved require kept_until_released
