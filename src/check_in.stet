@@ -111,7 +111,7 @@ pub fn run(edit state: State, host: Host, check_in: CheckIn) -> Answer {
     state.watch(check_in.host, correction.setting).correction?.id == some(correction.id)
   }
 
-  // So is each difference.
+  // Each difference is saved too.
   claim every setting: Text {
     if observation(old state, stack_before, check_in, setting) returns seen {
       is_recorded(
@@ -123,7 +123,7 @@ pub fn run(edit state: State, host: Host, check_in: CheckIn) -> Answer {
     }
   }
 
-  // Nothing changes for any other host.
+  // No other host's watches or differences change.
   claim every key: (Text, Text) {
     key.0 == check_in.host or is_untouched(old state, state, key)
   }
@@ -142,6 +142,8 @@ pub fn run(edit state: State, host: Host, check_in: CheckIn) -> Answer {
   }
 
   record(edit state, check_in, findings)
+
+  // A setting either has a finding, which is now saved, or is in no layer and has nothing saved.
   prove every setting: Text {
     if settings.has(setting) {
       any finding in findings { finding.setting == setting }

@@ -211,6 +211,7 @@ pub fn State.retire(edit self, edit tx: Tx, host: Str) {
 
   spec before = self
   for (_, setting) in @watches.all().under(host).keys() {
+    // Each contest that has ended has a new record, and each new record is of such a contest.
     invariant every key: (Text, Text) {
       identical(@watches.row(key), before.watches.row(key))
         or (@watches.row(key) is none
