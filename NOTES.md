@@ -31,14 +31,18 @@
   that no layer mentions is ignored, and no correction ever removes one.
 - A report with any other kind of value, such as a fraction, gets 400. Agents send those as text.
 - A correction is undone if the host had the value, or the agent said that it applied it, and the
-  host now has any other. That doesn't count if the desired value has changed since, or an exception
-  has been approved. A correction that's never made is sent again, and is never contested.
+  host now has any other. That doesn't count if a check-in since has found another desired value or
+  none, or an exception has been approved. A correction that's never made is sent again, and is
+  never contested.
 - A contest outlasts a match, a new desired value and the setting's removal from the layers.
   Releasing it starts the count of reversals again.
 - Check-ins ignore `idempotency-key`, since a stored answer could hold a correction that's now barred.
 - An exception has to end before the year 10000, and how soon is for the approver to judge. It may
   name a setting that no layer has yet. An administrator may approve their own request. It
   stays with the host if that changes team, or if the requester's key is revoked.
+- Exceptions go by the server's clock. If that's set back, one that had expired is in force or
+  pending again, even for a new host with a retired one's name. Approving one whose host is gone
+  gets 404.
 - A difference goes on through an exception, a contest or a new desired value. It ends at a check-in
   that finds the setting matching, in conflict or in no layer, or when the host is retired. It goes
   on for as long as a host is silent.

@@ -70,26 +70,64 @@ An owner reaches only their team's hosts, and has to give `?host=` where a list 
 
 ## What's proved, and what's only tested
 
-**Proved,** for every input, taking the store's word for its rows:
-- No correction in a check-in's answer is for a setting that has an exception in force, is
-  contested, already has that value, or on which two of the host's equally ranked layers disagree.
-  Each asks for exactly the merged value.
+The numbers are those of the rules in NOTES.md. The proofs cover every input, for the calls that
+return, and take the store's word for its rows.
+
+**Proved of the merge** (rules 1 and 2):
+- A host's settings are merged from all of the saved layers that apply to it, and from no others.
+  That a layer is under its own id is proved of every route, and is also checked as it's merged.
 - A merged value's sources are just the entries that no higher rank replaces, and they account for
   the whole value, including every item of a list. There's a conflict exactly when equal ranks
   disagree or something that isn't a list is extended.
-- An exception is in force only if it's approved, isn't canceled and hasn't reached its end.
-- Given what's remembered about a setting, a contest begins exactly when a correction is undone with
-  two other reversals on record from the last 30 days, and no report ends one. Any other wrong value
-  that has no exception gets the verdict "correct it".
-- A report opens or continues a setting's difference exactly when its value isn't the desired one,
-  and doesn't move that difference's beginning.
+- A host's explanation has each setting that its layers mention, and its list of conflicts has just
+  those in conflict. Each shows the merged value or the reason for the conflict, and whether it's
+  excepted or contested. Its trace has just the layers that mention it, with each one's entry,
+  author and effect.
 
-**Checked on every change to the store:** only administrators change layers, hosts and keys, or
-approve exceptions. Only its agent checks in for a host, and only an administrator or its owner
-changes its exceptions or ends its contests. An exception's terms, a past contest and a past
-difference never change, and an open difference can't be dropped.
+**Proved of a check-in,** from the saved rows and the report to the answer and what's saved:
+- A setting gets a correction exactly when it has a desired value that the host lacks, has no
+  exception in force, and isn't contested. The correction asks for the merged value (1, 2, 3, 5).
+- `left_alone` has just the settings that are in conflict, or that differ and are excepted or
+  contested, each with its reason (2 to 5).
+- An exception is in force exactly when it's approved, isn't canceled and hasn't reached its end (3).
+- Each correction is remembered, and so is the host's being seen with it. Each time that one is
+  undone, a reversal is saved, and it counts for 30 days. The third begins a contest, nothing else
+  does, and no report ends one (4).
+- So a value that changes back three times in 30 days is contested, whatever came before, and a
+  correction that the host never makes is sent again for good. Those two are proved of a series of
+  reports about one setting, with no other change between them (4, 5).
+- Afterward, a setting has an open difference exactly when it differs, and that says whether it was
+  ever excepted or contested. Its `seconds` run from its first sighting to the end that it's given,
+  or to its last sighting if that's later (6).
 
-**Only tested:** fetching a host's layers, the order of a list's items, that a check-in goes through
-every setting, what's remembered from one check-in to the next, the lengths of differences, the
-traces and conflicts as they're shown, the JSON, and who may read what. The tests include a plain
-model, simultaneous requests, crashes and disk faults, and the largest inputs on the built server.
+**Proved of every route,** and also checked on every change to the store:
+- Only administrators change layers, hosts and keys, or approve exceptions. Only its agent checks in
+  for a host, and no other agent changes its reversals or differences. Only an administrator or its
+  owner changes its exceptions or ends its contests (7).
+- An exception's terms never change, and no correction is saved while it's in force (3).
+- A contest keeps its date and its reversals. When it ends, it leaves a record that has them. No
+  such record is made otherwise, or is ever changed (4).
+- A difference begins at the time of the change that opens it. Its beginning never moves, its last
+  sighting never moves back, and it never forgets that it was excepted or contested. It only ends by
+  going into the history as it was, with the time of that change, or of its last sighting if the
+  clock has gone back. The history gains nothing else, and is never changed (6).
+
+**Where the proofs stop.** They begin once the caller is known and the request is parsed, and end
+before the reply is written. Those of the merge and the check-in are about the functions that the
+routes call, and take the host, the report and the time as given. The store's rules say what can't
+be saved, and not that a request succeeds.
+
+**Only tested:**
+- Signing in, the JSON, paging, the limits, and that each route calls those functions with the right
+  values and accepts a valid request.
+- The order of a list's items and of a trace, how layers are labeled, the values that are kept in a
+  sighting or a reversal, the reason that's saved for a difference's end, and whose name is on a
+  record.
+- That an approval forgets the last correction, that a release starts the count again, and that
+  retiring a host closes everything.
+- Who may read what. The check for one host is proved, but not that each route makes it. One test
+  runs the server with and without another team's host, and compares all that an outsider is sent.
+
+The tests include a plain model of two hosts with two settings, which move, change roles and retire.
+It's compared on answers, traces, conflicts, differences and contests. There are also simultaneous
+requests, crashes and disk faults, and the largest inputs on the built server.
