@@ -200,6 +200,15 @@ test "a setting in conflict is left alone, and the others are still corrected" {
   })
 }
 
+test "a value that no layer could hold is corrected, and doesn't hold up the others" {
+  with_server(() => {
+    agent = web1_with(`{"port":{"set":22},"ratio":{"set":"0.5"}}`)
+    expect orders(report(agent, `{"load":0.25,"port":80,"ratio":0.5}`)) == "port=22"
+    expect orders(report(agent, `{"port":[22,80],"ratio":0.75}`)) == `port=22 ratio="0.5"`
+    expect admin().get("/differences").text_at("differences.0.last.actual") == "[22,80]"
+  })
+}
+
 test "a runaway agent is slowed down, and others aren't" {
   with_server(() => {
     agent = web1_with(`{}`)
