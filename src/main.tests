@@ -209,6 +209,17 @@ test "a value that no layer could hold is corrected, and doesn't hold up the oth
   })
 }
 
+test "whatever a host reports, each wrong setting is corrected and recorded" (sample: json.Sample) {
+  with_server(() => {
+    agent = web1_with(`{"motd":{"set":"Keep out."},"port":{"set":22}}`)
+    value = json.encode_deep(sample.tree())
+    answer = report(agent, "\{\"motd\":{value},\"other\":{value}}")
+    wrong: List<Text> = if value == `"Keep out."` { [] } else { [`motd="Keep out."`] }
+    expect orders(answer) == (wrong + ["port=22"]).join(" ")
+    expect admin().get("/differences").int_at("differences.size") == wrong.size + 1
+  })
+}
+
 test "a runaway agent is slowed down, and others aren't" {
   with_server(() => {
     agent = web1_with(`{}`)
