@@ -29,7 +29,8 @@
   `PUT` replaces all of it, so the last writer wins. Earlier versions aren't kept.
 - A setting that a report leaves out, or gives as null, is one that the host doesn't have. A setting
   that no layer mentions is ignored, and no correction ever removes one.
-- A report with any other kind of value, such as a fraction, gets 400. Agents send those as text.
+- A reported value that no layer could hold, such as a fraction or an object, counts as the text of
+  its JSON. So `0.5` matches a layer's `"0.5"`, and differs from anything else.
 - A correction is undone if the host had the value, or the agent said that it applied it, and the
   host now has any other. That doesn't count if a check-in since has found another desired value or
   none, or an exception has been approved. A correction that's never made is sent again, and is

@@ -23,7 +23,17 @@ pub fn add_routes(edit router: http.Router<Text>) {
 
 // A setting that's left out of `actual`, or is null, is one that the host doesn't have. `applied`
 // has the ids of the corrections that the agent has made since it last had an answer.
-data Report is Json { actual: Map<Text, Value?>, applied: List<Text> = [] }
+data Report is Json { actual: Map<Text, json.RawJson>, applied: List<Text> = [] }
+
+// A host can have a value that no layer could hold, such as a fraction. That's read as its text.
+fn Report.values(self) -> Map<Text, Value?> {
+  var values = Map<Text, Value?>()
+  for setting, sent in @actual {
+    values[setting] = json.try_decode<Value?>(sent.text()) else some(:text(sent.text()))
+  }
+
+  values
+}
 
 // Each check-in can add to the history, so this keeps a runaway agent from adding at full speed.
 const check_in_rate = rate.Rate { name: "check_ins", n: 1200, per: 1h, burst: 300 }
@@ -31,7 +41,7 @@ const check_in_rate = rate.Rate { name: "check_ins", n: 1200, per: 1h, burst: 30
 fn take_report(caller: SignedIn<Text>, request: Request, name: Name, report: Report) -> Response {
   rate.enforce(check_in_rate, caller.id)
 
-  applied = Set.of(report.applied)
+  (actual, applied) = (report.values(), Set.of(report.applied))
 
   // A stored response could repeat a correction that should no longer be made.
   database.write(request, rules.caller(caller).ignore_idempotency_key(), (state, tx) => {
@@ -39,7 +49,7 @@ fn take_report(caller: SignedIn<Text>, request: Request, name: Name, report: Rep
     answer = check_in.run(edit state, host, CheckIn {
       id: tx.new_id(),
       host: name,
-      actual: report.actual,
+      actual,
       applied,
       at: tx.now,
     })
