@@ -540,6 +540,46 @@ test "a retired host's lapsed request can't be approved, even if the clock is se
   })
 }
 
+test "a new host doesn't get a retired one's expired exception when the clock is set back" {
+  with_server(() => {
+    _ = put_host("web1")
+    _ = grant_exception("port", 1h)
+    wait(2h)
+    expect admin().delete("/hosts/web1").status() == 204
+    agent = web1_with(port_22)
+    scenarios.move_clock(-2h)
+    expect orders(report(agent, `{"port":80}`)) == "port=22"
+  })
+}
+
+test "a team that takes a retired host's name doesn't get its history" {
+  with_server(() => {
+    _ = put_layer("company", port_22)
+    _ = put_host("web1", team: "bank")
+    _ = undo_port(agent_of("web1"), 3)
+    id = ask_exception(owner_of("bank"), "port", 1h).text_at("id")
+    expect admin().delete("/hosts/web1").status() == 204
+
+    (agent, owner, ida) = (web1_with(port_22), owner_of("shop"), auditor())
+    _ = undo_port(agent, 3)
+    _ = release(owner, "port")
+    _ = ask_exception(owner, "port", 1h)
+    expect owner.get("/exceptions/{id}").status() == 404
+    expect owner.post("/exceptions/{id}/cancel", "").status() == 404
+    for (list, field, own, all) in [
+      ("/differences/ended?host=web1", "differences.size", 3, 7),
+      ("/contests/released?host=web1", "contests.size", 1, 2),
+      ("/exceptions?host=web1", "exceptions.size", 1, 2),
+    ] {
+      expect (owner.get(list).int_at(field), ida.get(list).int_at(field)) == (own, all)
+
+      // Nor does a cursor lead past the new host's own records.
+      cursor = ida.get("{list}&limit={all - 1}").text_at("next")
+      expect owner.get("{list}&from={cursor}").int_at(field) == 0
+    }
+  })
+}
+
 test "a check-in that races with its host's retirement leaves nothing open" {
   with_server(() => {
     agent = web1_with(port_22)
