@@ -746,6 +746,29 @@ test "one team can't tell that another has a host, or what has happened to it" {
   })
 }
 
+test "one team can't tell that another's retired host had the name of its own" {
+  set_time_limit(5m)
+  two_worlds.run(with_server, worlds => {
+    (owner, banker) = (owner_of("shop"), owner_of("bank"))
+    _ = put_layer("company", port_22)
+    _ = worlds.secretly(owner: admin(), outsiders: [owner, anonymous()], () => {
+      _ = put_host("web1", team: "bank")
+      secret_agent = agent_of("web1")
+      _ = undo_port(secret_agent, 3)
+      _ = release(banker, "port")
+      _ = undo_port(secret_agent, 3)
+      _ = approve(ask_exception(banker, "swap", 24h).text_at("id"))
+      _ = ask_exception(banker, "port", 24h)
+      admin().delete("/hosts/web1")
+    })
+
+    _ = put_host("web1")
+    _ = undo_port(agent_of("web1"), 1)
+    _ = ask_exception(owner, "port", 1h)
+    worlds.also_get(["/exceptions?host=web1&limit=1", "/differences/ended?host=web1&limit=1"])
+  })
+}
+
 test "no sequence of requests breaks a rule or causes a panic" (seed: request_search.Seed) {
   set_time_limit(5m)
   request_search.run(with_server, seed, set_up_team)
@@ -1013,6 +1036,30 @@ test "the server agrees with a plain model" (actions: Actions) {
     expect_same_records(both.fleet)
     both.check_in(:web1, :s, :right, false)
     expect_same_records(both.fleet)
+  })
+}
+
+test "whatever a host went through, its successor starts afresh, at any time" (actions: Actions) {
+  set_time_limit(5m)
+  with_server(() => {
+    var both = Both(), times: List<Moment> = [Clock.now()]
+    request = ask_exception(admin(), "s2", 1h).text_at("id")
+    for action in actions {
+      both.act(:web1, :s, action)
+      times.push(Clock.now())
+    }
+
+    both.renew(:web1)
+    for time in reverse times {
+      scenarios.move_clock(time - Clock.now())
+      expect_same_settings(both.fleet)
+      both.check_in(:web1, :s, :absent, false)
+      for status in ["pending", "in_force"] {
+        expect admin().get("/exceptions?status={status}").int_at("exceptions.size") == 0
+      }
+
+      expect approve(request).status() == 409
+    }
   })
 }
 
