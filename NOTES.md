@@ -42,14 +42,15 @@
   name a setting that no layer has yet. An administrator may approve their own request. It
   stays with the host if that changes team, or if the requester's key is revoked.
 - Exceptions go by the server's clock. If that's set back, one that had expired is in force or
-  pending again, even for a new host with a retired one's name. Approving one whose host is gone
-  gets 404.
+  pending again, unless its host has been retired. Approving one whose host is gone gets 404.
 - A difference goes on through an exception, a contest or a new desired value. It ends at a check-in
   that finds the setting matching, in conflict or in no layer, or when the host is retired. It goes
   on for as long as a host is silent.
 - Records of differences and reversals keep only the size and beginning of a value over 4 KiB.
 - Retiring a host revokes its agents' keys, cancels its exceptions, and closes its contests and
-  differences. Its history and its layer are kept, and go with its name.
+  differences. Its history stays under its name, for administrators and auditors alone. Its layer
+  is kept too, and applies to the next host with that name. A host that only changes team takes its
+  history with it.
 - A key works until it's revoked, even if the administrator who issued it has gone.
 - Names of hosts, sites, roles, teams and key holders are up to 253 lower-case letters, digits, dots,
   dashes and underscores. A setting's name is any 1 to 255 bytes, and its case matters.

@@ -3,7 +3,7 @@ import error
 import json { Json }
 import server/http { SignedIn }
 import server/saved_state { Tx }
-import ./exceptions { Stamp }
+import ./exceptions { Exception, Stamp }
 import ./hosts { Host }
 import ./layers { Name }
 import ./state { State }
@@ -110,11 +110,25 @@ pub fn Actor.check_sees_all(self) {
 
 fn Actor.sees_all(self) -> Bool { @standing is :admin | :granted(:auditor) }
 
-// Fails unless the actor may see the records of this host, or of all hosts if it's none.
-pub fn Actor.check_sees_records(self, state: State, host: Str?) {
-  if @sees_all() { return }
+// Fails unless the actor may see the records of this host, or of all hosts if it's none. They may
+// only see those whose ids come after the result, since a retired host with its name wasn't theirs.
+pub fn Actor.records_begin(self, state: State, host: Str?) -> Text {
+  spec oversees = @standing is :admin | :granted(:auditor)
+  claim succeeds == (oversees or (host is some(name) and @is_entitled(state, name, :see)))
+  claim if succeeds and host is some(name) and not oversees {
+    every id: Text { (id > result) == state.is_current(name, id) }
+  }
+
+  if @sees_all() { return "" }
   name = host else fail error.forbidden("Name a host of yours with ?host=.", code: "not_allowed")
-  _ = @host(state, name, :see)
+  @host(state, name, :see).registration
+}
+
+// Returns the exception, if the actor may see it.
+pub fn Actor.exception(self, state: State, id: Str) -> Exception {
+  exception = error.found(state.exceptions.get(id))
+  if id <= @records_begin(state, exception.host) { fail error.not_found() }
+  exception
 }
 
 // The team whose hosts the actor may list, or none if they may list every team's.

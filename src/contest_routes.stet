@@ -43,7 +43,7 @@ fn past_view(past: PastContest) -> ContestView {
 
 fn list_open(caller: SignedIn<Text>, request: Request, wanted: OfHost) -> ContestPage {
   database.read(request, state => {
-    access.actor(state, caller).check_sees_records(state, wanted.host)
+    _ = access.actor(state, caller).records_begin(state, wanted.host)  // No retired host has any.
     var rows = state.watches.all_by(it => it.contested)
     if wanted.host is some(host) { rows = rows.under(host) }
     page = rows.page(wanted.from, wanted.limit, open_view)
@@ -53,9 +53,9 @@ fn list_open(caller: SignedIn<Text>, request: Request, wanted: OfHost) -> Contes
 
 fn list_released(caller: SignedIn<Text>, request: Request, wanted: OfHost) -> ContestPage {
   database.read(request, state => {
-    access.actor(state, caller).check_sees_records(state, wanted.host)
+    begin = access.actor(state, caller).records_begin(state, wanted.host)
     page = if wanted.host is some(host) {
-      rows = state.past_contests.all_with_key(it => it.host, host).reversed()
+      rows = state.past_contests.all_with_key(it => it.host, host).after(begin).reversed()
       rows.page(wanted.from, wanted.limit, (_, past) => past_view(past))
     } else {
       rows = state.past_contests.all().reversed()

@@ -87,7 +87,7 @@ fn ended_view(past: PastDifference) -> DifferenceView {
 fn list_open(caller: SignedIn<Text>, request: Request, wanted: OfHost) -> DifferencePage {
   now = Clock.now()
   database.read(request, state => {
-    access.actor(state, caller).check_sees_records(state, wanted.host)
+    _ = access.actor(state, caller).records_begin(state, wanted.host)  // No retired host has any.
     var rows = state.differences.all()
     if wanted.host is some(host) { rows = rows.under(host) }
     page = rows.page(wanted.from, wanted.limit, (key, open) => view(key.0, key.1, open, now))
@@ -98,9 +98,9 @@ fn list_open(caller: SignedIn<Text>, request: Request, wanted: OfHost) -> Differ
 // Those that began last come first.
 fn list_ended(caller: SignedIn<Text>, request: Request, wanted: OfHost) -> DifferencePage {
   database.read(request, state => {
-    access.actor(state, caller).check_sees_records(state, wanted.host)
+    begin = access.actor(state, caller).records_begin(state, wanted.host)
     page = if wanted.host is some(host) {
-      rows = state.past_differences.all_with_key(it => it.host, host).reversed()
+      rows = state.past_differences.all_with_key(it => it.host, host).after(begin).reversed()
       rows.page(wanted.from, wanted.limit, (_, past) => ended_view(past))
     } else {
       rows = state.past_differences.all().reversed()

@@ -8,7 +8,7 @@ import ./access
 import ./exceptions { Exception, Remark, Stamp, Status }
 import ./layers { Name, SettingName }
 import ./paging { PageSize }
-import ./state { database }
+import ./state { State, database }
 
 pub fn add_routes(edit router: http.Router<Text>) {
   router.read("GET /exceptions", list)
@@ -30,7 +30,7 @@ data ExceptionView is Json {
   canceled: Stamp?,
 }
 
-fn view(id: Str, exception: Exception, now: Moment) -> ExceptionView {
+fn view(state: State, id: Str, exception: Exception, now: Moment) -> ExceptionView {
   Exception { host, setting, reason, until, requested, approved, canceled } = exception
   ExceptionView {
     id,
@@ -38,7 +38,7 @@ fn view(id: Str, exception: Exception, now: Moment) -> ExceptionView {
     setting,
     reason,
     until,
-    status: exception.status(now),
+    status: state.exception_status(id, exception, now),
     requested,
     approved,
     canceled,
@@ -48,21 +48,21 @@ fn view(id: Str, exception: Exception, now: Moment) -> ExceptionView {
 data Wanted is http.Query { host: Name?, status: Status?, from: Text = "", limit: PageSize = 50 }
 data ExceptionPage is Json { exceptions: List<ExceptionView>, next: Text? }
 
-fn Wanted.pick(self, id: Str, exception: Exception, now: Moment) -> ExceptionView? {
-  if @status is some(status) and status != exception.status(now) { return none }
-  view(id, exception, now)
+fn Wanted.pick(self, take shown: ExceptionView) -> ExceptionView? {
+  if @status is some(status) and status != shown.status { return none }
+  shown
 }
 
 fn list(caller: SignedIn<Text>, request: Request, wanted: Wanted) -> ExceptionPage {
   now = Clock.now()
   database.read(request, state => {
-    access.actor(state, caller).check_sees_records(state, wanted.host)
+    begin = access.actor(state, caller).records_begin(state, wanted.host)
     page = if wanted.host is some(host) {
-      rows = state.exceptions.all_with_key(it => it.host, host).reversed()
-      rows.page(wanted.from, wanted.limit, (id, row) => wanted.pick(id, row, now))
+      rows = state.exceptions.all_with_key(it => it.host, host).after(begin).reversed()
+      rows.page(wanted.from, wanted.limit, (id, row) => wanted.pick(view(state, id, row, now)))
     } else {
       rows = state.exceptions.all().reversed()
-      rows.page(wanted.from, wanted.limit, (id, row) => wanted.pick(id, row, now))
+      rows.page(wanted.from, wanted.limit, (id, row) => wanted.pick(view(state, id, row, now)))
     }
 
     ExceptionPage { exceptions: page.items, next: page.next }
@@ -71,11 +71,10 @@ fn list(caller: SignedIn<Text>, request: Request, wanted: Wanted) -> ExceptionPa
 
 fn show(caller: SignedIn<Text>, request: Request, id: Str) -> ExceptionView {
   now = Clock.now()
-  database.read(request, state => {
-    exception = error.found(state.exceptions.get(id))
-    access.actor(state, caller).check_sees_records(state, exception.host)
-    view(id, exception, now)
-  })
+  database.read(
+    request,
+    state => view(state, id, access.actor(state, caller).exception(state, id), now),
+  )
 }
 
 // A later time can't be written in RFC 3339, so it could break other people's reading of the list.
@@ -96,37 +95,36 @@ fn request_exception(caller: SignedIn<Text>, request: Request, new: NewException
     exception = Exception { host, setting, reason, until, requested: actor.stamp(tx.now) }
     id = tx.new_id()
     state.exceptions.insert(id, exception)
-    http.json_of(201, view(id, exception, tx.now))
+    http.json_of(201, view(state, id, exception, tx.now))
   })
 }
 
 fn approve(admin: Staff<Text>, request: Request, id: Str) -> Response {
   database.write(request, admin, (state, tx) => {
     var exception = error.found(state.exceptions.get(id))
-    if exception.status(tx.now) is not :pending {
+    _ = access.writer(state, tx).host(state, exception.host, :look_after)
+    if state.exception_status(id, exception, tx.now) is not :pending {
       fail error.conflict("Only a pending exception can be approved.", code: "not_pending")
     }
 
-    // A request that lapsed before its host was retired is pending again if the clock goes back.
-    _ = access.writer(state, tx).host(state, exception.host, :look_after)
     exception.approved = Stamp { by: tx.user_id, at: tx.now }
     state.exceptions.put(id, exception)
     state.forget_correction(exception.host, exception.setting)
-    http.json_of(200, view(id, exception, tx.now))
+    http.json_of(200, view(state, id, exception, tx.now))
   })
 }
 
 fn cancel(caller: SignedIn<Text>, request: Request, id: Str) -> Response {
   database.write(request, caller, (state, tx) => {
-    var exception = error.found(state.exceptions.get(id))
     actor = access.writer(state, tx)
+    var exception = actor.exception(state, id)
     _ = actor.host(state, exception.host, :look_after)
-    if not exception.is_open(tx.now) {
+    if not state.exception_status(id, exception, tx.now).is_open() {
       fail error.conflict("That exception is already over.", code: "already_over")
     }
 
     exception.canceled = actor.stamp(tx.now)
     state.exceptions.put(id, exception)
-    http.json_of(200, view(id, exception, tx.now))
+    http.json_of(200, view(state, id, exception, tx.now))
   })
 }

@@ -22,6 +22,8 @@ pub data Exception {
 pub type Status = pending | in_force | expired | canceled
 pub Status is Json
 
+pub fn Status.is_open(self) -> Bool { self is :pending | :in_force }
+
 pub spec fn protects(exception: Exception, now: Moment) -> Bool {
   exception.approved is not none and exception.canceled is none and now < exception.until
 }
@@ -33,5 +35,3 @@ pub fn Exception.status(self, now: Moment) -> Status {
   if now >= @until { return :expired }
   if @approved is none { :pending } else { :in_force }
 }
-
-pub fn Exception.is_open(self, now: Moment) -> Bool { @status(now) is :pending | :in_force }

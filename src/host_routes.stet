@@ -64,8 +64,9 @@ fn show(caller: SignedIn<Text>, request: Request, name: Name) -> HostView {
 }
 
 fn put(admin: Staff<Text>, request: Request, name: Name, new: NewHost) -> Response {
-  database.write(request, admin, (state, _) => {
-    host = Host { site: new.site, roles: new.roles, team: new.team }
+  database.write(request, admin, (state, tx) => {
+    registration = state.hosts.get(name)?.registration else tx.new_id()
+    host = Host { site: new.site, roles: new.roles, team: new.team, registration }
     status: u16 = if state.hosts.has(name) { 200 } else { 201 }
     state.hosts.put(name, host)
     http.json_of(status, view(state, name, host))

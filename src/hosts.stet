@@ -4,7 +4,9 @@ import ./layers { LayerId, Name }
 // With the limit on a layer's size, this keeps a check-in small enough for one change to the store.
 pub type Roles = List<Name> where it.size <= 10, "can't have more than 10 roles"
 
-pub data Host { site: Name, roles: Roles, team: Name }
+// `registration` is an id from when it was first registered. Later ids sort after earlier ones,
+// whatever the clock does, so a record with a lower one is about a retired host that had its name.
+pub data Host { site: Name, roles: Roles, team: Name, registration: Text = "" }
 
 // Whether this layer applies to the host, which has this name.
 pub spec fn Host.is_under(self, name: Str, id: LayerId) -> Bool {

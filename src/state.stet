@@ -5,7 +5,7 @@ import server/store
 import ./access { Actor, Key }
 import ./differences { Difference, Ending, PastDifference }
 import ./drift { PastContest, Watch }
-import ./exceptions { Exception, Remark, Stamp }
+import ./exceptions { Exception, Remark, Stamp, Status }
 import ./hosts { Host }
 import ./layers { Layer, LayerId }
 import ./merge { Contribution }
@@ -105,11 +105,32 @@ fn State.layer(self, id: LayerId) -> Layer? {
   layer
 }
 
+// Whether the record with this id is about the host that has this name now.
+pub spec fn State.is_current(self, name: Str, id: Str) -> Bool {
+  @hosts.row(name) is some(host) and id > host.registration
+}
+
+// A retired host's exceptions stay over, even if the clock is set back to before their end.
+pub fn State.exception_status(self, id: Str, exception: Exception, now: Moment) -> Status {
+  claim (result is :in_force)
+    == (@is_current(exception.host, id) and exceptions.protects(exception, now))
+  claim if result.is_open() {
+    @is_current(exception.host, id) and exception.canceled is none
+  }
+
+  if @hosts.get(exception.host) is some(host) and id > host.registration {
+    return exception.status(now)
+  }
+
+  if exception.canceled is none { :expired } else { :canceled }
+}
+
 pub spec fn State.has_exception(self, host: Str, setting: Str, now: Moment) -> Bool {
   any id: Text {
     @exceptions.row(id) is some(row)
       and row.host == host
       and row.setting == setting
+      and @is_current(host, id)
       and exceptions.protects(row, now)
   }
 }
@@ -117,8 +138,8 @@ pub spec fn State.has_exception(self, host: Str, setting: Str, now: Moment) -> B
 pub fn State.is_excepted(self, host: Str, setting: Str, now: Moment) -> Bool {
   claim result == @has_exception(host, setting, now)
 
-  rows = @exceptions.all_with_key(it => it.setting, (host, setting)).values()
-  rows.any(row => row.status(now) is :in_force)
+  rows = @exceptions.all_with_key(it => it.setting, (host, setting)).to_list()
+  rows.any(((id, row)) => @exception_status(id, row, now) is :in_force)
 }
 
 pub spec fn State.watch(self, host: Str, setting: Str) -> Watch {
@@ -204,7 +225,7 @@ pub fn State.retire(edit self, edit tx: Tx, host: Str) {
   stamp = Stamp { by: tx.user_id, at: tx.now }
   for id in @keys.all_with_key(it => it.agent_of, host).keys() { @keys.remove(id) }
   for (id, exception) in @exceptions.all_with_key(it => it.host, host).to_list() {
-    if exception.is_open(tx.now) {
+    if @exception_status(id, exception, tx.now).is_open() {
       @exceptions.put(id, Exception { ..exception, canceled: stamp })
     }
   }
@@ -310,6 +331,16 @@ pub State is saved_state.Stored {
       after.hosts.all_changes(before.hosts, (_, _, _) => by_admin),
     )
     proved require kept_hosts
+
+    kept_registrations = tx.keeps_rule(
+      "a host keeps its registration until it's retired",
+      after.hosts.all_changes(before.hosts, (_, earlier, later) => {
+        was = earlier else return true
+        new = later else return true
+        new.registration == was.registration
+      }),
+    )
+    proved require kept_registrations
 
     kept_keys = tx.keeps_rule(
       "only an administrator changes a key",

@@ -36,6 +36,16 @@ test "only an administrator changes a host" {
   expect not is_allowed(State {}, "bo", 0, add_host)
 }
 
+test "a host keeps its registration until it's retired" {
+  expect is_allowed(one_host(), "ada", 1, state => {
+    expect state.hosts.update("web1", host => host.team = "bank")
+  })
+
+  expect not is_allowed(one_host(), "ada", 1, state => {
+    expect state.hosts.update("web1", host => host.registration = "later")
+  })
+}
+
 fn add_key(edit state: State, id: Str, grant: access.Grant) {
   state.keys.put(id, Key {
     holder: "bo",
