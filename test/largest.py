@@ -80,6 +80,20 @@ def most_settings(key):
     call("DELETE", "/hosts/big", status=204)
 
 
+def fullest_records(key):
+    # No one report can hold a large value for every setting, but the records add up over several.
+    write_layers(lambda n: {f"{n}.{i}".ljust(110, "y"): {"set": i} for i in range(1000)})
+    actual = values(call("GET", "/hosts/big/settings")["settings"])
+    names = list(actual)
+    for at in range(0, len(names), 1500):
+        large, corrections = dict.fromkeys(names[at : at + 1500], "x" * 4090), []
+        for _ in range(4):
+            corrections = check_in("big", key, actual | large, corrections)["corrections"]
+        actual |= dict.fromkeys(large, "wrong")
+    assert len(every("/contests?host=big", "contests")) == 13_000
+    call("DELETE", "/hosts/big", status=204)
+
+
 def longest_list(key):
     write_layers(lambda n: {"list": {"extend": [f"{n * 16_000 + i:x}" for i in range(16_000)]}})
     corrections = check_in("big", key, {"list": "x" * 8_000_000})["corrections"]
@@ -115,6 +129,7 @@ def fleet():
 server = start()
 try:
     most_settings(add_host("big", ROLES))
+    fullest_records(add_host("big", ROLES))
     agent_key = add_host("big", ROLES)
     longest_list(agent_key)
     most_conflicts()
@@ -124,7 +139,7 @@ try:
     server.kill()
     server.wait()
     server = start()
-    assert len(every("/differences/ended?host=big", "differences")) == 3 * 13_000 + 1
+    assert len(every("/differences/ended?host=big", "differences")) == 4 * 13_000 + 1
     assert len(every("/differences/ended?host=h199", "differences")) == 200
     server.terminate()
     assert server.wait(20) == 0
