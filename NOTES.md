@@ -46,7 +46,8 @@
 - A difference goes on through an exception, a contest or a new desired value. It ends at a check-in
   that finds the setting matching, in conflict or in no layer, or when the host is retired. It goes
   on for as long as a host is silent.
-- Records of differences and reversals keep only the size and beginning of a value over 4 KiB.
+- Records of differences and reversals keep only the size and beginning of a value over 4 KiB. If a
+  host's layers have over 1,024 entries in all, the limit is 4 MiB divided by their number.
 - Retiring a host revokes its agents' keys, cancels its exceptions, and closes its contests and
   differences. Its history stays under its name, for administrators and auditors alone. Its layer
   is kept too, and applies to the next host with that name. A host that only changes team takes its
@@ -54,6 +55,7 @@
 - A key works until it's revoked, even if the administrator who issued it has gone.
 - Names of hosts, sites, roles, teams and key holders are up to 253 lower-case letters, digits, dots,
   dashes and underscores. A setting's name is any 1 to 255 bytes, and its case matters.
-- A layer has at most 1,000 settings and 128 KiB, a host 10 roles, and a report 8 MiB. An agent may
-  check in 1,200 times an hour, in bursts of 300, and a caller may request 2,000 exceptions a day
-  for one host.
+- A layer has at most 1,000 settings and 128 KiB, a host 10 roles, and a report 8 MiB. A smaller
+  report may get 413 too if it has over half a million values or list items. An agent may check in
+  1,200 times an hour, in bursts of 300.
+- A caller may request 2,000 exceptions a day for one host.

@@ -214,6 +214,7 @@ fn observation(state: State, stack: [Layer], check_in: CheckIn, setting: Str) ->
     is_excepted: state.is_excepted(check_in.host, setting, check_in.at),
     is_applied: pending is some(issued) and check_in.applied.has(issued.id),
     at: check_in.at,
+    room: drift.room_per_value(stack),
   }
 }
 

@@ -71,7 +71,8 @@ pub fn advance(open: Difference?, seen: Observation, verdict: Verdict, new_id: S
   }
 
   claim if result is :lasts(now) and seen.resolution is :desired(desired) {
-    now.last.desired == abridged(desired.value) and now.last.actual == abridged(seen.actual)
+    now.last.desired == abridged(desired.value, seen.room)
+      and now.last.actual == abridged(seen.actual, seen.room)
   }
 
   desired = match seen.resolution {
@@ -82,7 +83,12 @@ pub fn advance(open: Difference?, seen: Observation, verdict: Verdict, new_id: S
 
   if seen.actual == some(desired) { return :over(:matched) }
 
-  sighting = Sighting { at: seen.at, desired: abridged(desired), actual: abridged(seen.actual) }
+  sighting = Sighting {
+    at: seen.at,
+    desired: abridged(desired, seen.room),
+    actual: abridged(seen.actual, seen.room),
+  }
+
   was = open else Difference { id: new_id, first: sighting, last: sighting }
   :lasts(Difference {
     ..was,

@@ -2,7 +2,15 @@ import ./merge { Desired }
 
 fn seen_wrong(open: Difference?, at: Moment) -> Difference {
   resolution: Resolution = :desired(Desired { value: :number(22), sources: [] })
-  seen = Observation { resolution, actual: none, is_excepted: true, is_applied: false, at }
+  seen = Observation {
+    resolution,
+    actual: none,
+    is_excepted: true,
+    is_applied: false,
+    at,
+    room: 4096,
+  }
+
   :lasts(difference) = advance(open, seen, :excepted, "id") else panic("it should last")
   difference
 }

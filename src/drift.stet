@@ -2,7 +2,7 @@
 // changing back comes to be contested.
 import json { Json }
 import ./exceptions { Remark, Stamp }
-import ./layers { Value }
+import ./layers { Layer, Value }
 import ./merge { Resolution }
 
 const reversals_to_contest = 3
@@ -38,6 +38,7 @@ pub data Observation {
   is_excepted: Bool,
   is_applied: Bool,  // whether the agent says that it applied the watch's correction
   at: Moment,
+  room: Int,  // the most bytes of a value that a record may keep
 }
 
 pub type Verdict = unmanaged | conflict | in_sync | excepted | contested | correct(Issued)
@@ -123,7 +124,7 @@ pub fn Watch.observe(edit self, seen: Observation, new_id: Str) -> Verdict {
   }
 
   claim if (old @contested_at) is none and is_undone(old self, seen) {
-    @reversals.last() is some(latest) and latest.found == abridged(seen.actual)
+    @reversals.last() is some(latest) and latest.found == abridged(seen.actual, seen.room)
   }
 
   if @contested_at is none {
@@ -148,7 +149,7 @@ pub fn Watch.observe(edit self, seen: Observation, new_id: Str) -> Verdict {
 
   if @correction is some(issued) and (issued.has_landed or seen.is_applied) {
     @correction = none
-    @reversals.push(Reversal { at: seen.at, found: abridged(seen.actual) })
+    @reversals.push(Reversal { at: seen.at, found: abridged(seen.actual, seen.room) })
     if @reversals.size >= reversals_to_contest {
       @contested_at = seen.at
       return :contested
@@ -207,11 +208,16 @@ pub fn repeats_a_lost_correction(take watch: Watch, wrong: Observation, times: [
   true
 }
 
-const max_recorded_bytes = 4096
+// A setting's records hold up to five reported values, and all of a host's have to fit in the one
+// change that retires it. So the more entries its layers have, the less room each value gets.
+pub fn room_per_value(stack: [Layer]) -> Int {
+  entries = stack.sum(layer => layer.entries.size)
+  (4 << 20) / max(entries, 1024)
+}
 
 // What the records keep of a value, so that an agent can't fill the server with huge ones.
-pub fn abridged(value: Value?) -> Value? {
+pub fn abridged(value: Value?, room: Int) -> Value? {
   written = json.encode(try value)
-  if written.size <= max_recorded_bytes { return value }
+  if written.size <= room { return value }
   some(:text("({written.size} bytes, beginning {written.first_bytes(200)})"))
 }

@@ -7,6 +7,7 @@ fn seen(actual: Int, hour: Int = 0, desired: Int = 22, is_applied: Bool = false)
     is_excepted: false,
     is_applied,
     at: Moment.epoch() + 1h * hour,
+    room: 4096,
   }
 }
 
@@ -29,7 +30,8 @@ test "a host that follows a changing desired value has undone nothing" {
 
 test "a huge value is recorded by its size and its beginning" {
   fits: Value = :text("é".repeat(2047))
-  expect abridged(fits) == some(fits)
-  expect abridged(some(:text("é".repeat(2048))))
+  room = room_per_value([])
+  expect abridged(fits, room) == some(fits)
+  expect abridged(some(:text("é".repeat(2048))), room)
     == some(:text("(4098 bytes, beginning \"{"é".repeat(99)})"))
 }

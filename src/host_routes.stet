@@ -15,9 +15,11 @@ pub fn add_routes(edit router: http.Router<Text>) {
   router.read("GET /hosts", list)
   router.read("GET /hosts/:name", show)
   router.write("PUT /hosts/:name", put)
-  router.write("DELETE /hosts/:name", retire)
   router.read("GET /hosts/:name/settings", show_settings)
   router.read("GET /conflicts", list_conflicts)
+
+  // Closing the fullest records that a host can have takes about a second.
+  router.with(http.Options { cpu: 5s }, group => group.write("DELETE /hosts/:name", retire))
 }
 
 data NewHost is Json { site: Name, roles: Roles = [], team: Name }
