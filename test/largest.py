@@ -6,6 +6,7 @@ import subprocess
 import time
 import urllib.error
 import urllib.request
+from collections import Counter
 from concurrent.futures import ThreadPoolExecutor
 
 ADMIN = "a-token-that-is-only-for-this-test"
@@ -14,6 +15,7 @@ LAYERS = ["company", "site/oslo", *(f"role/{role}" for role in ROLES), "host/big
 
 
 def call(method, path, body=None, token=ADMIN, status=200):
+    """Returns the reply's JSON, or its status if none is expected."""
     data = None if body is None else json.dumps(body, separators=(",", ":")).encode()
     headers = {"authorization": f"Bearer {token}", "content-type": "application/json"}
     request = urllib.request.Request(os.environ["URL"] + path, data, headers, method=method)
@@ -25,6 +27,8 @@ def call(method, path, body=None, token=ADMIN, status=200):
     text = response.read()
     if time.monotonic() - began > 0.1:
         print(f"{method} {path[:40]}: {time.monotonic() - began:.2f} s, {len(text)} bytes")
+    if status is None:
+        return response.status
     assert response.status == status, (method, path, response.status, text[:300])
     return json.loads(text) if text else None
 
@@ -126,6 +130,28 @@ def fleet():
     assert every("/conflicts?", "hosts") == []
 
 
+def request_exceptions(hosts):
+    """A new owner makes a request for each of these, several at once. Counts the statuses."""
+    key = call("POST", "/keys", {"holder": "bo", "grant": {"owner": "shop"}}, status=201)["key"]
+    terms = {"setting": "s0.0", "reason": "x" * 2000, "until": "2999-01-01T00:00:00Z"}
+    with ThreadPoolExecutor(8) as pool:
+        return Counter(pool.map(lambda host: call("POST", "/exceptions", terms | {"host": host}, key, None), hosts))
+
+
+def most_exceptions():
+    # An owner can cover a large team, but no more than that in a day. One comes back every 17 s.
+    statuses = request_exceptions([f"h{n % 200}" for n in range(5100)])
+    assert 5000 <= statuses[201] <= 5010 and set(statuses) == {201, 429}, statuses
+
+    # Nor can requests pile up on one host, from day to day or from key to key.
+    key = add_host("busy", [])
+    assert request_exceptions(["busy"] * 1500) == {201: 1500}
+    assert request_exceptions(["busy"] * 600) == {201: 500, 409: 100}
+    assert len(check_in("busy", key, {})["corrections"]) == 100
+    call("DELETE", "/hosts/busy", status=204)
+    assert len(every("/exceptions?host=busy&status=canceled", "exceptions")) == 2000
+
+
 server = start()
 try:
     most_settings(add_host("big", ROLES))
@@ -135,6 +161,7 @@ try:
     most_conflicts()
     over_the_limits()
     fleet()
+    most_exceptions()
 
     server.kill()
     server.wait()
