@@ -1,5 +1,6 @@
 // These tests break each rule in `State.rules` on purpose. The routes never do, so nothing else
 // would notice if a rule were weakened or removed.
+import tasks
 
 // Returns whether the rules let a caller with this id and role make the edit, at the epoch.
 fn is_allowed(before: State, user_id: Str, role: Int, make_edit: fn(edit State)) -> Bool {
@@ -315,5 +316,31 @@ test "the history can't gain a difference that's made up, still open, or listed 
   expect not is_allowed(differing(difference), "agent", 0, state => {
     state.differences.remove(port)
     for id in ["d", "again"] { state.past_differences.put(id, past) }
+  })
+}
+
+// Exceptions are kept for good, and every other writer waits for a check-in or a retirement.
+test "exceptions that are over cost a check-in and a retirement nothing" {
+  (approved, canceled) = (each(none, some(stamp())), each(none, some(stamp())))
+  until = Moment.epoch() + if canceled is none { 0h } else { each(0h, 1h) }
+  over = Exception {
+    host: "web1",
+    setting: "port",
+    reason: "x".repeat(2000),
+    until,
+    requested: stamp(),
+    approved,
+    canceled,
+  }
+
+  var state = one_host()
+  for n in 0..5000 { state.exceptions.put("e{n}", over) }
+
+  limits = tasks.Limits { memory: 1 << 20 }
+  expect not tasks.isolated(limits, () => state.is_excepted("web1", "port", Moment.epoch()))
+  expect tasks.isolated(limits, () => {
+    var after = copy state, tx = saved_state.fake_tx("ada", Moment.epoch(), access.admin_role)
+    after.retire(edit tx, "web1")
+    not after.hosts.has("web1")
   })
 }
