@@ -58,4 +58,5 @@
 - A layer has at most 1,000 settings and 128 KiB, a host 10 roles, and a report 8 MiB. A smaller
   report may get 413 too if it has over half a million values or list items. An agent may check in
   1,200 times an hour, in bursts of 300.
-- A caller may request 2,000 exceptions a day for one host.
+- A caller may request 5,000 exceptions a day, in one burst if they like. A host may have 2,000
+  that are pending or in force, and the next request gets 409.

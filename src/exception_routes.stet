@@ -82,15 +82,22 @@ type EndTime = Moment where it.seconds() < 253_402_300_800, "must be before the 
 
 data NewException is Json { host: Name, setting: SettingName, reason: Remark, until: EndTime }
 
-// Exceptions are kept for good, so this limits how fast one caller can add them to a host.
-const request_rate = rate.Rate { name: "exceptions", n: 2000, per: 24h, burst: 2000 }
+// Exceptions are kept for good, so this limits how fast one caller can add them.
+const request_rate = rate.Rate { name: "exceptions", n: 5000, per: 24h, burst: 5000 }
+
+// Retiring a host cancels all of its open exceptions in one change.
+const max_open_per_host = 2000
 
 fn request_exception(caller: SignedIn<Text>, request: Request, new: NewException) -> Response {
-  rate.enforce(request_rate, "{caller.id}/{new.host}")
+  rate.enforce(request_rate, caller.id)
   database.write(request, caller, (state, tx) => {
     actor = access.writer(state, tx)
     _ = actor.host(state, new.host, :look_after)
     error.check(new.until > tx.now, "`until` has to be in the future.", code: "already_over")
+    if state.unended_exceptions(new.host, tx.now).size >= max_open_per_host {
+      fail error.conflict("That host has too many open exceptions.", code: "too_many_open")
+    }
+
     NewException { host, setting, reason, until } = new
     exception = Exception { host, setting, reason, until, requested: actor.stamp(tx.now) }
     id = tx.new_id()

@@ -40,12 +40,20 @@ pub KeyIndexes is store.Indexes<Text, Key> {
   }
 }
 
-pub data ExceptionIndexes { host: store.Index<Text>, setting: store.Index<(Text, Text)> }
+// Exceptions are kept for good, so a retirement looks only at those that haven't ended, and a
+// check-in only at those that an administrator granted.
+pub data ExceptionIndexes {
+  host: store.Index<Text>,
+  uncanceled: store.Index<(Text, Moment)>,
+  granted: store.Index<(Text, Text)>,
+}
 
 pub ExceptionIndexes is store.Indexes<Text, Exception> {
   fn add_keys(edit self, _id: Text, exception: Exception) {
     @host.add(exception.host)
-    @setting.add((exception.host, exception.setting))
+    if exception.canceled is not none { return }
+    @uncanceled.add((exception.host, exception.until))
+    if exception.approved is not none { @granted.add((exception.host, exception.setting)) }
   }
 }
 
@@ -138,8 +146,17 @@ pub spec fn State.has_exception(self, host: Str, setting: Str, now: Moment) -> B
 pub fn State.is_excepted(self, host: Str, setting: Str, now: Moment) -> Bool {
   claim result == @has_exception(host, setting, now)
 
-  rows = @exceptions.all_with_key(it => it.setting, (host, setting)).to_list()
-  rows.any(((id, row)) => @exception_status(id, row, now) is :in_force)
+  ids = @exceptions.all_with_key(it => it.granted, (host, setting)).keys()
+  ids.any(id => @exception_status(id, @indexed_exception(id), now) is :in_force)
+}
+
+fn State.indexed_exception(self, id: Str) -> Exception {
+  @exceptions.get(id) else panic("an index only has saved rows")
+}
+
+// The ids of the exceptions under this host's name that aren't canceled and haven't ended.
+pub fn State.unended_exceptions(self, host: Str, now: Moment) -> List<Text> {
+  @exceptions.all_by(it => it.uncanceled).under(host).after((host, now)).keys()
 }
 
 pub spec fn State.watch(self, host: Str, setting: Str) -> Watch {
@@ -224,7 +241,8 @@ spec fn State.has_new_record(self, before: State, key: (Text, Text)) -> Bool {
 pub fn State.retire(edit self, edit tx: Tx, host: Str) {
   stamp = Stamp { by: tx.user_id, at: tx.now }
   for id in @keys.all_with_key(it => it.agent_of, host).keys() { @keys.remove(id) }
-  for (id, exception) in @exceptions.all_with_key(it => it.host, host).to_list() {
+  for id in @unended_exceptions(host, tx.now) {
+    exception = @indexed_exception(id)
     if @exception_status(id, exception, tx.now).is_open() {
       @exceptions.put(id, Exception { ..exception, canceled: stamp })
     }

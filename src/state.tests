@@ -320,7 +320,7 @@ test "the history can't gain a difference that's made up, still open, or listed 
 }
 
 // Exceptions are kept for good, and every other writer waits for a check-in or a retirement.
-test "exceptions that are over cost a check-in and a retirement nothing" {
+test "exceptions that are over don't use up the memory of a check-in or a retirement" {
   (approved, canceled) = (each(none, some(stamp())), each(none, some(stamp())))
   until = Moment.epoch() + if canceled is none { 0h } else { each(0h, 1h) }
   over = Exception {
@@ -338,7 +338,9 @@ test "exceptions that are over cost a check-in and a retirement nothing" {
 
   limits = tasks.Limits { memory: 1 << 20 }
   expect not tasks.isolated(limits, () => state.is_excepted("web1", "port", Moment.epoch()))
-  expect tasks.isolated(limits, () => {
+
+  // This has room for the test's own copy of the rows, which take 11 MB, and not for a second.
+  expect tasks.isolated(tasks.Limits { memory: 18 << 20 }, () => {
     var after = copy state, tx = saved_state.fake_tx("ada", Moment.epoch(), access.admin_role)
     after.retire(edit tx, "web1")
     not after.hosts.has("web1")
