@@ -98,8 +98,12 @@ def fullest_records(key):
     call("DELETE", "/hosts/big", status=204)
 
 
+def longest_lists(n):
+    return {"list": {"extend": [f"{n * 16_000 + i:x}" for i in range(16_000)]}}
+
+
 def longest_list(key):
-    write_layers(lambda n: {"list": {"extend": [f"{n * 16_000 + i:x}" for i in range(16_000)]}})
+    write_layers(longest_lists)
     corrections = check_in("big", key, {"list": "x" * 8_000_000})["corrections"]
     assert len(corrections[0]["value"]) == 208_000
     assert check_in("big", key, values(corrections))["corrections"] == []
@@ -152,6 +156,13 @@ def most_exceptions():
     assert len(every("/exceptions?host=busy&status=canceled", "exceptions")) == 2000
 
 
+def large_fleet():
+    for n in range(200):
+        call("PUT", f"/hosts/h{n}", {"site": "oslo", "roles": ROLES, "team": "shop"})
+    write_layers(longest_lists)
+    call("GET", "/conflicts?limit=200")
+
+
 server = start()
 try:
     most_settings(add_host("big", ROLES))
@@ -162,6 +173,7 @@ try:
     over_the_limits()
     fleet()
     most_exceptions()
+    large_fleet()
 
     server.kill()
     server.wait()
