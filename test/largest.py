@@ -12,6 +12,7 @@ from concurrent.futures import ThreadPoolExecutor
 ADMIN = "a-token-that-is-only-for-this-test"
 ROLES = [f"r{n}" for n in range(10)]
 LAYERS = ["company", "site/oslo", *(f"role/{role}" for role in ROLES), "host/big"]
+LISTS = "/layers /hosts /conflicts /exceptions /contests /contests/released /differences /differences/ended /keys".split()
 
 
 def call(method, path, body=None, token=ADMIN, status=200):
@@ -159,8 +160,21 @@ def most_exceptions():
 def large_fleet():
     for n in range(200):
         call("PUT", f"/hosts/h{n}", {"site": "oslo", "roles": ROLES, "team": "shop"})
-    write_layers(longest_lists)
-    call("GET", "/conflicts?limit=200")
+    for entries_of in [
+        longest_lists,
+        lambda n: {f"{n}.{i}".ljust(110, "z"): {"set": i} for i in range(1000)},
+        lambda n: {f"s{i}": {"extend": [f"{n}.{j}" for j in range(14)]} for i in range(1000)},
+        lambda n: {f"s{i}": {"set": n} for i in range(1000)},
+    ]:
+        write_layers(entries_of)
+        for path in LISTS:
+            began = time.monotonic()
+            call("GET", f"{path}?limit=200")
+            assert time.monotonic() - began < 5, path
+
+    # Pages that end early skip no host.
+    write_layers(lambda n: {"padding": {"set": "x" * 20_000}, "s": {"set": n}})
+    assert len(every("/conflicts?", "hosts")) == 201
 
 
 server = start()
