@@ -66,7 +66,7 @@ more until an administrator or the host's team owner releases it.
 
 An owner reaches only their team's hosts, and has to give `?host=` where a list takes it. Lists take
 `?limit=` (up to 200) and `?from=`, which is the previous page's `next`. Go on until there's no
-`next`, since a page of `/conflicts` examines `limit` hosts and may find nothing.
+`next`, since a page of `/conflicts` examines up to `limit` hosts and may find nothing.
 
 ## What's proved, and what's only tested
 

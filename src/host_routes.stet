@@ -96,14 +96,17 @@ fn show_settings(caller: SignedIn<Text>, request: Request, name: Name) -> HostSe
 data ConflictPage is Json { hosts: List<HostSettings>, next: Text? }
 
 // `limit` counts the hosts that are examined, so that one request never merges a whole fleet. A
-// page can therefore be empty and still have a `next`.
+// page can therefore be empty and still have a `next`. It also ends once its items are large, so
+// each item has the layers that were merged for it.
 fn list_conflicts(caller: SignedIn<Text>, request: Request, wanted: Wanted) -> ConflictPage {
   now = Clock.now()
   database.read(request, state => {
     page = page_of_hosts(state, caller, wanted, (name, host) => {
-      HostSettings { host: name, settings: explain.conflicts(state, name, host, now) }
+      found = HostSettings { host: name, settings: explain.conflicts(state, name, host, now) }
+      (found, state.stack_for(name, host))
     })
 
-    ConflictPage { hosts: page.items.filter(item => not item.settings.is_empty()), next: page.next }
+    examined = page.items.map(((found, _)) => found)
+    ConflictPage { hosts: examined.filter(found => not found.settings.is_empty()), next: page.next }
   })
 }
