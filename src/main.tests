@@ -552,6 +552,19 @@ test "a new host doesn't get a retired one's expired exception when the clock is
   })
 }
 
+test "a host's exception holds even if the clock is set back to before it was registered" {
+  with_server(() => {
+    (agent, owner) = (web1_with(port_22), owner_of("shop"))
+    scenarios.move_clock(-2h)
+    kill()
+    start([])
+    id = grant_exception("port", 1h)
+    expect put_host("web1", site: "lima").status() == 200
+    expect orders(report(agent, `{"port":80}`)) == "port:excepted"
+    expect owner.get("/exceptions/{id}").text_at("status") == "in_force"
+  })
+}
+
 test "a team that takes a retired host's name doesn't get its history" {
   with_server(() => {
     _ = put_layer("company", port_22)

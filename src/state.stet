@@ -239,6 +239,15 @@ spec fn State.has_new_record(self, before: State, key: (Text, Text)) -> Bool {
 // Closes all that's open for the host, so that another machine which takes its name inherits no
 // key, exception or contest. Its history and its layer are kept.
 pub fn State.retire(edit self, edit tx: Tx, host: Str) {
+  claim @hosts.row(host) is none
+  claim every id: Text {
+    if @keys.row(id)?.grant is some(:agent(own)) { own != host }
+  }
+
+  claim every setting: Text {
+    @watches.row((host, setting)) is none and @differences.row((host, setting)) is none
+  }
+
   stamp = Stamp { by: tx.user_id, at: tx.now }
   for id in @keys.all_with_key(it => it.agent_of, host).keys() { @keys.remove(id) }
   for id in @unended_exceptions(host, tx.now) {
@@ -272,7 +281,12 @@ pub fn State.retire(edit self, edit tx: Tx, host: Str) {
     @watches.remove((host, setting))
   }
 
-  for (_, setting) in @differences.all().under(host).keys() {
+  open = @differences.all().under(host).keys()
+  for at, (_, setting) in open {
+    invariant every other: Text {
+      @differences.row((host, other)) is none or any i in at..open.size { open[i] == (host, other) }
+    }
+
     @end_difference(host, setting, :host_retired, tx.now)
   }
 
