@@ -6,7 +6,22 @@
   says, until the roles agree or the host loses one of them.
 - **Does a request for an exception need approval?** The spec only says "request". Here an
   administrator approves it, and corrections go on until then.
-- **How often is "keeps changing back"?** Here it's three undone corrections within 30 days.
+- **How often is "keeps changing back"?** Here it's three undone corrections within 30 days. One
+  that's undone before the next check-in only counts if the agent lists it as `applied`, so an agent
+  that never does is corrected for good. The alternative is to count every repeated correction,
+  which would also give up on a host that's only slow to apply them.
+- **How long is "temporary"?** Here the approver judges, and any end before the year 10000 is
+  accepted. The alternative is a limit, such as a year.
+- **How long must the history be kept?** Here it's for good, so only the rates below limit it. A
+  hostile agent with 1,000 settings can add some 5 GB an hour to the disk, and an owner's key some
+  20 MB a day to memory, until the key is revoked. When either is full, everyone's check-ins get
+  507. The alternative is to drop old records, or to refuse a host's reports past a quota.
+- **Should retiring a host delete its layer?** Here it's kept, so the next host with that name gets
+  those values, and its owner sees them, even in another team. Deleting it would lose the only copy.
+- **Should an administrator's keys stop working when they leave?** Here they work until they're
+  revoked, and `GET /keys` shows who issued each. Ending them would also stop those agents.
+- **Is an exception's end final if the clock is set back?** Here it isn't, unless its host has been
+  retired. If it were, a clock that briefly ran ahead would end exceptions early, for good.
 
 ## Rules that must always hold
 1. Every desired value can be traced to the layers that supplied it, and a correction never asks for
@@ -38,21 +53,21 @@
 - A contest outlasts a match, a new desired value and the setting's removal from the layers.
   Releasing it starts the count of reversals again.
 - Check-ins ignore `idempotency-key`, since a stored answer could hold a correction that's now barred.
-- An exception has to end before the year 10000, and how soon is for the approver to judge. It may
-  name a setting that no layer has yet. An administrator may approve their own request. It
-  stays with the host if that changes team, or if the requester's key is revoked.
-- Exceptions go by the server's clock. If that's set back, one that had expired is in force or
-  pending again, unless its host has been retired. Approving one whose host is gone gets 404.
+- Any other write that repeats an `idempotency-key` within a day gets the first answer, even if the
+  caller's team has since lost the host. A revoked key gets 401.
+- An exception may name a setting that no layer has yet. An administrator may approve their own
+  request. It stays with the host if that changes team, or if the requester's key is revoked.
+- Approving or canceling an exception whose host is gone gets 404.
 - A difference goes on through an exception, a contest or a new desired value. It ends at a check-in
   that finds the setting matching, in conflict or in no layer, or when the host is retired. It goes
   on for as long as a host is silent.
+- A difference's `was_excepted` and `was_contested` say why a check-in left it alone. An exception
+  that no check-in met isn't shown there, and an exception hides a contest.
 - Records of differences and reversals keep only the size and beginning of a value over 4 KiB. If a
   host's layers have over 1,024 entries in all, the limit is 4 MiB divided by their number.
 - Retiring a host revokes its agents' keys, cancels its exceptions, and closes its contests and
-  differences. Its history stays under its name, for administrators and auditors alone. Its layer
-  is kept too, and applies to the next host with that name. A host that only changes team takes its
-  history with it.
-- A key works until it's revoked, even if the administrator who issued it has gone.
+  differences. Its history stays under its name, for administrators and auditors alone. A host that only
+  changes team takes its history with it.
 - Names of hosts, sites, roles, teams and key holders are up to 253 lower-case letters, digits, dots,
   dashes and underscores. A setting's name is any 1 to 255 bytes, and its case matters.
 - A layer has at most 1,000 settings and 128 KiB, a host 10 roles, and a report 8 MiB. A smaller

@@ -89,21 +89,27 @@ return, and take the store's word for its rows.
   exception in force, and isn't contested. The correction asks for the merged value (1, 2, 3, 5).
 - `left_alone` has just the settings that are in conflict, or that differ and are excepted or
   contested, each with its reason (2 to 5).
-- An exception is in force exactly when it's approved, isn't canceled and hasn't reached its end (3).
+- An exception is in force exactly when it's approved, isn't canceled, hasn't reached its end
+  and is newer than its host's registration (3).
 - Each correction is remembered, and so is the host's being seen with it. Each time that one is
   undone, a reversal is saved, and it counts for 30 days. The third begins a contest, nothing else
   does, and no report ends one (4).
 - So a value that changes back three times in 30 days is contested, whatever came before, and a
   correction that the host never makes is sent again for good. Those two are proved of a series of
   reports about one setting, with no other change between them (4, 5).
-- Afterward, a setting has an open difference exactly when it differs, and that says whether it was
-  ever excepted or contested. Its `seconds` run from its first sighting to the end that it's given,
-  or to its last sighting if that's later (6).
+- Afterward, a setting has an open difference exactly when it differs, and that says whether a
+  check-in has left it alone as excepted or contested. Its `seconds` run from its first sighting to
+  the end that it's given, or to its last sighting if that's later (6).
+
+**Proved of a retirement:** it leaves none of the host's agent keys, contests, remembered
+corrections or open differences. An exception that's older than its host's registration, or whose
+host is gone, is never pending or in force.
 
 **Proved of every route,** and also checked on every change to the store:
 - Only administrators change layers, hosts and keys, or approve exceptions. Only its agent checks in
   for a host, and no other agent changes its reversals or differences. Only an administrator or its
-  owner changes its exceptions or ends its contests (7).
+  owner changes its exceptions or ends its contests (7). A host keeps its registration until it's
+  retired.
 - An exception's terms never change, and no correction is saved while it's in force (3).
 - A contest keeps its date and its reversals. When it ends, it leaves a record that has them. No
   such record is made otherwise, or is ever changed (4).
@@ -124,9 +130,14 @@ be saved, and not that a request succeeds.
   sighting or a reversal, the reason that's saved for a difference's end, and whose name is on a
   record.
 - That an approval forgets the last correction, that a release starts the count again, and that
-  retiring a host closes everything.
-- Who may read what. The check for one host is proved, but not that each route makes it. One test
-  runs the server with and without another team's host, and compares all that an outsider is sent.
+  retiring a host marks its open exceptions as canceled.
+- That a host's own records are newer than its registration, and a retired one's are older. That
+  rests on the store's ids only going up.
+- That a host's records fit in the one change that retires it, and that lists stay quick. Contests
+  on settings that have left the layers aren't counted in that.
+- Who may read what. The checks for one host and for its records are proved, but not that each route
+  makes them. Two tests run the server with and without another team's host, in use or retired, and
+  compare all that an outsider is sent.
 
 The tests include a plain model of two hosts with two settings, which move, change roles and retire.
 It's compared on answers, traces, conflicts, differences and contests. There are also simultaneous
