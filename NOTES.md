@@ -13,9 +13,9 @@
 - **How long is "temporary"?** Here the approver judges, and any end before the year 10000 is
   accepted. The alternative is a limit, such as a year.
 - **How long must the history be kept?** Here it's for good, so only the rates below limit it. A
-  hostile agent with 1,000 settings can add some 5 GB an hour to the disk, and an owner's key some
-  20 MB a day to memory, until the key is revoked. When either is full, everyone's check-ins get
-  507. The alternative is to drop old records, or to refuse a host's reports past a quota.
+  hostile agent with 1,000 settings can add 5 GB or more an hour to the disk, and an owner's key
+  some 20 MB a day to memory, until the key is revoked. When either is full, everyone's check-ins
+  get 507. The alternative is to drop old records, or to refuse a host's reports past a quota.
 - **Should retiring a host delete its layer?** Here it's kept, so the next host with that name gets
   those values, and its owner sees them, even in another team. Deleting it would lose the only copy.
 - **Should an administrator's keys stop working when they leave?** Here they work until they're
@@ -52,7 +52,8 @@
   never contested.
 - A contest outlasts a match, a new desired value and the setting's removal from the layers.
   Releasing it starts the count of reversals again.
-- Check-ins ignore `idempotency-key`, since a stored answer could hold a correction that's now barred.
+- Check-ins ignore `idempotency-key`, since a stored answer could hold a correction that's now
+  barred.
 - Any other write that repeats an `idempotency-key` within a day gets the first answer, even if the
   caller's team has since lost the host. A revoked key gets 401.
 - An exception may name a setting that no layer has yet. An administrator may approve their own
@@ -66,10 +67,10 @@
 - Records of differences and reversals keep only the size and beginning of a value over 4 KiB. If a
   host's layers have over 1,024 entries in all, the limit is 4 MiB divided by their number.
 - Retiring a host revokes its agents' keys, cancels its exceptions, and closes its contests and
-  differences. Its history stays under its name, for administrators and auditors alone. A host that only
-  changes team takes its history with it.
-- Names of hosts, sites, roles, teams and key holders are up to 253 lower-case letters, digits, dots,
-  dashes and underscores. A setting's name is any 1 to 255 bytes, and its case matters.
+  differences. Its history stays under its name, for administrators and auditors alone. A host that
+  only changes team takes its history with it.
+- Names of hosts, sites, roles, teams and key holders are up to 253 lower-case letters, digits,
+  dots, dashes and underscores. A setting's name is any 1 to 255 bytes, and its case matters.
 - A layer has at most 1,000 settings and 128 KiB, a host 10 roles, and a report 8 MiB. A smaller
   report may get 413 too if it has over half a million values or list items. An agent may check in
   1,200 times an hour, in bursts of 300.

@@ -115,6 +115,7 @@ fn Actor.sees_all(self) -> Bool { @standing is :admin | :granted(:auditor) }
 pub fn Actor.records_begin(self, state: State, host: Str?) -> Text {
   spec oversees = @standing is :admin | :granted(:auditor)
   claim succeeds == (oversees or (host is some(name) and @is_entitled(state, name, :see)))
+  claim if succeeds and oversees { result == "" }
   claim if succeeds and host is some(name) and not oversees {
     every id: Text { (id > result) == state.is_current(name, id) }
   }

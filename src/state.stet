@@ -122,7 +122,7 @@ pub spec fn State.is_current(self, name: Str, id: Str) -> Bool {
 pub fn State.exception_status(self, id: Str, exception: Exception, now: Moment) -> Status {
   claim (result is :in_force)
     == (@is_current(exception.host, id) and exceptions.protects(exception, now))
-  claim if result.is_open() {
+  claim if result is :pending | :in_force {
     @is_current(exception.host, id) and exception.canceled is none
   }
 

@@ -12,7 +12,8 @@ from concurrent.futures import ThreadPoolExecutor
 ADMIN = "a-token-that-is-only-for-this-test"
 ROLES = [f"r{n}" for n in range(10)]
 LAYERS = ["company", "site/oslo", *(f"role/{role}" for role in ROLES), "host/big"]
-LISTS = "/layers /hosts /conflicts /exceptions /contests /contests/released /differences /differences/ended /keys".split()
+LISTS = ["/layers", "/hosts", "/conflicts", "/exceptions", "/keys"]
+LISTS += ["/contests", "/contests/released", "/differences", "/differences/ended"]
 
 
 def call(method, path, body=None, token=ADMIN, status=200):
@@ -139,8 +140,12 @@ def request_exceptions(hosts):
     """A new owner makes a request for each of these, several at once. Counts the statuses."""
     key = call("POST", "/keys", {"holder": "bo", "grant": {"owner": "shop"}}, status=201)["key"]
     terms = {"setting": "s0.0", "reason": "x" * 2000, "until": "2999-01-01T00:00:00Z"}
+
+    def request(host):
+        return call("POST", "/exceptions", terms | {"host": host}, key, status=None)
+
     with ThreadPoolExecutor(8) as pool:
-        return Counter(pool.map(lambda host: call("POST", "/exceptions", terms | {"host": host}, key, None), hosts))
+        return Counter(pool.map(request, hosts))
 
 
 def most_exceptions():
