@@ -1,33 +1,14 @@
 # Notes
 
 ## Open questions about the spec
-- **Does a host's own layer settle a conflict between two of its roles?** The spec says, with no
-  exception, that such a setting is left alone. So the conflict stands, whatever a higher layer
-  says, until the roles agree or the host loses one of them.
-- **Does a request for an exception need approval?** The spec only says "request". Here an
-  administrator approves it, and corrections go on until then.
-- **How often is "keeps changing back"?** Here it's three undone corrections within 30 days. One
-  that's undone before the next check-in only counts if the agent lists it as `applied`, so an agent
-  that never does is corrected for good. The alternative is to count every repeated correction,
-  which would also give up on a host that's only slow to apply them.
-- **How long is "temporary"?** Here the approver judges, and any end before the year 10000 is
-  accepted. The alternative is a limit, such as a year.
-- **How long must the history be kept?** Here it's for good, so only the rates below limit it. A
-  hostile agent with 1,000 settings can add 5 GB or more an hour to the disk, and an owner's key
-  some 20 MB a day to memory, until the key is revoked. When either is full, everyone's check-ins
-  get 507. The alternative is to drop old records, or to refuse a host's reports past a quota.
-- **Should retiring a host delete its layer?** Here it's kept, so the next host with that name gets
-  those values, and its owner sees them, even in another team. Deleting it would lose the only copy.
-- **Should an administrator's keys stop working when they leave?** Here they work until they're
-  revoked, and `GET /keys` shows who issued each. Ending them would also stop those agents.
-- **Is an exception's end final if the clock is set back?** Here it isn't, unless its host has been
-  retired. If it were, a clock that briefly ran ahead would end exceptions early, for good.
+None.
 
 ## Rules that must always hold
 1. Every desired value can be traced to the layers that supplied it, and a correction never asks for
    anything else.
 2. If two equally ranked layers disagree, I can see the conflict, and that setting is left alone.
 3. No correction is issued for a setting while its exception is in force, and every exception ends.
+   None is requested for more than 366 days.
 4. A value that keeps changing back is marked as contested, and is left alone until a person
    releases it.
 5. Any other setting that's wrong gets its correction at the next check-in.
@@ -38,6 +19,8 @@
 ## Other rules
 - Two roles that both extend a list don't disagree. Their items go in the order of the roles' names.
   One that sets a list does disagree with one that extends it.
+- A conflict between roles stands even under the host's own layer, until the roles agree or the host
+  loses one of them.
 - Extending adds only the items that the list lacks, and starts from an empty list if nothing is
   below. The order of a list's items matters when it's compared.
 - There's one layer for each site, role or host. It may be written before any host uses it, and
@@ -50,18 +33,26 @@
   host now has any other. That doesn't count if a check-in since has found another desired value or
   none, or an exception has been approved. A correction that's never made is sent again, and is
   never contested.
+- A contest is three undone corrections within 30 days. One that's only repeated doesn't count, so
+  an agent that never sends `applied` and is never seen with the value is corrected for good.
 - A contest outlasts a match, a new desired value and the setting's removal from the layers.
   Releasing it starts the count of reversals again.
 - Check-ins ignore `idempotency-key`, since a stored answer could hold a correction that's now
   barred.
 - Any other write that repeats an `idempotency-key` within a day gets the first answer, even if the
   caller's team has since lost the host. A revoked key gets 401.
+- An exception needs an administrator's approval, and corrections go on until then.
+- A request whose `until` is more than 366 days of 24 hours away gets 400 `too_long`, whoever asks.
+  A longer exception that's already saved keeps its end, and can be approved if it's pending.
+- An exception's end goes by the server's clock. So setting that back revives one that has expired,
+  unless its host has been retired.
 - An exception may name a setting that no layer has yet. An administrator may approve their own
   request. It stays with the host if that changes team, or if the requester's key is revoked.
 - Approving or canceling an exception whose host is gone gets 404.
 - A difference goes on through an exception, a contest or a new desired value. It ends at a check-in
   that finds the setting matching, in conflict or in no layer, or when the host is retired. It goes
   on for as long as a host is silent.
+- The history is kept for good.
 - A difference's `was_excepted` and `was_contested` say why a check-in left it alone. An exception
   that no check-in met isn't shown there, and an exception hides a contest.
 - Records of differences and reversals keep only the size and beginning of a value over 4 KiB. If a
@@ -69,6 +60,10 @@
 - Retiring a host revokes its agents' keys, cancels its exceptions, and closes its contests and
   differences. Its history stays under its name, for administrators and auditors alone. A host that
   only changes team takes its history with it.
+- A retired host's layer stays, since a rebuilt machine needs it. The next host with that name gets
+  those values, and its owner sees them, even in another team.
+- Keys outlast the administrator who issued them. They work until they're revoked, and `GET /keys`
+  shows who issued each.
 - Names of hosts, sites, roles, teams and key holders are up to 253 lower-case letters, digits,
   dots, dashes and underscores. A setting's name is any 1 to 255 bytes, and its case matters.
 - A layer has at most 1,000 settings and 128 KiB, a host 10 roles, and a report 8 MiB. A smaller

@@ -47,6 +47,9 @@ more until an administrator or the host's team owner releases it.
 
 **A difference** lasts from the first check-in that shows it to the first that doesn't.
 
+**A retired host's layer stays,** since a rebuilt machine needs it. Administrators should delete
+`/layers/host/NAME` before they give the name to another team, which would get and see its values.
+
 | Route | Who | Body or query |
 |-|-|-|
 | `PUT`, `DELETE /layers/company`, `/layers/{site,role,host}/NAME` | admin | `{settings}` |
