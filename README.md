@@ -44,6 +44,7 @@ was undone between two check-ins from one that never arrived. A check-in is safe
 more until an administrator or the host's team owner releases it.
 
 **An exception** covers one setting of one host, from an administrator's approval until it ends.
+Its end can be at most 366 days after its request.
 
 **A difference** lasts from the first check-in that shows it to the first that doesn't.
 
@@ -113,7 +114,8 @@ host is gone, is never pending or in force.
   for a host, and no other agent changes its reversals or differences. Only an administrator or its
   owner changes its exceptions or ends its contests (7). A host keeps its registration until it's
   retired.
-- An exception's terms never change, and no correction is saved while it's in force (3).
+- A new exception ends within 366 days of the change that saves it. Its terms never change, and no
+  correction is saved while it's in force (3).
 - A contest keeps its date and its reversals. When it ends, it leaves a record that has them. No
   such record is made otherwise, or is ever changed (4).
 - A difference begins at the time of the change that opens it. Its beginning never moves, its last

@@ -77,10 +77,7 @@ fn show(caller: SignedIn<Text>, request: Request, id: Str) -> ExceptionView {
   )
 }
 
-// A later time can't be written in RFC 3339, so it could break other people's reading of the list.
-type EndTime = Moment where it.seconds() < 253_402_300_800, "must be before the year 10000"
-
-data NewException is Json { host: Name, setting: SettingName, reason: Remark, until: EndTime }
+data NewException is Json { host: Name, setting: SettingName, reason: Remark, until: Moment }
 
 // Exceptions are kept for good, so this limits how fast one caller can add them.
 const request_rate = rate.Rate { name: "exceptions", n: 5000, per: 24h, burst: 5000 }
@@ -94,6 +91,10 @@ fn request_exception(caller: SignedIn<Text>, request: Request, new: NewException
     actor = access.writer(state, tx)
     _ = actor.host(state, new.host, :look_after)
     error.check(new.until > tx.now, "`until` has to be in the future.", code: "already_over")
+    if new.until - tx.now > exceptions.longest {
+      fail error.bad_request("`until` has to be within 366 days.", code: "too_long")
+    }
+
     if state.unended_exceptions(new.host, tx.now).size >= max_open_per_host {
       fail error.conflict("That host has too many open exceptions.", code: "too_many_open")
     }

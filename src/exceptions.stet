@@ -19,6 +19,9 @@ pub data Exception {
   canceled: Stamp? = none,
 }
 
+// How far ahead of its request an exception may end. One that was saved earlier may be longer.
+pub const longest = 366 * 24h
+
 pub type Status = pending | in_force | expired | canceled
 pub Status is Json
 

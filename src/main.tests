@@ -288,15 +288,55 @@ test "an exception needs an end in the future, and can't be approved once it's o
     expect ask_exception(admin(), "port", -1ms).status() == 400
     expect admin().post("/exceptions", `{"host":"web1","setting":"a","reason":"b"}`).status() == 400
 
-    far = `{"host":"web1","setting":"a","reason":"b","until":"9999-12-31T23:59:59Z"}`
-    expect admin().post("/exceptions", far).status() == 201
-    expect admin().post("/exceptions", far.replace("Z", "-01:00")).status() == 400
-
     late = ask_exception(admin(), "port", 1h).text_at("id")
     denied = ask_exception(admin(), "port", 5h).text_at("id")
     expect admin().post("/exceptions/{denied}/cancel", "").status() == 200
     wait(1h)
     expect approve(late).status() == 409 and approve(denied).status() == 409
+  })
+}
+
+// As in "400 too_long".
+fn refusal(reply: Reply) -> Text { "{reply.status()} {reply.text_at("error")}" }
+
+test "an exception is requested for 366 days at most, whoever asks" {
+  with_server(() => {
+    _ = put_host("web1")
+    asker = if each(true, false) { admin() } else { owner_of("shop") }
+    for span in [366 * 24h + 1s, 367 * 24h] {
+      expect refusal(ask_exception(asker, "port", span)) == "400 too_long"
+    }
+
+    far = `{"host":"web1","setting":"a","reason":"b","until":"9999-12-31T23:59:59Z"}`
+    expect refusal(asker.post("/exceptions", far)) == "400 too_long"
+    expect refusal(asker.post("/exceptions", far.replace("Z", "-01:00"))) == "400 too_long"
+    expect refusal(ask_exception(asker, "port", -5s)) == "400 already_over"
+    expect admin().get("/exceptions").int_at("exceptions.size") == 0
+
+    for span in [365 * 24h, 366 * 24h - 1ms] {
+      expect ask_exception(asker, "port", span).status() == 201
+    }
+  })
+}
+
+test "a longer exception that's already saved keeps its end, and can be approved" {
+  with_server(() => {
+    agent = web1_with(port_22)
+
+    // The only way left to save one is to ask with the clock far ahead, and the simulated disk's
+    // dates stop at 2262. state.tests has one that ends in 9999.
+    end = "2200-01-01T00:00:00.000Z"
+    ahead = json.decode<Moment>(json.quote(end)) - Clock.now() - 24h
+    scenarios.move_clock(ahead)
+    body = `{"host":"web1","setting":"port","reason":"b","until":"END"}`.replace("END", end)
+    id = admin().post("/exceptions", body).text_at("id")
+    scenarios.move_clock(-ahead)
+    kill()
+    start([])
+
+    expect admin().get("/exceptions?status=pending").text_at("exceptions.0.until") == end
+    expect approve(id).text_at("status") == "in_force"
+    expect orders(report(agent, `{}`)) == "port:excepted"
   })
 }
 
@@ -656,7 +696,7 @@ const access_table: List<(Text, Text, Text)> = [
   ("GET /exceptions?host=web1", "", "200 200 200 404 403 404"),
   (
     "POST /exceptions",
-    `{"host":"web1","setting":"a","reason":"b","until":"2099-01-01T00:00:00Z"}`,
+    `{"host":"web1","setting":"a","reason":"b","until":"2028-01-01T00:00:00Z"}`,
     "201 403 201 404 403 404",
   ),
   ("GET /exceptions/ID", "", "200 200 200 404 403 404"),

@@ -427,6 +427,15 @@ pub State is saved_state.Stored {
     )
     proved require kept_terms
 
+    kept_temporary = tx.keeps_rule(
+      "a new exception ends within 366 days",
+      after.exceptions.all_changes(before.exceptions, (_, earlier, later) => {
+        new = later else return true
+        earlier is not none or new.until - tx.now <= 366 * 24h
+      }),
+    )
+    proved require kept_temporary
+
     kept_excepted = tx.keeps_rule(
       "no correction is saved for a setting while its exception is in force",
       after.watches.all_changes(before.watches, ((host, setting), _, new) => {

@@ -150,6 +150,22 @@ test "an exception keeps its terms, and only an administrator approves it" {
   )
 }
 
+test "a new exception ends within 366 days, and a longer one that's saved can be approved" {
+  to_9999 = Duration.from_seconds(253_370_764_800)
+  (span, is_short) = each((366 * 24h, true), (366 * 24h + 1ms, false), (to_9999, false))
+  var saved = one_host()
+  add_exception(edit saved)
+  edit_exception(edit saved, row => row.until = Moment.epoch() + span)
+  request = saved.exceptions.get("e") else panic("it was just added")
+  expect is_allowed(one_host(), "ada", 1, state => state.exceptions.put("e", request)) == is_short
+  expect is_allowed(
+    saved,
+    "ada",
+    1,
+    state => edit_exception(edit state, row => row.approved = stamp()),
+  )
+}
+
 test "an exception can't be saved already approved" {
   expect not is_allowed(one_host(), "owner", 0, state => {
     add_exception(edit state)

@@ -139,7 +139,8 @@ def fleet():
 def request_exceptions(hosts):
     """A new owner makes a request for each of these, several at once. Counts the statuses."""
     key = call("POST", "/keys", {"holder": "bo", "grant": {"owner": "shop"}}, status=201)["key"]
-    terms = {"setting": "s0.0", "reason": "x" * 2000, "until": "2999-01-01T00:00:00Z"}
+    until = time.strftime("%Y-%m-%dT%H:%M:%SZ", time.gmtime(time.time() + 365 * 86_400))
+    terms = {"setting": "s0.0", "reason": "x" * 2000, "until": until}
 
     def request(host):
         return call("POST", "/exceptions", terms | {"host": host}, key, status=None)
