@@ -541,6 +541,80 @@ test "each time that a value changes back is a difference of its own" {
   })
 }
 
+// The allowance of differences
+
+// The JSON of an object with a member for each of s0 to s999.
+fn thousand(value_of: fn(Int) -> Text) -> Text {
+  "\{{List.filled_by(1000, n => "\"s{n}\":{value_of(n)}").join(",")}}"
+}
+
+fn set_thousand() {
+  expect put_layer("company", thousand(_ => `{"set":1}`)).status() == 201
+}
+
+// Reports the first so many of those settings as wrong, and the rest as right.
+fn report_wrong(agent: TestClient, count: Int) -> Reply {
+  report(agent, thousand(n => if n < count { "2" } else { "1" }))
+}
+
+fn new_host(name: Str) -> TestClient {
+  expect put_host(name).status() == 201
+  agent_of(name)
+}
+
+fn retry_after(reply: Reply) -> Int {
+  reply.header("retry-after").to_int() else panic("it's a number of seconds")
+}
+
+// How many differences a list has, on all of its pages.
+fn count_differences(path: Str) -> Int {
+  var count = 0, cursor = ""
+  loop {
+    page = fetch("{path}&limit=200&from={cursor}")
+    count += page.at("differences").items().count()
+    cursor = page.at("next").opt_text() else return count
+  }
+}
+
+test "a host that flaps runs out of differences, and nobody else does" {
+  set_time_limit(5m)
+  with_server(() => {
+    set_thousand()
+    agent = new_host("a")
+    for _ in 0..20 {
+      for count in [1000, 0] { expect report_wrong(agent, count).status() == 200 }
+    }
+
+    last_check_in = admin().get("/hosts/a").text_at("last_check_in")
+    refused = report_wrong(agent, 1000)
+    expect refused.status() == 429
+    expect refused.text_at("error") == "too_many_differences"
+    expect 3600 <= retry_after(refused) <= 4321
+    expect count_differences("/differences/ended?host=a") == 20_000
+    expect count_differences("/differences?host=a") == 0
+    expect admin().get("/hosts/a").text_at("last_check_in") == last_check_in
+
+    // A second key shares the allowance, which refills.
+    second = agent_of("a")
+    expect refusal(report_wrong(second, 1000)) == "429 too_many_differences"
+    expect report_wrong(second, 0).status() == 200
+    wait(5s)
+    expect report_wrong(second, 1).status() == 200
+    expect count_differences("/differences?host=a") == 1
+
+    // A difference that goes on costs nothing.
+    neighbor = new_host("b")
+    for _ in 0..50 {
+      expect report_wrong(neighbor, 1000).int_at("corrections.size") == 1000
+    }
+
+    expect count_differences("/differences?host=b") == 1000
+
+    expect admin().delete("/hosts/a").status() == 204
+    expect report_wrong(new_host("a"), 1000).int_at("corrections.size") == 1000
+  })
+}
+
 // Retiring a host
 
 test "a retired host leaves its history, and a new one with its name starts afresh" {
