@@ -1,11 +1,12 @@
 // These tests run the real server on a simulated network, disk and clock.
 import json
+import random
 import tasks
 import server/access_test { Customer }
 import server/request_search
 import server/scenarios { Reply, TestClient, anonymous, as_user, kill, start, wait }
 import server/two_worlds
-import ./model { Fleet, Machine, Place, Posting, Saying, Setting, Site }
+import ./model { Fleet, Machine, Place, Posting, Ration, Saying, Setting, Site }
 
 with scenarios
 
@@ -612,6 +613,67 @@ test "a host that flaps runs out of differences, and nobody else does" {
 
     expect admin().delete("/hosts/a").status() == 204
     expect report_wrong(new_host("a"), 1000).int_at("corrections.size") == 1000
+  })
+}
+
+// Replaces the company's layer with one that sets this many new settings to 1, and returns them.
+fn rename_settings(generation: Int, count: Int) -> List<Text> {
+  names = List.filled_by(count, n => "g{generation}.{n}")
+  entries = names.map(name => "\"{name}\":\{\"set\":1}").join(",")
+  expect put_layer("company", "\{{entries}}").status() is 200 | 201
+  names
+}
+
+fn report_right(agent: TestClient, right: [Text]) -> Reply {
+  report(agent, "\{{right.map(name => "\"{name}\":1").join(",")}}")
+}
+
+// Using up an allowance is slow, so this is one long run and not many short ones.
+test "however a host begins differences, it gets just its allowance" {
+  set_time_limit(5m)
+  with_server(() => {
+    (keys, neighbor) = ([new_host("a"), agent_of("a")], new_host("b"))
+    var next_step = Clock.monotonic() + model.tick / 2  // Each is halfway between two refills.
+    for generation in 0..20 {
+      _ = rename_settings(generation, 1000)
+      expect report(keys[0], `{}`).status() == 200
+    }
+
+    var ration = Ration { left: 0 }, rng = random.new(1), settings = rename_settings(20, 8)
+    var refusals = 0
+    for step in 0..150 {
+      next_step += model.tick
+      wait(next_step - Clock.monotonic())
+      ration.left += 1
+      match rng.below(12) {
+        0 => settings = rename_settings(100 + step, 8)
+        1 => _ = approve(ask_exception(admin(), settings[rng.below(8)], 1h, "a").text_at("id"))
+        2 => scenarios.move_clock(24h * (rng.below(5) - 2))
+        3 => expect put_host("a", site: "site{step}").status() == 200
+        else => {}
+      }
+
+      wrong = settings.filter(_ => rng.below(2) == 0)
+      right = settings.filter(setting => not wrong.has(setting))
+      expect report_right(neighbor, right).status() == 200
+
+      checked_in = admin().get("/hosts/a").text_at("last_check_in")
+      reply = report_right(keys[rng.below(2)], right)
+      ticks_early = ration.report(wrong)
+      expect reply.status() == if ticks_early == 0 { 200 } else { 429 }
+      if ticks_early > 0 {
+        refusals += 1
+        off_by = 1s * retry_after(reply) - (model.tick * ticks_early - model.tick / 2)
+        expect -100ms < off_by < 1100ms  // It's rounded up, and requests take a little time.
+        expect admin().get("/hosts/a").text_at("last_check_in") == checked_in
+      }
+
+      // Those from before the loop are open until a report is accepted.
+      expect count_differences("/differences?host=a")
+        == if refusals > step { 1000 } else { ration.open.size }
+    }
+
+    expect 30 < refusals < 120
   })
 }
 

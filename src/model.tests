@@ -220,3 +220,18 @@ pub fn Fleet.entries(self, label: Str) -> Text {
 
   "\{{entries.join(",")}}"
 }
+
+// How many differences a host may still begin, and the settings that have an open one.
+pub data Ration { left: Int, open: Set<Text> = Set() }
+
+// One comes back in each of these.
+pub const tick = 24h / 20_000
+
+// Returns how many ticks the report is too early by, or 0 if it's accepted.
+pub fn Ration.report(edit self, wrong: [Text]) -> Int {
+  new = wrong.count(setting => not @open.has(setting))
+  if new > @left { return new - @left }
+  @left -= new
+  @open = Set.of(wrong)
+  0
+}
