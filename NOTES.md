@@ -11,10 +11,13 @@ None.
    None is requested for more than 366 days.
 4. A value that keeps changing back is marked as contested, and is left alone until a person
    releases it.
-5. Any other setting that's wrong gets its correction at the next check-in.
+5. Any other setting that's wrong gets its correction at the next check-in that's accepted.
 6. The record of how long a difference lasted is never lost or rewritten.
 7. Only administrators change layers or approve exceptions. An agent speaks only for its own host,
    and a team owner only for their team's hosts.
+8. No host begins more differences than its allowance, and one host's use of it never affects
+   another.
+9. A refused report changes nothing, and no record of a difference is ever dropped to make room.
 
 ## Other rules
 - Two roles that both extend a list don't disagree. Their items go in the order of the roles' names.
@@ -52,7 +55,9 @@ None.
 - A difference goes on through an exception, a contest or a new desired value. It ends at a check-in
   that finds the setting matching, in conflict or in no layer, or when the host is retired. It goes
   on for as long as a host is silent.
-- The history is kept for good.
+- A report that's over its host's allowance is as if the host had been silent, so it gets no
+  corrections and ends no differences. It still counts toward the limit on check-ins an hour.
+- An allowance refills as time passes, and setting the server's clock doesn't affect it.
 - A difference's `was_excepted` and `was_contested` say why a check-in left it alone. An exception
   that no check-in met isn't shown there, and an exception hides a contest.
 - Records of differences and reversals keep only the size and beginning of a value over 4 KiB. If a

@@ -72,6 +72,20 @@ An owner reaches only their team's hosts, and has to give `?host=` where a list 
 `?limit=` (up to 200) and `?from=`, which is the previous page's `next`. Go on until there's no
 `next`, since a page of `/conflicts` examines up to `limit` hosts and may find nothing.
 
+## Limits and disk space
+
+**A host may begin 20,000 differences at once,** and that allowance refills evenly, at 20,000 a day.
+A difference that goes on or ends costs nothing. A report that would begin more than are left gets
+429 `too_many_differences`, with a `retry-after` that says when it would fit, and saves nothing.
+All of a host's keys share its allowance. A new host's is full, and a restart refills them all.
+
+**So one host can add at most about 360 MB of history a day,** or 720 MB on a day that it begins
+with a full allowance. That's at 18 KB for a difference with the largest names and values. The
+history is kept for good.
+
+**Keep 5 GB of disk spare for each agent's burst,** since every check-in rewrites the host's open
+differences. 290 reports of 4 MB took 4.7 GB, which came back within a minute.
+
 ## What's proved, and what's only tested
 
 The numbers are those of the rules in NOTES.md. The proofs cover every input, for the calls that
@@ -89,6 +103,10 @@ return, and take the store's word for its rows.
   author and effect.
 
 **Proved of a check-in,** from the saved rows and the report to the answer and what's saved:
+- It's refused exactly when it would begin more differences than its host has left, and then it
+  changes nothing. Otherwise it uses just that many, and no other host's (8, 9). The rest of this
+  list is about one that's accepted.
+- An allowance gives out at most 20,000, and 20,000 more a day, however the reports are spaced (8).
 - A setting gets a correction exactly when it has a desired value that the host lacks, has no
   exception in force, and isn't contested. The correction asks for the merged value (1, 2, 3, 5).
 - `left_alone` has just the settings that are in conflict, or that differ and are excepted or
@@ -106,14 +124,14 @@ return, and take the store's word for its rows.
   the end that it's given, or to its last sighting if that's later (6).
 
 **Proved of a retirement:** it leaves none of the host's agent keys, contests, remembered
-corrections or open differences. An exception that's older than its host's registration, or whose
+corrections, open differences or used allowance. An exception that's older than its host's registration, or whose
 host is gone, is never pending or in force.
 
 **Proved of every route,** and also checked on every change to the store:
 - Only administrators change layers, hosts and keys, or approve exceptions. Only its agent checks in
   for a host, and no other agent changes its reversals or differences. Only an administrator or its
   owner changes its exceptions or ends its contests (7). A host keeps its registration until it's
-  retired.
+  retired, and only its own agent uses its allowance (8).
 - A new exception ends within 366 days of the change that saves it. Its terms never change, and no
   correction is saved while it's in force (3).
 - A contest keeps its date and its reversals. When it ends, it leaves a record that has them. No
@@ -131,6 +149,7 @@ be saved, and not that a request succeeds.
 **Only tested:**
 - Signing in, the JSON, paging, the limits, and that each route calls those functions with the right
   values and accepts a valid request.
+- That `retry-after` is when a refused report would fit. The sizes on disk were measured by hand.
 - The order of a list's items and of a trace, how layers are labeled, the values that are kept in a
   sighting or a reversal, the reason that's saved for a difference's end, and whose name is on a
   record.

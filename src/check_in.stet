@@ -1,5 +1,6 @@
 // One check-in: an agent's report goes in, and its corrections come out.
 import json { Json }
+import ./allowance
 import ./differences { Difference, Progress }
 import ./drift { Observation, Verdict, Watch }
 import ./hosts { Host }
@@ -7,7 +8,14 @@ import ./layers { Layer, Value }
 import ./merge { Contribution }
 import ./state { State }
 
-pub data CheckIn { id: Text, host: Text, actual: Map<Text, Value?>, applied: Set<Text>, at: Moment }
+pub data CheckIn {
+  id: Text,
+  host: Text,
+  actual: Map<Text, Value?>,
+  applied: Set<Text>,
+  at: Moment,
+  steady_at: MonotonicTime,  // the same time, by the clock that refills an allowance
+}
 
 pub data Correction { id: Text, setting: Text, value: Value }
 pub type Reason = conflict | excepted | contested
@@ -16,7 +24,13 @@ pub data Answer { corrections: List<Correction>, left_alone: List<LeftAlone> }
 pub Answer is Json
 
 // What a check-in makes of one setting, and what to remember about it afterward.
-data Finding { setting: Text, verdict: Verdict, watch: Watch, progress: Progress }
+data Finding {
+  setting: Text,
+  verdict: Verdict,
+  watch: Watch,
+  progress: Progress,
+  is_new_difference: Bool,
+}
 
 // What has to be true of every correction that goes out. The setting has no exception in force, no
 // contest and no tie, the host differs, and the value comes from its layers.
@@ -55,21 +69,33 @@ spec fn is_recorded(was: Difference?, seen: Observation, watch: Watch, now: Diff
     )
 }
 
+// Whether the report shows a difference in this setting, which has no open one.
+spec fn begins(state: State, stack: [Layer], check_in: CheckIn, setting: Str) -> Bool {
+  merge.resolve(merge.contributions_to(stack, setting)) is :desired(desired)
+    and check_in.actual.get(setting) != some(some(desired.value))
+    and state.differences.row((check_in.host, setting)) is none
+}
+
+// Fails if the report would begin more differences than the host has left.
 pub fn run(edit state: State, host: Host, check_in: CheckIn) -> Answer {
   spec stack_before = (old state).stack_for(check_in.host, host)
-  claim every correction in result.corrections {
-    is_justified(
-      old state,
-      merge.contributions_to(stack_before, correction.setting),
-      check_in,
-      correction.setting,
-      correction.value,
-    )
+  claim if succeeds {
+    every correction in result.corrections {
+      is_justified(
+        old state,
+        merge.contributions_to(stack_before, correction.setting),
+        check_in,
+        correction.setting,
+        correction.value,
+      )
+    }
   }
 
-  claim every correction in result.corrections {
-    merge.resolve(merge.contributions_to(stack_before, correction.setting)) is :desired(desired)
-      and desired.value == correction.value
+  claim if succeeds {
+    every correction in result.corrections {
+      merge.resolve(merge.contributions_to(stack_before, correction.setting)) is :desired(desired)
+        and desired.value == correction.value
+    }
   }
 
   // What those claims merge is all that the host's saved layers say, and nothing else.
@@ -81,45 +107,55 @@ pub fn run(edit state: State, host: Host, check_in: CheckIn) -> Answer {
   }
 
   // Every wrong setting gets its correction, unless it has an exception or is now contested.
-  claim every setting: Text {
-    if observation(old state, stack_before, check_in, setting) returns seen {
-      (any correction in result.corrections { correction.setting == setting })
-        == (drift.is_wrong(seen) and state.watch(check_in.host, setting).contested_at is none)
+  claim if succeeds {
+    every setting: Text {
+      if observation(old state, stack_before, check_in, setting) returns seen {
+        (any correction in result.corrections { correction.setting == setting })
+          == (drift.is_wrong(seen) and state.watch(check_in.host, setting).contested_at is none)
+      }
     }
   }
 
   // The agent is told of each setting that's left alone, and why.
-  claim every left: LeftAlone {
-    if observation(old state, stack_before, check_in, left.setting) returns seen {
-      result.left_alone.has(left)
-        == is_left_alone(seen, state.watch(check_in.host, left.setting), left.reason)
+  claim if succeeds {
+    every left: LeftAlone {
+      if observation(old state, stack_before, check_in, left.setting) returns seen {
+        result.left_alone.has(left)
+          == is_left_alone(seen, state.watch(check_in.host, left.setting), left.reason)
+      }
     }
   }
 
   // What's remembered is saved for the next check-in, with the ids that the agent was given.
-  claim every setting: Text {
-    if observation(old state, stack_before, check_in, setting) returns seen {
-      drift.remembers(
-        (old state).watch(check_in.host, setting),
-        seen,
-        state.watch(check_in.host, setting),
-      )
+  claim if succeeds {
+    every setting: Text {
+      if observation(old state, stack_before, check_in, setting) returns seen {
+        drift.remembers(
+          (old state).watch(check_in.host, setting),
+          seen,
+          state.watch(check_in.host, setting),
+        )
+      }
     }
   }
 
-  claim every correction in result.corrections {
-    state.watch(check_in.host, correction.setting).correction?.id == some(correction.id)
+  claim if succeeds {
+    every correction in result.corrections {
+      state.watch(check_in.host, correction.setting).correction?.id == some(correction.id)
+    }
   }
 
   // Each difference is saved too.
-  claim every setting: Text {
-    if observation(old state, stack_before, check_in, setting) returns seen {
-      is_recorded(
-        (old state).differences.row((check_in.host, setting)),
-        seen,
-        state.watch(check_in.host, setting),
-        state.differences.row((check_in.host, setting)),
-      )
+  claim if succeeds {
+    every setting: Text {
+      if observation(old state, stack_before, check_in, setting) returns seen {
+        is_recorded(
+          (old state).differences.row((check_in.host, setting)),
+          seen,
+          state.watch(check_in.host, setting),
+          state.differences.row((check_in.host, setting)),
+        )
+      }
     }
   }
 
@@ -127,6 +163,19 @@ pub fn run(edit state: State, host: Host, check_in: CheckIn) -> Answer {
   claim every key: (Text, Text) {
     key.0 == check_in.host or is_untouched(old state, state, key)
   }
+
+  // Each difference that it begins comes out of the host's own allowance, and nothing else does. If
+  // they don't fit, nothing changes.
+  spec begun = settings_to_assess(old state, stack_before, check_in.host)
+    .count(setting => begins(old state, stack_before, check_in, setting))
+  spec had = (old state).allowance(check_in.host).parts_left(check_in.steady_at)
+  claim succeeds == (allowance.parts(begun) <= had)
+  claim if succeeds {
+    state.allowance(check_in.host).parts_left(check_in.steady_at) == had - allowance.parts(begun)
+  }
+
+  claim state.allowances.differs_only_at((old state).allowances, check_in.host)
+  claim if fails { identical(state, old state) }
 
   stack = state.stack_for(check_in.host, host)
   settings = settings_to_assess(state, stack, check_in.host)
@@ -139,6 +188,12 @@ pub fn run(edit state: State, host: Host, check_in: CheckIn) -> Answer {
       check_in.host,
       observation(old state, stack, check_in, finding.setting),
     )
+  }
+
+  count = findings.count(finding => finding.is_new_difference)
+  if count > 0 {
+    left = state.allowance(check_in.host).spend(count, check_in.steady_at)
+    state.allowances.put(check_in.host, left)
   }
 
   record(edit state, check_in, findings)
@@ -220,7 +275,7 @@ fn observation(state: State, stack: [Layer], check_in: CheckIn, setting: Str) ->
 
 // The finding has the right verdict for what was seen, and the right things to save.
 spec fn is_sound(finding: Finding, before: State, host: Str, seen: Observation) -> Bool {
-  Finding { setting, verdict, watch, progress } = finding
+  Finding { setting, verdict, watch, progress, .. } = finding
   (verdict is :correct(_)) == (drift.is_wrong(seen) and watch.contested_at is none)
     and (if verdict is :correct(issued) { watch.correction == some(issued) })
     and (verdict is :conflict) == is_left_alone(seen, watch, :conflict)
@@ -232,6 +287,7 @@ spec fn is_sound(finding: Finding, before: State, host: Str, seen: Observation) 
 
 fn assess(state: State, stack: [Layer], check_in: CheckIn, setting: Str) -> Finding {
   claim result.setting == setting
+  claim result.is_new_difference == begins(state, stack, check_in, setting)
 
   // Nothing else stops a correction, but for a contest that begins with this check-in.
   claim if result.watch.contested_at is none
@@ -260,9 +316,10 @@ fn assess(state: State, stack: [Layer], check_in: CheckIn, setting: Str) -> Find
   var watch = state.watches.get((check_in.host, setting)) else Watch {}
   new_id = "{check_in.id}:{setting}"
   verdict = watch.observe(seen, new_id)
-  progress =
-    differences.advance(state.differences.get((check_in.host, setting)), seen, verdict, new_id)
-  Finding { setting, verdict, watch, progress }
+  open = state.differences.get((check_in.host, setting))
+  progress = differences.advance(open, seen, verdict, new_id)
+  is_new_difference = open is none and progress is :lasts(_)
+  Finding { setting, verdict, watch, progress, is_new_difference }
 }
 
 spec fn is_saved(state: State, host: Str, finding: Finding) -> Bool {

@@ -31,7 +31,15 @@ test "what's kept of a host's reports always fits in one change" (
 
   // The agent could do to every setting what it does here to one.
   value: Value = if is_list { :list(List.filled(size / 3, "")) } else { :text("x".repeat(size)) }
-  var report = CheckIn { id: "c", host: "web1", actual: Map(), applied: Set(), at: Moment.epoch() }
+  var report = CheckIn {
+    id: "c",
+    host: "web1",
+    actual: Map(),
+    applied: Set(),
+    at: Moment.epoch(),
+    steady_at: Clock.monotonic(),
+  }
+
   report.actual["0.0"] = value
   report.applied.add("c:0.0")
   for _ in 0..4 { _ = run(edit state, host, report) }

@@ -1,10 +1,12 @@
 // Agents' check-ins, and the differences that they show.
+import error
 import json { Json }
 import server/http { Request, Response, SignedIn }
 import server/rate
 import server/rules
 import server/verbs { Verbs }
 import ./access
+import ./allowance { TooMany }
 import ./check_in { CheckIn }
 import ./differences { Difference, Ending, PastDifference, Sighting }
 import ./layers { Name, Value }
@@ -35,7 +37,7 @@ fn Report.values(self) -> Map<Text, Value?> {
   values
 }
 
-// Each check-in can add to the history, so this keeps a runaway agent from adding at full speed.
+// Each check-in rewrites the host's open differences, so this slows a runaway agent down.
 const check_in_rate = rate.Rate { name: "check_ins", n: 1200, per: 1h, burst: 300 }
 
 fn take_report(caller: SignedIn<Text>, request: Request, name: Name, report: Report) -> Response {
@@ -52,7 +54,12 @@ fn take_report(caller: SignedIn<Text>, request: Request, name: Name, report: Rep
       actual,
       applied,
       at: tx.now,
-    })
+      steady_at: Clock.monotonic(),
+    }) catch TooMany(refusal) {
+      reason =
+        error.new(429, "This host has begun too many differences.", code: "too_many_differences")
+      fail error.with_retry_after(reason, refusal.wait)
+    }
 
     http.json_of(200, answer)
   })

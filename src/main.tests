@@ -674,6 +674,17 @@ test "however a host begins differences, it gets just its allowance" {
     }
 
     expect 30 < refusals < 120
+
+    // With just ten left, a report that can't be saved uses none of them.
+    wait(model.tick * (10 - ration.left))
+    settings = rename_settings(21, 12)
+    scenarios.set_disk_fault(:full)
+    expect report_right(keys[0], settings[..6]).status() == 507
+    scenarios.set_disk_fault(:ok)
+
+    // Nor can two keys that report at once both have the last ones.
+    statuses = tasks.map_index(2, at => report_right(keys[at], settings[at * 6..][..6]).status())
+    expect statuses.sorted() == [200, 429]
   })
 }
 

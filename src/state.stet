@@ -3,6 +3,7 @@ import error
 import server/saved_state { Tx }
 import server/store
 import ./access { Actor, Key }
+import ./allowance { Allowance }
 import ./differences { Difference, Ending, PastDifference }
 import ./drift { PastContest, Watch }
 import ./exceptions { Exception, Remark, Stamp, Status }
@@ -14,7 +15,8 @@ pub type State {
   pub layers: store.Table<(Text, Text), Layer> = store.Table(),  // by `layer_key`
   pub hosts: store.Table<Text, Host, store.InMemory, HostIndexes> = store.Table(),
   pub keys: store.Table<Text, Key, store.InMemory, KeyIndexes> = store.Table(),
-  pub last_check_ins: store.Table<Text, Moment> = store.Table(),  // by host
+  pub last_check_ins: store.Table<Text, Moment> = store.Table(),                // by host
+  pub allowances: store.Table<Text, Allowance, store.Unsaved> = store.Table(),  // by host
   pub exceptions: store.Table<Text, Exception, store.InMemory, ExceptionIndexes> = store.Table(),
   pub watches: store.Table<(Text, Text), Watch, store.InMemory, WatchIndexes> = store.Table(),
   pub past_contests: store.Table<Text, PastContest, store.InMemory, ContestIndexes> = store.Table(),
@@ -220,6 +222,9 @@ pub fn State.release(
   past
 }
 
+// A host that has begun no difference since the server started has no row.
+pub fn State.allowance(self, host: Str) -> Allowance { @allowances.get(host) else Allowance {} }
+
 // Moves the setting's open difference, if it has one, into the history.
 pub fn State.end_difference(edit self, host: Str, setting: Str, ending: Ending, now: Moment) {
   difference = @differences.get((host, setting)) else return
@@ -239,7 +244,7 @@ spec fn State.has_new_record(self, before: State, key: (Text, Text)) -> Bool {
 // Closes all that's open for the host, so that another machine which takes its name inherits no
 // key, exception or contest. Its history and its layer are kept.
 pub fn State.retire(edit self, edit tx: Tx, host: Str) {
-  claim @hosts.row(host) is none
+  claim @hosts.row(host) is none and @allowances.row(host) is none
   claim every id: Text {
     if @keys.row(id)?.grant is some(:agent(own)) { own != host }
   }
@@ -291,6 +296,7 @@ pub fn State.retire(edit self, edit tx: Tx, host: Str) {
   }
 
   @last_check_ins.remove(host)
+  @allowances.remove(host)
   @hosts.remove(host)
 }
 
@@ -334,6 +340,7 @@ pub State is saved_state.Stored {
       hosts: _,
       keys: _,
       last_check_ins: _,
+      allowances: _,
       exceptions: _,
       watches: _,
       past_contests: _,
@@ -389,6 +396,16 @@ pub State is saved_state.Stored {
       }),
     )
     proved require kept_check_ins
+
+    kept_own_allowances = tx.keeps_rule(
+      "only its own agent uses a host's allowance, and only its retirement removes it",
+      after.allowances.all_changes(before.allowances, (host, _, new) => if new is none {
+        not after.hosts.has(host)
+      } else {
+        may(before, caller, host, :check_in)
+      }),
+    )
+    proved require kept_own_allowances
 
     kept_own_watches = tx.keeps_rule(
       "an agent changes only its own host's watches, and an owner only clears their team's",

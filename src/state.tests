@@ -80,6 +80,15 @@ test "only its own agent checks in for a host" {
     == (who == "agent")
 }
 
+test "only its own agent uses a host's allowance, and only its retirement removes it" {
+  who = each("agent", "owner", "stranger", "")
+  var state = one_host()
+  used = Allowance { debt: 1h }
+  expect is_allowed(state, who, 0, after => after.allowances.put("web1", used)) == (who == "agent")
+  state.allowances.put("web1", used)
+  expect not is_allowed(state, who, 0, after => after.allowances.remove("web1"))
+}
+
 test "an agent changes only its own host's watches, and an owner only clears their team's" {
   who = each("agent", "owner", "stranger", "")
   var state = one_host()

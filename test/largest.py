@@ -42,6 +42,14 @@ def start():
     return server
 
 
+def restart():
+    """Kills the server and starts it again, which also refills each host's allowance."""
+    global server
+    server.kill()
+    server.wait()
+    server = start()
+
+
 def every(path, field):
     items, cursor = [], ""
     while cursor is not None:
@@ -74,10 +82,13 @@ def most_settings(key):
     # Replacing every setting at once ends as many differences as it opens.
     for padding, status in [("w", 201), ("x", 200)]:
         write_layers(lambda n: {f"{n}.{i}".ljust(110, padding): {"set": i} for i in range(1000)}, status)
+        restart()
         corrections = check_in("big", key, {})["corrections"]
         assert len(corrections) == 13_000
     assert len(call("GET", "/hosts/big/settings")["settings"]) == 13_000
     assert check_in("big", key, values(corrections), corrections)["corrections"] == []
+    assert call("POST", "/hosts/big/check-ins", {"actual": {}}, key, 429)["error"] == "too_many_differences"
+    restart()
     for _ in range(3):
         answer = check_in("big", key, {}, corrections)
         corrections = answer["corrections"]
@@ -195,9 +206,7 @@ try:
     most_exceptions()
     large_fleet()
 
-    server.kill()
-    server.wait()
-    server = start()
+    restart()
     assert len(every("/differences/ended?host=big", "differences")) == 4 * 13_000 + 1
     assert len(every("/differences/ended?host=h199", "differences")) == 200
     server.terminate()
