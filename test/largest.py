@@ -1,72 +1,15 @@
 #!/usr/bin/env python3
 """Runs the built server with the largest layers and reports that it accepts, and with a kill."""
-import json
-import os
-import subprocess
 import time
-import urllib.error
-import urllib.request
 from collections import Counter
 from concurrent.futures import ThreadPoolExecutor
 
-ADMIN = "a-token-that-is-only-for-this-test"
+from client import add_host, call, check_in, every, kill, restart, start, stop
+
 ROLES = [f"r{n}" for n in range(10)]
 LAYERS = ["company", "site/oslo", *(f"role/{role}" for role in ROLES), "host/big"]
 LISTS = ["/layers", "/hosts", "/conflicts", "/exceptions", "/keys"]
 LISTS += ["/contests", "/contests/released", "/differences", "/differences/ended"]
-
-
-def call(method, path, body=None, token=ADMIN, status=200):
-    """Returns the reply's JSON, or its status if none is expected."""
-    data = None if body is None else json.dumps(body, separators=(",", ":")).encode()
-    headers = {"authorization": f"Bearer {token}", "content-type": "application/json"}
-    request = urllib.request.Request(os.environ["URL"] + path, data, headers, method=method)
-    began = time.monotonic()
-    try:
-        response = urllib.request.urlopen(request, timeout=60)
-    except urllib.error.HTTPError as refusal:
-        response = refusal
-    text = response.read()
-    if time.monotonic() - began > 0.1:
-        print(f"{method} {path[:40]}: {time.monotonic() - began:.2f} s, {len(text)} bytes")
-    if status is None:
-        return response.status
-    assert response.status == status, (method, path, response.status, text[:300])
-    return json.loads(text) if text else None
-
-
-def start():
-    environment = dict(os.environ, ADMIN_TOKENS=f"ada:{ADMIN}")
-    server = subprocess.Popen([os.environ["PROGRAM"]], env=environment, stdout=subprocess.PIPE)
-    assert server.stdout.readline(), "the server didn't start"
-    return server
-
-
-def restart():
-    """Kills the server and starts it again, which also refills each host's allowance."""
-    global server
-    server.kill()
-    server.wait()
-    server = start()
-
-
-def every(path, field):
-    items, cursor = [], ""
-    while cursor is not None:
-        page = call("GET", f"{path}&limit=200&from={cursor}")
-        items += page[field]
-        cursor = page.get("next")
-    return items
-
-
-def add_host(name, roles):
-    call("PUT", f"/hosts/{name}", {"site": "oslo", "roles": roles, "team": "shop"}, status=201)
-    return call("POST", "/keys", {"holder": name, "grant": {"agent": name}}, status=201)["key"]
-
-
-def check_in(host, key, actual, corrections=()):
-    report = {"actual": actual, "applied": [correction["id"] for correction in corrections]}
-    return call("POST", f"/hosts/{host}/check-ins", report, key)
 
 
 def values(corrections):
@@ -194,7 +137,7 @@ def large_fleet():
     assert len(every("/conflicts?", "hosts")) == 201
 
 
-server = start()
+start()
 try:
     most_settings(add_host("big", ROLES))
     fullest_records(add_host("big", ROLES))
@@ -209,7 +152,6 @@ try:
     restart()
     assert len(every("/differences/ended?host=big", "differences")) == 4 * 13_000 + 1
     assert len(every("/differences/ended?host=h199", "differences")) == 200
-    server.terminate()
-    assert server.wait(20) == 0
+    assert stop() == 0
 finally:
-    server.kill()
+    kill()
