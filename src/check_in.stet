@@ -191,6 +191,11 @@ pub fn run(edit state: State, host: Host, check_in: CheckIn) -> Answer {
   }
 
   count = findings.count(finding => finding.is_new_difference)
+  prove every i in 0..findings.size {
+    findings[i].is_new_difference == begins(state, stack, check_in, settings[i])
+  }
+
+  prove count == begun
   if count > 0 {
     left = state.allowance(check_in.host).spend(count, check_in.steady_at)
     state.allowances.put(check_in.host, left)
@@ -198,7 +203,7 @@ pub fn run(edit state: State, host: Host, check_in: CheckIn) -> Answer {
 
   record(edit state, check_in, findings)
 
-  // A setting either has a finding, which is now saved, or is in no layer and has nothing saved.
+  // A setting either has a finding, which is now saved, or is in no layer and is at rest.
   prove every setting: Text {
     if settings.has(setting) {
       any finding in findings { finding.setting == setting }
@@ -208,7 +213,7 @@ pub fn run(edit state: State, host: Host, check_in: CheckIn) -> Answer {
   prove every setting: Text {
     if not settings.has(setting) {
       is_untouched(old state, state, (check_in.host, setting))
-        and state.watch(check_in.host, setting) == Watch {}
+        and state.is_at_rest(check_in.host, setting)
     }
   }
 
@@ -221,6 +226,7 @@ pub fn run(edit state: State, host: Host, check_in: CheckIn) -> Answer {
   prove every finding in findings {
     if finding.verdict is :correct(issued) {
       state.watch(check_in.host, finding.setting).correction == some(issued)
+        and state.watch(check_in.host, finding.setting).contested_at is none
     }
   }
 
@@ -238,9 +244,7 @@ fn settings_to_assess(state: State, stack: [Layer], host: Str) -> List<Text> {
 
   claim every setting: Text {
     result.has(setting)
-      or (merge.contributions_to(stack, setting).is_empty()
-        and state.watches.row((host, setting)) is none
-        and state.differences.row((host, setting)) is none)
+      or (merge.contributions_to(stack, setting).is_empty() and state.is_at_rest(host, setting))
   }
 
   var names = Set.of(merge.settings_in(stack))

@@ -22,6 +22,9 @@ pub data Watch {
   contested_at: Moment? = none,
 }
 
+// A contest that only waits for a person. No report changes such a watch.
+pub fn Watch.is_parked(self) -> Bool { @contested_at is not none and @correction is none }
+
 // A contest that a person has looked into and released.
 pub data PastContest {
   host: Text,

@@ -59,11 +59,13 @@ pub ExceptionIndexes is store.Indexes<Text, Exception> {
   }
 }
 
-pub data WatchIndexes { contested: store.Index<(Text, Text)> }
+// Contests outlast their settings, so a check-in looks only for the host's `active` watches.
+pub data WatchIndexes { contested: store.Index<(Text, Text)>, active: store.Index<Text> }
 
 pub WatchIndexes is store.Indexes<(Text, Text), Watch> {
   fn add_keys(edit self, host_and_setting: (Text, Text), watch: Watch) {
     if watch.contested_at is not none { @contested.add(host_and_setting) }
+    if not watch.is_parked() { @active.add(host_and_setting.0) }
   }
 }
 
@@ -165,18 +167,19 @@ pub spec fn State.watch(self, host: Str, setting: Str) -> Watch {
   @watches.row((host, setting)) else Watch {}
 }
 
-// The host's settings that have a watch or an open difference. One may be listed twice.
-pub fn State.settings_on_record(self, host: Str) -> List<Text> {
-  claim every setting: Text {
-    result.has(setting)
-      or (@watches.row((host, setting)) is none and @differences.row((host, setting)) is none)
-  }
+// Whether a check-in has nothing to close for this setting, once it has left the layers.
+pub spec fn State.is_at_rest(self, host: Str, setting: Str) -> Bool {
+  @differences.row((host, setting)) is none
+    and (@watches.row((host, setting)) is none or @watch(host, setting).is_parked())
+}
 
-  keys = @watches.all().under(host).keys() + @differences.all().under(host).keys()
-  prove every setting: Text {
-    keys.has((host, setting))
-      or (@watches.row((host, setting)) is none and @differences.row((host, setting)) is none)
-  }
+// The host's settings that have an active watch or an open difference. One may be listed twice.
+pub fn State.settings_on_record(self, host: Str) -> List<Text> {
+  claim every setting: Text { result.has(setting) or @is_at_rest(host, setting) }
+
+  watched = @watches.all_with_key(it => it.active, host).keys()
+  keys = watched + @differences.all().under(host).keys()
+  prove every setting: Text { keys.has((host, setting)) or @is_at_rest(host, setting) }
 
   keys.map(key => key.1)
 }
