@@ -1,18 +1,32 @@
 #!/usr/bin/env python3
 """Runs the built server with hosts whose contests have outlasted their settings."""
-from client import add_host, call, check_in, kill, start, stop
+from client import add_host, call, check_in, every, kill, restart, start, stop
 
 
-def contest(host, key, generation, value, count=1000):
+def contest(host, key, generation, value):
     """Replaces the company's settings with new ones, and has the host undo each three times."""
-    names = [f"g{generation}.{i}" for i in range(count)]
+    names = [f"g{generation}.{i}" for i in range(1000)]
     settings = {name: {"set": 1} for name in names}
     assert call("PUT", "/layers/company", {"settings": settings}, status=None) in (200, 201)
     corrections = []
     for _ in range(4):
         answer = check_in(host, key, dict.fromkeys(names, value), corrections)
         corrections = answer["corrections"]
-    assert len(answer["left_alone"]) == count
+    assert len(answer["left_alone"]) == 1000
+
+
+def retired():
+    key = add_host("h", [])
+    for generation in range(8):
+        contest("h", key, generation, "x" * 4000)
+    assert len(every("/contests?host=h", "contests")) == 8000
+    call("DELETE", "/hosts/h", status=204)
+
+    restart()
+    assert every("/contests?host=h", "contests") == []
+    released = every("/contests/released?host=h", "contests")
+    assert len(released) == 8000
+    assert all([one["found"] for one in past["reversals"]] == ["x" * 4000] * 3 for past in released)
 
 
 def still_corrected():
@@ -25,6 +39,7 @@ def still_corrected():
 
 start()
 try:
+    retired()
     still_corrected()
     assert stop() == 0
 finally:
