@@ -17,7 +17,8 @@ None.
    and a team owner only for their team's hosts.
 8. No host begins more differences than its allowance, and one host's use of it never affects
    another.
-9. A refused report changes nothing, and no record of a difference is ever dropped to make room.
+9. A refused report or retirement changes nothing, and no record of a difference is ever dropped to
+   make room.
 
 ## Other rules
 - Two roles that both extend a list don't disagree. Their items go in the order of the roles' names.

@@ -86,6 +86,13 @@ history is kept for good.
 **Keep 5 GB of disk spare for each agent's burst,** since every check-in rewrites the host's open
 differences. 290 reports of 4 MB took 4.7 GB, which came back within a minute.
 
+**One retirement can close 128 MiB of contests.** Each counts as 1 KiB, plus its host's and
+setting's names, the texts in its reversals and 8 bytes for each item of a list. That's about 10,000
+contests with the longest texts, 4,000 with the longest lists, or 130,000 with numbers. Past that,
+whenever they were saved, it gets 409 `too_many_contests` and changes nothing, so release some
+first. The largest retirements hold up other writes for up to 7 seconds, and need memory for a
+second copy of the contests.
+
 ## What's proved, and what's only tested
 
 The numbers are those of the rules in NOTES.md. The proofs cover every input, for the calls that
@@ -123,9 +130,10 @@ return, and take the store's word for its rows.
   check-in has left it alone as excepted or contested. Its `seconds` run from its first sighting to
   the end that it's given, or to its last sighting if that's later (6).
 
-**Proved of a retirement:** it leaves none of the host's agent keys, contests, remembered
-corrections, open differences or used allowance. An exception that's older than its host's registration, or whose
-host is gone, is never pending or in force.
+**Proved of a retirement:** if it's refused, it changes nothing (9). Otherwise it leaves none of the
+host's agent keys, contests, remembered corrections, open differences or used allowance. An
+exception that's older than its host's registration, or whose host is gone, is never pending or in
+force.
 
 **Proved of every route,** and also checked on every change to the store:
 - Only administrators change layers, hosts and keys, or approve exceptions. Only its agent checks in
@@ -157,12 +165,13 @@ be saved, and not that a request succeeds.
   retiring a host marks its open exceptions as canceled.
 - That a host's own records are newer than its registration, and a retired one's are older. That
   rests on the store's ids only going up.
-- That a host's records fit in the one change that retires it, and that lists stay quick. Contests
-  on settings that have left the layers aren't counted in that.
+- That a retirement is refused just when its contests are over the limit, and otherwise fits in one
+  change. That lists stay quick, and that old contests cost a check-in no memory.
 - Who may read what. The checks for one host and for its records are proved, but not that each route
   makes them. Two tests run the server with and without another team's host, in use or retired, and
   compare all that an outsider is sent.
 
 The tests include a plain model of two hosts with two settings, which move, change roles and retire.
 It's compared on answers, traces, conflicts, differences and contests. There are also simultaneous
-requests, crashes and disk faults, and the largest inputs on the built server.
+requests, crashes and disk faults, and the largest inputs on the built server. The gate doesn't run
+slow/retirement.py, which tries the largest retirements.

@@ -18,8 +18,8 @@ fn empty_report() -> CheckIn {
   }
 }
 
-// One change to the store may write 64 MiB, and retiring a host writes all that's kept about it.
-// Half of that is for reported values, and the rest for names, desired values and exceptions.
+// A check-in or a retirement may write all that's kept about the settings in a host's layers, while
+// other writers wait. The reported values in that come to 32 MiB at most.
 test "what's kept of a host's reports always fits in one change" (
   per_layer: LayerSize,
   roles: RoleCount,

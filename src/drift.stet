@@ -211,11 +211,22 @@ pub fn repeats_a_lost_correction(take watch: Watch, wrong: Observation, times: [
   true
 }
 
-// A setting's records hold up to five reported values, and all of a host's have to fit in the one
-// change that retires it. So the more entries its layers have, the less room each value gets.
+// A setting's records hold up to five reported values, and one check-in may rewrite those of every
+// setting. So the more entries its layers have, the less room each value gets.
 pub fn room_per_value(stack: [Layer]) -> Int {
   entries = stack.sum(layer => layer.entries.size)
   (4 << 20) / max(entries, 1024)
+}
+
+// About how many bytes it takes to close a contest. Even an empty item of a list takes some.
+pub fn closing_size(host: Str, setting: Str, watch: Watch) -> Int {
+  values = watch.reversals.sum(reversal => match reversal.found {
+    some(:text(text)) => text.size
+    some(:list(items)) => items.sum(item => item.size + 8)
+    some(:flag(_) | :number(_)) | none => 0
+  })
+
+  1024 + host.size + setting.size + values
 }
 
 // What the records keep of a value, so that an agent can't fill the server with huge ones.

@@ -18,8 +18,11 @@ pub fn add_routes(edit router: http.Router<Text>) {
   router.read("GET /hosts/:name/settings", show_settings)
   router.read("GET /conflicts", list_conflicts)
 
-  // Closing the fullest records that a host can have takes about a second.
-  router.with(http.Options { cpu: 5s }, group => group.write("DELETE /hosts/:name", retire))
+  // Closing the fullest records that a host can have takes some seconds, and copies them all.
+  router.with(
+    http.Options { cpu: 25s, memory: 2 << 30 },
+    group => group.write("DELETE /hosts/:name", retire),
+  )
 }
 
 data NewHost is Json { site: Name, roles: Roles = [], team: Name }

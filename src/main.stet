@@ -17,7 +17,7 @@ import ./exception_routes
 import ./host_routes
 import ./key_routes
 import ./layer_routes
-import ./state { database }
+import ./state { database, store_options }
 
 fn add_routes(edit router: http.Router<Text>) {
   layer_routes.add_routes(edit router)
@@ -49,7 +49,7 @@ fn main() {
 
   // Check the settings first, since opening the data may upgrade it, and that can't be undone.
   http_config.validate(host)
-  with saved_state.Store = saved_state_disk.open(database) {
+  with saved_state.Store = saved_state_disk.open(database, store_options) {
     cores.each(config.core_count(port), _ => {
       http.serve(
         host,

@@ -86,6 +86,13 @@ pub PastIndexes is store.Indexes<Text, PastDifference> {
 
 pub const database = saved_state.Database<State>.new()
 
+// A retirement is one change, which copies the host's contests into the history. They outlast their
+// settings, so nothing else limits how many there are.
+const max_closing_size = 128 << 20
+
+// This leaves that change ample room for the host's differences, exceptions and other watches.
+pub const store_options = saved_state.Options { max_change_bytes: 4 * max_closing_size }
+
 pub fn layer_key(id: LayerId) -> (Text, Text) { (id.rank.name, id.name) }
 
 // Whether a saved layer that applies to the host says this about the setting.
@@ -244,16 +251,38 @@ spec fn State.has_new_record(self, before: State, key: (Text, Text)) -> Bool {
   }
 }
 
+fn State.has_too_many_contests(self, host: Str) -> Bool {
+  var size = 0
+  for row in @watches.all_by(it => it.contested).under(host) {
+    size += drift.closing_size(host, row.key().1, row.value())
+    if size > max_closing_size { return true }
+  }
+
+  false
+}
+
 // Closes all that's open for the host, so that another machine which takes its name inherits no
 // key, exception or contest. Its history and its layer are kept.
 pub fn State.retire(edit self, edit tx: Tx, host: Str) {
-  claim @hosts.row(host) is none and @allowances.row(host) is none
-  claim every id: Text {
-    if @keys.row(id)?.grant is some(:agent(own)) { own != host }
+  claim if fails { identical(self, old self) }
+  claim if succeeds { @hosts.row(host) is none and @allowances.row(host) is none }
+  claim if succeeds {
+    every id: Text {
+      if @keys.row(id)?.grant is some(:agent(own)) { own != host }
+    }
   }
 
-  claim every setting: Text {
-    @watches.row((host, setting)) is none and @differences.row((host, setting)) is none
+  claim if succeeds {
+    every setting: Text {
+      @watches.row((host, setting)) is none and @differences.row((host, setting)) is none
+    }
+  }
+
+  if @has_too_many_contests(host) {
+    fail error.conflict(
+      "That host has more contests than one retirement can close. Release some first.",
+      code: "too_many_contests",
+    )
   }
 
   stamp = Stamp { by: tx.user_id, at: tx.now }

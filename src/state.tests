@@ -371,3 +371,33 @@ test "exceptions that are over don't use up the memory of a check-in or a retire
     not after.hosts.has("web1")
   })
 }
+
+// With its names and its 1 KiB, each of these contests comes to 1 MiB.
+test "a retirement closes 128 MiB of its host's contests, and past that changes nothing" {
+  var state = one_host(), tx = saved_state.fake_tx("ada", Moment.epoch(), access.admin_role)
+  (is_list, extra) = (each(false, true), each(0, 1))
+  for n in 0..128 {
+    size = (1 << 20) - 1024 - "web1s000".size + if n == 0 { extra } else { 0 }
+    found: layers.Value = if is_list {
+      :list(["", "x".repeat(size - 16)])
+    } else {
+      :text("x".repeat(size))
+    }
+
+    reversals: List<drift.Reversal> = [drift.Reversal { at: Moment.epoch(), found }]
+    state.watches.put(("web1", "s{n.zero_pad(3)}"), Watch { reversals, contested_at: tx.now })
+  }
+
+  // Another host's contests don't count, and nor does a setting that isn't contested.
+  state.watches.put(("web10", "port"), Watch { contested_at: tx.now })
+  state.watches.put(port, Watch { correction: drift.Issued { id: "c", value: :number(22) } })
+
+  if extra > 0 {
+    expect state.retire(edit tx, "web1") fails error.Error { status: 409, .. }
+    expect state.hosts.has("web1") and state.keys.has("agent") and state.watches.size() == 130
+    expect state.release("c", "web1", "s127", stamp(), "It was cron.") is not none
+  }
+
+  state.retire(edit tx, "web1")
+  expect state.past_contests.size() == 128 and state.watches.size() == 1
+}

@@ -29,10 +29,17 @@ def retired():
     assert all([one["found"] for one in past["reversals"]] == ["x" * 4000] * 3 for past in released)
 
 
-def still_corrected():
+def too_many():
     key = add_host("old", [])
     for generation in range(19):
         contest("old", key, generation, "x" * 4000)
+
+    # It can't be retired, and that changes nothing. Its key still gets it corrections.
+    lists = ["/hosts?", "/keys?", "/contests/released?host=old", "/differences/ended?host=old"]
+    before = [call("GET", path) for path in lists]
+    refusal = call("DELETE", "/hosts/old", status=409)
+    assert refusal["error"] == "too_many_contests" and "Release some" in refusal["message"]
+    assert [call("GET", path) for path in lists] == before
     call("PUT", "/layers/company", {"settings": {"port": {"set": 22}}})
     assert len(check_in("old", key, {})["corrections"]) == 1
 
@@ -40,7 +47,7 @@ def still_corrected():
 start()
 try:
     retired()
-    still_corrected()
+    too_many()
     assert stop() == 0
 finally:
     kill()
