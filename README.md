@@ -157,7 +157,8 @@ be saved, and not that a request succeeds.
 **Only tested:**
 - Signing in, the JSON, paging, the limits, and that each route calls those functions with the right
   values and accepts a valid request.
-- That `retry-after` is when a refused report would fit. The sizes on disk were measured by hand.
+- That `retry-after` is when a refused report would fit. The figures for disk space aren't tested.
+  They were worked out from the limits, and checked by hand.
 - The order of a list's items and of a trace, how layers are labeled, the values that are kept in a
   sighting or a reversal, the reason that's saved for a difference's end, and whose name is on a
   record.

@@ -262,7 +262,7 @@ fn State.has_too_many_contests(self, host: Str) -> Bool {
 }
 
 // Closes all that's open for the host, so that another machine which takes its name inherits no
-// key, exception or contest. Its history and its layer are kept.
+// key, exception or contest. Its history and its layer are kept. Fails if it has too many contests.
 pub fn State.retire(edit self, edit tx: Tx, host: Str) {
   claim if fails { identical(self, old self) }
   claim if succeeds { @hosts.row(host) is none and @allowances.row(host) is none }
