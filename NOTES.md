@@ -19,6 +19,11 @@ None.
    another.
 9. A refused report or retirement changes nothing, and no record of a difference is ever dropped to
    make room.
+10. No version of a layer is ever changed or lost, and a layer is always its latest version. Of
+    several writes based on one version, one at most succeeds.
+11. A preview changes nothing, and lists exactly what writing that layer at that moment would change.
+12. Every desired value that a difference records can be traced for good: its sources can be read,
+    and merging them gives that value. Only a sighting from before versions were kept has none.
 
 ## Other rules
 - Two roles that both extend a list don't disagree. Their items go in the order of the roles' names.
@@ -28,7 +33,17 @@ None.
 - Extending adds only the items that the list lacks, and starts from an empty list if nothing is
   below. The order of a list's items matters when it's compared.
 - There's one layer for each site, role or host. It may be written before any host uses it, and
-  `PUT` replaces all of it, so the last writer wins. Earlier versions aren't kept.
+  `PUT` replaces all of it. The last writer wins, unless they give `based_on`.
+- Each accepted `PUT`, `DELETE` or restore saves the layer's next version, even if nothing differs.
+  A layer from before versions were kept is version 1, and one that was deleted by then has none.
+- `stale_version` is the last refusal. Deleting a layer that isn't there, or restoring an unknown
+  version or a deletion, gets its own answer whatever number `based_on` is.
+- A `based_on` or a `version` that's empty, or too large for a 64-bit integer, gets 400.
+- A restore is a `PUT` of an earlier version's settings, but answers 200 even for a deleted layer.
+- A preview compares only merged results. It doesn't list a value that just gets other sources, or a
+  conflict that keeps its reason. It ignores `?based_on=`, and each page is of its own moment.
+- `based_on` covers only its own layer. Other layers, hosts, exceptions and contests may have changed
+  since the preview.
 - A setting that a report leaves out, or gives as null, is one that the host doesn't have. A setting
   that no layer mentions is ignored, and no correction ever removes one.
 - A reported value that no layer could hold, such as a fraction or an object, counts as the text of
@@ -62,7 +77,8 @@ None.
 - A difference's `was_excepted` and `was_contested` say why a check-in left it alone. An exception
   that no check-in met isn't shown there, and an exception hides a contest.
 - Records of differences and reversals keep only the size and beginning of a value over 4 KiB. If a
-  host's layers have over 1,024 entries in all, the limit is 4 MiB divided by their number.
+  host's layers have over 1,024 entries in all, the limit is 4 MiB divided by their number. A
+  sighting's sources are never abridged, so merging them gives the whole desired value.
 - Retiring a host revokes its agents' keys, cancels its exceptions, and closes its contests and
   differences. Its history stays under its name, for administrators and auditors alone. A host that
   only changes team takes its history with it.
