@@ -8,7 +8,14 @@ import ./state { State }
 // What became of one layer's entry. It's `unused` if other layers' conflict blocks the setting.
 pub type Effect = supplied | overridden | conflicting | unused
 
-pub data Step { layer: Text, entry: Entry, effect: Effect, written_by: Text, written_at: Moment }
+pub data Step {
+  layer: Text,
+  version: Int,
+  entry: Entry,
+  effect: Effect,
+  written_by: Text,
+  written_at: Moment,
+}
 
 // It has either a `value` or a `conflict`. `trace` goes from the lowest rank to the highest.
 pub data Explanation {
@@ -34,6 +41,7 @@ spec fn effect_among(all: [Contribution], one: Contribution) -> Effect {
 spec fn describes(step: Step, layer: Layer, setting: Str, all: [Contribution]) -> Bool {
   layer.entries.get(setting) == some(step.entry)
     and step.layer == layer.id.label()
+    and step.version == layer.version
     and step.effect == effect_among(all, Contribution { layer: layer.id, entry: step.entry })
     and step.written_by == layer.written_by
     and step.written_at == layer.written_at
@@ -129,6 +137,7 @@ fn explanation(state: State, host: Str, stack: [Layer], setting: Str, now: Momen
     contested_at: state.watches.get((host, setting))?.contested_at,
     trace: stack.filter_map(layer => Step {
       layer: layer.id.label(),
+      version: layer.version,
       entry: try layer.entries.get(setting),
       effect: effect_of(layer, resolution),
       written_by: layer.written_by,

@@ -1,17 +1,21 @@
-// Writing and reading layers.
+// Writing and reading layers and their versions.
 import error
+import format
 import json { Json }
 import server/http { Request, Response, SignedIn, Staff }
 import server/verbs { Verbs }
 import ./access
-import ./layers { Entries, Layer, LayerId, Name, Rank }
+import ./layers { Entries, Layer, LayerId, Name, Rank, Version }
 import ./paging { Wanted }
 import ./state { database, layer_key }
+import ./versions
 
 pub fn add_routes(edit router: http.Router<Text>) {
   router.read("GET /layers", list)
   router.read("GET /layers/company", show_company)
   router.read("GET /layers/:rank/:name", show_named)
+  router.read("GET /layers/company/versions", list_company_versions)
+  router.read("GET /layers/:rank/:name/versions", list_named_versions)
   router.write("DELETE /layers/company", delete_company)
   router.write("DELETE /layers/:rank/:name", delete_named)
   router.with(http.Options { max_body: 128 << 10 }, group => {
@@ -21,16 +25,46 @@ pub fn add_routes(edit router: http.Router<Text>) {
 }
 
 data NewLayer is Json { settings: Entries }
-data LayerView is Json { layer: Text, settings: Entries, written_by: Text, written_at: Moment }
+
+data LayerView is Json {
+  layer: Text,
+  settings: Entries,
+  version: Int,
+  written_by: Text,
+  written_at: Moment,
+}
+
 data LayerPage is Json { layers: List<LayerView>, next: Text? }
 
 fn view(layer: Layer) -> LayerView {
   LayerView {
     layer: layer.id.label(),
     settings: layer.entries,
+    version: layer.version,
     written_by: layer.written_by,
     written_at: layer.written_at,
   }
+}
+
+type VersionNumber = Int where it >= 0
+
+data AtVersion { version: VersionNumber? }
+AtVersion is http.Query { null_is_none = false }
+
+data VersionView is Json {
+  version: Int,
+  written_by: Text,
+  written_at: Moment,
+  deleted: Bool,
+  restored_from: Int?,
+}
+
+data WholeVersion is Json { layer: Text, settings: Entries, about: format.Flat<VersionView> }
+data VersionPage is Json { versions: List<VersionView>, next: Text? }
+
+fn version_view(number: Int, version: Version) -> VersionView {
+  Version { entries, written_by, written_at, restored_from } = version
+  VersionView { version: number, written_by, written_at, deleted: entries is none, restored_from }
 }
 
 fn named(rank: Rank, name: Name) -> LayerId {
@@ -46,18 +80,58 @@ fn list(caller: SignedIn<Text>, request: Request, wanted: Wanted) -> LayerPage {
   })
 }
 
-fn show_company(caller: SignedIn<Text>, request: Request) -> LayerView {
-  show(caller, request, layers.company())
+fn show_company(caller: SignedIn<Text>, request: Request, at: AtVersion) -> Response {
+  show(caller, request, layers.company(), at)
 }
 
-fn show_named(caller: SignedIn<Text>, request: Request, rank: Rank, name: Name) -> LayerView {
-  show(caller, request, named(rank, name))
+fn show_named(
+  caller: SignedIn<Text>,
+  request: Request,
+  rank: Rank,
+  name: Name,
+  at: AtVersion,
+) -> Response {
+  show(caller, request, named(rank, name), at)
 }
 
-fn show(caller: SignedIn<Text>, request: Request, id: LayerId) -> LayerView {
+fn show(caller: SignedIn<Text>, request: Request, id: LayerId, at: AtVersion) -> Response {
   database.read(request, state => {
     access.actor(state, caller).check_sees_all()
-    view(error.found(state.layers.get(layer_key(id))))
+    key = layer_key(id)
+    number = at.version else return http.json_of(200, view(error.found(state.layers.get(key))))
+    version = error.found(versions.find(state, key, number))
+    http.json_of(200, WholeVersion {
+      layer: id.label(),
+      settings: version.entries else Map(),
+      about: format.Flat { value: version_view(number, version) },
+    })
+  })
+}
+
+fn list_company_versions(caller: SignedIn<Text>, request: Request, wanted: Wanted) -> VersionPage {
+  list_versions(caller, request, layers.company(), wanted)
+}
+
+fn list_named_versions(
+  caller: SignedIn<Text>,
+  request: Request,
+  rank: Rank,
+  name: Name,
+  wanted: Wanted,
+) -> VersionPage {
+  list_versions(caller, request, named(rank, name), wanted)
+}
+
+fn list_versions(
+  caller: SignedIn<Text>,
+  request: Request,
+  id: LayerId,
+  wanted: Wanted,
+) -> VersionPage {
+  database.read(request, state => {
+    access.actor(state, caller).check_sees_all()
+    page = versions.page(state, layer_key(id), wanted, version_view)
+    VersionPage { versions: page.items, next: page.next }
   })
 }
 
@@ -77,9 +151,9 @@ fn put_named(
 
 fn put(admin: Staff<Text>, request: Request, id: LayerId, new: NewLayer) -> Response {
   database.write(request, admin, (state, tx) => {
-    layer = Layer { id, entries: new.settings, written_by: tx.user_id, written_at: tx.now }
+    version = Version { entries: new.settings, written_by: tx.user_id, written_at: tx.now }
     status: u16 = if state.layers.has(layer_key(id)) { 200 } else { 201 }
-    state.layers.put(layer_key(id), layer)
+    layer = versions.save(edit state, id, version) else panic("it has entries")
     http.json_of(status, view(layer))
   })
 }
@@ -93,9 +167,10 @@ fn delete_named(admin: Staff<Text>, request: Request, rank: Rank, name: Name) ->
 }
 
 fn delete(admin: Staff<Text>, request: Request, id: LayerId) -> Response {
-  database.write(request, admin, (state, _) => {
+  database.write(request, admin, (state, tx) => {
     if not state.layers.has(layer_key(id)) { fail error.not_found() }
-    state.layers.remove(layer_key(id))
+    deletion = Version { entries: none, written_by: tx.user_id, written_at: tx.now }
+    _ = versions.save(edit state, id, deletion)
     http.empty(204)
   })
 }

@@ -45,4 +45,34 @@ pub fn LayerId.label(self) -> Text {
   if @rank is :company { "company" } else { "{@rank.name}/{@name}" }
 }
 
-pub data Layer { id: LayerId, entries: Entries, written_by: Text, written_at: Moment }
+// One that was saved before versions were kept is version 1.
+pub data Layer {
+  id: LayerId,
+  entries: Entries,
+  written_by: Text,
+  written_at: Moment,
+  version: Int = 1,
+}
+
+// What one write left a layer with. A deletion has no entries.
+pub data Version {
+  entries: Entries?,
+  written_by: Text,
+  written_at: Moment,
+  restored_from: Int? = none,
+}
+
+pub fn Layer.as_version(self) -> Version {
+  Version { entries: @entries, written_by: @written_by, written_at: @written_at }
+}
+
+// Returns none for a deletion.
+pub fn Version.as_layer(self, id: LayerId, number: Int) -> Layer? {
+  Layer {
+    id,
+    entries: try @entries,
+    written_by: @written_by,
+    written_at: @written_at,
+    version: number,
+  }
+}

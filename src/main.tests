@@ -90,6 +90,71 @@ test "a malformed layer is refused" {
   })
 }
 
+// Versions
+
+// As in "3:bo:from1 2:ada:deleted 1:ada", from all of the pages.
+fn versions_of(label: Str) -> Text {
+  var all = List<Text>(), cursor = ""
+  loop {
+    page = fetch("/layers/{label}/versions?limit=2&from={cursor}")
+    for version in page.at("versions").items() {
+      var line = "{version.at("version").int()}:{version.at("written_by").text()}"
+      if version.at("deleted").bool() { line += ":deleted" }
+      if version.at("restored_from").opt_int() is some(number) { line += ":from{number}" }
+      all.push(line)
+    }
+
+    cursor = page.at("next").opt_text() else return all.join(" ")
+  }
+}
+
+test "each write saves a version, which outlasts the layer's deletion and a crash" {
+  with_server(() => {
+    label = each("company", "site/oslo", "role/versions", "host/web1")
+    _ = put_layer("host/web10", `{}`)
+    first = put_layer(label, port_22)
+    expect first.int_at("version") == 1 and put_layer(label, port_22).int_at("version") == 2
+    expect admin().get("/layers/{label}").int_at("version") == 2
+    for status in [204, 404] { expect admin().delete("/layers/{label}").status() == status }
+
+    kill()
+    start([])
+    expect versions_of(label) == "3:ada:deleted 2:ada 1:ada"
+    expect admin().get("/layers").int_at("layers.size") == 1
+    kept = admin().get("/layers/{label}?version=1")
+    for field in ["layer", "settings", "version", "written_by", "written_at"] {
+      expect kept.json_at(field) == first.json_at(field)
+    }
+
+    expect kept.json_at("deleted") == "false" and not kept.contains("restored_from")
+    deletion = admin().get("/layers/{label}?version=3")
+    expect deletion.json_at("deleted") == "true" and deletion.json_at("settings") == `{}`
+
+    again = put_layer(label, `{}`)
+    expect again.status() == 201 and again.int_at("version") == 4
+    expect versions_of(label) == "4:ada 3:ada:deleted 2:ada 1:ada"
+  })
+}
+
+test "an unknown version gets 404, and a malformed one 400" {
+  with_server(() => {
+    _ = put_layer("company", port_22)
+    for path in [
+      "company?version=0",
+      "company?version=2",
+      "company/x/versions",
+      "role/web?version=1",
+      "role/web/versions",
+    ] {
+      expect admin().get("/layers/{path}").status() == 404
+    }
+
+    for number in ["", "x", "-1", "1.5"] {
+      expect admin().get("/layers/company?version={number}").status() == 400
+    }
+  })
+}
+
 // Hosts and their settings
 
 // As in "company:overridden site/oslo:supplied".
@@ -829,6 +894,10 @@ const access_table: List<(Text, Text, Text)> = [
   ("GET /layers", "", "200 200 403 403 403 403"),
   ("GET /layers/company", "", "200 200 403 403 403 403"),
   ("GET /layers/role/web", "", "200 200 403 403 403 403"),
+  ("GET /layers/company?version=1", "", "200 200 403 403 403 403"),
+  ("GET /layers/role/web?version=1", "", "200 200 403 403 403 403"),
+  ("GET /layers/company/versions", "", "200 200 403 403 403 403"),
+  ("GET /layers/role/web/versions", "", "200 200 403 403 403 403"),
   ("PUT /layers/company", `{"settings":{}}`, "200 403 403 403 403 403"),
   ("PUT /layers/host/web1", `{"settings":{}}`, "201 403 403 403 403 403"),
   ("DELETE /layers/company", "", "204 403 403 403 403 403"),

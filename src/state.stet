@@ -8,11 +8,14 @@ import ./differences { Difference, Ending, PastDifference }
 import ./drift { PastContest, Watch }
 import ./exceptions { Exception, Remark, Stamp, Status }
 import ./hosts { Host }
-import ./layers { Layer, LayerId }
+import ./layers { Layer, LayerId, Version }
 import ./merge { Contribution }
+import ./versions
 
 pub type State {
   pub layers: store.Table<(Text, Text), Layer> = store.Table(),  // by `layer_key`
+  // by `layer_key` and number
+  pub versions: store.Table<(Text, Text, Int), Version, store.OnDisk> = store.Table(),
   pub hosts: store.Table<Text, Host, store.InMemory, HostIndexes> = store.Table(),
   pub keys: store.Table<Text, Key, store.InMemory, KeyIndexes> = store.Table(),
   pub last_check_ins: store.Table<Text, Moment> = store.Table(),                // by host
@@ -369,6 +372,7 @@ pub State is saved_state.Stored {
     // A new table won't compile until it's listed here.
     State {
       layers: _,
+      versions: _,
       hosts: _,
       keys: _,
       last_check_ins: _,
@@ -396,6 +400,36 @@ pub State is saved_state.Stored {
       }),
     )
     proved require kept_layer_ids
+
+    kept_versions = tx.keeps_rule(
+      "a version is never changed",
+      after.versions.all_old_rows(before.versions, _ => false),
+    )
+    proved require kept_versions
+
+    kept_replaced = tx.keeps_rule(
+      "a layer only changes by gaining a version, and the one that it had can still be read",
+      after.layers.all_changes(before.layers, (key, _, _) => {
+        had = versions.latest(before, key)
+        versions.latest(after, key) == had + 1
+          and versions.find(after, key, had) == versions.find(before, key, had)
+      }),
+    )
+    proved require kept_replaced
+
+    kept_latest = tx.keeps_rule(
+      "a new version is an administrator's, comes next, and is what its layer now is",
+      after.versions.all_changes(before.versions, ((rank, name, number), _, later) => {
+        new = later else return true
+        by_admin
+          and (later == versions.find(before, (rank, name), number)
+            or (number == versions.latest(before, (rank, name)) + 1
+              and new.written_by == tx.user_id
+              and new.written_at == tx.now
+              and versions.is_at(after.layers.get((rank, name)), number, new)))
+      }),
+    )
+    proved require kept_latest
 
     kept_hosts = tx.keeps_rule(
       "only an administrator changes a host",

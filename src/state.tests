@@ -1,6 +1,7 @@
 // These tests break each rule in `State.rules` on purpose. The routes never do, so nothing else
 // would notice if a rule were weakened or removed.
 import tasks
+import ./paging
 
 // Returns whether the rules let a caller with this id and role make the edit, at the epoch.
 fn is_allowed(before: State, user_id: Str, role: Int, make_edit: fn(edit State)) -> Bool {
@@ -10,11 +11,15 @@ fn is_allowed(before: State, user_id: Str, role: Int, make_edit: fn(edit State))
   tx.broken_rule is none
 }
 
-fn add_layer(edit state: State) {
-  id = layers.company()
-  layer = Layer { id, entries: Map(), written_by: "ada", written_at: Moment.epoch() }
-  state.layers.put(layer_key(id), layer)
+fn by_ada() -> Version {
+  Version { entries: some(Map()), written_by: "ada", written_at: Moment.epoch() }
 }
+
+fn save_company(edit state: State, version: Version) {
+  _ = versions.save(edit state, layers.company(), version)
+}
+
+fn add_layer(edit state: State) { save_company(edit state, by_ada()) }
 
 test "only an administrator changes a layer" {
   expect is_allowed(State {}, "ada", access.admin_role, add_layer)
@@ -26,6 +31,63 @@ test "a layer is saved under its own id" {
     add_layer(edit state)
     _ = state.layers.update(layer_key(layers.company()), layer => layer.id.rank = :host)
   })
+}
+
+const company: (Text, Text) = ("company", "")
+
+test "a version is never changed or lost" {
+  var before = State {}
+  for _ in 0..2 { add_layer(edit before) }
+  key: (Text, Text, Int) = ("company", "", each(1, 2))
+  expect not is_allowed(before, "ada", 1, state => state.versions.remove(key))
+  expect not is_allowed(before, "ada", 1, state => {
+    expect state.versions.update(key, version => version.restored_from = 1)
+  })
+}
+
+test "a layer and its latest version only change together" {
+  var before = State {}
+  add_layer(edit before)
+  expect is_allowed(before, "ada", 1, add_layer)
+  expect not is_allowed(before, "ada", 1, state => state.layers.remove(company))
+  expect not is_allowed(before, "ada", 1, state => state.versions.put(("company", "", 2), by_ada()))
+  expect not is_allowed(before, "ada", 1, state => {
+    add_layer(edit state)
+    state.layers.remove(company)
+  })
+}
+
+test "a new version comes next, and has its writer's name and time" {
+  expect not is_allowed(State {}, "bo", 1, add_layer)
+  late = Version { ..by_ada(), written_at: Moment.epoch() + 1h }
+  expect not is_allowed(State {}, "ada", 1, state => save_company(edit state, late))
+  expect not is_allowed(State {}, "ada", 1, state => {
+    state.versions.put(("company", "", 2), Version { ..by_ada(), entries: none })
+  })
+}
+
+test "a layer from before versions were kept is version 1, and can't be lost" {
+  var state = State {}, entries = Map<layers.SettingName, layers.Entry>()
+  entries["port"] = :set(:number(22))
+  written_at = Moment.epoch() - 1h
+  state.layers.put(company, Layer { id: layers.company(), entries, written_by: "bo", written_at })
+  first = Version { entries, written_by: "bo", written_at }
+  expect versions.latest(state, company) == 1 and versions.find(state, company, 1) == some(first)
+  expect company_versions(state) == [(1, first)]
+
+  next = each(by_ada(), Version { ..by_ada(), entries: none })
+  expect is_allowed(state, "ada", 1, after => save_company(edit after, next))
+  expect not is_allowed(state, "ada", 1, after => {
+    save_company(edit after, next)
+    after.versions.put(("company", "", 1), next)
+  })
+
+  save_company(edit state, next)
+  expect company_versions(state) == [(2, next), (1, first)]
+}
+
+fn company_versions(state: State) -> List<(Int, Version)> {
+  versions.page(state, company, paging.Wanted {}, (number, version) => (number, version)).items
 }
 
 fn add_host(edit state: State) {

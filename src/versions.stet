@@ -1,0 +1,56 @@
+// Every version of every layer. They're on disk, and a merge reads only `State.layers`, which has
+// the latest of each layer that isn't deleted.
+//
+// A layer from before versions were kept has no row in `State.versions` until it's next written, so
+// read them through `latest`, `find` and `page`.
+import error
+import server/store
+import ./layers { Layer, LayerId, Version }
+import ./paging { Wanted }
+import ./state { State, layer_key }
+
+// The number of the layer's latest version, or 0 if it has none.
+pub fn latest(state: State, key: (Text, Text)) -> Int {
+  count = state.versions.count_under(key)
+  if count == 0 and state.layers.has(key) { 1 } else { count }
+}
+
+pub fn find(state: State, key: (Text, Text), number: Int) -> Version? {
+  state.versions.get((key.0, key.1, number))
+    else if number == 1 { state.layers.get(key).map(layer => layer.as_version()) } else { none }
+}
+
+// One page of the layer's versions, newest first. Fails if it has none.
+pub fn page<T: Owned>(
+  state: State,
+  key: (Text, Text),
+  wanted: Wanted,
+  to_item: fn(Int, Version) -> T,
+) -> store.Page<T> {
+  if not state.versions.has((key.0, key.1, 1)) {
+    return store.Page { items: [to_item(1, error.found(find(state, key, 1)))], next: none }
+  }
+
+  rows = state.versions.all().under(key).reversed()
+  rows.page(wanted.from, wanted.limit, ((_, _, number), version) => some(to_item(number, version)))
+}
+
+// Whether a layer, or the lack of one, is what this version says.
+pub fn is_at(layer: Layer?, number: Int, version: Version) -> Bool {
+  saved = layer else return version.entries is none
+  version.as_layer(saved.id, number) == layer
+}
+
+// Makes this the layer's next version, and returns the layer, or none if that deletes it.
+pub fn save(edit state: State, id: LayerId, new: Version) -> Layer? {
+  key = layer_key(id)
+  number = latest(state, key) + 1
+  if state.versions.count_under(key) == 0 and state.layers.get(key) is some(first) {
+    state.versions.insert((key.0, key.1, 1), first.as_version())
+  }
+
+  state.versions.insert((key.0, key.1, number), new)
+  layer = new.as_layer(id, number)
+  if layer is some(written) { state.layers.put(key, written) } else { state.layers.remove(key) }
+  layer
+}
