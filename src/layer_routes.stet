@@ -18,6 +18,8 @@ pub fn add_routes(edit router: http.Router<Text>) {
   router.read("GET /layers/:rank/:name/versions", list_named_versions)
   router.write("DELETE /layers/company", delete_company)
   router.write("DELETE /layers/:rank/:name", delete_named)
+  router.write("POST /layers/company/restore", restore_company)
+  router.write("POST /layers/:rank/:name/restore", restore_named)
   router.with(http.Options { max_body: 128 << 10 }, group => {
     group.write("PUT /layers/company", put_company)
     group.write("PUT /layers/:rank/:name", put_named)
@@ -50,6 +52,12 @@ type VersionNumber = Int where it >= 0
 
 data AtVersion { version: VersionNumber? }
 AtVersion is http.Query { null_is_none = false }
+
+// An empty one is refused, so that a script's unset variable can't turn the check off.
+data Base { based_on: VersionNumber? }
+Base is http.Query { null_is_none = false }
+
+data Restore is Json { version: VersionNumber }
 
 data VersionView is Json {
   version: Int,
@@ -135,8 +143,8 @@ fn list_versions(
   })
 }
 
-fn put_company(admin: Staff<Text>, request: Request, new: NewLayer) -> Response {
-  put(admin, request, layers.company(), new)
+fn put_company(admin: Staff<Text>, request: Request, base: Base, new: NewLayer) -> Response {
+  put(admin, request, layers.company(), base, new)
 }
 
 fn put_named(
@@ -144,33 +152,78 @@ fn put_named(
   request: Request,
   rank: Rank,
   name: Name,
+  base: Base,
   new: NewLayer,
 ) -> Response {
-  put(admin, request, named(rank, name), new)
+  put(admin, request, named(rank, name), base, new)
 }
 
-fn put(admin: Staff<Text>, request: Request, id: LayerId, new: NewLayer) -> Response {
+fn put(admin: Staff<Text>, request: Request, id: LayerId, base: Base, new: NewLayer) -> Response {
   database.write(request, admin, (state, tx) => {
     version = Version { entries: new.settings, written_by: tx.user_id, written_at: tx.now }
     status: u16 = if state.layers.has(layer_key(id)) { 200 } else { 201 }
-    layer = versions.save(edit state, id, version) else panic("it has entries")
+    layer = versions.save(edit state, id, version, base.based_on) else panic("it has entries")
     http.json_of(status, view(layer))
   })
 }
 
-fn delete_company(admin: Staff<Text>, request: Request) -> Response {
-  delete(admin, request, layers.company())
+fn delete_company(admin: Staff<Text>, request: Request, base: Base) -> Response {
+  delete(admin, request, layers.company(), base)
 }
 
-fn delete_named(admin: Staff<Text>, request: Request, rank: Rank, name: Name) -> Response {
-  delete(admin, request, named(rank, name))
+fn delete_named(
+  admin: Staff<Text>,
+  request: Request,
+  rank: Rank,
+  name: Name,
+  base: Base,
+) -> Response {
+  delete(admin, request, named(rank, name), base)
 }
 
-fn delete(admin: Staff<Text>, request: Request, id: LayerId) -> Response {
+fn delete(admin: Staff<Text>, request: Request, id: LayerId, base: Base) -> Response {
   database.write(request, admin, (state, tx) => {
     if not state.layers.has(layer_key(id)) { fail error.not_found() }
     deletion = Version { entries: none, written_by: tx.user_id, written_at: tx.now }
-    _ = versions.save(edit state, id, deletion)
+    _ = versions.save(edit state, id, deletion, base.based_on)
     http.empty(204)
+  })
+}
+
+fn restore_company(admin: Staff<Text>, request: Request, base: Base, given: Restore) -> Response {
+  restore(admin, request, layers.company(), base, given)
+}
+
+fn restore_named(
+  admin: Staff<Text>,
+  request: Request,
+  rank: Rank,
+  name: Name,
+  base: Base,
+  given: Restore,
+) -> Response {
+  restore(admin, request, named(rank, name), base, given)
+}
+
+fn restore(
+  admin: Staff<Text>,
+  request: Request,
+  id: LayerId,
+  base: Base,
+  given: Restore,
+) -> Response {
+  database.write(request, admin, (state, tx) => {
+    entries = error.found(versions.find(state, layer_key(id), given.version)).entries
+      else fail error.conflict("That version is a deletion.", code: "nothing_to_restore")
+
+    version = Version {
+      entries,
+      written_by: tx.user_id,
+      written_at: tx.now,
+      restored_from: given.version,
+    }
+
+    layer = versions.save(edit state, id, version, base.based_on) else panic("it has entries")
+    http.json_of(200, view(layer))
   })
 }

@@ -11,17 +11,24 @@ import ./model { Fleet, Machine, Place, Posting, Ration, Saying, Setting, Site }
 with scenarios
 
 const admin_token = "the-token-of-ada-for-tests"
+const second_admin_token = "the-token-of-bo-for-tests"
 
 fn with_server(scene: fn()) {
-  scenarios.run(main, settings: ["ADMIN_TOKENS=ada:{admin_token}"], scene)
+  scenarios.run(main, settings: ["ADMIN_TOKENS=ada:{admin_token},bo:{second_admin_token}"], scene)
 }
 
 fn admin() -> TestClient {
   as_user("ada").with_header("authorization", "Bearer {admin_token}")
 }
 
+fn second_admin() -> TestClient {
+  as_user("bo").with_header("authorization", "Bearer {second_admin_token}")
+}
+
+fn layer_body(entries: Str) -> Text { "\{\"settings\":{entries}}" }
+
 fn put_layer(label: Str, entries: Str) -> Reply {
-  admin().put("/layers/{label}", "\{\"settings\":{entries}}")
+  admin().put("/layers/{label}", layer_body(entries))
 }
 
 fn put_host(name: Str, roles: [Text] = [], site: Str = "oslo", team: Str = "shop") -> Reply {
@@ -152,6 +159,86 @@ test "an unknown version gets 404, and a malformed one 400" {
     for number in ["", "x", "-1", "1.5"] {
       expect admin().get("/layers/company?version={number}").status() == 400
     }
+  })
+}
+
+fn restore(label: Str, version: Int, query: Str = "") -> Reply {
+  second_admin().post("/layers/{label}/restore{query}", "\{\"version\":{version}}")
+}
+
+test "a write that isn't based on the latest version changes nothing" {
+  with_server(() => {
+    label = each("company", "role/web")
+    for entries in [`{}`, port_22] { _ = put_layer(label, entries) }
+    (method, path, body, status) = each(
+      ("PUT", "", `{"settings":{}}`, 200),
+      ("DELETE", "", "", 204),
+      ("POST", "/restore", `{"version":1}`, 200),
+    )
+
+    target = "/layers/{label}{path}?based_on="
+    for stale in [0, 1, 3] {
+      expect refusal(admin().call(method, "{target}{stale}", body)) == "409 stale_version"
+    }
+
+    for malformed in ["", "x", "-1", "2.5"] {
+      expect admin().call(method, "{target}{malformed}", body).status() == 400
+    }
+
+    expect versions_of(label) == "2:ada 1:ada"
+    expect admin().get("/layers/{label}").json_at("settings") == port_22
+
+    // A retry isn't made stale by its own first try.
+    retrier = admin().with_header("idempotency-key", "same")
+    for _ in 0..2 {
+      expect retrier.call(method, "{target}2", body).status() == status
+    }
+
+    expect admin().get("/layers/{label}/versions").int_at("versions.size") == 3
+  })
+}
+
+test "a deleted layer can be restored, but a deletion can't" {
+  with_server(() => {
+    _ = put_layer("role/pci", port_22)
+    expect admin().delete("/layers/role/pci?based_on=1").status() == 204
+    expect admin().get("/layers/role/pci").status() == 404
+    expect refusal(put_layer("role/pci?based_on=0", `{}`)) == "409 stale_version"
+
+    // A request that's wrong in another way is told that, even if it's stale too.
+    for query in ["", "?based_on=1", "?based_on=2"] {
+      expect admin().delete("/layers/role/pci{query}").status() == 404
+      expect put_layer("role/pci{query}", `{"a":1}`).status() == 400
+      expect refusal(restore("role/pci", 2, query)) == "409 nothing_to_restore"
+      for unknown in [0, 9] { expect restore("role/pci", unknown, query).status() == 404 }
+      expect restore("role/web", 1, query).status() == 404
+    }
+
+    for body in [`{}`, `{"version":-1}`, `{"version":1.5}`, `{"version":"1"}`, `{"version":null}`] {
+      expect admin().post("/layers/role/pci/restore", body).status() == 400
+    }
+
+    restored = restore("role/pci", 1)
+    expect restored.status() == 200 and restored.int_at("version") == 3
+    expect restored.json_at("settings") == port_22 and restored.text_at("written_by") == "bo"
+    expect admin().get("/layers/role/pci").body == restored.body
+    expect versions_of("role/pci") == "3:bo:from1 2:ada:deleted 1:ada"
+  })
+}
+
+fn port_of(number: Int) -> Text { "\{\"port\":\{\"set\":{number}}}" }
+
+test "of ten writes at once that are based on one version, one succeeds" {
+  set_time_limit(2m)
+  with_server(() => {
+    statuses = simulate(only: [], () => tasks.map_index(10, at => {
+      put_layer("site/bergen?based_on=0", port_of(at)).status()
+    }))
+
+    expect statuses.count(status => status == 409) == 9
+    winner = statuses.find(201) else panic("one should succeed")
+    expect versions_of("site/bergen") == "1:ada"
+    expect admin().get("/layers/site/bergen").json_at("settings") == port_of(winner)
   })
 }
 
@@ -902,6 +989,8 @@ const access_table: List<(Text, Text, Text)> = [
   ("PUT /layers/host/web1", `{"settings":{}}`, "201 403 403 403 403 403"),
   ("DELETE /layers/company", "", "204 403 403 403 403 403"),
   ("DELETE /layers/role/web", "", "204 403 403 403 403 403"),
+  ("POST /layers/company/restore", `{"version":1}`, "200 403 403 403 403 403"),
+  ("POST /layers/role/web/restore", `{"version":1}`, "200 403 403 403 403 403"),
   ("GET /hosts", "", "200 200 200 200 403 403"),
   ("GET /hosts/web1", "", "200 200 200 404 403 404"),
   ("PUT /hosts/web1", `{"site":"lima","team":"shop"}`, "200 403 403 403 403 403"),
@@ -1067,6 +1156,33 @@ test "whatever fails, an approval that was confirmed holds, and a difference is 
     expect orders(report(agent, `{"swap":5}`))
       == if is_in_force { "port:excepted" } else { "port=22" }
     expect admin().get("/differences/ended").int_at("differences.size") == 1
+  })
+}
+
+test "whatever fails, a layer is its latest version, and a write that was confirmed is kept" {
+  set_time_limit(2m)
+  with_server(() => {
+    for port in [1, 2] { _ = put_layer("company", port_of(port)) }
+    replies = simulate(() => tasks.map_index(3, at => match at {
+      0 => put_layer("company?based_on=2", port_of(3))
+      1 => admin().delete("/layers/company?based_on=2")
+      else => restore("company", 1, "?based_on=2")
+    }))
+
+    layer = admin().get("/layers/company")
+    now = if layer.status() == 404 { "gone" } else { layer.json_at("settings") }
+    outcomes: List<Text> = [
+      "{port_of(3)} 3:ada 2:ada 1:ada",
+      "gone 3:ada:deleted 2:ada 1:ada",
+      "{port_of(1)} 3:bo:from1 2:ada 1:ada",
+      "{port_of(2)} 2:ada 1:ada",
+    ]
+
+    outcome = "{now} {versions_of("company")}"
+    expect outcomes.has(outcome)
+    for at, reply in replies {
+      if reply.end is :status(200 | 204) { expect outcome == outcomes[at] }
+    }
   })
 }
 

@@ -16,7 +16,7 @@ fn by_ada() -> Version {
 }
 
 fn save_company(edit state: State, version: Version) {
-  _ = versions.save(edit state, layers.company(), version)
+  _ = versions.save(edit state, layers.company(), version, none) catch _ { panic("it has no base") }
 }
 
 fn add_layer(edit state: State) { save_company(edit state, by_ada()) }

@@ -41,10 +41,16 @@ pub fn is_at(layer: Layer?, number: Int, version: Version) -> Bool {
   version.as_layer(saved.id, number) == layer
 }
 
-// Makes this the layer's next version, and returns the layer, or none if that deletes it.
-pub fn save(edit state: State, id: LayerId, new: Version) -> Layer? {
+// Makes this the layer's next version, and returns the layer, or none if that deletes it. Fails if
+// it's based on any version but the latest.
+pub fn save(edit state: State, id: LayerId, new: Version, based_on: Int?) -> Layer? {
   key = layer_key(id)
-  number = latest(state, key) + 1
+  previous = latest(state, key)
+  if based_on is some(base) and base != previous {
+    fail error.conflict("That isn't the layer's latest version.", code: "stale_version")
+  }
+
+  number = previous + 1
   if state.versions.count_under(key) == 0 and state.layers.get(key) is some(first) {
     state.versions.insert((key.0, key.1, 1), first.as_version())
   }
