@@ -2,9 +2,13 @@
 import json { Json }
 import ./drift { Observation, Verdict, abridged }
 import ./layers { Value }
-import ./merge { Resolution }
+import ./merge { Contribution, Resolution }
 
-pub data Sighting { at: Moment, desired: Value?, actual: Value? }
+// A version of a layer that supplied a desired value. `layer` is its label.
+pub data Source { layer: Text, version: Int }
+
+// One that was saved before versions were kept has no sources.
+pub data Sighting { at: Moment, desired: Value?, actual: Value?, sources: List<Source> = [] }
 pub Sighting is Json { writes_null = true }
 
 // It has the first and the latest check-ins that showed it.
@@ -51,6 +55,13 @@ pub spec fn continues(
     }
 }
 
+// Whether a sighting names just these versions of these layers, in order.
+pub spec fn Sighting.cites(self, suppliers: [Contribution]) -> Bool {
+  @sources.size == suppliers.size and every i in 0..suppliers.size {
+    @sources[i].layer == suppliers[i].layer.label() and @sources[i].version == suppliers[i].version
+  }
+}
+
 // Why a check-in that shows no difference ends one.
 pub spec fn ending_for(resolution: Resolution) -> Ending {
   match resolution {
@@ -73,20 +84,22 @@ pub fn advance(open: Difference?, seen: Observation, verdict: Verdict, new_id: S
   claim if result is :lasts(now) and seen.resolution is :desired(desired) {
     now.last.desired == abridged(desired.value, seen.room)
       and now.last.actual == abridged(seen.actual, seen.room)
+      and now.last.cites(desired.sources)
   }
 
   desired = match seen.resolution {
     :unmanaged => return :over(:unmanaged)
     :conflict(_) => return :over(:conflict)
-    :desired(found) => found.value
+    :desired(found) => found
   }
 
-  if seen.actual == some(desired) { return :over(:matched) }
+  if seen.actual == some(desired.value) { return :over(:matched) }
 
   sighting = Sighting {
     at: seen.at,
-    desired: abridged(desired, seen.room),
+    desired: abridged(desired.value, seen.room),
     actual: abridged(seen.actual, seen.room),
+    sources: desired.sources.map(one => Source { layer: one.layer.label(), version: one.version }),
   }
 
   was = open else Difference { id: new_id, first: sighting, last: sighting }

@@ -42,7 +42,11 @@ spec fn describes(step: Step, layer: Layer, setting: Str, all: [Contribution]) -
   layer.entries.get(setting) == some(step.entry)
     and step.layer == layer.id.label()
     and step.version == layer.version
-    and step.effect == effect_among(all, Contribution { layer: layer.id, entry: step.entry })
+    and step.effect == effect_among(all, Contribution {
+      layer: layer.id,
+      version: layer.version,
+      entry: step.entry,
+    })
     and step.written_by == layer.written_by
     and step.written_at == layer.written_at
 }
@@ -119,13 +123,14 @@ fn explanation(state: State, host: Str, stack: [Layer], setting: Str, now: Momen
   resolution = merge.resolve(merge.contributions_to(stack, setting))
   prove every layer in stack {
     if layer.entries.get(setting) is some(entry) {
-      said.has(Contribution { layer: layer.id, entry })
+      said.has(Contribution { layer: layer.id, version: layer.version, entry })
     }
   }
 
   prove every layer in stack {
     if layer.entries.get(setting) is some(entry) {
-      effect_of(layer, resolution) == effect_among(said, Contribution { layer: layer.id, entry })
+      effect_of(layer, resolution)
+        == effect_among(said, Contribution { layer: layer.id, version: layer.version, entry })
     }
   }
 

@@ -694,6 +694,39 @@ test "each time that a value changes back is a difference of its own" {
   })
 }
 
+// As in "company@1 role/web@2".
+fn sources_in(sighting: json.Node) -> Text {
+  var sources = List<Text>()
+  for source in sighting.at("sources").items() {
+    sources.push("{source.at("layer").text()}@{source.at("version").int()}")
+  }
+
+  sources.join(" ")
+}
+
+test "a difference names the versions that supplied its desired value, even if that's abridged" {
+  with_server(() => {
+    agent = web1_with(`{"dns":{"set":["overridden"]}}`)
+    _ = put_layer("site/oslo", `{"dns":{"set":["X"]}}`.replace("X", "x".repeat(5000)))
+    _ = put_layer("role/web", `{"dns":{"extend":["w"]}}`)
+    _ = report(agent, `{}`)
+    for label in ["role/web", "role/db"] { _ = put_layer(label, `{"dns":{"extend":["w"]}}`) }
+    _ = report(agent, `{}`)
+
+    // What happens after the last check-in isn't in the record.
+    _ = admin().delete("/layers/role/web")
+    list = each("/differences", "/differences/ended")
+    if list == "/differences/ended" { _ = admin().delete("/hosts/web1") }
+    kill()
+    start([])
+    page = fetch(list)
+    difference = page.at("differences").item(0)
+    expect difference.at("first").at("desired").text().starts_with("(5008 bytes")
+    expect sources_in(difference.at("first")) == "site/oslo@1 role/web@1"
+    expect sources_in(difference.at("last")) == "site/oslo@1 role/db@1 role/web@2"
+  })
+}
+
 // The allowance of differences
 
 // The JSON of an object with a member for each of s0 to s999.

@@ -1,8 +1,8 @@
 // How the layers that apply to a host merge into one desired value for a setting.
 import ./layers { Entry, Layer, LayerId, Value }
 
-// What one layer says about the setting.
-pub data Contribution { layer: LayerId, entry: Entry }
+// What one version of a layer says about the setting.
+pub data Contribution { layer: LayerId, version: Int, entry: Entry }
 
 pub type ConflictReason = equal_ranks_disagree | extends_a_non_list
 
@@ -39,11 +39,17 @@ pub fn settings_in(stack: [Layer]) -> List<Text> {
 pub fn contributions_to(stack: [Layer], setting: Str) -> List<Contribution> {
   claim every one: Contribution {
     result.has(one) == any layer in stack {
-      layer.id == one.layer and layer.entries.get(setting) == some(one.entry)
+      layer.id == one.layer
+        and layer.version == one.version
+        and layer.entries.get(setting) == some(one.entry)
     }
   }
 
-  stack.filter_map(layer => Contribution { layer: layer.id, entry: try layer.entries.get(setting) })
+  stack.filter_map(layer => Contribution {
+    layer: layer.id,
+    version: layer.version,
+    entry: try layer.entries.get(setting),
+  })
 }
 
 // Two layers of one rank disagree unless they say the same, or both only add to a list.

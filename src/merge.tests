@@ -8,6 +8,7 @@ fn said(lines: [Str]) -> List<Contribution> {
     (rank, name) = label.cut('/')
     Contribution {
       layer: LayerId { rank: Rank.from_name(rank) else panic("no such rank"), name: name else "" },
+      version: 1,
       entry: json.decode<Entry>(entry else ""),
     }
   })

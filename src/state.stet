@@ -102,6 +102,7 @@ pub fn layer_key(id: LayerId) -> (Text, Text) { (id.rank.name, id.name) }
 pub spec fn State.says(self, name: Str, host: Host, setting: Str, one: Contribution) -> Bool {
   host.is_under(name, one.layer)
     and @layers.row(layer_key(one.layer)) is some(saved)
+    and saved.version == one.version
     and saved.entries.get(setting) == some(one.entry)
 }
 
