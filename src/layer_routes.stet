@@ -1,4 +1,4 @@
-// Writing and reading layers and their versions.
+// Writing, previewing and restoring layers, and reading them and their versions.
 import error
 import format
 import json { Json }
@@ -7,6 +7,7 @@ import server/verbs { Verbs }
 import ./access
 import ./layers { Entries, Layer, LayerId, Name, Rank, Version }
 import ./paging { Wanted }
+import ./preview { Change }
 import ./state { database, layer_key }
 import ./versions
 
@@ -23,6 +24,8 @@ pub fn add_routes(edit router: http.Router<Text>) {
   router.with(http.Options { max_body: 128 << 10 }, group => {
     group.write("PUT /layers/company", put_company)
     group.write("PUT /layers/:rank/:name", put_named)
+    group.read("POST /layers/company/preview", preview_company)
+    group.read("POST /layers/:rank/:name/preview", preview_named)
   })
 }
 
@@ -225,5 +228,63 @@ fn restore(
 
     layer = versions.save(edit state, id, version, base.based_on) else panic("it has entries")
     http.json_of(200, view(layer))
+  })
+}
+
+data HostChanges is Json { host: Text, changes: List<Change> }
+data PreviewPage is Json { based_on: Int, hosts: List<HostChanges>, next: Text? }
+
+fn preview_company(
+  admin: Staff<Text>,
+  request: Request,
+  wanted: Wanted,
+  new: NewLayer,
+) -> PreviewPage {
+  show_preview(admin, request, layers.company(), wanted, new)
+}
+
+fn preview_named(
+  admin: Staff<Text>,
+  request: Request,
+  rank: Rank,
+  name: Name,
+  wanted: Wanted,
+  new: NewLayer,
+) -> PreviewPage {
+  show_preview(admin, request, named(rank, name), wanted, new)
+}
+
+// As for /conflicts, `limit` counts the hosts that are examined, and each item has the layers that
+// were merged for it, so that a page ends early if they're large.
+fn show_preview(
+  admin: Staff<Text>,
+  request: Request,
+  id: LayerId,
+  wanted: Wanted,
+  new: NewLayer,
+) -> PreviewPage {
+  now = Clock.now()
+  database.read(request, state => {
+    based_on = versions.latest(state, layer_key(id))
+    draft = Layer {
+      id,
+      entries: new.settings,
+      written_by: admin.id,
+      written_at: now,
+      version: based_on + 1,
+    }
+
+    page = state.hosts.all().page<(HostChanges, List<Layer>)>(
+      wanted.from,
+      wanted.limit,
+      (name, host) => {
+        if not host.layer_ids(name).has(id) { return (HostChanges { host: name, changes: [] }, []) }
+        changes = preview.changes(state, name, host, draft, now)
+        (HostChanges { host: name, changes }, state.stack_for(name, host) + [draft])
+      },
+    )
+
+    hosts = page.items.map(((found, _)) => found).filter(found => not found.changes.is_empty())
+    PreviewPage { based_on, hosts, next: page.next }
   })
 }

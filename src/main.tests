@@ -31,6 +31,12 @@ fn put_layer(label: Str, entries: Str) -> Reply {
   admin().put("/layers/{label}", layer_body(entries))
 }
 
+fn preview(label: Str, entries: Str, query: Str = "") -> Reply {
+  admin()
+    .with_header("idempotency-key", "preview")
+    .post("/layers/{label}/preview{query}", layer_body(entries))
+}
+
 fn put_host(name: Str, roles: [Text] = [], site: Str = "oslo", team: Str = "shop") -> Reply {
   body = json.object().put("site", site).put("roles", copy roles).put("team", team).finish()
   admin().put("/hosts/{name}", body)
@@ -86,10 +92,12 @@ test "a malformed layer is refused" {
       `{"a":{"set":1},"a":{"set":2}}`,
     ] {
       expect put_layer("company", entries).status() == 400
+      expect preview("company", entries).status() == 400
     }
 
     for label in ["company/x", "planet/x", "role/Web", "role/-x"] {
       expect put_layer(label, `{}`).status() == 404
+      expect preview(label, `{}`).status() == 404
     }
 
     expect anonymous().put("/layers/company", `{"settings":{}}`).status() == 401
@@ -727,6 +735,131 @@ test "a difference names the versions that supplied its desired value, even if t
   })
 }
 
+// Previewing a change, making it and taking it back
+
+const old_web = `{"dns":{"extend":["b"]},"tls":{"set":"1.2"},"workers":{"set":4}}`
+const new_web = `{"workers":{"set":8},"dns":{"extend":["b"]},"tls":{"set":"1.3"}}`
+
+// w1's tls is excepted, and its workers is contested.
+fn set_up_shop() {
+  _ = put_layer("company", `{"dns":{"set":["a"]},"port":{"set":22}}`)
+  _ = put_layer("role/web", old_web)
+  _ = put_layer("role/pci", `{"tls":{"set":"1.2"}}`)
+  _ = put_layer("host/w3", `{"workers":{"set":16}}`)
+  for name in ["w3", "w1"] { _ = put_host(name, ["web"]) }
+  _ = put_host("w2", ["pci", "web"])
+  _ = put_host("d1")
+  _ = approve(ask_exception(admin(), "tls", 1h, "w1").text_at("id"))
+  agent = agent_of("w1")
+  for workers in [2, 4, 2, 4, 2, 4, 2] { _ = report(agent, "\{\"workers\":{workers}}") }
+}
+
+// A line such as `w1 port {} {"value":22} excepted` for each change, from all of the pages.
+fn previewed(label: Str, entries: Str, limit: Int = 50) -> List<Text> {
+  var lines = List<Text>(), cursor = ""
+  loop {
+    page = json.parse(preview(label, entries, "?limit={limit}&from={cursor}").body)
+    for host in page.at("hosts").items() {
+      expect host.at("changes").items().count() > 0
+      for change in host.at("changes").items() {
+        var line = "{host.at("host").text()} {change.at("setting").text()}"
+        line += " {change.at("before").json()} {change.at("after").json()}"
+        if change.at("left_alone").opt_text() is some(reason) { line += " {reason}" }
+        lines.push(line)
+      }
+    }
+
+    cursor = page.at("next").opt_text() else return lines
+  }
+}
+
+test "a preview lists each host's changes, and makes none" {
+  with_server(() => {
+    set_up_shop()
+    expect previewed("role/web", new_web, each(1, 50)) == [
+      `w1 tls {"value":"1.2"} {"value":"1.3"} excepted`,
+      `w1 workers {"value":4} {"value":8} contested`,
+      `w2 tls {"value":"1.2"} {"conflict":"equal_ranks_disagree"}`,
+      `w2 workers {"value":4} {"value":8}`,
+      `w3 tls {"value":"1.2"} {"value":"1.3"}`,
+    ]
+
+    shown = preview("role/web", new_web)
+    expect shown.int_at("based_on") == 1 and not shown.contains("null")
+    expect preview("role/web", new_web, "?limit=1").int_at("hosts.size") == 0  // It examined d1.
+    expect preview("role/unused", new_web).body == `{"based_on":0,"hosts":[]}`
+    expect admin().get("/layers/role/unused/versions").status() == 404
+    expect versions_of("role/web") == "1:ada"
+    expect admin().get("/conflicts").int_at("hosts.size") == 0
+  })
+}
+
+test "empty settings preview a deletion" {
+  with_server(() => {
+    set_up_shop()
+    expect previewed("role/pci", `{}`).is_empty()
+    expect previewed("company", `{}`) == [
+      `d1 dns {"value":["a"]} {}`,
+      `d1 port {"value":22} {}`,
+      `w1 dns {"value":["a","b"]} {"value":["b"]}`,
+      `w1 port {"value":22} {}`,
+      `w2 dns {"value":["a","b"]} {"value":["b"]}`,
+      `w2 port {"value":22} {}`,
+      `w3 dns {"value":["a","b"]} {"value":["b"]}`,
+      `w3 port {"value":22} {}`,
+    ]
+
+    _ = admin().delete("/layers/company")
+    expect preview("company", `{}`).body == `{"based_on":2,"hosts":[]}`
+  })
+}
+
+// As in "company@1 to company@2", for the first and last sightings of each open difference.
+fn cited(viewer: TestClient, host: Str, setting: Str) -> List<Text> {
+  page = json.parse(viewer.get("/differences?host={host}").body)
+  var found = List<Text>()
+  for difference in page.at("differences").items() {
+    if difference.at("setting").text() == setting { found.push(trail_of(difference)) }
+  }
+
+  found
+}
+
+fn trail_of(difference: json.Node) -> Text {
+  "{sources_in(difference.at("first"))} to {sources_in(difference.at("last"))}"
+}
+
+test "a change is made and taken back, and leaves a trail" {
+  with_server(() => {
+    set_up_shop()
+    (owner, w3) = (owner_of("shop"), agent_of("w3"))
+    short_dns = `{"dns":["a"],"port":22,"tls":"1.2","workers":16}`
+    _ = report(w3, short_dns)
+    expect put_layer("role/web?based_on=1", new_web).int_at("version") == 2
+    expect refusal(second_admin().put("/layers/role/web?based_on=1", layer_body(new_web)))
+      == "409 stale_version"
+    _ = report(w3, short_dns)
+    expect cited(owner, "w3", "dns") == ["company@1 role/web@1 to company@1 role/web@2"]
+    shown = admin().get("/hosts/w3/settings")
+    expect trace_at(shown, "settings.3") == "role/web:overridden host/w3:supplied"
+    expect [0, 1].map(at => shown.int_at("settings.3.trace.{at}.version")) == [2, 1]
+
+    restored = restore("role/web", 1, "?based_on=2")
+    expect restored.int_at("version") == 3 and restored.json_at("settings") == old_web
+    expect admin().get("/conflicts").int_at("hosts.size") == 0
+    drifted = `{"dns":["a","b"],"port":22,"tls":"1.3","workers":2}`
+    expect orders(report(agent_of("w1"), drifted)) == "tls:excepted workers:contested"
+    for agent in [agent_of("w2"), w3] { _ = report(agent, drifted) }
+
+    kill()
+    start([])
+    expect versions_of("role/web") == "3:bo:from1 2:ada 1:ada"
+    expect admin().get("/layers/role/web?version=2").json_at("settings") == new_web
+    expect cited(owner, "w2", "tls") == ["role/pci@1 role/web@3 to role/pci@1 role/web@3"]
+    expect cited(owner, "w3", "workers") == ["host/w3@1 to host/w3@1"]
+  })
+}
+
 // The allowance of differences
 
 // The JSON of an object with a member for each of s0 to s999.
@@ -1020,6 +1153,8 @@ const access_table: List<(Text, Text, Text)> = [
   ("GET /layers/role/web/versions", "", "200 200 403 403 403 403"),
   ("PUT /layers/company", `{"settings":{}}`, "200 403 403 403 403 403"),
   ("PUT /layers/host/web1", `{"settings":{}}`, "201 403 403 403 403 403"),
+  ("POST /layers/company/preview", `{"settings":{}}`, "200 403 403 403 403 403"),
+  ("POST /layers/role/web/preview", `{"settings":{}}`, "200 403 403 403 403 403"),
   ("DELETE /layers/company", "", "204 403 403 403 403 403"),
   ("DELETE /layers/role/web", "", "204 403 403 403 403 403"),
   ("POST /layers/company/restore", `{"version":1}`, "200 403 403 403 403 403"),

@@ -122,7 +122,7 @@ pub fn State.stack_for(self, name: Str, host: Host) -> List<Layer> {
   host.layer_ids(name).filter_map(id => @layer(id))
 }
 
-fn State.layer(self, id: LayerId) -> Layer? {
+pub fn State.layer(self, id: LayerId) -> Layer? {
   layer = try @layers.get(layer_key(id))
   if layer.id != id { panic("a layer is saved under its own id") }
   layer
