@@ -1392,10 +1392,22 @@ fn Both.new() -> Both {
   both
 }
 
+// Each write is previewed first. Every other time that a layer is left empty, it's deleted too.
 fn Both.write(edit self, label: Str, setting: Setting, saying: Saying) {
+  earlier = copy @fleet
   @fleet.layers[(label, setting)] = saying
+  entries = @fleet.entries(label)
+  foreseen = previewed(label, entries)
+  expect put_layer(label, entries).status() is 200 | 201
+  var version = (@fleet.writes.get(label) else 0) + 1
+  if entries == `{}` and version % 2 == 1 {
+    expect admin().delete("/layers/{label}?based_on={version}").status() == 204
+    version += 1
+  }
+
+  @fleet.writes[label] = version
   @fleet.hand_down()
-  expect put_layer(label, @fleet.entries(label)).status() is 200 | 201
+  expect foreseen == @fleet.changes_since(earlier)
 }
 
 // Both get the same report, and have to give the same orders. The other setting is as it was.
@@ -1505,7 +1517,7 @@ fn about(
   found
 }
 
-// As in `2 excepted company:{"set":1}:overridden host/web1:{"set":2}:supplied`.
+// As in `2 excepted company@3:{"set":1}:overridden host/web1@1:{"set":2}:supplied`.
 fn explained(shown: json.Node) -> Text {
   var words = List<Text>()
   if shown.at("value").has_value() { words.push(shown.at("value").json()) }
@@ -1513,17 +1525,19 @@ fn explained(shown: json.Node) -> Text {
   if shown.at("is_excepted").bool() { words.push("excepted") }
   if shown.at("contested_at").has_value() { words.push("contested") }
   for step in shown.at("trace").items() {
-    words.push("{step.at("layer").text()}:{step.at("entry").json()}:{step.at("effect").text()}")
+    edition = "{step.at("layer").text()}@{step.at("version").int()}"
+    words.push("{edition}:{step.at("entry").json()}:{step.at("effect").text()}")
   }
 
   words.join(" ")
 }
 
-// As in "3h excepted=false contested=true matched".
+// As in "3h excepted=false contested=true company@1 to company@2 matched".
 fn lasted(shown: json.Node) -> Text {
   (was_excepted, was_contested) =
     (shown.at("was_excepted").bool(), shown.at("was_contested").bool())
-  spell = "{shown.at("seconds").int() / 3600}h excepted={was_excepted} contested={was_contested}"
+  flags = "excepted={was_excepted} contested={was_contested}"
+  spell = "{shown.at("seconds").int() / 3600}h {flags} {trail_of(shown)}"
   if shown.at("ending").opt_text() is some(ending) { "{spell} {ending}" } else { spell }
 }
 
@@ -1540,7 +1554,7 @@ fn expect_same_settings(fleet: Fleet) {
     shown = fetch("/hosts/{machine.name}/settings")
     for setting in Setting.all {
       model = fleet.model(machine, setting)
-      expected: List<Text> = if model.desired() == "" { [] } else { [model.explanation(posting)] }
+      expected: List<Text> = if model.desired() == "" { [] } else { [model.explanation()] }
       expect about(machine, setting, shown.at("settings"), explained) == expected
 
       var conflicts = List<Text>()

@@ -19,11 +19,18 @@ pub table Saying | verb: Str | value: Str {
   also_b         | "extend"  | `["b"]`
 }
 
-// A stretch of hours in which the host differed.
-pub data Spell { since: Int, was_excepted: Bool = false, was_contested: Bool = false }
+// A stretch of hours in which the host differed, and the sources at its first and last check-ins.
+pub data Spell {
+  since: Int,
+  first: Text,
+  last: Text = "",
+  was_excepted: Bool = false,
+  was_contested: Bool = false,
+}
 
 pub data Model {
   sayings: [Saying; 5] = [:nothing; 5],
+  editions: [Text; 5] = ["", "", "", "", ""],  // as in "company@2"
   hour: Int = 0,
   excepted_until: Int = 0,
   asked_for: Text? = none,
@@ -58,10 +65,29 @@ pub fn Model.desired(self) -> Text {
   value
 }
 
+// The highest rank that sets the value.
+fn Model.base(self) -> Int {
+  Place.all.last_where(place => @sayings[Int(place)].verb == "set")?.rank else 0
+}
+
+fn Model.sources(self) -> Text {
+  suppliers = Place.all.filter(place => @sayings[Int(place)] != :nothing and place.rank >= @base())
+  suppliers.map(place => copy @editions[Int(place)]).join(" ")
+}
+
+// The merged result, as a preview writes it.
+fn Model.merged(self) -> Text {
+  if @do_roles_disagree() { return `{"conflict":"equal_ranks_disagree"}` }
+  match @desired() {
+    "" => `{}`
+    "conflict" => `{"conflict":"extends_a_non_list"}`
+    else => "\{\"value\":{@desired()}}"
+  }
+}
+
 // What a person should be shown, as `explained` in main.tests writes it.
-pub fn Model.explanation(self, posting: Posting) -> Text {
+pub fn Model.explanation(self) -> Text {
   desired = @desired()
-  base = Place.all.last_where(place => @sayings[Int(place)].verb == "set")?.rank else 0
   var words = List<Text>()
   words.push(
     if @do_roles_disagree() {
@@ -78,7 +104,7 @@ pub fn Model.explanation(self, posting: Posting) -> Text {
   for place in Place.all {
     saying = @sayings[Int(place)]
     if saying is :nothing { continue }
-    matters = if @do_roles_disagree() { place is :db | :web } else { place.rank >= base }
+    matters = if @do_roles_disagree() { place is :db | :web } else { place.rank >= @base() }
     effect = match (desired == "conflict", matters) {
       (true, true) => "conflicting"
       (true, false) => "unused"
@@ -86,7 +112,7 @@ pub fn Model.explanation(self, posting: Posting) -> Text {
       (false, false) => "overridden"
     }
 
-    words.push("{posting.label(place)}:\{\"{saying.verb}\":{saying.value}}:{effect}")
+    words.push("{@editions[Int(place)]}:\{\"{saying.verb}\":{saying.value}}:{effect}")
   }
 
   words.join(" ")
@@ -95,7 +121,8 @@ pub fn Model.explanation(self, posting: Posting) -> Text {
 // The open difference, as `lasted` in main.tests writes it.
 pub fn Model.open_spell(self) -> Text? {
   spell = try @spell
-  "{@hour - spell.since}h excepted={spell.was_excepted} contested={spell.was_contested}"
+  flags = "excepted={spell.was_excepted} contested={spell.was_contested}"
+  "{@hour - spell.since}h {flags} {spell.first} to {spell.last}"
 }
 
 fn Model.end_spell(edit self, ending: Str) {
@@ -138,7 +165,8 @@ pub fn Model.report(edit self, actual: Str, says_applied: Bool) -> Text {
     return if desired == "conflict" { ":conflict" } else { "" }
   }
 
-  spell = @spell else Spell { since: @hour }
+  begun = @spell else Spell { since: @hour, first: @sources() }
+  spell = Spell { ..begun, last: @sources() }
   if @hour < @excepted_until {
     @spell = Spell { ..spell, was_excepted: true }
     return ":excepted"
@@ -184,6 +212,7 @@ pub fn Posting.roles(self) -> List<Text> {
 
 pub data Fleet {
   layers: Map<(Text, Setting), Saying> = Map(),  // by label
+  writes: Map<Text, Int> = Map(),                // by label
   postings: [Posting; 2] = [Posting { machine: :web1 }, Posting { machine: :web10 }],
   models: List<Model> = List.filled(4, Model {}),
 }
@@ -197,7 +226,10 @@ pub fn Fleet.hand_down(edit self) {
   for posting in copy @postings {
     for setting in Setting.all {
       for place in Place.all {
-        saying = @layers.get((posting.label(place), setting)) else :nothing
+        label = posting.label(place)
+        edition = "{label}@{@writes.get(label) else 0}"
+        @model(posting.machine, setting).editions[Int(place)] = edition
+        saying = @layers.get((label, setting)) else :nothing
         @model(posting.machine, setting).sayings[Int(place)] = if posting.has(place) {
           saying
         } else {
@@ -206,6 +238,30 @@ pub fn Fleet.hand_down(edit self) {
       }
     }
   }
+}
+
+// What a preview should have listed, as `previewed` in main.tests writes it.
+pub fn Fleet.changes_since(self, earlier: Fleet) -> List<Text> {
+  var lines = List<Text>()
+  for machine in Machine.all {
+    for setting in Setting.all {
+      was = earlier.model(machine, setting)
+      now = @model(machine, setting)
+      if was.merged() == now.merged() { continue }
+      var line = "{machine.name} {setting.name} {was.merged()} {now.merged()}"
+      if now.merged().contains("value") {
+        if now.hour < now.excepted_until {
+          line += " excepted"
+        } else if now.is_contested {
+          line += " contested"
+        }
+      }
+
+      lines.push(line)
+    }
+  }
+
+  lines
 }
 
 // The JSON of a layer's entries.
