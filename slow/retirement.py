@@ -12,10 +12,8 @@ import time
 from concurrent.futures import ThreadPoolExecutor
 
 sys.path.append(str(pathlib.Path(__file__).parent.parent / "test"))
-from client import add_host, call, check_in, every, kill, restart, start
-
-ROLES = [f"r{n}" for n in range(10)]
-LAYERS = ["company", "site/oslo", *(f"role/{role}" for role in ROLES)]
+from client import call, check_in, every, kill, restart, start
+from most_sources import LAYERS, add_host, open_differences
 
 # Each has the length of its names, a reported value, how many layers and settings in each are
 # contested at once, and how many times over.
@@ -39,7 +37,7 @@ def write_layers(prefix, name_size, layers, per_layer):
 
 def fill(host, name_size, value, layers, per_layer, generations):
     """Returns the settings that are contested."""
-    key, contested = add_host(host, ROLES), []
+    key, contested = add_host(host), []
     for generation in range(generations):
         restart()
         names, corrections = write_layers(generation, name_size, layers, per_layer), []
@@ -49,7 +47,7 @@ def fill(host, name_size, value, layers, per_layer, generations):
 
     # The same change has to close these differences and exceptions too.
     restart()
-    check_in(host, key, dict.fromkeys(write_layers("last", 110, 12, 1000), "x" * 320))
+    check_in(host, key, dict.fromkeys(open_differences(host, key), "x" * 320))
     until = time.strftime("%Y-%m-%dT%H:%M:%SZ", time.gmtime(time.time() + 86_400))
     request = {"host": host, "setting": "s" * 255, "reason": "x" * 2000, "until": until}
     with ThreadPoolExecutor(8) as pool:

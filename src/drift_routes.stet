@@ -17,8 +17,9 @@ pub fn add_routes(edit router: http.Router<Text>) {
   router.read("GET /differences", list_open)
   router.read("GET /differences/ended", list_ended)
 
-  // This has room for a report on the largest layers that one host can have.
-  router.with(http.Options { max_body: 8 << 20, cpu: 2s }, group => {
+  // This has room for a report on the largest layers that one host can have, and for copies of
+  // its differences' sources, which can come to 50 MB.
+  router.with(http.Options { max_body: 8 << 20, cpu: 10s, memory: 768 << 20 }, group => {
     group.write("POST /hosts/:name/check-ins", take_report)
   })
 }

@@ -20,12 +20,16 @@ import ./layer_routes
 import ./state { database, store_options }
 
 fn add_routes(edit router: http.Router<Text>) {
-  layer_routes.add_routes(edit router)
-  host_routes.add_routes(edit router)
-  key_routes.add_routes(edit router)
-  drift_routes.add_routes(edit router)
-  exception_routes.add_routes(edit router)
-  contest_routes.add_routes(edit router)
+  // Any write may have to help compact what the largest check-ins have just written.
+  router.with(http.Options { cpu: 2s }, group => {
+    layer_routes.add_routes(edit group)
+    host_routes.add_routes(edit group)
+    key_routes.add_routes(edit group)
+    drift_routes.add_routes(edit group)
+    exception_routes.add_routes(edit group)
+    contest_routes.add_routes(edit group)
+  })
+
   router.health("/healthz", () => true)
 }
 

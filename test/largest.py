@@ -21,6 +21,10 @@ def write_layers(entries_of, status=200):
         call("PUT", f"/layers/{layer}", {"settings": entries_of(n)}, status=status)
 
 
+def preview(layer, settings, cursor="", status=200):
+    return call("POST", f"/layers/{layer}/preview?limit=200&from={cursor}", {"settings": settings}, status=status)
+
+
 def most_settings(key):
     # Replacing every setting at once ends as many differences as it opens.
     for padding, status in [("w", 201), ("x", 200)]:
@@ -73,6 +77,8 @@ def most_conflicts():
 
 def over_the_limits():
     call("PUT", "/layers/company", {"settings": {f"s{i}": {"set": 1} for i in range(1001)}}, status=400)
+    preview("company", {f"s{i}": {"set": 1} for i in range(1001)}, status=400)
+    preview("company", {"s": {"set": "x" * (128 << 10)}}, status=413)
     call("PUT", "/hosts/big", {"site": "a", "roles": ROLES + ["more"], "team": "a"}, status=400)
 
 
@@ -132,9 +138,31 @@ def large_fleet():
             call("GET", f"{path}?limit=200")
             assert time.monotonic() - began < 5, path
 
+        began = time.monotonic()
+        assert preview(LAYERS[2], entries_of(2))["hosts"] == []
+        assert preview("company", {"new": {"set": 1}})["hosts"][0]["host"] == "big"
+        assert time.monotonic() - began < 10
+
     # Pages that end early skip no host.
     write_layers(lambda n: {"padding": {"set": "x" * 20_000}, "s": {"set": n}})
     assert len(every("/conflicts?", "hosts")) == 201
+    hosts, cursor = [], ""
+    while cursor is not None:
+        page = preview("company", {"new": {"set": 1}}, cursor)
+        hosts += [found["host"] for found in page["hosts"]]
+        cursor = page.get("next")
+    assert hosts == sorted(["big", *(f"h{n}" for n in range(200))])
+
+
+def largest_versions():
+    settings = {f"{i}".ljust(110, "v"): {"set": i} for i in range(1000)}
+    call("PUT", "/layers/role/old", {"settings": settings}, status=201)
+    call("PUT", "/layers/role/old", {"settings": {"list": {"set": [""] * 43_000}}})
+    for latest in range(2, 250):
+        call("POST", f"/layers/role/old/restore?based_on={latest}", {"version": 2})
+    listed = every("/layers/role/old/versions?", "versions")
+    assert [one["version"] for one in listed] == list(range(250, 0, -1))
+    assert call("GET", "/layers/role/old?version=1")["settings"] == settings
 
 
 start()
@@ -148,6 +176,7 @@ try:
     fleet()
     most_exceptions()
     large_fleet()
+    largest_versions()
 
     restart()
     assert len(every("/differences/ended?host=big", "differences")) == 4 * 13_000 + 1
