@@ -56,10 +56,12 @@ spec fn is_left_alone(seen: Observation, watch: Watch, reason: Reason) -> Bool {
   }
 }
 
-// After a check-in, a setting has an open difference exactly if it differs.
+// After a check-in, a setting has an open difference exactly if it differs, and that names the
+// versions which supplied the desired value.
 spec fn is_recorded(was: Difference?, seen: Observation, watch: Watch, now: Difference?) -> Bool {
   open = now else return not drift.differs(seen)
   drift.differs(seen)
+    and (if seen.resolution is :desired(desired) { open.last.cites(desired.sources) })
     and differences.continues(
       was,
       seen.at,

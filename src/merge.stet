@@ -159,6 +159,21 @@ pub fn resolve(all: [Contribution]) -> Resolution {
   :desired(Desired { value, sources })
 }
 
+// A difference records only a value's sources, and merging just those gives the value again.
+pub proof fn sources_are_enough(all: [Contribution]) {
+  claim if resolve(all) is :desired(desired) {
+    resolve(desired.sources) is :desired(again) and again.value == desired.value
+  }
+
+  :desired(found) = resolve(all) else return
+  sources = found.sources
+  prove every one in sources { sources.has(one) and all.has(one) and counts(all, one) }
+  prove every one in sources { counts(sources, one) }
+  prove not has_tie(sources)
+  prove not extends_non_list(sources)
+  prove sources.filter(one => not sources.any(other => replaces(other, one))) == sources
+}
+
 fn disagree(a: Contribution, b: Contribution) -> Bool {
   both_extend = a.entry is :extend(_) and b.entry is :extend(_)
   a.layer.rank == b.layer.rank and not both_extend and a.entry != b.entry

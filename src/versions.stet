@@ -9,15 +9,34 @@ import ./layers { Layer, LayerId, Version }
 import ./paging { Wanted }
 import ./state { State, layer_key }
 
+spec fn count_of(state: State, key: (Text, Text)) -> Int {
+  max(state.versions.count_in(:under(key)), if state.layers.row(key) is none { 0 } else { 1 })
+}
+
+spec fn kept(state: State, key: (Text, Text), number: Int) -> Version? {
+  if number == 1 and state.versions.count_in(:under(key)) == 0 {
+    return (try state.layers.row(key)).as_version()
+  }
+
+  state.versions.row((key.0, key.1, number))
+}
+
 // The number of the layer's latest version, or 0 if it has none.
 pub fn latest(state: State, key: (Text, Text)) -> Int {
+  claim result == count_of(state, key)
+
   count = state.versions.count_under(key)
   if count == 0 and state.layers.has(key) { 1 } else { count }
 }
 
 pub fn find(state: State, key: (Text, Text), number: Int) -> Version? {
+  claim result == kept(state, key, number)
+
+  if number == 1 and state.versions.count_under(key) == 0 {
+    return state.layers.get(key).map(layer => layer.as_version())
+  }
+
   state.versions.get((key.0, key.1, number))
-    else if number == 1 { state.layers.get(key).map(layer => layer.as_version()) } else { none }
 }
 
 // One page of the layer's versions, newest first. Fails if it has none.
@@ -27,7 +46,7 @@ pub fn page<T: Owned>(
   wanted: Wanted,
   to_item: fn(Int, Version) -> T,
 ) -> store.Page<T> {
-  if not state.versions.has((key.0, key.1, 1)) {
+  if state.versions.count_under(key) == 0 {
     return store.Page { items: [to_item(1, error.found(find(state, key, 1)))], next: none }
   }
 
@@ -44,6 +63,27 @@ pub fn is_at(layer: Layer?, number: Int, version: Version) -> Bool {
 // Makes this the layer's next version, and returns the layer, or none if that deletes it. Fails if
 // it's based on any version but the latest.
 pub fn save(edit state: State, id: LayerId, new: Version, based_on: Int?) -> Layer? {
+  // Only a write that's based on the latest version succeeds, and then that's no longer the latest.
+  spec had = count_of(old state, layer_key(id))
+  claim succeeds == (if based_on is some(base) { base == had })
+  claim if succeeds { count_of(state, layer_key(id)) == had + 1 }
+  claim if fails { identical(state, old state) }
+
+  // It adds that version, keeps every other, and leaves the layer as the new one says.
+  claim if succeeds {
+    every n in 0..Int.max_value() {
+      kept(state, layer_key(id), n)
+        == if n == had + 1 { some(new) } else { kept(old state, layer_key(id), n) }
+    }
+  }
+
+  claim if succeeds {
+    state.layers.row(layer_key(id)) == result and result?.entries == new.entries
+  }
+
+  claim if succeeds and result is some(written) { written.id == id and written.version == had + 1 }
+  claim state.layers.differs_only_at((old state).layers, layer_key(id))
+
   key = layer_key(id)
   previous = latest(state, key)
   if based_on is some(base) and base != previous {
