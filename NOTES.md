@@ -89,7 +89,7 @@ None.
 - Names of hosts, sites, roles, teams and key holders are up to 253 lower-case letters, digits,
   dots, dashes and underscores. A setting's name is any 1 to 255 bytes, and its case matters.
 - A layer has at most 1,000 settings and 128 KiB, a host 10 roles, and a report 8 MiB. A smaller
-  report may get 413 too if it has over half a million values or list items. An agent may check in
+  report may get 413 too if handling it takes over 768 MiB of memory. An agent may check in
   1,200 times an hour, in bursts of 300.
 - A caller may request 5,000 exceptions a day, in one burst if they like. A host may have 2,000
   that are pending or in force, and the next request gets 409.

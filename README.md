@@ -36,6 +36,11 @@ a text or a list of texts. `set` replaces what the lower ranks say, and `extend`
 A host's roles rank equally. If they disagree, or a layer extends something that isn't a list, the
 setting is in conflict and has no desired value.
 
+**Every write to a layer is a version,** even a deletion, and versions are kept for good. A preview
+takes the same body as `PUT`, and lists each host's settings whose merged result would change. Empty
+settings preview a deletion. Pass its `based_on` to the write, which then gets 409 `stale_version` if
+anyone has written that layer since. A restore writes an earlier version's settings as a new one.
+
 **An agent** reports all its values as `actual`, and applies the corrections that it gets back. In
 its next check-in it lists their ids as `applied`. That's how the service tells a correction that
 was undone between two check-ins from one that never arrived. A check-in is safe to retry.
@@ -46,15 +51,19 @@ more until an administrator or the host's team owner releases it.
 **An exception** covers one setting of one host, from an administrator's approval until it ends.
 Its end can be at most 366 days after its request.
 
-**A difference** lasts from the first check-in that shows it to the first that doesn't.
+**A difference** lasts from the first check-in that shows it to the first that doesn't. Its `first`
+and `last` sightings have `sources`, the versions of the layers that supplied the desired value.
 
 **A retired host's layer stays,** since a rebuilt machine needs it. Administrators should delete
 `/layers/host/NAME` before they give the name to another team, which would get and see its values.
 
 | Route | Who | Body or query |
 |-|-|-|
-| `PUT`, `DELETE /layers/company`, `/layers/{site,role,host}/NAME` | admin | `{settings}` |
-| `GET` those, and `GET /layers` | admin, auditor | |
+| `PUT`, `DELETE /layers/company`, `/layers/{site,role,host}/NAME` | admin | `{settings}`, `?based_on=` |
+| `GET LAYER`, which is any of those | admin, auditor | `?version=` |
+| `GET /layers`, `LAYER/versions` | admin, auditor | |
+| `POST LAYER/preview` | admin | `{settings}` |
+| `POST LAYER/restore` | admin | `{version}`, `?based_on=` |
 | `PUT`, `DELETE /hosts/NAME` | admin | `{site, roles, team}` |
 | `GET /hosts`, `/hosts/NAME`, `/hosts/NAME/settings`, `/conflicts` | admin, auditor, owner | |
 | `POST /hosts/NAME/check-ins` | that host's agent | `{actual, applied}` |
@@ -70,7 +79,7 @@ Its end can be at most 366 days after its request.
 
 An owner reaches only their team's hosts, and has to give `?host=` where a list takes it. Lists take
 `?limit=` (up to 200) and `?from=`, which is the previous page's `next`. Go on until there's no
-`next`, since a page of `/conflicts` examines up to `limit` hosts and may find nothing.
+`next`, since a page of `/conflicts` or a preview examines up to `limit` hosts and may find nothing.
 
 ## Limits and disk space
 
@@ -79,18 +88,24 @@ A difference that goes on or ends costs nothing. A report that would begin more 
 429 `too_many_differences`, with a `retry-after` that says when it would fit, and saves nothing.
 All of a host's keys share its allowance. A new host's is full, and a restart refills them all.
 
-**So one host can add at most about 360 MB of history a day,** or 720 MB on a day that it begins
-with a full allowance. That's at 18 KB for a difference with the largest names and values. The
-history is kept for good.
+**So one host can add at most about 500 MB of history a day,** or 1 GB on a day that it begins with
+a full allowance. That's at 25 KB for a difference with the largest names and values, of which 7 KB
+is 13 sources in each sighting. The history is kept for good.
 
-**Keep 5 GB of disk spare for each agent's burst,** since every check-in rewrites the host's open
-differences. 290 reports of 4 MB took 4.7 GB, which came back within a minute.
+**Keep 5 GB of disk spare for each agent's burst, or 20 GB if layers have very long names,** since
+every check-in rewrites the host's open differences. 290 reports of 4 MB took 4.7 GB without
+sources, which came back within a minute. Each source adds about 20 bytes and its layer's name to
+every rewrite. With nearly the most sources that a host can have, and names of 253 letters, 290
+reports took 18 GB.
+
+**Each version of a layer takes about the size of its settings,** so up to about 130 KB, even if
+nothing differs. Nothing limits their number. They're on disk, and a check-in reads none of them.
 
 **One retirement can close 128 MiB of contests.** Each counts as 1 KiB, plus its host's and
 setting's names, the texts in its reversals and 8 bytes for each item of a list. That's about 10,000
 contests with the longest texts, 4,000 with the longest lists, or 130,000 with numbers. Past that,
 whenever they were saved, it gets 409 `too_many_contests` and changes nothing, so release some
-first. The largest retirements hold up other writes for up to 7 seconds, and need memory for a
+first. The largest retirements hold up other writes for up to 10 seconds, and need memory for a
 second copy of the contests.
 
 ## What's proved, and what's only tested
@@ -107,7 +122,16 @@ return, and take the store's word for its rows.
 - A host's explanation has each setting that its layers mention, and its list of conflicts has just
   those in conflict. Each shows the merged value or the reason for the conflict, and whether it's
   excepted or contested. Its trace has just the layers that mention it, with each one's entry,
-  author and effect.
+  version, author and effect.
+- Merging just a value's sources gives that value again (12).
+
+**Proved of writing a layer** (10): it's refused exactly when it's based on a version that isn't the
+latest, and then it changes nothing. Otherwise it adds the next version, keeps the earlier ones,
+leaves the layer with that number and those settings, and changes no other layer.
+
+**Proved of a preview, for one host** (11): it lists just the settings whose merged result differs
+once the draft takes the saved layer's place, with both results and the right `left_alone`. The
+compiler checks that its route saves nothing.
 
 **Proved of a check-in,** from the saved rows and the report to the answer and what's saved:
 - It's refused exactly when it would begin more differences than its host has left, and then it
@@ -129,6 +153,8 @@ return, and take the store's word for its rows.
 - Afterward, a setting has an open difference exactly when it differs, and that says whether a
   check-in has left it alone as excepted or contested. Its `seconds` run from its first sighting to
   the end that it's given, or to its last sighting if that's later (6).
+- That difference's last sighting names just the layers that supplied the desired value, each at the
+  version that was merged. Its first sighting did so when it began, and never changes (12).
 
 **Proved of a retirement:** if it's refused, it changes nothing (9). Otherwise it leaves none of the
 host's agent keys, contests, remembered corrections, open differences or used allowance. An
@@ -140,6 +166,9 @@ force.
   for a host, and no other agent changes its reversals or differences. Only an administrator or its
   owner changes its exceptions or ends its contests (7). A host keeps its registration until it's
   retired, and only its own agent uses its allowance (8).
+- A version is never changed or removed. A layer only changes by gaining one, and the one that it
+  had can still be read. A new version has the next number, its writer's name and the change's time,
+  and is what the layer now is (10).
 - A new exception ends within 366 days of the change that saves it. Its terms never change, and no
   correction is saved while it's in force (3).
 - A contest keeps its date and its reversals. When it ends, it leaves a record that has them. No
@@ -150,9 +179,9 @@ force.
   clock has gone back. The history gains nothing else, and is never changed (6).
 
 **Where the proofs stop.** They begin once the caller is known and the request is parsed, and end
-before the reply is written. Those of the merge and the check-in are about the functions that the
-routes call, and take the host, the report and the time as given. The store's rules say what can't
-be saved, and not that a request succeeds.
+before the reply is written. Apart from the store's rules, they're about the functions that the
+routes call, and take the host, the report, the draft and the time as given. The store's rules say
+what can't be saved, and not that a request succeeds.
 
 **Only tested:**
 - Signing in, the JSON, paging, the limits, and that each route calls those functions with the right
@@ -162,6 +191,9 @@ be saved, and not that a request succeeds.
 - The order of a list's items and of a trace, how layers are labeled, the values that are kept in a
   sighting or a reversal, the reason that's saved for a difference's end, and whose name is on a
   record.
+- That a preview's pages cover every host, in order, and agree with a real write or deletion. That a
+  restore writes the version that was asked for, and that a difference's sources can be read back.
+  Opening an earlier build's data, and a check-in's speed with 40,000 versions, were checked by hand.
 - That an approval forgets the last correction, that a release starts the count again, and that
   retiring a host marks its open exceptions as canceled.
 - That a host's own records are newer than its registration, and a retired one's are older. That
@@ -173,6 +205,6 @@ be saved, and not that a request succeeds.
   compare all that an outsider is sent.
 
 The tests include a plain model of two hosts with two settings, which move, change roles and retire.
-It's compared on answers, traces, conflicts, differences and contests. There are also simultaneous
-requests, crashes and disk faults, and the largest inputs on the built server. The gate doesn't run
-slow/retirement.py, which tries the largest retirements.
+It's compared on answers, traces, previews, conflicts, differences, their sources and contests. There
+are also simultaneous requests, crashes and disk faults, and the largest inputs on the built server.
+The gate doesn't run slow/retirement.py, which tries the largest retirements.
