@@ -154,7 +154,7 @@ compiler checks that its route saves nothing.
   check-in has left it alone as excepted or contested. Its `seconds` run from its first sighting to
   the end that it's given, or to its last sighting if that's later (6).
 - That difference's last sighting names just the layers that supplied the desired value, each at the
-  version that was merged. Its first sighting did so when it began, and never changes (12).
+  version that was merged. So does the first sighting of one that it begins (12).
 
 **Proved of a retirement:** if it's refused, it changes nothing (9). Otherwise it leaves none of the
 host's agent keys, contests, remembered corrections, open differences or used allowance. An

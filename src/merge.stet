@@ -169,7 +169,7 @@ pub proof fn sources_are_enough(all: [Contribution]) {
   sources = found.sources
   prove every one in sources { sources.has(one) and all.has(one) and counts(all, one) }
   prove every one in sources { counts(sources, one) }
-  prove not has_tie(sources)
+  prove not has_tie(sources)  // Leaving layers out makes no conflict of either kind.
   prove not extends_non_list(sources)
   prove sources.filter(one => not sources.any(other => replaces(other, one))) == sources
 }
