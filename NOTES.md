@@ -1,7 +1,10 @@
 # Notes
 
 ## Open questions about the spec
-None.
+- Should a team owner's request for a role reach other teams' hosts? The ticket says "every host that
+  has that role", but rule 7 lets an owner speak only for their team's. So it covers just those, and
+  the others count for nothing, even in a refusal, which would show that they exist. An
+  administrator's request covers every team's.
 
 ## Rules that must always hold
 1. Every desired value can be traced to the layers that supplied it, and a correction never asks for
@@ -24,6 +27,7 @@ None.
 11. A preview changes nothing, and lists exactly what writing that layer at that moment would change.
 12. Every desired value that a difference records can be traced for good: its sources can be read,
     and merging them gives that value. Only a sighting from before versions were kept has none.
+13. A request for a role makes all of its exceptions or none, even if the server is killed.
 
 ## Other rules
 - Two roles that both extend a list don't disagree. Their items go in the order of the roles' names.
@@ -93,3 +97,10 @@ None.
   1,200 times an hour, in bursts of 300.
 - A caller may request 5,000 exceptions a day, in one burst if they like. A host may have 2,000
   that are pending or in force, and the next request gets 409.
+- A request for a role makes an ordinary pending exception for each host that has the role as it's
+  saved, and each uses one of the caller's 5,000. If it's refused or is a repeat, it uses none, and a
+  repeat is answered even if none are left. A request for a host uses one in any case.
+- A request for a role is refused in this order: 403 for an auditor or any agent, 404 if it covers no
+  host, 400 for its `until`, 409 `too_many_hosts` for over 5,000 hosts, 409 `too_many_open`, which
+  names the first full host, and 429 if the exceptions don't all fit in what's left of the 5,000.
+- A request needs just one of `host` and `role`. One that's null counts as left out.
