@@ -103,6 +103,14 @@ pub fn Actor.host(self, state: State, name: Str, action: Action) -> Host {
   host
 }
 
+// The names of the hosts that have this role and that the actor looks after, in order. Fails unless
+// they're an administrator or an owner.
+pub fn Actor.hosts_with_role(self, state: State, role: Str) -> List<Text> {
+  if @standing is not :admin | :granted(:owner(_)) { fail error.forbidden(code: "not_allowed") }
+  names = state.hosts.all_with_key(it => it.role, role).keys()
+  names.filter(name => @may(state, name, :look_after))
+}
+
 // Fails unless the actor may see every layer and host.
 pub fn Actor.check_sees_all(self) {
   if not @sees_all() { fail error.forbidden(code: "not_allowed") }

@@ -30,10 +30,13 @@ pub type State {
 
 pub State is store.Tables
 
-pub data HostIndexes { team: store.Index<Text> }
+pub data HostIndexes { team: store.Index<Text>, role: store.Index<Text> }
 
 pub HostIndexes is store.Indexes<Text, Host> {
-  fn add_keys(edit self, _name: Text, host: Host) { @team.add(host.team) }
+  fn add_keys(edit self, _name: Text, host: Host) {
+    @team.add(host.team)
+    for role in host.roles { @role.add(role) }
+  }
 }
 
 pub data KeyIndexes { hash: store.Index<Text>, agent_of: store.Index<Text> }
