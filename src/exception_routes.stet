@@ -3,8 +3,9 @@ import error
 import json { Json }
 import server/http { Request, Response, SignedIn, Staff }
 import server/rate
+import server/saved_state { Tx }
 import server/verbs { Verbs }
-import ./access
+import ./access { Actor }
 import ./exceptions { Exception, Remark, Stamp, Status }
 import ./layers { Name, SettingName }
 import ./paging { PageSize }
@@ -77,33 +78,119 @@ fn show(caller: SignedIn<Text>, request: Request, id: Str) -> ExceptionView {
   )
 }
 
-data NewException is Json { host: Name, setting: SettingName, reason: Remark, until: Moment }
+data NewException is Json {
+  host: Name?,
+  role: Name?,
+  setting: SettingName,
+  reason: Remark,
+  until: Moment,
+}
+
+fn NewException.check_until(self, now: Moment) {
+  error.check(@until > now, "`until` has to be in the future.", code: "already_over")
+  if @until - now > exceptions.longest {
+    fail error.bad_request("`until` has to be within 366 days.", code: "too_long")
+  }
+}
+
+fn NewException.for_host(self, host: Str, requested: Stamp) -> Exception {
+  Exception { host, setting: @setting, reason: @reason, until: @until, requested }
+}
 
 // Exceptions are kept for good, so this limits how fast one caller can add them.
-const request_rate = rate.Rate { name: "exceptions", n: 5000, per: 24h, burst: 5000 }
+const max_per_day = 5000
+const request_rate = rate.Rate { name: "exceptions", n: max_per_day, per: 24h, burst: max_per_day }
 
 // Retiring a host cancels all of its open exceptions in one change.
 const max_open_per_host = 2000
 
+fn is_full(state: State, host: Str, now: Moment) -> Bool {
+  state.unended_count(host, now) >= max_open_per_host
+}
+
 fn request_exception(caller: SignedIn<Text>, request: Request, new: NewException) -> Response {
+  match (new.host, new.role) {
+    (some(host), none) => request_for_host(caller, request, host, new)
+    (none, some(role)) => request_for_role(caller, request, role, new)
+    else => fail error.bad_request("Give either `host` or `role`.")
+  }
+}
+
+fn request_for_host(
+  caller: SignedIn<Text>,
+  request: Request,
+  host: Str,
+  new: NewException,
+) -> Response {
   rate.enforce(request_rate, caller.id)
   database.write(request, caller, (state, tx) => {
     actor = access.writer(state, tx)
-    _ = actor.host(state, new.host, :look_after)
-    error.check(new.until > tx.now, "`until` has to be in the future.", code: "already_over")
-    if new.until - tx.now > exceptions.longest {
-      fail error.bad_request("`until` has to be within 366 days.", code: "too_long")
-    }
-
-    if state.unended_exceptions(new.host, tx.now).size >= max_open_per_host {
+    _ = actor.host(state, host, :look_after)
+    new.check_until(tx.now)
+    if is_full(state, host, tx.now) {
       fail error.conflict("That host has too many open exceptions.", code: "too_many_open")
     }
 
-    NewException { host, setting, reason, until } = new
-    exception = Exception { host, setting, reason, until, requested: actor.stamp(tx.now) }
+    exception = new.for_host(host, actor.stamp(tx.now))
     id = tx.new_id()
     state.exceptions.insert(id, exception)
     http.json_of(201, view(state, id, exception, tx.now))
+  })
+}
+
+data Added is Json { id: Text, host: Text }
+data AddedList is Json { exceptions: List<Added> }
+data FullHost { name: Text }
+
+// Adds a pending exception for each host that has the role and that the actor looks after.
+fn add_for_role(
+  edit state: State,
+  edit tx: Tx,
+  actor: Actor,
+  role: Str,
+  new: NewException,
+) -> List<Added> {
+  hosts = actor.hosts_with_role(state, role)
+  if hosts.is_empty() { fail error.not_found() }
+  new.check_until(tx.now)
+  if hosts.size > max_per_day {
+    fail error.conflict("More than {max_per_day} hosts have that role.", code: "too_many_hosts")
+  }
+
+  if hosts.first_where(host => is_full(state, host, tx.now)) is some(name) {
+    fail FullHost { name }
+  }
+
+  var added = List<Added>()
+  for host in hosts {
+    id = tx.new_id()
+    state.exceptions.insert(id, new.for_host(host, actor.stamp(tx.now)))
+    added.push(Added { id, host })
+  }
+
+  added
+}
+
+// An Error's message can't have a host's name, so this writes what `http.coded_errors` would.
+fn FullHost.refusal(self) -> Response {
+  message = "The host {@name} has too many open exceptions."
+  http.json(409, json.object().put("error", "too_many_open").put("message", message).finish())
+}
+
+fn request_for_role(
+  caller: SignedIn<Text>,
+  request: Request,
+  role: Str,
+  new: NewException,
+) -> Response {
+  rate.enforce(request_rate, caller.id)
+  database.write(request, caller, (state, tx) => {
+    actor = access.writer(state, tx)
+    added = add_for_role(edit state, edit tx, actor, role, new) catch FullHost(full) {
+      return full.refusal()
+    }
+
+    http.json_of(201, AddedList { exceptions: added })
   })
 }
 

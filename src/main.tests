@@ -518,6 +518,128 @@ test "an exception that's withdrawn as it's approved ends up canceled" {
   })
 }
 
+// Exceptions for a role
+
+// Returns olga, who owns all four hosts.
+fn set_up_roles() -> TestClient {
+  _ = put_layer("company", `{"tls":{"set":"1.3"}}`)
+  for name in ["w2", "w10"] { _ = put_host(name, ["web"]) }
+  _ = put_host("w1", ["web", "pci"])
+  _ = put_host("d1", ["db"])
+  holder_of(issue_key("olga", `{"owner":"shop"}`))
+}
+
+fn role_body(role: Str, span: Duration = 1h) -> Text {
+  body = json.object().put("role", role).put("setting", "tls").put("reason", "old clients")
+  body.put("until", Clock.now() + span).finish()
+}
+
+fn ask_for_role(asker: TestClient, role: Str, span: Duration = 1h) -> Reply {
+  asker.post("/exceptions", role_body(role, span))
+}
+
+// That field of each exception that a request for a role made.
+fn made(reply: Reply, field: Str) -> List<Text> {
+  expect reply.status() == 201
+  List.filled_by(reply.int_at("exceptions.size"), at => reply.text_at("exceptions.{at}.{field}"))
+}
+
+fn count_exceptions(query: Str = "") -> Int { count_listed("/exceptions?{query}", "exceptions") }
+
+test "a request for a role makes an ordinary exception for each host that has it then" {
+  with_server(() => {
+    (olga, body) = (set_up_roles(), role_body("web"))
+    keyed = olga.with_header("idempotency-key", "same")
+    first = keyed.post("/exceptions", body)
+    (ids, hosts) = (made(first, "id"), made(first, "host"))
+    expect hosts == ["w1", "w10", "w2"] and Set.of(ids).size == 3
+    for at, id in ids {
+      shown = olga.get("/exceptions/{id}")
+      expect shown.text_at("host") == hosts[at] and shown.text_at("status") == "pending"
+      expect shown.text_at("requested.by") == "olga"
+      for term in ["setting", "reason", "until"] {
+        expect shown.text_at(term) == json.parse(body).at(term).text()
+      }
+    }
+
+    expect keyed.post("/exceptions", body).body == first.body
+    expect count_exceptions() == 3 and count_exceptions("host=d1") == 0
+
+    for id in ids[..2] { expect approve(id).status() == 200 }
+    expect olga.post("/exceptions/{ids[1]}/cancel", "").status() == 200
+    expect orders(report(agent_of("w1"), `{"tls":"1.2"}`)) == "tls:excepted"
+    for host in ["w10", "w2", "d1"] {
+      expect orders(report(agent_of(host), `{"tls":"1.2"}`)) == `tls="1.3"`
+    }
+
+    _ = put_host("w1", ["pci"])
+    _ = put_host("d1", ["db", "web"])
+    expect keyed.post("/exceptions", body).body == first.body
+    expect olga.get("/exceptions/{ids[0]}").text_at("status") == "in_force"
+    expect count_exceptions("host=d1") == 0
+    expect made(ask_for_role(olga, "web"), "host") == ["d1", "w10", "w2"]
+    expect count_exceptions("host=w2&status=pending") == 2
+  })
+}
+
+test "a request for a role is checked as one for a host is, and needs just one of the two" {
+  with_server(() => {
+    olga = set_up_roles()
+    for target in [`"host":"w1","role":"web",`, "", `"role":null,`, `"role":"",`, `"role":"Web",`] {
+      body = role_body("web").replace(`"role":"web",`, target)
+      expect olga.post("/exceptions", body).status() == 400
+    }
+
+    expect olga.post("/exceptions", role_body("web").replace("old clients", " ")).status() == 400
+    expect olga.post("/exceptions", role_body("web").replace("tls", "")).status() == 400
+    expect refusal(ask_for_role(olga, "unused")) == "404 not_found"
+    expect refusal(ask_for_role(olga, "web", 367 * 24h)) == "400 too_long"
+    expect refusal(ask_for_role(olga, "web", -1s)) == "400 already_over"
+    for outsider in [auditor(), agent_of("w2")] {
+      for role in ["web", "unused"] {
+        expect refusal(ask_for_role(outsider, role)) == "403 not_allowed"
+      }
+    }
+
+    expect count_exceptions() == 0
+  })
+}
+
+test "an owner's request for a role covers only their team's hosts" {
+  with_server(() => {
+    olga = set_up_roles()
+    _ = put_host("pay1", ["web", "pay"], team: "bank")
+    expect made(ask_for_role(olga, "web"), "host") == ["w1", "w10", "w2"]
+    expect ask_for_role(olga, "pay").body == ask_for_role(olga, "unused").body
+    expect count_exceptions("host=pay1") == 0
+    expect made(ask_for_role(admin(), "web"), "host") == ["pay1", "w1", "w10", "w2"]
+  })
+}
+
+test "a full host refuses its whole role, and the first that the caller looks after is named" {
+  set_time_limit(2m)
+  with_server(() => {
+    olga = set_up_roles()
+    ids = List.filled_by(2000, _ => ask_exception(admin(), "tls", 5h, "w2").text_at("id"))
+    for _ in 0..2000 {
+      expect ask_exception(admin(), "tls", 1h, "w10").status() == 201
+    }
+
+    expect refusal(ask_exception(admin(), "tls", 1h, "w2")) == "409 too_many_open"
+    expect ask_for_role(olga, "web").text_at("message").contains(" w10 ")
+    _ = put_host("pay1", ["web"], team: "bank")
+    expect made(ask_for_role(owner_of("bank"), "web"), "host") == ["pay1"]
+
+    wait(1h)
+    refused = ask_for_role(olga, "web")
+    expect refusal(refused) == "409 too_many_open" and refused.text_at("message").contains(" w2 ")
+    expect count_exceptions() == 4001
+
+    expect olga.post("/exceptions/{ids[0]}/cancel", "").status() == 200
+    expect made(ask_for_role(olga, "web"), "host") == ["w1", "w10", "w2"]
+  })
+}
+
 // Contested values
 
 const port_22 = `{"port":{"set":22}}`
@@ -885,15 +1007,17 @@ fn retry_after(reply: Reply) -> Int {
   reply.header("retry-after").to_int() else panic("it's a number of seconds")
 }
 
-// How many differences a list has, on all of its pages.
-fn count_differences(path: Str) -> Int {
+// How many items a list has, on all of its pages.
+fn count_listed(path: Str, field: Str) -> Int {
   var count = 0, cursor = ""
   loop {
     page = fetch("{path}&limit=200&from={cursor}")
-    count += page.at("differences").items().count()
+    count += page.at(field).items().count()
     cursor = page.at("next").opt_text() else return count
   }
 }
+
+fn count_differences(path: Str) -> Int { count_listed(path, "differences") }
 
 test "a host that flaps runs out of differences, and nobody else does" {
   set_time_limit(5m)
@@ -1161,7 +1285,7 @@ const access_table: List<(Text, Text, Text)> = [
   ("POST /layers/role/web/restore", `{"version":1}`, "200 403 403 403 403 403"),
   ("GET /hosts", "", "200 200 200 200 403 403"),
   ("GET /hosts/web1", "", "200 200 200 404 403 404"),
-  ("PUT /hosts/web1", `{"site":"lima","team":"shop"}`, "200 403 403 403 403 403"),
+  ("PUT /hosts/web1", `{"site":"lima","roles":["web"],"team":"shop"}`, "200 403 403 403 403 403"),
   ("GET /hosts/web1/settings", "", "200 200 200 404 403 404"),
   ("POST /hosts/web1/check-ins", `{"actual":{}}`, "403 403 403 404 200 404"),
   ("GET /conflicts", "", "200 200 200 200 403 403"),
@@ -1171,6 +1295,11 @@ const access_table: List<(Text, Text, Text)> = [
     "POST /exceptions",
     `{"host":"web1","setting":"a","reason":"b","until":"2028-01-01T00:00:00Z"}`,
     "201 403 201 404 403 404",
+  ),
+  (
+    "POST /exceptions",
+    `{"role":"web","setting":"a","reason":"b","until":"2028-01-01T00:00:00Z"}`,
+    "201 403 201 404 403 403",
   ),
   ("GET /exceptions/ID", "", "200 200 200 404 403 404"),
   ("POST /exceptions/ID/approve", "", "200 403 403 403 403 403"),
@@ -1233,6 +1362,7 @@ fn set_up_team(name: Str) -> Customer {
 
   expect approve(ask_exception(owner, "motd", 24h, host).text_at("id")).status() == 200
   _ = ask_exception(owner, "port", 24h, host)
+  _ = ask_for_role(owner, "{name}-a", 24h)
   Customer {
     people: [owner, agent],
     staff: [admin()],
@@ -1253,7 +1383,7 @@ test "one team can't tell that another has a host, or what has happened to it" {
     (agent, owner, banker) = (web1_with(port_22), owner_of("shop"), owner_of("bank"))
     _ = report(agent, `{"port":80}`)
     _ = worlds.secretly(owner: banker, outsiders: [owner, agent, anonymous()], () => {
-      _ = put_host("pay1", ["pay"], site: "vault", team: "bank")
+      _ = put_host("pay1", ["pay", "web"], site: "vault", team: "bank")
       secret_agent = agent_of("pay1")
       _ = undo_port(secret_agent, 3)
       _ = release(banker, "port", "pay1")
@@ -1266,6 +1396,7 @@ test "one team can't tell that another has a host, or what has happened to it" {
 
     _ = report(agent, `{"port":22}`)
     _ = ask_exception(owner, "port", 1h)
+    for role in ["web", "pay"] { _ = ask_for_role(owner, role) }
     worlds.also_get([
       "/hosts?limit=1", "/conflicts?limit=1", "/hosts/pay1", "/differences?host=pay1",
     ])
@@ -1351,6 +1482,21 @@ test "whatever fails, a layer is its latest version, and a write that was confir
     for at, reply in replies {
       if reply.end is :status(200 | 204) { expect outcome == outcomes[at] }
     }
+  })
+}
+
+test "whatever fails, a request for a role makes all of its exceptions or none, and only once" {
+  set_time_limit(2m)
+  with_server(() => {
+    olga = set_up_roles().with_header("idempotency-key", "same")
+    body = role_body("web", 1000h)
+    reply = simulate(() => olga.post("/exceptions", body))
+    count = count_exceptions()
+    expect count is 0 | 3
+
+    again = olga.post("/exceptions", body)
+    if reply.end is :status(201) { expect count == 3 and again.body == reply.body }
+    expect made(again, "host") == ["w1", "w10", "w2"] and count_exceptions() == 3
   })
 }
 

@@ -177,6 +177,11 @@ pub fn State.unended_exceptions(self, host: Str, now: Moment) -> List<Text> {
   @exceptions.all_by(it => it.uncanceled).under(host).after((host, now)).keys()
 }
 
+// How many of those there are. It doesn't visit them.
+pub fn State.unended_count(self, host: Str, now: Moment) -> Size {
+  @exceptions.all_by(it => it.uncanceled).under(host).after((host, now)).count()
+}
+
 pub spec fn State.watch(self, host: Str, setting: Str) -> Watch {
   @watches.row((host, setting)) else Watch {}
 }
