@@ -4,6 +4,7 @@ import json { Json }
 import server/http { Request, Response, SignedIn, Staff }
 import server/rate
 import server/saved_state { Tx }
+import server/slots
 import server/verbs { Verbs }
 import ./access { Actor }
 import ./exceptions { Exception, Remark, Stamp, Status }
@@ -140,15 +141,17 @@ fn request_for_host(
 
 data Added is Json { id: Text, host: Text }
 data AddedList is Json { exceptions: List<Added> }
-data FullHost { name: Text }
+type Refusal = full_host(Text) | miscounted
 
-// Adds a pending exception for each host that has the role and that the actor looks after.
+// Adds a pending exception for each host that has the role and that the actor looks after. Fails
+// unless the caller has been `charged` for just that many.
 fn add_for_role(
   edit state: State,
   edit tx: Tx,
   actor: Actor,
   role: Str,
   new: NewException,
+  charged: Size,
 ) -> List<Added> {
   hosts = actor.hosts_with_role(state, role)
   if hosts.is_empty() { fail error.not_found() }
@@ -158,8 +161,10 @@ fn add_for_role(
   }
 
   if hosts.first_where(host => is_full(state, host, tx.now)) is some(name) {
-    fail FullHost { name }
+    fail Refusal.full_host(name)
   }
+
+  if hosts.size != charged { fail Refusal.miscounted }
 
   var added = List<Added>()
   for host in hosts {
@@ -172,26 +177,74 @@ fn add_for_role(
 }
 
 // An Error's message can't have a host's name, so this writes what `http.coded_errors` would.
-fn FullHost.refusal(self) -> Response {
-  message = "The host {@name} has too many open exceptions."
+fn too_many_open(host: Str) -> Response {
+  message = "The host {host} has too many open exceptions."
   http.json(409, json.object().put("error", "too_many_open").put("message", message).finish())
 }
 
+// Returns none if all that's wrong is how many were `charged`. The request may then write again.
+fn write_for_role(
+  caller: SignedIn<Text>,
+  request: Request,
+  role: Str,
+  new: NewException,
+  charged: Size,
+) -> Response? {
+  database.write(request, caller, (state, tx) => {
+    actor = access.writer(state, tx)
+    added = add_for_role(edit state, edit tx, actor, role, new, charged) catch Refusal(refusal) {
+      if refusal is :full_host(host) { return too_many_open(host) }
+      tx.rollback()
+      fail error.conflict(code: "miscounted")
+    }
+
+    http.json_of(201, AddedList { exceptions: added })
+  }) catch e {
+    if e.client_code() == "miscounted" { return none }
+    fail e
+  }
+}
+
+// A change can't use a rate, so the caller is charged before it, and refunded if it adds nothing.
+// The first try charges nothing, and answers a repeat or a refusal. The second is the last, unless
+// the number of hosts has changed since they were counted.
+fn charge_and_write(
+  caller: SignedIn<Text>,
+  request: Request,
+  role: Str,
+  new: NewException,
+) -> Response {
+  if write_for_role(caller, request, role, new, charged: 0) is some(response) { return response }
+  loop {
+    hosts =
+      database.read(request, state => access.actor(state, caller).hosts_with_role(state, role))
+    receipt = rate.try_charge(request_rate, caller.id, hosts.size)
+      else fail rate.over_limit_error(request_rate, caller.id, hosts.size)
+    answer = write_for_role(caller, request, role, new, charged: hosts.size) catch e {
+      settle(receipt, is_used: not e.had_no_effect())
+      fail e
+    }
+
+    settle(receipt, is_used: answer is some(sent) and sent.status == 201)
+    if answer is some(response) { return response }
+  }
+}
+
+// A caller's requests take turns. Otherwise a copy could overtake one that has just been charged,
+// and get 429 in place of its answer.
 fn request_for_role(
   caller: SignedIn<Text>,
   request: Request,
   role: Str,
   new: NewException,
 ) -> Response {
-  rate.enforce(request_rate, caller.id)
-  database.write(request, caller, (state, tx) => {
-    actor = access.writer(state, tx)
-    added = add_for_role(edit state, edit tx, actor, role, new) catch FullHost(full) {
-      return full.refusal()
-    }
+  slots.run_when_free("exceptions/{caller.id}", () => 1, forever, () => {
+    charge_and_write(caller, request, role, new)
+  }) else fail error.unavailable("the caller's earlier requests for roles took too long")
+}
 
-    http.json_of(201, AddedList { exceptions: added })
-  })
+fn settle(take receipt: rate.Receipt, is_used: Bool) {
+  if is_used { rate.commit(receipt) } else { rate.refund(request_rate, receipt) }
 }
 
 fn approve(admin: Staff<Text>, request: Request, id: Str) -> Response {

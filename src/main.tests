@@ -640,6 +640,89 @@ test "a full host refuses its whole role, and the first that the caller looks af
   })
 }
 
+fn add_hosts(role: Str, count: Int) {
+  for n in 0..count { expect put_host("{role}{n}", [role]).status() == 201 }
+}
+
+test "each of a role's exceptions uses one of the day's 5,000, and a refusal or a repeat uses none" {
+  set_time_limit(2m)
+  with_server(() => {
+    olga = set_up_roles()
+    add_hosts("batch", 2600)
+    add_hosts("rest", 2399)
+    (keyed, body) = (olga.with_header("idempotency-key", "same"), role_body("batch", 100h))
+    scenarios.set_disk_fault(:full)
+    expect keyed.post("/exceptions", body).status() == 507
+    scenarios.set_disk_fault(:ok)
+    wait(1m)
+
+    first = keyed.post("/exceptions", body)
+    expect first.status() == 201 and first.int_at("exceptions.size") == 2600
+    expect refusal(olga.post("/exceptions", body)) == "429 too_many"
+    expect refusal(ask_for_role(olga, "rest", 367 * 24h)) == "400 too_long"
+    expect made(ask_for_role(olga, "pci"), "host") == ["w1"]
+    expect ask_for_role(olga, "rest").int_at("exceptions.size") == 2399
+
+    expect refusal(ask_exception(olga, "tls", 1h, "w1")) == "429 too_many"
+    expect keyed.post("/exceptions", body).body == first.body
+    expect made(ask_for_role(owner_of("shop"), "pci"), "host") == ["w1"]
+    wait(Duration.from_seconds(retry_after(ask_for_role(olga, "web"))))
+    expect made(ask_for_role(olga, "web"), "host").size == 3
+    expect refusal(ask_for_role(olga, "pci")) == "429 too_many"
+
+    kill()
+    start([])
+    expect keyed.post("/exceptions", body).body == first.body
+    expect count_exceptions() == 5004
+    for n in 0..2600 { expect count_exceptions("host=batch{n}") == 1 }
+  })
+}
+
+// Leaves the asker 100 of the day's 5,000, which is enough for one more request for "batch".
+fn use_all_but_100(asker: TestClient) {
+  add_hosts("batch", 100)
+  for _ in 0..49 { expect ask_for_role(asker, "batch").status() == 201 }
+}
+
+test "of several requests at once that only fit once, one is saved, and its copies get its answer" {
+  set_time_limit(2m)
+  with_server(() => {
+    (olga, body) = (set_up_roles(), role_body("batch"))
+    use_all_but_100(olga)
+    are_copies = each(true, false)
+    replies = simulate(only: [], () => tasks.map_index(3, at => {
+      key = if are_copies { 0 } else { at }
+      olga.with_header("idempotency-key", "key-{key}").post("/exceptions", body)
+    }))
+
+    statuses = replies.map(reply => reply.status()).sorted()
+    expect statuses == if are_copies { [201, 201, 201] } else { [201, 429, 429] }
+    if are_copies { expect replies.all(reply => reply.body == replies[0].body) }
+    expect count_exceptions("host=batch0") == 50
+  })
+}
+
+test "a request for a role is charged for just what it makes, even as the role's hosts change" {
+  set_time_limit(2m)
+  with_server(() => {
+    olga = set_up_roles()
+    add_hosts("rest", 95)
+    use_all_but_100(olga)
+    replies = simulate(only: [], () => tasks.map_index(4, at => match at {
+      0 => ask_for_role(olga, "web")
+      1 => put_host("d1", ["web"])
+      2 => put_host("w2", ["web"], team: "bank")
+      else => admin().delete("/hosts/w10")
+    }))
+
+    left = 5 - made(replies[0], "host").size
+    expect ask_for_role(olga, "rest").status() == 201
+    for _ in 0..left { expect ask_for_role(olga, "pci").status() == 201 }
+    expect ask_for_role(olga, "pci").status() == 429
+    expect count_exceptions("host=w10&status=pending") == 0
+  })
+}
+
 // Contested values
 
 const port_22 = `{"port":{"set":22}}`
