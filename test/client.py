@@ -10,10 +10,12 @@ ADMIN = "a-token-that-is-only-for-this-test"
 server = None
 
 
-def call(method, path, body=None, token=ADMIN, status=200):
+def call(method, path, body=None, token=ADMIN, status=200, idempotency_key=None):
     """Returns the reply's JSON, or its status if none is expected."""
     data = None if body is None else json.dumps(body, separators=(",", ":")).encode()
     headers = {"authorization": f"Bearer {token}", "content-type": "application/json"}
+    if idempotency_key:
+        headers["idempotency-key"] = idempotency_key
     request = urllib.request.Request(os.environ["URL"] + path, data, headers, method=method)
     began = time.monotonic()
     try:
