@@ -103,9 +103,26 @@ pub fn Actor.host(self, state: State, name: Str, action: Action) -> Host {
   host
 }
 
-// The names of the hosts that have this role and that the actor looks after, in order. Fails unless
-// they're an administrator or an owner.
+// Whether the host has this role, and the actor looks after it.
+pub spec fn Actor.covers(self, state: State, role: Str, name: Str) -> Bool {
+  state.hosts.row(name) is some(host)
+    and host.has_role(role)
+    and @is_entitled(state, name, :look_after)
+}
+
+// The names of those hosts, in order. Fails unless the actor is an administrator or an owner.
 pub fn Actor.hosts_with_role(self, state: State, role: Str) -> List<Text> {
+  claim succeeds == (@standing is :admin | :granted(:owner(_)))
+  claim if succeeds {
+    every name: Text { result.has(name) == @covers(state, role, name) }
+  }
+
+  claim if succeeds {
+    every i in 0..result.size {
+      every j in 0..i { result[j] != result[i] }
+    }
+  }
+
   if @standing is not :admin | :granted(:owner(_)) { fail error.forbidden(code: "not_allowed") }
   names = state.hosts.all_with_key(it => it.role, role).keys()
   names.filter(name => @may(state, name, :look_after))

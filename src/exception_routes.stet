@@ -143,6 +143,15 @@ data Added is Json { id: Text, host: Text }
 data AddedList is Json { exceptions: List<Added> }
 type Refusal = full_host(Text) | miscounted
 
+spec fn is_as_asked(saved: Exception, host: Str, new: NewException) -> Bool {
+  saved.host == host
+    and saved.setting == new.setting
+    and saved.reason == new.reason
+    and saved.until == new.until
+    and saved.approved is none
+    and saved.canceled is none
+}
+
 // Adds a pending exception for each host that has the role and that the actor looks after. Fails
 // unless the caller has been `charged` for just that many.
 fn add_for_role(
@@ -153,6 +162,38 @@ fn add_for_role(
   new: NewException,
   charged: Size,
 ) -> List<Added> {
+  claim if fails { identical(state, old state) }
+  claim if succeeds { result.size == charged and 1 <= charged <= 5000 }
+  claim if succeeds {
+    every name: Text {
+      (any one in result { one.host == name }) == actor.covers(old state, role, name)
+    }
+  }
+
+  claim if succeeds {
+    every i in 0..result.size {
+      every j in 0..i { result[j].host != result[i].host }
+    }
+  }
+
+  // Each that it lists is new and pending, has those terms, and is for a host that wasn't full.
+  claim if succeeds {
+    every one in result {
+      (old state).exceptions.row(one.id) is none
+        and state.exceptions.row(one.id) is some(saved)
+        and is_as_asked(saved, one.host, new)
+        and (old state).unended_count(one.host, tx.now) < 2000
+    }
+  }
+
+  // No other exception is added or changed.
+  claim if succeeds {
+    every id: Text {
+      state.exceptions.row(id) == (old state).exceptions.row(id)
+        or any one in result { one.id == id }
+    }
+  }
+
   hosts = actor.hosts_with_role(state, role)
   if hosts.is_empty() { fail error.not_found() }
   new.check_until(tx.now)

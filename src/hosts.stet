@@ -8,6 +8,10 @@ pub type Roles = List<Name> where it.size <= 10, "can't have more than 10 roles"
 // whatever the clock does, so a record with a lower one is about a retired host that had its name.
 pub data Host { site: Name, roles: Roles, team: Name, registration: Text = "" }
 
+pub spec fn Host.has_role(self, name: Str) -> Bool {
+  any role in @roles { role == name }
+}
+
 // Whether this layer applies to the host, which has this name.
 pub spec fn Host.is_under(self, name: Str, id: LayerId) -> Bool {
   match id.rank {

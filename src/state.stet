@@ -34,6 +34,14 @@ pub data HostIndexes { team: store.Index<Text>, role: store.Index<Text> }
 
 pub HostIndexes is store.Indexes<Text, Host> {
   fn add_keys(edit self, _name: Text, host: Host) {
+    claim every team: Text {
+      @team.has(team) == ((old @team).has(team) or team == host.team)
+    }
+
+    claim every role: Text {
+      @role.has(role) == ((old @role).has(role) or host.has_role(role))
+    }
+
     @team.add(host.team)
     for role in host.roles { @role.add(role) }
   }
