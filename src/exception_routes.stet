@@ -255,20 +255,27 @@ fn charge_and_write(
   role: Str,
   new: NewException,
 ) -> Response {
-  if write_for_role(caller, request, role, new, charged: 0) is some(response) { return response }
+  var charged: Size = 0
   loop {
-    hosts =
-      database.read(request, state => access.actor(state, caller).hosts_with_role(state, role))
-    receipt = rate.try_charge(request_rate, caller.id, hosts.size)
-      else fail rate.over_limit_error(request_rate, caller.id, hosts.size)
-    answer = write_for_role(caller, request, role, new, charged: hosts.size) catch e {
+    receipt = rate.try_charge(request_rate, caller.id, charged)
+      else fail rate.over_limit_error(request_rate, caller.id, charged)
+    answer = write_for_role(caller, request, role, new, charged) catch e {
       settle(receipt, is_used: not e.had_no_effect())
       fail e
     }
 
     settle(receipt, is_used: answer is some(sent) and sent.status == 201)
     if answer is some(response) { return response }
+
+    // If the role has just grown too large, the next try has to say so, and not get 429.
+    hosts =
+      database.read(request, state => access.actor(state, caller).hosts_with_role(state, role))
+    charged = if hosts.size > max_per_day { 0 } else { hosts.size }
   }
+}
+
+fn settle(take receipt: rate.Receipt, is_used: Bool) {
+  if is_used { rate.commit(receipt) } else { rate.refund(request_rate, receipt) }
 }
 
 // A caller's requests take turns. Otherwise a copy could overtake one that has just been charged,
@@ -282,10 +289,6 @@ fn request_for_role(
   slots.run_when_free("exceptions/{caller.id}", () => 1, forever, () => {
     charge_and_write(caller, request, role, new)
   }) else fail error.unavailable("the caller's earlier requests for roles took too long")
-}
-
-fn settle(take receipt: rate.Receipt, is_used: Bool) {
-  if is_used { rate.commit(receipt) } else { rate.refund(request_rate, receipt) }
 }
 
 fn approve(admin: Staff<Text>, request: Request, id: Str) -> Response {
