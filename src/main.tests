@@ -529,8 +529,8 @@ fn set_up_roles() -> TestClient {
   holder_of(issue_key("olga", `{"owner":"shop"}`))
 }
 
-fn role_body(role: Str, span: Duration = 1h) -> Text {
-  body = json.object().put("role", role).put("setting", "tls").put("reason", "old clients")
+fn role_body(role: Str, span: Duration = 1h, setting: Str = "tls") -> Text {
+  body = json.object().put("role", role).put("setting", setting).put("reason", "old clients")
   body.put("until", Clock.now() + span).finish()
 }
 
@@ -1592,6 +1592,7 @@ type Action =
   | check_in(actual: Actual, says_applied: Bool)
   | flap
   | except(is_long: Bool)
+  | except_role(is_db: Bool)
   | cancel_exceptions
   | release
   | pass(is_long: Bool)
@@ -1674,6 +1675,23 @@ fn Both.check_in(
   }
 }
 
+// Requests an hour's exception for the role, and approves each one that's made.
+fn Both.except_role(edit self, role: Str, setting: Setting) {
+  reply = admin().post("/exceptions", role_body(role, 1h, setting.name))
+  machines = @fleet.with_role(role)
+  if machines.is_empty() {
+    expect reply.status() == 404
+    return
+  }
+
+  expect made(reply, "host") == machines.map(machine => copy machine.name)
+  for at, id in made(reply, "id") {
+    expect approve(id).status() == 200
+    @granted.push((machines[at], setting, id))
+    @fleet.model(machines[at], setting).except_for(1)
+  }
+}
+
 fn Both.act(edit self, machine: Machine, setting: Setting, action: Action) {
   match action {
     :write(place, saying) => @write(@fleet.postings[Int(machine)].label(place), setting, saying)
@@ -1688,6 +1706,7 @@ fn Both.act(edit self, machine: Machine, setting: Setting, action: Action) {
       @granted.push((machine, setting, id))
       @fleet.model(machine, setting).except_for(hours)
     }
+    :except_role(is_db) => @except_role(if is_db { "db" } else { "web" }, setting)
     :cancel_exceptions => {
       for (its_machine, its_setting, id) in @granted {
         if (its_machine, its_setting) == (machine, setting) {
@@ -1851,7 +1870,7 @@ test "whatever a host went through, its successor starts afresh, at any time" (a
       expect_same_settings(both.fleet)
       both.check_in(:web1, :s, :absent, false)
       for status in ["pending", "in_force"] {
-        expect admin().get("/exceptions?status={status}").int_at("exceptions.size") == 0
+        expect admin().get("/exceptions?host=web1&status={status}").int_at("exceptions.size") == 0
       }
 
       expect approve(request).status() == 409

@@ -240,6 +240,11 @@ pub fn Fleet.hand_down(edit self) {
   }
 }
 
+// The hosts that a request for this role covers, in order of name.
+pub fn Fleet.with_role(self, role: Str) -> List<Machine> {
+  Machine.all.filter(machine => @postings[Int(machine)].roles().has(role))
+}
+
 // What a preview should have listed, as `previewed` in main.tests writes it.
 pub fn Fleet.changes_since(self, earlier: Fleet) -> List<Text> {
   var lines = List<Text>()
