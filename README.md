@@ -51,6 +51,22 @@ more until an administrator or the host's team owner releases it.
 **An exception** covers one setting of one host, from an administrator's approval until it ends.
 Its end can be at most 366 days after its request.
 
+**A request for a role** gives `role` in place of `host`. It makes an ordinary pending exception for
+each host that has the role at that moment, or none if it's refused. An owner's covers only their
+team's hosts. Each exception is then approved or canceled on its own.
+
+```sh
+api $ADMIN POST /exceptions '{"role": "web", "setting": "dns", "reason": "a migration", "until": "2027-06-01T00:00:00Z"}'
+```
+
+It answers 201, with all of the hosts in order of name:
+
+    {"exceptions":[{"id":"…","host":"web1"}]}
+
+It gets 404 if there are no such hosts, 409 `too_many_hosts` if there are over 5,000, and 409
+`too_many_open` if one has 2,000 open exceptions. Each exception is one of the caller's 5,000 a day,
+and it gets 429 if they don't all fit. Send an `idempotency-key` to make it safe to retry.
+
 **A difference** lasts from the first check-in that shows it to the first that doesn't. Its `first`
 and `last` sightings have `sources`, the versions of the layers that supplied the desired value.
 
@@ -67,7 +83,7 @@ and `last` sightings have `sources`, the versions of the layers that supplied th
 | `PUT`, `DELETE /hosts/NAME` | admin | `{site, roles, team}` |
 | `GET /hosts`, `/hosts/NAME`, `/hosts/NAME/settings`, `/conflicts` | admin, auditor, owner | |
 | `POST /hosts/NAME/check-ins` | that host's agent | `{actual, applied}` |
-| `POST /exceptions` | admin, owner | `{host, setting, reason, until}`, with an RFC 3339 time |
+| `POST /exceptions` | admin, owner | `{host, setting, reason, until}`, with an RFC 3339 time, or `role` in place of `host` |
 | `POST /exceptions/ID/approve` | admin | |
 | `POST /exceptions/ID/cancel` (deny, withdraw or end early) | admin, owner | |
 | `GET /exceptions`, `/exceptions/ID` | admin, auditor, owner | `?host=`, `?status=` pending, in_force, expired or canceled |
@@ -156,6 +172,10 @@ compiler checks that its route saves nothing.
 - That difference's last sighting names just the layers that supplied the desired value, each at the
   version that was merged. So does the first sighting of one that it begins (12).
 
+**Proved of a request for a role** (7, 13): if it's refused, it changes nothing. Otherwise it lists,
+once each, just the hosts that have the role and that the caller looks after. Each gets a new
+exception with the given terms, neither approved nor canceled, and no other is added or changed.
+
 **Proved of a retirement:** if it's refused, it changes nothing (9). Otherwise it leaves none of the
 host's agent keys, contests, remembered corrections, open differences or used allowance. An
 exception that's older than its host's registration, or whose host is gone, is never pending or in
@@ -194,6 +214,9 @@ what can't be saved, and not that a request succeeds.
 - That a preview's pages cover every host, in order, and agree with a real write or deletion. That a
   restore writes the version that was asked for, and that a difference's sources can be read back.
   Opening an earlier build's data, and a check-in's speed with 40,000 versions, were checked by hand.
+- When a request for a role is refused and with what, the order of its hosts, how much of the
+  caller's 5,000 it uses, and what a repeat gets. That a kill leaves all of its exceptions or none
+  rests on its being one change to the store.
 - That an approval forgets the last correction, that a release starts the count again, and that
   retiring a host marks its open exceptions as canceled.
 - That a host's own records are newer than its registration, and a retired one's are older. That
