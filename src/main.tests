@@ -1857,16 +1857,17 @@ test "the server agrees with a plain model" (actions: Actions) {
 test "whatever a host went through, its successor starts afresh, at any time" (actions: Actions) {
   set_time_limit(5m)
   with_server(() => {
-    var both = Both(), times: List<Moment> = [Clock.now()]
+    var both = Both(), times: List<(Moment, Int)> = [(Clock.now(), 0)]
     request = ask_exception(admin(), "s2", 1h).text_at("id")
     for action in actions {
       both.act(:web1, :s, action)
-      times.push(Clock.now())
+      times.push((Clock.now(), both.fleet.model(:web1, :s).hour))
     }
 
     both.renew(:web1)
-    for time in reverse times {
+    for (time, hour) in reverse times {
       scenarios.move_clock(time - Clock.now())
+      for edit model in both.fleet.models { model.hour = hour }
       expect_same_settings(both.fleet)
       both.check_in(:web1, :s, :absent, false)
       for status in ["pending", "in_force"] {
