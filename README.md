@@ -126,15 +126,15 @@ second copy of the contests.
 
 ## What's proved, and what's only tested
 
-The numbers are those of the rules in NOTES.md. The proofs cover every input, for the calls that
-return, and take the store's word for its rows.
+The numbers are those of the rules in NOTES.md. The proofs cover every input, but not a call that
+crashes or runs out of time or memory. They assume that the store gives back what was saved.
 
 **Proved of the merge** (rules 1 and 2):
 - A host's settings are merged from all of the saved layers that apply to it, and from no others.
-  That a layer is under its own id is proved of every route, and is also checked as it's merged.
 - A merged value's sources are just the entries that no higher rank replaces, and they account for
-  the whole value, including every item of a list. There's a conflict exactly when equal ranks
-  disagree or something that isn't a list is extended.
+  the whole value, including every item of a list.
+- There's a conflict exactly when equal ranks disagree, or when a layer extends something that isn't
+  a list and no higher rank replaces that value.
 - A host's explanation has each setting that its layers mention, and its list of conflicts has just
   those in conflict. Each shows the merged value or the reason for the conflict, and whether it's
   excepted or contested. Its trace has just the layers that mention it, with each one's entry,
@@ -153,22 +153,24 @@ compiler checks that its route saves nothing.
 - It's refused exactly when it would begin more differences than its host has left, and then it
   changes nothing. Otherwise it uses just that many, and no other host's (8, 9). The rest of this
   list is about one that's accepted.
-- An allowance gives out at most 20,000, and 20,000 more a day, however the reports are spaced (8).
+- Between restarts, a host begins at most 20,000 differences, and 20,000 more a day, however its
+  reports are spaced (8). That limits only differences, and not the records of released contests.
 - A setting gets a correction exactly when it has a desired value that the host lacks, has no
   exception in force, and isn't contested. The correction asks for the merged value (1, 2, 3, 5).
 - `left_alone` has just the settings that are in conflict, or that differ and are excepted or
   contested, each with its reason (2 to 5).
-- An exception is in force exactly when it's approved, isn't canceled, hasn't reached its end
-  and is newer than its host's registration (3).
-- Each correction is remembered, and so is the host's being seen with it. Each time that one is
-  undone, a reversal is saved, and it counts for 30 days. The third begins a contest, nothing else
-  does, and no report ends one (4).
-- So a value that changes back three times in 30 days is contested, whatever came before, and a
-  correction that the host never makes is sent again for good. Those two are proved of a series of
-  reports about one setting, with no other change between them (4, 5).
+- An exception is in force exactly when it's approved, isn't canceled, hasn't reached its end, and
+  was requested since its host was registered (3).
+- A correction counts as undone when the value is wrong again, after the host reported having it or
+  its agent listed it as `applied`. Each time, a reversal is saved, and it counts for 30 days. The
+  third begins a contest, nothing else does, and no report ends one (4).
+- So a value that's undone in that way three times in 30 days is contested. A correction that's
+  never seen on the host or listed as `applied` is sent again for good, even if something keeps
+  undoing it between check-ins. Both are proved of a series of reports about one setting, with no
+  other change between them (4, 5).
 - Afterward, a setting has an open difference exactly when it differs, and that says whether a
   check-in has left it alone as excepted or contested. Its `seconds` run from its first sighting to
-  the end that it's given, or to its last sighting if that's later (6).
+  its end, or to now while it's open, and never stop short of its last sighting (6).
 - That difference's last sighting names just the layers that supplied the desired value, each at the
   version that was merged. So does the first sighting of one that it begins (12).
 
@@ -177,18 +179,18 @@ once each, just the hosts that have the role and that the caller looks after. Ea
 exception with the given terms, neither approved nor canceled, and no other is added or changed.
 
 **Proved of a retirement:** if it's refused, it changes nothing (9). Otherwise it leaves none of the
-host's agent keys, contests, remembered corrections, open differences or used allowance. An
-exception that's older than its host's registration, or whose host is gone, is never pending or in
-force.
+host's agent keys, open contests, remembered corrections, open differences or used allowance. Its
+exceptions are never again pending or in force, even for a new host with its name.
 
 **Proved of every route,** and also checked on every change to the store:
-- Only administrators change layers, hosts and keys, or approve exceptions. Only its agent checks in
-  for a host, and no other agent changes its reversals or differences. Only an administrator or its
-  owner changes its exceptions or ends its contests (7). A host keeps its registration until it's
-  retired, and only its own agent uses its allowance (8).
+- Only administrators change layers, hosts and keys, or approve exceptions (7). Changing a host's
+  site, roles or team doesn't count as registering a new host.
+- Only a host's own agent checks in for it or uses its allowance, and no other agent changes its
+  reversals or differences. Only an administrator or its team's owner changes its exceptions or ends
+  its contests (7, 8).
 - A version is never changed or removed. A layer only changes by gaining one, and the one that it
   had can still be read. A new version has the next number, its writer's name and the change's time,
-  and is what the layer now is (10).
+  and matches the layer as it now stands (10). A layer is never saved under another's name.
 - A new exception ends within 366 days of the change that saves it. Its terms never change, and no
   correction is saved while it's in force (3).
 - A contest keeps its date and its reversals. When it ends, it leaves a record that has them. No
@@ -199,13 +201,16 @@ force.
   clock has gone back. The history gains nothing else, and is never changed (6).
 
 **Where the proofs stop.** They begin once the caller is known and the request is parsed, and end
-before the reply is written. Apart from the store's rules, they're about the functions that the
-routes call, and take the host, the report, the draft and the time as given. The store's rules say
-what can't be saved, and not that a request succeeds.
+before the reply is written. Those of every route say what can't be saved, and not that a request
+succeeds. The others are about the functions that the routes call, and take the host, the report,
+the draft and the time as given.
 
 **Only tested:**
 - Signing in, the JSON, paging, the limits, and that each route calls those functions with the right
   values and accepts a valid request.
+- That the ranks go company, site, role, host. The proofs take that order from the code.
+- That each new correction gets a new id, which keeps a retried report from counting as a second
+  reversal.
 - That `retry-after` is when a refused report would fit. The figures for disk space aren't tested.
   They were worked out from the limits, and checked by hand.
 - The order of a list's items and of a trace, how layers are labeled, the values that are kept in a
@@ -217,10 +222,10 @@ what can't be saved, and not that a request succeeds.
 - When a request for a role is refused and with what, the order of its hosts, how much of the
   caller's 5,000 it uses, and what a repeat gets. That a kill leaves all of its exceptions or none
   rests on its being one change to the store.
-- That an approval forgets the last correction, that a release starts the count again, and that
-  retiring a host marks its open exceptions as canceled.
-- That a host's own records are newer than its registration, and a retired one's are older. That
-  rests on the store's ids only going up.
+- That an approval forgets the last correction, and that a release starts the count again.
+- That retiring a host marks its open exceptions as canceled, and leaves other hosts alone.
+- That a record made before a host was registered is told apart from one made since. The proofs
+  compare their ids, and rely on the store's ids only going up.
 - That a retirement is refused just when its contests are over the limit, and otherwise fits in one
   change. That lists stay quick, and that old contests cost a check-in no memory.
 - Who may read what. The checks for one host and for its records are proved, but not that each route
