@@ -61,3 +61,68 @@ I saw each of these. They may well be as wanted.
   204, and a `PUT` with `?basedon=0` got 200. Either can be undone by a restore.
 - **A restart gives each caller their 5,000 exceptions again.** The documents only say that of hosts'
   allowances.
+
+## 2027-01-07, a second review, of f2ff866
+
+The code is as it was for the review above, so its two bugs are still open. I read all of it, and
+tried what that review didn't. Nothing panicked, and no confirmed write was lost.
+- The clock set back and ahead, in scenario tests that I didn't commit. The rest was on the built server.
+- The largest retirements, by slow/retirement.py. All five passed, and each took under 5 seconds.
+- Data from the builds of 325406f, 60336dc and fa94ccd. Every list read as before, and versions,
+  requests for roles and retirements worked on it.
+- 3,000 hosts with 1,000 settings each, 600 check-ins at once, and previews of them all.
+- Up to 250 reports of 8 MB at once from one agent, with `STET_MEMORY=2G`. Another host's all got 200.
+- Twelve kills during check-ins and writes to a layer. The store's table files missing or cut short,
+  and its journal missing, which each stop it from starting. Its data reached through a link.
+- Numbers at the edges, a host named `null`, paging by names with NULs and emoji, and a retired
+  host's cursors in the hands of the next team.
+
+I didn't try a full disk, or restoring a backup.
+
+### Bugs
+
+**1. Settings that were undone twice, and have left the layers, can stop a host's corrections.** It
+takes many renamed settings and large values, and I saw it stop only that host.
+- Input: host `h` is at site oslo. Begin with n at 1,000, and repeat these steps:
+  1. Replace site/oslo with n newly named settings, each set to 1.
+  2. Send three reports that give each of them a list of 1,360 empty texts. The last two list the
+     previous answer's corrections as `applied`, so each is undone twice and none is contested.
+  3. If a report gets 413, halve n, and stop once it's 0.
+
+  That's about 12,200 settings, within one allowance. Then have site/oslo set just `p0` to `p999` to
+  22, and report each as 80, which is 10 KB.
+- Right answer: 200 with 1,000 corrections, as a new host gets in 10 ms. NOTES.md says that a setting
+  which no layer mentions is ignored. It does allow 413 past 768 MiB, but nothing in this report or
+  these layers needs that, and dc12bdf treats the same harm from old contests as a bug.
+- What it did: 413 `over_memory`, "ask for less at once", and no corrections, in both of two runs and
+  after a restart. `/contests` was empty and a release got 409 `not_contested`, so nobody can see why.
+  With 100 settings or fewer it got 200, but each check-in took 0.7 s, and other hosts' waited behind
+  them. The host could still be retired. I didn't wait 30 days to see whether it clears by itself.
+- The first 413 came in the eighth round, or in the 89th with 4,000-byte texts and restarts to refill
+  the allowance. With four reports a round, so that they were contested, 13,000 settings got none.
+
+**2. With the clock set back, a retired host's exceptions count against its successor.** This is minor.
+- Input, in a scenario test: shop's owner requests 2,000 exceptions for `web1`, each for an hour. Two
+  hours later, retire `web1`, and register it for team bank. Set the clock back two hours, and have
+  bank's owner request an exception for it.
+- Right answer: 201. NOTES.md's limit is on those that are pending or in force, and README.md says
+  that a retired host's never are again, even for a new host with its name.
+- What it did: 409 `too_many_open`, though bank's list was empty and an administrator saw none pending.
+  Canceling one of the old ones got 409. The request got 201 once the clock had passed their end.
+
+### For the owner to decide
+I saw each of these. They may well be as wanted.
+- **A wrong clock gives a difference a wrong length for good, with no warning.** One check-in while it
+  was a year ahead recorded a one-minute difference as 31,536,000 seconds, ending next year. With it
+  set back two hours, one that lasted an hour was recorded as 0 seconds.
+- **A reversal that's dated in the future counts for more than 30 days.** After one while the clock
+  was a year ahead, two more, 100 days later, made a contest.
+- **A late copy of a report counts as a reversal.** README.md says that a check-in is safe to retry,
+  but that's only until the next one. I sent a wrong report, a right one, and the first again under
+  its `idempotency-key`. That added a difference and a reversal, and three such copies made a contest.
+- **One odd name refuses a whole report, even if no layer mentions it.** `"caf\udce9"`, which is how
+  Python writes a name that isn't UTF-8, got 400 and so no corrections. So did a name given twice.
+- **An auditor's mistyped host looks clean.** `/contests?host=gg`, for a host that never existed, got
+  200 and an empty list. An empty `?host=`, or `?hots=g`, listed every host's differences.
+- **`/healthz` stays 200 when a file of the history is damaged.** With four bytes changed in one, the
+  server started, and `/differences/ended` got 500 on reaching them.
