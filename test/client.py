@@ -64,8 +64,8 @@ def every(path, field):
     return items
 
 
-def add_host(name, roles):
-    call("PUT", f"/hosts/{name}", {"site": "oslo", "roles": roles, "team": "shop"}, status=201)
+def add_host(name, roles, team="shop"):
+    call("PUT", f"/hosts/{name}", {"site": "oslo", "roles": roles, "team": team}, status=201)
     return call("POST", "/keys", {"holder": name, "grant": {"agent": name}}, status=201)["key"]
 
 
