@@ -373,6 +373,15 @@ fn is_next_sighting(earlier: Difference?, new: Difference, now: Moment) -> Bool 
     and (new.was_contested or not was.was_contested)
 }
 
+// Whether none of a history's rows has been changed or removed. It only grows, so it has to be on
+// disk.
+fn only_grows<K: store.SavedKey, V: store.DiskRow + Copy + Owned + Equal, By: store.Indexes<K, V>>(
+  before: store.Table<K, V, store.OnDisk, By>,
+  after: store.Table<K, V, store.OnDisk, By>,
+) -> Bool {
+  after.all_old_rows(before, _ => false)
+}
+
 fn may(state: State, caller: Actor?, host: Str, action: access.Action) -> Bool {
   caller is some(actor) and actor.may(state, host, action)
 }
@@ -420,7 +429,7 @@ pub State is saved_state.Stored {
 
     kept_versions = tx.keeps_rule(
       "a version is never changed",
-      after.versions.all_old_rows(before.versions, _ => false),
+      only_grows(before.versions, after.versions),
     )
     proved require kept_versions
 
@@ -584,7 +593,7 @@ pub State is saved_state.Stored {
 
     kept_past_contests = tx.keeps_rule(
       "a past contest is never changed",
-      after.past_contests.all_old_rows(before.past_contests, _ => false),
+      only_grows(before.past_contests, after.past_contests),
     )
     proved require kept_past_contests
 
@@ -614,7 +623,7 @@ pub State is saved_state.Stored {
 
     kept_history = tx.keeps_rule(
       "a past difference is never changed",
-      after.past_differences.all_old_rows(before.past_differences, _ => false),
+      only_grows(before.past_differences, after.past_differences),
     )
     proved require kept_history
   }
