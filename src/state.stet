@@ -22,7 +22,7 @@ pub type State {
   pub allowances: store.Table<Text, Allowance, store.Unsaved> = store.Table(),  // by host
   pub exceptions: store.Table<Text, Exception, store.InMemory, ExceptionIndexes> = store.Table(),
   pub watches: store.Table<(Text, Text), Watch, store.InMemory, WatchIndexes> = store.Table(),
-  pub past_contests: store.Table<Text, PastContest, store.InMemory, ContestIndexes> = store.Table(),
+  pub past_contests: store.Table<Text, PastContest, store.OnDisk, ContestIndexes> = store.Table(),
   pub differences: store.Table<(Text, Text), Difference> = store.Table(),  // by host and setting
   pub past_differences: store.Table<Text, PastDifference, store.OnDisk, PastIndexes> =
     store.Table(),
@@ -427,10 +427,8 @@ pub State is saved_state.Stored {
     )
     proved require kept_layer_ids
 
-    kept_versions = tx.keeps_rule(
-      "a version is never changed",
-      only_grows(before.versions, after.versions),
-    )
+    kept_versions =
+      tx.keeps_rule("a version is never changed", only_grows(before.versions, after.versions))
     proved require kept_versions
 
     kept_replaced = tx.keeps_rule(
@@ -564,19 +562,34 @@ pub State is saved_state.Stored {
     proved require kept_until_released
 
     kept_contests = tx.keeps_rule(
-      "a contest keeps its evidence, and leaves a record when it ends",
-      after.watches.all_changes(before.watches, (key, earlier, later) => {
+      "a contest keeps its date and its evidence",
+      after.watches.all_changes(before.watches, (_, earlier, later) => {
         was = earlier else return true
-        if was.contested_at is none { return true }
-        if later is some(new) and new.contested_at is not none {
-          return new.contested_at == was.contested_at and new.reversals == was.reversals
-        }
-
-        records = after.past_contests.all_with_key(it => it.setting, key).keys()
-        records.any(id => not before.past_contests.has(id))
+        new = later else return true
+        was.contested_at is none
+          or new.contested_at is none
+          or (new.contested_at == was.contested_at and new.reversals == was.reversals)
       }),
     )
     proved require kept_contests
+
+    // A setting can have any number of records, so this looks only at its newest. A proof doesn't
+    // know what an index on disk has, so the rule is stated again for it.
+    tx.guard_rule(
+      "a contest leaves a record when it ends",
+      after.watches.all_changes(before.watches, (key, was, new) => {
+        if was?.contested_at is none or new?.contested_at is not none { return true }
+        newest = after.past_contests.all_with_key(it => it.setting, key).reversed().limit(1).keys()
+        newest.any(id => not before.past_contests.has(id))
+      }),
+    )
+    if not tx.skips_proof {
+      proved require every key: (Text, Text) {
+        before.watches.row(key)?.contested_at is none
+          or after.watches.row(key)?.contested_at is not none
+          or after.has_new_record(before, key)
+      }
+    }
 
     kept_releases = tx.keeps_rule(
       "a contest's record has its evidence, and is made as it ends",
