@@ -1213,6 +1213,74 @@ test "however a host begins differences, it gets just its allowance" {
   })
 }
 
+// The allowance of releases
+
+// Has the host undo the corrections to the first so many settings, until they're contested.
+fn contest(agent: TestClient, count: Int) {
+  actual = thousand(n => if n < count { "2" } else { "1" })
+  var applied = List<Text>()
+  for _ in 0..4 {
+    answer = json.parse(report(agent, actual, applied).body)
+    applied.clear()
+    for correction in answer.at("corrections").items() { applied.push(correction.at("id").text()) }
+  }
+}
+
+test "a host runs out of releases, whoever makes them, and no other host does" {
+  set_time_limit(5m)
+  with_server(() => {
+    set_thousand()
+    _ = put_host("other", team: "bank")
+    (agent, owner) = (new_host("h"), owner_of("shop"))
+    began = Clock.monotonic()
+    for _ in 0..20 {
+      contest(agent, 1000)
+      for n in 0..1000 { expect release(owner, "s{n}", "h").status() == 200 }
+    }
+
+    // This is halfway between the 60th that comes back and the next.
+    contest(agent, 1000)
+    wait(began + model.tick * 60 + model.tick / 2 - Clock.monotonic())
+    for n in 0..60 { expect release(owner, "s{n}", "h").status() == 200 }
+    for person in [owner, admin()] {
+      refused = release(person, "s999", "h")
+      expect refused.status() == 429
+      expect refusal(refused) == "429 too_many_releases" and 1 <= retry_after(refused) <= 5
+    }
+
+    expect count_listed("/contests?host=h", "contests") == 940
+    expect refusal(release(owner, "s0", "h")) == "409 not_contested"
+    expect refusal(release(owner_of("bank"), "s999", "h")) == "404 not_found"
+
+    // The next that comes back isn't used by a refusal, by a write that fails or by a repeat.
+    wait(Duration.from_seconds(retry_after(release(owner, "s999", "h"))))
+    expect refusal(release(owner, "s0", "h")) == "409 not_contested"
+    scenarios.set_disk_fault(:full)
+    expect release(owner, "s999", "h").status() == 507
+    scenarios.set_disk_fault(:ok)
+    keyed = owner.with_header("idempotency-key", "same")
+    last = release(keyed, "s999", "h")
+    expect last.status() == 200 and release(keyed, "s999", "h").body == last.body
+
+    // Of two people who release at once, just one can have the last.
+    wait(Duration.from_seconds(retry_after(release(owner, "s998", "h"))))
+    expect release(keyed, "s999", "h").body == last.body
+    people = [owner, admin()]
+    statuses = tasks.map_index(2, at => release(people[at], "s{997 + at}", "h").status())
+    expect statuses.sorted() == [200, 429]
+
+    contest(agent_of("other"), 1)
+    expect release(admin(), "s0", "other").status() == 200
+    for count in [0, 1000] { expect report_wrong(agent, count).status() == 200 }
+
+    // A retirement closes the rest, and the next host with that name has its own allowance.
+    expect admin().delete("/hosts/h").status() == 204
+    expect count_listed("/contests/released?host=h", "contests") == 21_000
+    contest(new_host("h"), 10)
+    for n in 0..10 { expect release(owner, "s{n}", "h").status() == 200 }
+  })
+}
+
 // Retiring a host
 
 test "a retired host leaves its history, and a new one with its name starts afresh" {
