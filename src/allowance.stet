@@ -33,6 +33,11 @@ pub fn Allowance.spend(self, count: Size, now: MonotonicTime) -> Allowance {
   Allowance { debt, at: now }
 }
 
+// Whether this is what's left of `earlier` after spending one.
+pub fn Allowance.is_one_less(self, earlier: Allowance) -> Bool {
+  self == (earlier.spend(1, @at) catch _ { return false })
+}
+
 // Nothing calls this. It claims that however a host spaces its reports, and whatever it had left,
 // it begins no more than 20,000 differences, and 20,000 more for each day from `start` to `end`.
 pub fn most_begun(

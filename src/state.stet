@@ -18,8 +18,9 @@ pub type State {
   pub versions: store.Table<(Text, Text, Int), Version, store.OnDisk> = store.Table(),
   pub hosts: store.Table<Text, Host, store.InMemory, HostIndexes> = store.Table(),
   pub keys: store.Table<Text, Key, store.InMemory, KeyIndexes> = store.Table(),
-  pub last_check_ins: store.Table<Text, Moment> = store.Table(),                // by host
-  pub allowances: store.Table<Text, Allowance, store.Unsaved> = store.Table(),  // by host
+  pub last_check_ins: store.Table<Text, Moment> = store.Table(),                        // by host
+  pub allowances: store.Table<Text, Allowance, store.Unsaved> = store.Table(),          // by host
+  pub release_allowances: store.Table<Text, Allowance, store.Unsaved> = store.Table(),  // by host
   pub exceptions: store.Table<Text, Exception, store.InMemory, ExceptionIndexes> = store.Table(),
   pub watches: store.Table<(Text, Text), Watch, store.InMemory, WatchIndexes> = store.Table(),
   pub past_contests: store.Table<Text, PastContest, store.OnDisk, ContestIndexes> = store.Table(),
@@ -255,6 +256,11 @@ pub fn State.release(
 // A host that has begun no difference since the server started has no row.
 pub fn State.allowance(self, host: Str) -> Allowance { @allowances.get(host) else Allowance {} }
 
+// Nor has one with no release since then.
+pub fn State.release_allowance(self, host: Str) -> Allowance {
+  @release_allowances.get(host) else Allowance {}
+}
+
 // Moves the setting's open difference, if it has one, into the history.
 pub fn State.end_difference(edit self, host: Str, setting: Str, ending: Ending, now: Moment) {
   difference = @differences.get((host, setting)) else return
@@ -403,6 +409,7 @@ pub State is saved_state.Stored {
       keys: _,
       last_check_ins: _,
       allowances: _,
+      release_allowances: _,
       exceptions: _,
       watches: _,
       past_contests: _,
@@ -496,6 +503,14 @@ pub State is saved_state.Stored {
       }),
     )
     proved require kept_own_allowances
+
+    kept_own_releases = tx.keeps_rule(
+      "only those who look after a host use its releases, and only its retirement removes them",
+      after.release_allowances.all_changes(before.release_allowances, (host, _, new) => {
+        if new is none { not after.hosts.has(host) } else { may(before, caller, host, :look_after) }
+      }),
+    )
+    proved require kept_own_releases
 
     kept_own_watches = tx.keeps_rule(
       "an agent changes only its own host's watches, and an owner only clears their team's",
@@ -603,6 +618,16 @@ pub State is saved_state.Stored {
       }),
     )
     proved require kept_releases
+
+    kept_rationed = tx.keeps_rule(
+      "a contest's record uses one of its host's releases, unless the host is retired",
+      after.past_contests.all_changes(before.past_contests, (_, _, new) => {
+        past = new else return true
+        not after.hosts.has(past.host)
+          or after.release_allowance(past.host).is_one_less(before.release_allowance(past.host))
+      }),
+    )
+    proved require kept_rationed
 
     kept_past_contests = tx.keeps_rule(
       "a past contest is never changed",
