@@ -18,10 +18,10 @@
 6. The record of how long a difference lasted is never lost or rewritten.
 7. Only administrators change layers or approve exceptions. An agent speaks only for its own host,
    and a team owner only for their team's hosts.
-8. No host begins more differences than its allowance, and one host's use of it never affects
-   another.
-9. A refused report or retirement changes nothing, and no record of a difference is ever dropped to
-   make room.
+8. No host begins more differences or has more releases than its allowances, and one host's use of
+   them never affects another.
+9. A refused report, release or retirement changes nothing. No record of a difference or a contest
+   is ever changed, or dropped to make room.
 10. No version of a layer is ever changed or lost, and a layer is always its latest version. Of
     several writes based on one version, one at most succeeds.
 11. A preview changes nothing, and lists exactly what writing that layer at that moment would change.
@@ -77,6 +77,8 @@
   on for as long as a host is silent.
 - A report that's over its host's allowance is as if the host had been silent, so it gets no
   corrections and ends no differences. It still counts toward the limit on check-ins an hour.
+- `too_many_releases` is a release's last refusal. A refusal, a repeat or a retirement uses none of
+  the host's releases.
 - An allowance refills as time passes, and setting the server's clock doesn't affect it.
 - A difference's `was_excepted` and `was_contested` say why a check-in left it alone. An exception
   that no check-in met isn't shown there, and an exception hides a contest.

@@ -1,26 +1,27 @@
-// How many differences a host may begin. Each is kept for good, so this limits how fast one host
-// can fill the disk. It goes by the steady clock, so setting the date neither fills nor empties it.
+// How many records a host may add. It has one allowance for the differences that it begins, and
+// another for its releases. Each record is kept for good, so these limit how fast one host can fill
+// the disk. They go by the steady clock, so setting the date neither fills nor empties them.
 
-// A host may begin 20,000 at once, and they come back evenly over a day.
+// A host may add 20,000 at once, and they come back evenly over a day.
 const refill_time = 24h
-const refill_per_difference = refill_time / 20_000
+const refill_per_record = refill_time / 20_000
 
 type Debt = Duration where 0s <= it <= refill_time
 
 // As of `at`, it needed `debt` more time to be full again. A new one is full.
 pub data Allowance { debt: Debt = 0s, at: MonotonicTime = MonotonicTime.distant_past() }
 
-// The differences will fit after this `wait`, if the host begins no others.
+// The records will fit after this `wait`, if the host adds no others.
 pub data TooMany { wait: Duration }
 
-// What's left at `now`, in parts of a difference. One part comes back each microsecond.
+// What's left at `now`, in parts of a record. One part comes back each microsecond.
 pub spec fn Allowance.parts_left(self, now: MonotonicTime) -> Int {
   min(parts(20_000) - @debt.micros() + max((now - @at).micros(), 0), parts(20_000))
 }
 
-pub spec fn parts(differences: Int) -> Int { differences * 4_320_000 }
+pub spec fn parts(records: Int) -> Int { records * 4_320_000 }
 
-// Returns what's left after beginning this many.
+// Returns what's left after adding this many.
 pub fn Allowance.spend(self, count: Size, now: MonotonicTime) -> Allowance {
   claim succeeds == (parts(count) <= @parts_left(now))
   claim if count == 0 { succeeds }
@@ -28,7 +29,7 @@ pub fn Allowance.spend(self, count: Size, now: MonotonicTime) -> Allowance {
     result.at == now and result.parts_left(now) == @parts_left(now) - parts(count)
   }
 
-  debt = max(@debt - max(now - @at, 0s), 0s) + refill_per_difference * count
+  debt = max(@debt - max(now - @at, 0s), 0s) + refill_per_record * count
   if debt > refill_time { fail TooMany { wait: debt - refill_time } }
   Allowance { debt, at: now }
 }
@@ -38,8 +39,8 @@ pub fn Allowance.is_one_less(self, earlier: Allowance) -> Bool {
   self == (earlier.spend(1, @at) catch _ { return false })
 }
 
-// Nothing calls this. It claims that however a host spaces its reports, and whatever it had left,
-// it begins no more than 20,000 differences, and 20,000 more for each day from `start` to `end`.
+// Nothing calls this. It claims that however a host spaces its records, and whatever it had left,
+// it adds no more than 20,000, and 20,000 more for each day from `start` to `end`.
 pub fn most_begun(
   first: Allowance,
   reports: [(Size, MonotonicTime)],

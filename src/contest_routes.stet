@@ -4,6 +4,7 @@ import json { Json }
 import server/http { Request, Response, SignedIn }
 import server/verbs { Verbs }
 import ./access
+import ./allowance { TooMany }
 import ./drift { PastContest, Reversal, Watch }
 import ./exceptions { Remark, Stamp }
 import ./layers { Name, SettingName }
@@ -72,9 +73,21 @@ fn release(caller: SignedIn<Text>, request: Request, given: Release) -> Response
   database.write(request, caller, (state, tx) => {
     actor = access.writer(state, tx)
     _ = actor.host(state, given.host, :look_after)
-    past = state.release(tx.new_id(), given.host, given.setting, actor.stamp(tx.now), given.note)
-      else fail error.conflict("That setting isn't contested.", code: "not_contested")
+    Release { host, setting, note } = given
+    stamp = actor.stamp(tx.now)
+    record = state.release(
+      tx.new_id(),
+      host,
+      setting,
+      stamp,
+      note,
+      Clock.monotonic(),
+    ) catch TooMany(refusal) {
+      reason = error.new(429, "This host has had too many releases.", code: "too_many_releases")
+      fail error.with_retry_after(reason, refusal.wait)
+    }
 
+    past = record else fail error.conflict("That setting isn't contested.", code: "not_contested")
     http.json_of(200, past_view(past))
   })
 }

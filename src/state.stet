@@ -228,9 +228,40 @@ pub fn State.forget_correction(edit self, host: Str, setting: Str) {
   @save_watch(host, setting, Watch { ..watch, correction: none })
 }
 
-// Ends a contest, and returns its record, or none if the setting isn't contested. The count of
-// reversals starts again.
+// Ends a contest for a person, and returns its record, or none if the setting isn't contested.
+// Fails if the host has no releases left at `steady_at`.
 pub fn State.release(
+  edit self,
+  id: Str,
+  host: Str,
+  setting: Str,
+  released: Stamp,
+  note: Remark,
+  steady_at: MonotonicTime,
+) -> PastContest? {
+  spec is_contested = (old self).watches.row((host, setting))?.contested_at is not none
+  spec had = (old self).release_allowance(host).parts_left(steady_at)
+  claim fails == (is_contested and had < allowance.parts(1))
+  claim if succeeds { (result is not none) == is_contested }
+  claim if fails or not is_contested { identical(self, old self) }
+
+  // It uses one of the host's releases, and nothing of any other allowance.
+  claim if succeeds and is_contested {
+    @release_allowance(host).parts_left(steady_at) == had - allowance.parts(1)
+  }
+
+  claim @release_allowances.differs_only_at((old self).release_allowances, host)
+  claim identical(@allowances, (old self).allowances)
+
+  if @watches.get((host, setting))?.contested_at is none { return none }
+  left = @release_allowance(host).spend(1, steady_at)
+  @release_allowances.put(host, left)
+  @close_contest(id, host, setting, released, note)
+}
+
+// Moves the setting's contest, if it has one, into the history. The count of reversals starts
+// again.
+fn State.close_contest(
   edit self,
   id: Str,
   host: Str,
@@ -292,6 +323,7 @@ fn State.has_too_many_contests(self, host: Str) -> Bool {
 pub fn State.retire(edit self, edit tx: Tx, host: Str) {
   claim if fails { identical(self, old self) }
   claim if succeeds { @hosts.row(host) is none and @allowances.row(host) is none }
+  claim if succeeds { @release_allowances.row(host) is none }
   claim if succeeds {
     every id: Text {
       if @keys.row(id)?.grant is some(:agent(own)) { own != host }
@@ -333,6 +365,7 @@ pub fn State.retire(edit self, edit tx: Tx, host: Str) {
       identical(@past_contests.row(id), before.past_contests.row(id))
         or (before.past_contests.row(id) is none
           and @past_contests.row(id) is some(past)
+          and past.host == host
           and before.watches.row((past.host, past.setting)) is some(was)
           and was.contested_at == some(past.contested_at)
           and was.reversals == past.reversals
@@ -340,7 +373,7 @@ pub fn State.retire(edit self, edit tx: Tx, host: Str) {
           and past.released.at == stamp.at)
     }
 
-    _ = @release(tx.new_id(), host, setting, stamp, "The host was retired.")
+    _ = @close_contest(tx.new_id(), host, setting, stamp, "The host was retired.")
     @watches.remove((host, setting))
   }
 
@@ -355,6 +388,7 @@ pub fn State.retire(edit self, edit tx: Tx, host: Str) {
 
   @last_check_ins.remove(host)
   @allowances.remove(host)
+  @release_allowances.remove(host)
   @hosts.remove(host)
 }
 

@@ -151,6 +151,16 @@ test "only its own agent uses a host's allowance, and only its retirement remove
   expect not is_allowed(state, who, 0, after => after.allowances.remove("web1"))
 }
 
+test "only those who look after a host use its releases, and only its retirement removes them" {
+  who = each("agent", "owner", "stranger", "")
+  var state = one_host()
+  used = Allowance { debt: 1h }
+  expect is_allowed(state, who, 0, after => after.release_allowances.put("web1", used))
+    == (who == "owner")
+  state.release_allowances.put("web1", used)
+  expect not is_allowed(state, who, 0, after => after.release_allowances.remove("web1"))
+}
+
 test "an agent changes only its own host's watches, and an owner only clears their team's" {
   who = each("agent", "owner", "stranger", "")
   var state = one_host()
@@ -253,9 +263,13 @@ test "no correction is saved for a setting while its exception is in force" {
   expect not is_allowed(before, "agent", 0, state => state.save_watch("web1", "port", watch))
 }
 
-fn release_port(edit state: State) {
-  expect state.release("c", "web1", "port", stamp(), "It was cron.") is not none
+fn release_setting(edit state: State, setting: Str) {
+  now = MonotonicTime.distant_past()
+  past = state.release("c", "web1", setting, stamp(), "It was cron.", now) catch _ { none }
+  expect past is not none
 }
+
+fn release_port(edit state: State) { release_setting(edit state, "port") }
 
 test "only a person who looks after the host ends a contest, and its record stays" {
   var before = one_host()
@@ -310,6 +324,13 @@ test "a contest's record has its evidence, and is made as it ends" {
   expect not may_release((_, past) => past.released.at += 1h)
   expect not may_release((_, past) => past.setting = "swap")
   expect not may_release((state, _) => start_contest(edit state))
+}
+
+test "a contest's record uses one of its host's releases" {
+  expect not may_release((state, _) => state.release_allowances.remove("web1"))
+  expect not may_release((state, _) => {
+    expect state.release_allowances.update("web1", left => left.debt += each(-1us, 1us))
+  })
 }
 
 test "a difference can't be lost, restarted or rewritten" {
@@ -457,7 +478,7 @@ test "a retirement closes 128 MiB of its host's contests, and past that changes 
   if extra > 0 {
     expect state.retire(edit tx, "web1") fails error.Error { status: 409, .. }
     expect state.hosts.has("web1") and state.keys.has("agent") and state.watches.size() == 130
-    expect state.release("c", "web1", "s127", stamp(), "It was cron.") is not none
+    release_setting(edit state, "s127")
   }
 
   state.retire(edit tx, "web1")
