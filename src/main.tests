@@ -206,6 +206,66 @@ test "a write that isn't based on the latest version changes nothing" {
   })
 }
 
+// As in "400 unknown_name basedon".
+fn complaint(reply: Reply) -> Text {
+  expect reply.status() >= 400
+  "{refusal(reply)} {reply.text_at("field")}"
+}
+
+test "a write whose `based_on` is misspelled or misplaced changes nothing" {
+  with_server(() => {
+    label = each("company", "role/web")
+    _ = put_layer(label, port_22)
+    for (query, name) in [
+      ("basedon=0", "basedon"),
+      ("based-on=0", "based-on"),
+      ("based_on=1&x=1", "x"),
+    ] {
+      expect complaint(put_layer("{label}?{query}", `{}`)) == "400 unknown_name {name}"
+    }
+
+    for reply in [admin().delete("/layers/{label}?basedon=0"), restore(label, 1, "?basedon=0")] {
+      expect complaint(reply) == "400 unknown_name basedon"
+    }
+
+    for body in [`{"based_on":0}`, `{}`, " "] {
+      expect admin().call("DELETE", "/layers/{label}", body).status() == 400
+    }
+
+    // A name that's taken is never ignored, however it's written.
+    expect refusal(put_layer("{label}?based%5Fon=0", `{}`)) == "409 stale_version"
+    for query in ["based_on", "based_on=1&based_on=0", "based_on=1;x=1", "=0"] {
+      expect put_layer("{label}?{query}", `{}`).status() == 400
+    }
+
+    expect versions_of(label) == "1:ada"
+    expect put_layer("{label}?based_on=1&", `{}`).status() == 200
+  })
+}
+
+test "a list refuses a filter that it doesn't have" {
+  with_server(() => {
+    ida = auditor()
+    for (path, name) in [
+      ("/differences?setting=zz", "setting"),
+      ("/differences?hots=h", "hots"),
+      ("/hosts?team=bank", "team"),
+    ] {
+      expect complaint(ida.get(path)) == "400 unknown_name {name}"
+      expect anonymous().get(path).status() == 401
+    }
+
+    for method in ["GET", "HEAD"] {
+      expect ida.call(method, "/differences?host=h&limit=5&from=", "").status() == 200
+    }
+
+    expect anonymous().get("/healthz?probe=1").status() == 200
+    for base in ["0", "x"] {
+      expect preview("company", `{}`, "?based_on={base}").status() == 200
+    }
+  })
+}
+
 test "a deleted layer can be restored, but a deletion can't" {
   with_server(() => {
     _ = put_layer("role/pci", port_22)
