@@ -1555,6 +1555,62 @@ test "each route answers only those who may use it" {
   })
 }
 
+// The query names that README.md gives a route.
+fn names_taken(method: Str, path: Str) -> List<Text> {
+  is_layer = path.starts_with("/layers/")
+  if path.ends_with("/preview") { return ["from", "limit", "based_on"] }
+  if method != "GET" {
+    return if is_layer { ["based_on"] } else { [] }
+  }
+
+  if path.ends_with("/versions") or path is "/layers" | "/hosts" | "/conflicts" | "/keys" {
+    return ["from", "limit"]
+  }
+
+  if path == "/exceptions" { return ["from", "limit", "host", "status"] }
+  if path.starts_with("/contests") or path.starts_with("/differences") {
+    return ["from", "limit", "host"]
+  }
+
+  if is_layer { ["version"] } else { [] }
+}
+
+fn all_that_is_saved() -> List<Text> {
+  ["/layers", "/hosts", "/keys", "/exceptions", "/contests"].map(list => admin().get(list).body)
+}
+
+type QueryName = Text where 1 <= it.size <= 40
+
+test "each route refuses just the query names that it doesn't take" (drawn: QueryName) {
+  set_time_limit(5m)
+  with_server(() => {
+    agent = web1_with(port_22)
+    _ = put_layer("role/web", `{}`)
+    id = ask_exception(admin(), "port", 1h).text_at("id")
+    for (route, body, _) in access_table {
+      (method, rest) = route.cut(' ')
+      (path, query) = (rest else "").cut('?')
+      caller = if path.ends_with("/check-ins") { agent } else { admin() }
+      start = "{path.replace("ID", id)}?{query else ""}&"
+      names: List<Text> = [drawn, "from", "limit", "host", "status", "version", "based_on"]
+      taken = names_taken(method, path)
+
+      saved = all_that_is_saved()
+      for name in names.filter(name => not taken.has(name)) {
+        target = "{start}{name.percent_encode()}=0"
+        expect (route, complaint(caller.call(method, target, body)))
+          == (route, "400 unknown_name {name}")
+        expect anonymous().call(method, target, body).status() == 401
+      }
+
+      expect all_that_is_saved() == saved
+      for name in taken {
+        expect not caller.call(method, "{start}{name}=0", body).contains("unknown_name")
+      }
+    }
+  })
+}
+
 // A team with a host, and one of each kind of record. The next two tests find the routes
 // themselves.
 fn set_up_team(name: Str) -> Customer {
