@@ -28,8 +28,12 @@
 12. Every desired value that a difference records can be traced for good: its sources can be read,
     and merging them gives that value. Only a sighting from before versions were kept has none.
 13. A request for a role makes all of its exceptions or none, even if the server is killed.
+14. A request with a query name that its route doesn't take is refused, and changes nothing.
 
 ## Other rules
+- `unknown_name` names the first such name. It comes after 401, and after the 403 of a route that's
+  only for administrators, but before any other check. `/healthz` ignores its query.
+- A `DELETE` of a layer gets 400 if it has a body, even an empty one that's sent in chunks.
 - Two roles that both extend a list don't disagree. Their items go in the order of the roles' names.
   One that sets a list does disagree with one that extends it.
 - A conflict between roles stands even under the host's own layer, until the roles agree or the host

@@ -185,6 +185,10 @@ fn delete_named(
 }
 
 fn delete(admin: Staff<Text>, request: Request, id: LayerId, base: Base) -> Response {
+  if request.has_body() {
+    fail error.bad_request("A deletion takes no body. `based_on` goes in the query.")
+  }
+
   database.write(request, admin, (state, tx) => {
     if not state.layers.has(layer_key(id)) { fail error.not_found() }
     deletion = Version { entries: none, written_by: tx.user_id, written_at: tx.now }

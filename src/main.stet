@@ -17,6 +17,7 @@ import ./exception_routes
 import ./host_routes
 import ./key_routes
 import ./layer_routes
+import ./queries
 import ./state { database, store_options }
 
 fn add_routes(edit router: http.Router<Text>) {
@@ -67,6 +68,7 @@ fn main() {
         http.coded_errors,
         add_routes,
         store: database.upkeep(),
+        order: queries.KnownNamesOnly {},
       )
     })
   }
