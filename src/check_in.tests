@@ -55,25 +55,58 @@ test "what's kept of a host's reports always fits in one change" (
   expect json.encode(kept).size * per_layer * ids.size <= 32 << 20
 }
 
-type ContestCount = Int where 0 <= it <= 3000
+fn company_with(settings: [Text]) -> Layer {
+  var entries = Map<SettingName, Entry>()
+  for setting in settings { entries[setting] = :set(:number(22)) }
+  Layer { id: layers.company(), entries, written_by: "ada", written_at: Moment.epoch() }
+}
 
-// Contests outlast their settings, so a host can have any number of them.
-test "contests on settings that have left the layers don't use up a check-in's memory" (
-  count: ContestCount,
+type Reported = right | wrong | wrong_again
+type Life = List<Reported> where it.size <= 12
+
+test "whatever a setting went through, it leaves the memory and the check-ins with the layers" (
+  life: Life,
+) {
+  host = Host { site: "oslo", roles: [], team: "shop" }
+  var state = State {}
+  state.layers.put(layer_key(layers.company()), company_with(["old"]))
+  for reported in life {
+    var report = empty_report()
+    report.actual["old"] = some(:number(if reported is :right { 22 } else { 80 }))
+    if reported is :wrong_again { report.applied.add("c:old") }
+    _ = run(edit state, host, report)
+  }
+
+  state.layers.put(layer_key(layers.company()), company_with(["new"]))
+  _ = run(edit state, host, empty_report())
+  expect settings_to_assess(state, state.stack_for("web1", host), "web1") == ["new"]
+
+  // All that may stay is the date of a contest, until a person releases it.
+  if state.watches.get(("web1", "old")) is some(watch) {
+    expect watch == Watch { contested_at: Moment.epoch() }
+  }
+}
+
+type FormerCount = Int where 0 <= it <= 3000
+type ReversalCount = Int where 1 <= it <= 3
+
+// A host can have any number of them. These rows are as earlier builds saved them.
+test "settings that have left the layers don't use up a check-in's memory" (
+  count: FormerCount,
+  times_undone: ReversalCount,
   size: ValueSize,
   is_list: Bool,
 ) {
   set_time_limit(2m)
   found: Value = if is_list { :list(List.filled(size / 24, "")) } else { :text("x".repeat(size)) }
-  reversals = List.filled(3, drift.Reversal { at: Moment.epoch(), found })
+  reversals = List.filled(times_undone, drift.Reversal { at: Moment.epoch(), found })
+  contested_at = if times_undone == 3 { some(Moment.epoch()) } else { none }
   var state = State {}
   for n in 0..count {
-    state.watches.put(("web1", "old{n}"), Watch { reversals, contested_at: Moment.epoch() })
+    state.watches.put(("web1", "old{n}"), Watch { reversals, contested_at })
   }
 
-  var entries = Map<SettingName, Entry>()
-  entries["port"] = :set(:number(22))
-  stack = [Layer { id: layers.company(), entries, written_by: "ada", written_at: Moment.epoch() }]
+  stack = [company_with(["port"])]
   findings = tasks.isolated(tasks.Limits { memory: 1 << 20 }, () => {
     settings_to_assess(state, stack, "web1")
       .map(setting => assess(state, stack, empty_report(), setting))
