@@ -29,6 +29,8 @@
     and merging them gives that value. Only a sighting from before versions were kept has none.
 13. A request for a role makes all of its exceptions or none, even if the server is killed.
 14. A request with a query name that its route doesn't take is refused, and changes nothing.
+15. No host's releases or former settings stop another host's corrections, and former settings don't
+    stop its own.
 
 ## Other rules
 - `unknown_name` names the first such name. It comes after 401, and after the 403 of a route that's
@@ -64,6 +66,8 @@
   an agent that never sends `applied` and is never seen with the value is corrected for good.
 - A contest outlasts a match, a new desired value and the setting's removal from the layers.
   Releasing it starts the count of reversals again.
+- A setting that leaves the layers keeps its reversals, and those of the last 30 days count if it
+  comes back.
 - Check-ins ignore `idempotency-key`, since a stored answer could hold a correction that's now
   barred.
 - Any other write that repeats an `idempotency-key` within a day gets the first answer, even if the

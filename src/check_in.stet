@@ -6,7 +6,7 @@ import ./drift { Observation, Verdict, Watch }
 import ./hosts { Host }
 import ./layers { Layer, Value }
 import ./merge { Contribution }
-import ./state { State }
+import ./state { State, is_next_sighting }
 
 pub data CheckIn {
   id: Text,
@@ -23,7 +23,8 @@ pub data LeftAlone { setting: Text, reason: Reason }
 pub data Answer { corrections: List<Correction>, left_alone: List<LeftAlone> }
 pub Answer is Json
 
-// What a check-in makes of one setting, and what to remember about it afterward.
+// What a check-in makes of one setting, and what to remember about it afterward. The watch has the
+// reversals from the disk only if it has just gained one.
 data Finding {
   setting: Text,
   verdict: Verdict,
@@ -287,8 +288,17 @@ spec fn is_sound(finding: Finding, before: State, host: Str, seen: Observation) 
     and (verdict is :conflict) == is_left_alone(seen, watch, :conflict)
     and (verdict is :excepted) == is_left_alone(seen, watch, :excepted)
     and (verdict is :contested) == is_left_alone(seen, watch, :contested)
-    and drift.remembers(before.watch(host, setting), seen, watch)
+    and drift.remembers(before.watch(host, setting), seen, before.completed(host, setting, watch))
     and is_recorded(before.differences.row((host, setting)), seen, watch, progress.open())
+}
+
+// What `State.rules` asks of a finding's rows.
+spec fn may_be_saved(finding: Finding, before: State, check_in: CheckIn) -> Bool {
+  Finding { setting, watch, progress, .. } = finding
+  (watch.correction is none or not before.is_excepted(check_in.host, setting, check_in.at))
+    and if progress is :lasts(new) {
+      is_next_sighting(before.differences.row((check_in.host, setting)), new, check_in.at)
+    }
 }
 
 fn assess(state: State, stack: [Layer], check_in: CheckIn, setting: Str) -> Finding {
@@ -316,10 +326,12 @@ fn assess(state: State, stack: [Layer], check_in: CheckIn, setting: Str) -> Find
       and desired.value == issued.value
   }
 
+  claim may_be_saved(result, state, check_in)
   claim is_sound(result, state, check_in.host, observation(state, stack, check_in, setting))
 
   seen = observation(state, stack, check_in, setting)
   var watch = state.watches.get((check_in.host, setting)) else Watch {}
+  if watch.is_reversed_by(seen) { watch.reversals = state.reversals_of(check_in.host, setting) }
   new_id = "{check_in.id}:{setting}"
   verdict = watch.observe(seen, new_id)
   open = state.differences.get((check_in.host, setting))
@@ -328,14 +340,34 @@ fn assess(state: State, stack: [Layer], check_in: CheckIn, setting: Str) -> Find
   Finding { setting, verdict, watch, progress, is_new_difference }
 }
 
-spec fn is_saved(state: State, host: Str, finding: Finding) -> Bool {
-  state.watch(host, finding.setting) == finding.watch
-    and state.differences.row((host, finding.setting)) == finding.progress.open()
+spec fn is_saved(before: State, after: State, host: Str, finding: Finding) -> Bool {
+  after.watch(host, finding.setting) == before.completed(host, finding.setting, finding.watch)
+    and after.differences.row((host, finding.setting)) == finding.progress.open()
 }
 
 spec fn is_untouched(before: State, after: State, key: (Text, Text)) -> Bool {
   after.watches.row(key) == before.watches.row(key)
+    and after.reversals.row(key) == before.reversals.row(key)
     and after.differences.row(key) == before.differences.row(key)
+}
+
+// Whether the difference that was open, if there was one, is now in the history as it was.
+spec fn is_in_history(before: State, after: State, key: (Text, Text)) -> Bool {
+  was = before.differences.row(key) else return true
+  after.past_differences.row(was.id) is some(past)
+    and (past.host, past.setting) == key
+    and past.difference == was
+}
+
+// Whether what has become of this setting's rows is as `State.rules` asks.
+spec fn is_next_step(before: State, after: State, key: (Text, Text), now: Moment) -> Bool {
+  is_untouched(before, after, key)
+    or ((after.watches.row(key)?.correction is none or not before.is_excepted(key.0, key.1, now))
+      and if after.differences.row(key) is some(new) {
+        is_next_sighting(before.differences.row(key), new, now)
+      } else {
+        is_in_history(before, after, key)
+      })
 }
 
 fn record(edit state: State, check_in: CheckIn, findings: [Finding]) {
@@ -343,7 +375,9 @@ fn record(edit state: State, check_in: CheckIn, findings: [Finding]) {
     every j in 0..i { findings[i].setting != findings[j].setting }
   }
 
-  claim every finding in findings { is_saved(state, check_in.host, finding) }
+  proved require every finding in findings { may_be_saved(finding, state, check_in) }
+  claim every key: (Text, Text) { is_next_step(old state, state, key, check_in.at) }
+  claim every finding in findings { is_saved(old state, state, check_in.host, finding) }
   claim every key: (Text, Text) {
     (key.0 == check_in.host and any finding in findings { finding.setting == key.1 })
       or is_untouched(old state, state, key)
@@ -351,7 +385,8 @@ fn record(edit state: State, check_in: CheckIn, findings: [Finding]) {
 
   state.last_check_ins.put(check_in.host, check_in.at)
   for at, finding in findings {
-    invariant every i in 0..at { is_saved(state, check_in.host, findings[i]) }
+    invariant every key: (Text, Text) { is_next_step(old state, state, key, check_in.at) }
+    invariant every i in 0..at { is_saved(old state, state, check_in.host, findings[i]) }
     invariant every key: (Text, Text) {
       (key.0 == check_in.host and any i in 0..at { findings[i].setting == key.1 })
         or is_untouched(old state, state, key)

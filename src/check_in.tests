@@ -48,9 +48,9 @@ test "what's kept of a host's reports always fits in one change" (
   report.applied.add("c:0.0")
   for _ in 0..4 { _ = run(edit state, host, report) }
 
-  watch = state.watches.get(("web1", "0.0")) else panic("it's contested")
   open = state.differences.get(("web1", "0.0")) else panic("it differs")
-  kept = watch.reversals.map(one => one.found) + [open.first.actual, open.last.actual]
+  kept =
+    state.reversals_of("web1", "0.0").map(one => one.found) + [open.first.actual, open.last.actual]
   expect kept.size == 5 and kept.all(one => one is not none)
   expect json.encode(kept).size * per_layer * ids.size <= 32 << 20
 }
@@ -70,11 +70,12 @@ test "whatever a setting went through, it leaves the memory and the check-ins wi
   host = Host { site: "oslo", roles: [], team: "shop" }
   var state = State {}
   state.layers.put(layer_key(layers.company()), company_with(["old"]))
-  for reported in life {
-    var report = empty_report()
+  var sent = List<Text>()
+  for n, reported in life {
+    var report = CheckIn { ..empty_report(), id: "c{n}" }
     report.actual["old"] = some(:number(if reported is :right { 22 } else { 80 }))
-    if reported is :wrong_again { report.applied.add("c:old") }
-    _ = run(edit state, host, report)
+    if reported is :wrong_again { report.applied = Set.of(sent) }
+    sent = run(edit state, host, report).corrections.map(one => one.id)
   }
 
   state.layers.put(layer_key(layers.company()), company_with(["new"]))

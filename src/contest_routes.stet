@@ -9,7 +9,7 @@ import ./drift { PastContest, Reversal, Watch }
 import ./exceptions { Remark, Stamp }
 import ./layers { Name, SettingName }
 import ./paging { OfHost }
-import ./state { database }
+import ./state { State, database }
 
 pub fn add_routes(edit router: http.Router<Text>) {
   router.read("GET /contests", list_open)
@@ -28,12 +28,12 @@ data ContestView is Json {
 
 data ContestPage is Json { contests: List<ContestView>, next: Text? }
 
-fn open_view(key: (Text, Text), watch: Watch) -> ContestView? {
+fn open_view(state: State, key: (Text, Text), watch: Watch) -> ContestView? {
   ContestView {
     host: key.0,
     setting: key.1,
     contested_at: try watch.contested_at,
-    reversals: watch.reversals,
+    reversals: state.reversals_of(key.0, key.1),
   }
 }
 
@@ -47,7 +47,7 @@ fn list_open(caller: SignedIn<Text>, request: Request, wanted: OfHost) -> Contes
     _ = access.actor(state, caller).records_begin(state, wanted.host)  // No retired host has any.
     var rows = state.watches.all_by(it => it.contested)
     if wanted.host is some(host) { rows = rows.under(host) }
-    page = rows.page(wanted.from, wanted.limit, open_view)
+    page = rows.page(wanted.from, wanted.limit, (key, watch) => open_view(state, key, watch))
     ContestPage { contests: page.items, next: page.next }
   })
 }

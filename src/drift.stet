@@ -22,9 +22,6 @@ pub data Watch {
   contested_at: Moment? = none,
 }
 
-// A contest that only waits for a person. No report changes such a watch.
-pub fn Watch.is_parked(self) -> Bool { @contested_at is not none and @correction is none }
-
 // A contest that a person has looked into and released.
 pub data PastContest {
   host: Text,
@@ -72,7 +69,7 @@ pub spec fn remembers(was: Watch, seen: Observation, now: Watch) -> Bool {
   counts_reversals(was, seen, now) and follows_correction(was, seen, now)
 }
 
-// Each reversal is recorded, and is kept for 30 days. The third starts a contest, and nothing else
+// Each reversal is recorded, and counts for 30 days. The third starts a contest, and nothing else
 // does. No report ends a contest, or changes its evidence.
 spec fn counts_reversals(was: Watch, seen: Observation, now: Watch) -> Bool {
   recent = was.reversals.filter(reversal => seen.at - reversal.at < 720h)
@@ -88,7 +85,7 @@ spec fn counts_reversals(was: Watch, seen: Observation, now: Watch) -> Bool {
         now.contested_at is none
       }
   } else {
-    now.reversals == recent and now.contested_at is none
+    now.reversals == was.reversals and now.contested_at is none
   }
 }
 
@@ -106,6 +103,19 @@ spec fn follows_correction(was: Watch, seen: Observation, now: Watch) -> Bool {
   } else {
     now.correction is none
   }
+}
+
+// Whether the report adds a reversal. No other report needs the earlier ones.
+pub fn Watch.is_reversed_by(self, seen: Observation) -> Bool {
+  claim result == (@contested_at is none and is_undone(self, seen))
+
+  :desired(desired) = seen.resolution else return false
+  issued = @correction else return false
+  (issued.has_landed or seen.is_applied)
+    and seen.actual != some(desired.value)
+    and issued.value == desired.value
+    and not seen.is_excepted
+    and @contested_at is none
 }
 
 // A new correction gets `new_id`. One that hasn't been made yet is sent again under its old id, so
@@ -130,10 +140,6 @@ pub fn Watch.observe(edit self, seen: Observation, new_id: Str) -> Verdict {
     @reversals.last() is some(latest) and latest.found == abridged(seen.actual, seen.room)
   }
 
-  if @contested_at is none {
-    @reversals.retain(reversal => seen.at - reversal.at < reversal_window)
-  }
-
   :desired(desired) = seen.resolution else {
     @correction = none
     return if seen.resolution is :conflict(_) { :conflict } else { :unmanaged }
@@ -150,8 +156,9 @@ pub fn Watch.observe(edit self, seen: Observation, new_id: Str) -> Verdict {
   if seen.is_excepted { return :excepted }
   if @contested_at is not none { return :contested }
 
-  if @correction is some(issued) and (issued.has_landed or seen.is_applied) {
+  if @is_reversed_by(seen) {
     @correction = none
+    @reversals.retain(reversal => seen.at - reversal.at < reversal_window)
     @reversals.push(Reversal { at: seen.at, found: abridged(seen.actual, seen.room) })
     if @reversals.size >= reversals_to_contest {
       @contested_at = seen.at
@@ -219,8 +226,8 @@ pub fn room_per_value(stack: [Layer]) -> Int {
 }
 
 // About how many bytes it takes to close a contest. Even an empty item of a list takes some.
-pub fn closing_size(host: Str, setting: Str, watch: Watch) -> Int {
-  values = watch.reversals.sum(reversal => match reversal.found {
+pub fn closing_size(host: Str, setting: Str, reversals: [Reversal]) -> Int {
+  values = reversals.sum(reversal => match reversal.found {
     some(:text(text)) => text.size
     some(:list(items)) => items.sum(item => item.size + 8)
     some(:flag(_) | :number(_)) | none => 0

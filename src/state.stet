@@ -5,7 +5,7 @@ import server/store
 import ./access { Actor, Key }
 import ./allowance { Allowance }
 import ./differences { Difference, Ending, PastDifference }
-import ./drift { PastContest, Watch }
+import ./drift { PastContest, Reversal, Watch }
 import ./exceptions { Exception, Remark, Stamp, Status }
 import ./hosts { Host }
 import ./layers { Layer, LayerId, Version }
@@ -22,7 +22,10 @@ pub type State {
   pub allowances: store.Table<Text, Allowance, store.Unsaved> = store.Table(),          // by host
   pub release_allowances: store.Table<Text, Allowance, store.Unsaved> = store.Table(),  // by host
   pub exceptions: store.Table<Text, Exception, store.InMemory, ExceptionIndexes> = store.Table(),
+  // A watch's reversals are large, and outlast its setting, so they're saved apart from it. Only a
+  // row from an earlier build has its own. Both tables are by host and setting.
   pub watches: store.Table<(Text, Text), Watch, store.InMemory, WatchIndexes> = store.Table(),
+  pub reversals: store.Table<(Text, Text), List<Reversal>, store.OnDisk> = store.Table(),
   pub past_contests: store.Table<Text, PastContest, store.OnDisk, ContestIndexes> = store.Table(),
   pub differences: store.Table<(Text, Text), Difference> = store.Table(),  // by host and setting
   pub past_differences: store.Table<Text, PastDifference, store.OnDisk, PastIndexes> =
@@ -74,13 +77,13 @@ pub ExceptionIndexes is store.Indexes<Text, Exception> {
   }
 }
 
-// Contests outlast their settings, so a check-in looks only for the host's `active` watches.
-pub data WatchIndexes { contested: store.Index<(Text, Text)>, active: store.Index<Text> }
+// Watches outlast their settings, so a check-in looks only for those that have a correction.
+pub data WatchIndexes { contested: store.Index<(Text, Text)>, corrected: store.Index<Text> }
 
 pub WatchIndexes is store.Indexes<(Text, Text), Watch> {
   fn add_keys(edit self, host_and_setting: (Text, Text), watch: Watch) {
     if watch.contested_at is not none { @contested.add(host_and_setting) }
-    if not watch.is_parked() { @active.add(host_and_setting.0) }
+    if watch.correction is not none { @corrected.add(host_and_setting.0) }
   }
 }
 
@@ -191,34 +194,53 @@ pub fn State.unended_count(self, host: Str, now: Moment) -> Size {
   @exceptions.all_by(it => it.uncanceled).under(host).after((host, now)).count()
 }
 
+// The watch, with the reversals on disk if it has none of its own.
+pub spec fn State.completed(self, host: Str, setting: Str, watch: Watch) -> Watch {
+  if not watch.reversals.is_empty() { return watch }
+  Watch { ..watch, reversals: @reversals.row((host, setting)) else [] }
+}
+
+// All that's remembered about the setting.
 pub spec fn State.watch(self, host: Str, setting: Str) -> Watch {
-  @watches.row((host, setting)) else Watch {}
+  @completed(host, setting, @watches.row((host, setting)) else Watch {})
+}
+
+pub fn State.reversals_of(self, host: Str, setting: Str) -> List<Reversal> {
+  claim result == @watch(host, setting).reversals
+
+  if @watches.get((host, setting)) is some(watch) and not watch.reversals.is_empty() {
+    return watch.reversals
+  }
+
+  @reversals.get((host, setting)) else []
 }
 
 // Whether a check-in has nothing to close for this setting, once it has left the layers.
 pub spec fn State.is_at_rest(self, host: Str, setting: Str) -> Bool {
-  @differences.row((host, setting)) is none
-    and (@watches.row((host, setting)) is none or @watch(host, setting).is_parked())
+  @differences.row((host, setting)) is none and @watches.row((host, setting))?.correction is none
 }
 
-// The host's settings that have an active watch or an open difference. One may be listed twice.
+// The host's settings that have a correction or an open difference. One may be listed twice.
 pub fn State.settings_on_record(self, host: Str) -> List<Text> {
   claim every setting: Text { result.has(setting) or @is_at_rest(host, setting) }
 
-  watched = @watches.all_with_key(it => it.active, host).keys()
-  keys = watched + @differences.all().under(host).keys()
+  corrected = @watches.all_with_key(it => it.corrected, host).keys()
+  keys = corrected + @differences.all().under(host).keys()
   prove every setting: Text { keys.has((host, setting)) or @is_at_rest(host, setting) }
 
   keys.map(key => key.1)
 }
 
-// Most check-ins change nothing, and then this writes nothing. An empty watch has no row.
+// If the watch has no reversals, those on disk stay. Most check-ins change nothing, and then this
+// writes nothing. An empty watch has no row.
 pub fn State.save_watch(edit self, host: Str, setting: Str, watch: Watch) {
   if watch == (@watches.get((host, setting)) else Watch {}) { return }
-  if watch == Watch {} {
+  if not watch.reversals.is_empty() { @reversals.put((host, setting), watch.reversals) }
+  rest = Watch { correction: watch.correction, contested_at: watch.contested_at }
+  if rest == Watch {} {
     @watches.remove((host, setting))
   } else {
-    @watches.put((host, setting), watch)
+    @watches.put((host, setting), rest)
   }
 }
 
@@ -269,17 +291,17 @@ fn State.close_contest(
   released: Stamp,
   note: Remark,
 ) -> PastContest? {
-  watch = try @watches.get((host, setting))
   past = PastContest {
     host,
     setting,
-    contested_at: try watch.contested_at,
-    reversals: watch.reversals,
+    contested_at: try @watches.get((host, setting))?.contested_at,
+    reversals: @reversals_of(host, setting),
     released,
     note,
   }
 
   @watches.remove((host, setting))
+  @reversals.remove((host, setting))
   @past_contests.insert(id, past)
   past
 }
@@ -311,7 +333,8 @@ spec fn State.has_new_record(self, before: State, key: (Text, Text)) -> Bool {
 fn State.has_too_many_contests(self, host: Str) -> Bool {
   var size = 0
   for row in @watches.all_by(it => it.contested).under(host) {
-    size += drift.closing_size(host, row.key().1, row.value())
+    (_, setting) = row.key()
+    size += drift.closing_size(host, setting, @reversals_of(host, setting))
     if size > max_closing_size { return true }
   }
 
@@ -332,7 +355,9 @@ pub fn State.retire(edit self, edit tx: Tx, host: Str) {
 
   claim if succeeds {
     every setting: Text {
-      @watches.row((host, setting)) is none and @differences.row((host, setting)) is none
+      @watches.row((host, setting)) is none
+        and @reversals.row((host, setting)) is none
+        and @differences.row((host, setting)) is none
     }
   }
 
@@ -356,7 +381,8 @@ pub fn State.retire(edit self, edit tx: Tx, host: Str) {
   for (_, setting) in @watches.all().under(host).keys() {
     // Each contest that has ended has a new record, and each new record is of such a contest.
     invariant every key: (Text, Text) {
-      identical(@watches.row(key), before.watches.row(key))
+      (identical(@watches.row(key), before.watches.row(key))
+          and identical(@reversals.row(key), before.reversals.row(key)))
         or (@watches.row(key) is none
           and (before.watches.row(key)?.contested_at is none or @has_new_record(before, key)))
     }
@@ -368,13 +394,18 @@ pub fn State.retire(edit self, edit tx: Tx, host: Str) {
           and past.host == host
           and before.watches.row((past.host, past.setting)) is some(was)
           and was.contested_at == some(past.contested_at)
-          and was.reversals == past.reversals
+          and before.watch(past.host, past.setting).reversals == past.reversals
           and @watches.row((past.host, past.setting)) is none
           and past.released.at == stamp.at)
     }
 
     _ = @close_contest(tx.new_id(), host, setting, stamp, "The host was retired.")
     @watches.remove((host, setting))
+  }
+
+  for key in @reversals.all().under(host).keys() { @reversals.remove(key) }
+  prove every key: (Text, Text) {
+    @watches.row(key) is none or identical(@reversals.row(key), before.reversals.row(key))
   }
 
   open = @differences.all().under(host).keys()
@@ -404,7 +435,7 @@ fn is_next_step(earlier: Exception?, later: Exception?, by_admin: Bool) -> Bool 
 
 // A difference begins now, or is seen again now. It never gets shorter, even if the clock is set
 // back, and it never forgets that it was left alone.
-fn is_next_sighting(earlier: Difference?, new: Difference, now: Moment) -> Bool {
+pub fn is_next_sighting(earlier: Difference?, new: Difference, now: Moment) -> Bool {
   was = earlier else return new.first.at == now and new.last.at == now
   new.id == was.id
     and new.first == was.first
@@ -424,6 +455,17 @@ fn only_grows<K: store.SavedKey, V: store.DiskRow + Copy + Owned + Equal, By: st
 
 fn may(state: State, caller: Actor?, host: Str, action: access.Action) -> Bool {
   caller is some(actor) and actor.may(state, host, action)
+}
+
+fn may_change_watch(state: State, caller: Actor?, host: Str, is_cleared: Bool) -> Bool {
+  may(state, caller, host, :check_in) or (is_cleared and may(state, caller, host, :look_after))
+}
+
+// Whether the setting's contest, if it has one that goes on, is as it was.
+fn keeps_contest(before: State, after: State, host: Str, setting: Str) -> Bool {
+  began = before.watches.get((host, setting))?.contested_at else return true
+  begins = after.watches.get((host, setting))?.contested_at else return true
+  begins == began and after.reversals_of(host, setting) == before.reversals_of(host, setting)
 }
 
 pub State is saved_state.Stored {
@@ -446,6 +488,7 @@ pub State is saved_state.Stored {
       release_allowances: _,
       exceptions: _,
       watches: _,
+      reversals: _,
       past_contests: _,
       differences: _,
       past_differences: _,
@@ -549,10 +592,11 @@ pub State is saved_state.Stored {
     kept_own_watches = tx.keeps_rule(
       "an agent changes only its own host's watches, and an owner only clears their team's",
       after.watches.all_changes(before.watches, ((host, _), _, new) => {
-        by_admin
-          or may(before, caller, host, :check_in)
-          or (new is none and may(before, caller, host, :look_after))
-      }),
+        by_admin or may_change_watch(before, caller, host, is_cleared: new is none)
+      })
+        and after.reversals.all_changes(before.reversals, ((host, _), _, new) => {
+          by_admin or may_change_watch(before, caller, host, is_cleared: new is none)
+        }),
     )
     proved require kept_own_watches
 
@@ -612,13 +656,13 @@ pub State is saved_state.Stored {
 
     kept_contests = tx.keeps_rule(
       "a contest keeps its date and its evidence",
-      after.watches.all_changes(before.watches, (_, earlier, later) => {
-        was = earlier else return true
-        new = later else return true
-        was.contested_at is none
-          or new.contested_at is none
-          or (new.contested_at == was.contested_at and new.reversals == was.reversals)
-      }),
+      after.watches.all_changes(before.watches, ((host, setting), was, _) => {
+        was?.contested_at is none or keeps_contest(before, after, host, setting)
+      })
+        and after.reversals.all_changes(
+          before.reversals,
+          ((host, setting), _, _) => keeps_contest(before, after, host, setting),
+        ),
     )
     proved require kept_contests
 
@@ -646,7 +690,7 @@ pub State is saved_state.Stored {
         past = new else return true
         before.watches.get((past.host, past.setting)) is some(was)
           and was.contested_at == some(past.contested_at)
-          and was.reversals == past.reversals
+          and before.reversals_of(past.host, past.setting) == past.reversals
           and after.watches.get((past.host, past.setting))?.contested_at is none
           and past.released.at == tx.now
       }),

@@ -169,6 +169,12 @@ test "an agent changes only its own host's watches, and an owner only clears the
   state.watches.put(port, watch)
   expect is_allowed(state, who, 0, after => after.watches.remove(port))
     == (who is "agent" | "owner")
+
+  expect is_allowed(state, who, 0, after => after.reversals.put(port, one_reversal()))
+    == (who == "agent")
+  state.reversals.put(port, one_reversal())
+  expect is_allowed(state, who, 0, after => after.reversals.remove(port))
+    == (who is "agent" | "owner")
 }
 
 test "only an administrator or a host's own agent changes its differences" {
@@ -281,9 +287,16 @@ test "only a person who looks after the host ends a contest, and its record stay
   expect not is_allowed(before, "ada", 1, state => state.past_contests.remove("c"))
 }
 
+fn one_reversal() -> List<Reversal> { [Reversal { at: Moment.epoch(), found: none }] }
+
+// An earlier build saved the reversals in the watch's own row.
 fn start_contest(edit state: State) {
-  reversals: List<drift.Reversal> = [drift.Reversal { at: Moment.epoch(), found: none }]
-  state.watches.put(port, Watch { reversals, contested_at: Moment.epoch() })
+  watch = Watch { reversals: one_reversal(), contested_at: Moment.epoch() }
+  if each(false, true) {
+    state.watches.put(port, watch)
+  } else {
+    state.save_watch("web1", "port", watch)
+  }
 }
 
 fn may_edit_watch(before: State, change: fn(edit Watch)) -> Bool {
@@ -303,7 +316,11 @@ test "not even an administrator can rewrite a contest, or end it with no record"
   expect not is_allowed(before, "ada", 1, state => state.watches.remove(port))
   expect not may_edit_watch(before, watch => watch.contested_at = none)
   expect not may_edit_watch(before, watch => watch.contested_at = Moment.epoch() + 1h)
-  expect not may_edit_watch(before, watch => watch.reversals = [])
+  expect not may_edit_watch(before, watch => watch.reversals = one_reversal() + one_reversal())
+  expect not is_allowed(before, "ada", 1, state => {
+    expect state.watches.update(port, watch => watch.reversals = [])
+    state.reversals.remove(port)
+  })
 }
 
 fn may_release(change: fn(edit State, edit PastContest)) -> Bool {

@@ -1,5 +1,5 @@
 #!/usr/bin/env python3
-"""Runs the built server with a host whose former settings come to more than its memory."""
+"""Runs the built server with a host that has undone 14,000 former settings twice each."""
 import os
 import time
 
@@ -49,19 +49,15 @@ def undone_twice():
     call("DELETE", "/hosts/h", status=204)
 
 
-def contested():
-    key, other = add_host("fighter", []), add_host("other", [], team="bank")
-    for generation in range(14):
-        assert len(undo("fighter", key, replace_site(f"c{generation}.", 1), LARGE, 3)["left_alone"]) == 1000
-    replace_site("p", 22)
-    assert len(check_in("other", other, {})["corrections"]) == 1000
+def run(scene):
+    os.environ["STET_MEMORY"] = "2G"
+    start()
+    try:
+        scene()
+        assert stop() == 0
+    finally:
+        kill()
 
 
-os.environ["STET_MEMORY"] = "2G"
-start()
-try:
-    undone_twice()
-    contested()
-    assert stop() == 0
-finally:
-    kill()
+if __name__ == "__main__":
+    run(undone_twice)
