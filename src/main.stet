@@ -8,6 +8,7 @@ import system
 import server/auth
 import server/config
 import server/http
+import server/rules
 import server/saved_state
 import server/saved_state_disk
 import ./access
@@ -45,6 +46,21 @@ fn sign_in(admins: config.Tokens, request: http.SignInRequest) -> auth.SignIn<Te
   })
 }
 
+// Frees the memory in which earlier builds kept reversals. The service works without that, so a
+// failure is left for the next start.
+fn move_old_reversals() {
+  keys = database.state().unmoved_watches()
+  for batch in keys.chunks(100) {
+    database.change(rules.no_caller(), (state, tx) => {
+      tx.allow_when_full()
+      for (host, setting) in batch { state.move_reversals(host, setting) }
+    }) catch e {
+      Log.line("couldn't move reversals to the disk: {e}")
+      return
+    }
+  }
+}
+
 fn main() {
   system.private_file_modes()  // so that this machine's other users can't read what it saves
   host = settings.host("HOST") else "127.0.0.1"
@@ -59,6 +75,7 @@ fn main() {
   // Check the settings first, since opening the data may upgrade it, and that can't be undone.
   http_config.validate(host)
   with saved_state.Store = saved_state_disk.open(database, store_options) {
+    move_old_reversals()
     cores.each(config.core_count(port), _ => {
       http.serve(
         host,

@@ -235,12 +235,36 @@ pub fn State.settings_on_record(self, host: Str) -> List<Text> {
 // writes nothing. An empty watch has no row.
 pub fn State.save_watch(edit self, host: Str, setting: Str, watch: Watch) {
   if watch == (@watches.get((host, setting)) else Watch {}) { return }
+  @put_watch(host, setting, watch)
+}
+
+fn State.put_watch(edit self, host: Str, setting: Str, watch: Watch) {
   if not watch.reversals.is_empty() { @reversals.put((host, setting), watch.reversals) }
   rest = Watch { correction: watch.correction, contested_at: watch.contested_at }
   if rest == Watch {} {
     @watches.remove((host, setting))
   } else {
     @watches.put((host, setting), rest)
+  }
+}
+
+// The watches that an earlier build saved with their reversals. A check-in moves those of a watch
+// that has a correction, when it next changes that.
+pub fn State.unmoved_watches(self) -> List<(Text, Text)> {
+  var keys = List<(Text, Text)>()
+  for row in @watches.all() {
+    watch = row.value()
+    if watch.correction is none and not watch.reversals.is_empty() { keys.push(row.key()) }
+  }
+
+  keys
+}
+
+pub fn State.move_reversals(edit self, host: Str, setting: Str) {
+  claim @watch(host, setting) == (old self).watch(host, setting)
+
+  if @watches.get((host, setting)) is some(watch) and watch.correction is none {
+    @put_watch(host, setting, watch)
   }
 }
 
@@ -457,8 +481,21 @@ fn may(state: State, caller: Actor?, host: Str, action: access.Action) -> Bool {
   caller is some(actor) and actor.may(state, host, action)
 }
 
-fn may_change_watch(state: State, caller: Actor?, host: Str, is_cleared: Bool) -> Bool {
-  may(state, caller, host, :check_in) or (is_cleared and may(state, caller, host, :look_after))
+// Anyone may move its reversals to the disk, since that changes nothing that's remembered.
+fn may_change_watch(
+  before: State,
+  after: State,
+  caller: Actor?,
+  key: (Text, Text),
+  is_cleared: Bool,
+) -> Bool {
+  (host, setting) = key
+  if may(before, caller, host, :check_in) { return true }
+  if is_cleared and may(before, caller, host, :look_after) { return true }
+  (was, new) = (before.watches.get(key), after.watches.get(key))
+  new?.correction == was?.correction
+    and new?.contested_at == was?.contested_at
+    and after.reversals_of(host, setting) == before.reversals_of(host, setting)
 }
 
 // Whether the setting's contest, if it has one that goes on, is as it was.
@@ -591,11 +628,11 @@ pub State is saved_state.Stored {
 
     kept_own_watches = tx.keeps_rule(
       "an agent changes only its own host's watches, and an owner only clears their team's",
-      after.watches.all_changes(before.watches, ((host, _), _, new) => {
-        by_admin or may_change_watch(before, caller, host, is_cleared: new is none)
+      after.watches.all_changes(before.watches, (key, _, new) => {
+        by_admin or may_change_watch(before, after, caller, key, is_cleared: new is none)
       })
-        and after.reversals.all_changes(before.reversals, ((host, _), _, new) => {
-          by_admin or may_change_watch(before, caller, host, is_cleared: new is none)
+        and after.reversals.all_changes(before.reversals, (key, _, new) => {
+          by_admin or may_change_watch(before, after, caller, key, is_cleared: new is none)
         }),
     )
     proved require kept_own_watches

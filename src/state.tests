@@ -299,6 +299,22 @@ fn start_contest(edit state: State) {
   }
 }
 
+test "the reversals that an earlier build kept in memory can be moved to the disk, as they are" {
+  var state = one_host()
+  contested_at = each(none, some(Moment.epoch()))
+  state.watches.put(port, Watch { reversals: one_reversal(), contested_at })
+  expect state.unmoved_watches() == [port]
+  expect is_allowed(state, "", 0, after => after.move_reversals("web1", "port"))
+  expect not is_allowed(state, "", 0, after => {
+    after.move_reversals("web1", "port")
+    after.reversals.put(port, one_reversal() + one_reversal())
+  })
+
+  state.move_reversals("web1", "port")
+  expect state.unmoved_watches().is_empty() and state.reversals.get(port) == some(one_reversal())
+  expect state.watches.get(port) == contested_at.map(at => Watch { contested_at: at })
+}
+
 fn may_edit_watch(before: State, change: fn(edit Watch)) -> Bool {
   is_allowed(before, "ada", 1, state => { expect state.watches.update(port, change) })
 }
