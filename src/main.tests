@@ -594,6 +594,10 @@ fn role_body(role: Str, span: Duration = 1h, setting: Str = "tls") -> Text {
   body.put("until", Clock.now() + span).finish()
 }
 
+fn host_body(host: Str, span: Duration = 1h) -> Text {
+  role_body(host, span).replace(`"role"`, `"host"`)
+}
+
 fn ask_for_role(asker: TestClient, role: Str, span: Duration = 1h) -> Reply {
   asker.post("/exceptions", role_body(role, span))
 }
@@ -735,6 +739,31 @@ test "each of a role's exceptions uses one of the day's 5,000, and a refusal or 
     expect keyed.post("/exceptions", body).body == first.body
     expect count_exceptions() == 5004
     for n in 0..2600 { expect count_exceptions("host=batch{n}") == 1 }
+  })
+}
+
+test "the last of the day's requests for a host can be repeated, and a refusal uses none" {
+  set_time_limit(2m)
+  with_server(() => {
+    olga = set_up_roles()
+    hosts = ["w1", "w2", "w10"]
+    for n in 0..4999 {
+      expect ask_exception(olga, "tls", 1h, hosts[n % 3]).status() == 201
+    }
+
+    // These are the ones that have come back meanwhile. Then there's just one.
+    var next = ask_for_role(olga, "pci")
+    while next.status() == 201 { next = ask_for_role(olga, "pci") }
+    wait(Duration.from_seconds(retry_after(next)))
+
+    expect ask_exception(olga, "tls", 1h, "unknown").status() == 404
+    keyed = olga.with_header("idempotency-key", "same")
+    body = host_body("w1")
+    replies = List.filled_by(3, _ => keyed.post("/exceptions", body))
+    expect replies.map(reply => reply.status()) == [201, 201, 201]
+    expect replies.all(reply => reply.text_at("id") == replies[0].text_at("id"))
+    expect refusal(ask_exception(olga, "tls", 1h, "w1")) == "429 too_many"
+    expect refusal(ask_exception(olga, "tls", 367 * 24h, "w1")) == "400 too_long"
   })
 }
 
