@@ -776,8 +776,14 @@ fn use_all_but_100(asker: TestClient) {
 test "of several requests at once that only fit once, one is saved, and its copies get its answer" {
   set_time_limit(2m)
   with_server(() => {
-    (olga, body) = (set_up_roles(), role_body("batch"))
+    olga = set_up_roles()
     use_all_but_100(olga)
+    is_for_role = each(true, false)
+    body = if is_for_role { role_body("batch") } else { host_body("batch0") }
+    if not is_for_role {
+      for _ in 0..33 { expect ask_for_role(olga, "web").status() == 201 }
+    }
+
     are_copies = each(true, false)
     replies = simulate(only: [], () => tasks.map_index(3, at => {
       key = if are_copies { 0 } else { at }
@@ -788,6 +794,53 @@ test "of several requests at once that only fit once, one is saved, and its copi
     expect statuses == if are_copies { [201, 201, 201] } else { [201, 429, 429] }
     if are_copies { expect replies.all(reply => reply.body == replies[0].body) }
     expect count_exceptions("host=batch0") == 50
+  })
+}
+
+type Outcome = new | repeat | unknown | too_long
+data Ask { is_for_role: Bool, outcome: Outcome }
+type Asks = List<Ask> where it.size <= 12
+
+test "whatever is requested, only a new exception uses one of the 5,000, or is refused for it" (
+  asks: Asks,
+) {
+  set_time_limit(5m)
+  with_server(() => {
+    olga = set_up_roles()
+    add_hosts("batch", 49)
+    for _ in 0..102 { expect ask_for_role(olga, "batch").status() == 201 }
+
+    // Each request covers just w1, and there are two left.
+    var left = 2, saved = List<(TestClient, Text, Text)>()
+    for n, ask in asks {
+      if ask.outcome is :repeat {
+        (keyed, body, answer) = saved.last() else continue
+        expect keyed.post("/exceptions", body).body == answer
+        continue
+      }
+
+      span = if ask.outcome is :too_long { 367 * 24h } else { 1h }
+      body = match (ask.is_for_role, ask.outcome is :unknown) {
+        (true, is_unknown) => role_body(if is_unknown { "unknown" } else { "pci" }, span)
+        (false, is_unknown) => host_body(if is_unknown { "unknown" } else { "w1" }, span)
+      }
+
+      keyed = olga.with_header("idempotency-key", "key-{n}")
+      reply = keyed.post("/exceptions", body)
+      expect reply.status() == match ask.outcome {
+        :unknown => 404
+        :too_long => 400
+        :new | :repeat => if left > 0 { 201 } else { 429 }
+      }
+
+      if reply.status() == 201 {
+        left -= 1
+        saved.push((keyed, body, reply.body))
+      }
+    }
+
+    for _ in 0..left { expect ask_for_role(olga, "pci").status() == 201 }
+    expect ask_for_role(olga, "pci").status() == 429
   })
 }
 
