@@ -108,9 +108,10 @@
 - A caller may request 5,000 exceptions a day, in one burst if they like. A host may have 2,000
   that are pending or in force, and the next request gets 409.
 - A request for a role makes an ordinary pending exception for each host that has the role as it's
-  saved, and each uses one of the caller's 5,000. If it's refused or is a repeat, it uses none, and a
-  repeat is answered even if none are left. One that fails and may have been saved uses them all. A
-  request for a host uses one even if it's refused or repeated.
+  saved.
+- Each new exception uses one of the caller's 5,000, and a restart refills them. A request that's
+  refused or is a repeat uses none, and gets its own answer even if none are left. One that fails and
+  may have been saved uses all that it asked for.
 - A request for a role is refused in this order: 403 for an auditor or any agent, 404 if it covers no
   host, 400 for its `until`, 409 `too_many_hosts` for over 5,000 hosts, 409 `too_many_open`, which
   names the first full host, and 429 if the exceptions don't all fit in what's left of the 5,000.

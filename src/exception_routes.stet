@@ -109,39 +109,48 @@ fn is_full(state: State, host: Str, now: Moment) -> Bool {
   state.unended_count(host, now) >= max_open_per_host
 }
 
+type Target = host(Text) | role(Text)
+type Refusal = full_host(Text) | miscounted
+
+// A caller's requests take turns. Otherwise a copy could overtake one that has just been charged,
+// and get 429 in place of its answer.
 fn request_exception(caller: SignedIn<Text>, request: Request, new: NewException) -> Response {
-  match (new.host, new.role) {
-    (some(host), none) => request_for_host(caller, request, host, new)
-    (none, some(role)) => request_for_role(caller, request, role, new)
+  target: Target = match (new.host, new.role) {
+    (some(host), none) => :host(host)
+    (none, some(role)) => :role(role)
     else => fail error.bad_request("Give either `host` or `role`.")
   }
+
+  slots.run_when_free("exceptions/{caller.id}", () => 1, forever, () => {
+    charge_and_write(caller, request, target, new)
+  }) else fail error.unavailable("the caller's earlier requests for exceptions took too long")
 }
 
-fn request_for_host(
-  caller: SignedIn<Text>,
-  request: Request,
+// Adds a pending exception for the host. Fails unless the caller has been `charged` for it.
+fn add_for_host(
+  edit state: State,
+  edit tx: Tx,
+  actor: Actor,
   host: Str,
   new: NewException,
-) -> Response {
-  rate.enforce(request_rate, caller.id)
-  database.write(request, caller, (state, tx) => {
-    actor = access.writer(state, tx)
-    _ = actor.host(state, host, :look_after)
-    new.check_until(tx.now)
-    if is_full(state, host, tx.now) {
-      fail error.conflict("That host has too many open exceptions.", code: "too_many_open")
-    }
+  charged: Size,
+) -> ExceptionView {
+  _ = actor.host(state, host, :look_after)
+  new.check_until(tx.now)
+  if is_full(state, host, tx.now) {
+    fail error.conflict("That host has too many open exceptions.", code: "too_many_open")
+  }
 
-    exception = new.for_host(host, actor.stamp(tx.now))
-    id = tx.new_id()
-    state.exceptions.insert(id, exception)
-    http.json_of(201, view(state, id, exception, tx.now))
-  })
+  if charged != 1 { fail Refusal.miscounted }
+
+  exception = new.for_host(host, actor.stamp(tx.now))
+  id = tx.new_id()
+  state.exceptions.insert(id, exception)
+  view(state, id, exception, tx.now)
 }
 
 data Added is Json { id: Text, host: Text }
 data AddedList is Json { exceptions: List<Added> }
-type Refusal = full_host(Text) | miscounted
 
 spec fn is_as_asked(saved: Exception, host: Str, new: NewException) -> Bool {
   saved.host == host
@@ -224,22 +233,26 @@ fn too_many_open(host: Str) -> Response {
 }
 
 // Returns none if all that's wrong is how many were `charged`. The request may then write again.
-fn write_for_role(
+fn write_as_charged(
   caller: SignedIn<Text>,
   request: Request,
-  role: Str,
+  target: Target,
   new: NewException,
   charged: Size,
 ) -> Response? {
   database.write(request, caller, (state, tx) => {
     actor = access.writer(state, tx)
-    added = add_for_role(edit state, edit tx, actor, role, new, charged) catch Refusal(refusal) {
+    match target {
+      :host(host) => http.json_of(201, add_for_host(edit state, edit tx, actor, host, new, charged))
+      :role(role) => {
+        added = add_for_role(edit state, edit tx, actor, role, new, charged)
+        http.json_of(201, AddedList { exceptions: added })
+      }
+    } catch Refusal(refusal) {
       if refusal is :full_host(host) { return too_many_open(host) }
       tx.rollback()
       fail error.conflict(code: "miscounted")
     }
-
-    http.json_of(201, AddedList { exceptions: added })
   }) catch e {
     if e.client_code() == "miscounted" { return none }
     fail e
@@ -248,47 +261,38 @@ fn write_for_role(
 
 // A change can't use a rate, so the caller is charged before it, and refunded if it adds nothing.
 // The first try charges nothing, and answers a repeat or a refusal. The second is the last, unless
-// the number of hosts has changed since they were counted.
+// the number of a role's hosts has changed since they were counted.
 fn charge_and_write(
   caller: SignedIn<Text>,
   request: Request,
-  role: Str,
+  target: Target,
   new: NewException,
 ) -> Response {
   var charged: Size = 0
   loop {
     receipt = rate.try_charge(request_rate, caller.id, charged)
       else fail rate.over_limit_error(request_rate, caller.id, charged)
-    answer = write_for_role(caller, request, role, new, charged) catch e {
+    answer = write_as_charged(caller, request, target, new, charged) catch e {
       settle(receipt, is_used: not e.had_no_effect())
       fail e
     }
 
     settle(receipt, is_used: answer is some(sent) and sent.status == 201)
     if answer is some(response) { return response }
-
-    // If the role has just grown too large, the next try has to say so, and not get 429.
-    hosts =
-      database.read(request, state => access.actor(state, caller).hosts_with_role(state, role))
-    charged = if hosts.size > max_per_day { 0 } else { hosts.size }
+    charged = price(caller, request, target)
   }
+}
+
+fn price(caller: SignedIn<Text>, request: Request, target: Target) -> Size {
+  :role(role) = target else return 1
+  hosts = database.read(request, state => access.actor(state, caller).hosts_with_role(state, role))
+
+  // If the role has just grown too large, the next try has to say so, and not get 429.
+  if hosts.size > max_per_day { 0 } else { hosts.size }
 }
 
 fn settle(take receipt: rate.Receipt, is_used: Bool) {
   if is_used { rate.commit(receipt) } else { rate.refund(request_rate, receipt) }
-}
-
-// A caller's requests take turns. Otherwise a copy could overtake one that has just been charged,
-// and get 429 in place of its answer.
-fn request_for_role(
-  caller: SignedIn<Text>,
-  request: Request,
-  role: Str,
-  new: NewException,
-) -> Response {
-  slots.run_when_free("exceptions/{caller.id}", () => 1, forever, () => {
-    charge_and_write(caller, request, role, new)
-  }) else fail error.unavailable("the caller's earlier requests for roles took too long")
 }
 
 fn approve(admin: Staff<Text>, request: Request, id: Str) -> Response {
