@@ -1474,6 +1474,24 @@ test "a new host doesn't get a retired one's expired exception when the clock is
   })
 }
 
+test "a retired host's exceptions don't fill its successor when the clock is set back" {
+  set_time_limit(2m)
+  with_server(() => {
+    _ = put_host("web1")
+    (owner, banker) = (owner_of("shop"), owner_of("bank"))
+    for _ in 0..2000 { expect ask_exception(owner, "port", 1h).status() == 201 }
+    wait(2h)
+    expect admin().delete("/hosts/web1").status() == 204
+    _ = put_host("web1", ["web"], team: "bank")
+    scenarios.move_clock(-2h)
+
+    expect ask_for_role(banker, "web").status() == 201
+    for _ in 1..2000 { expect ask_exception(banker, "port", 1h).status() == 201 }
+    expect refusal(ask_exception(banker, "port", 1h)) == "409 too_many_open"
+    expect refusal(ask_for_role(banker, "web")) == "409 too_many_open"
+  })
+}
+
 test "a host's exception holds even if the clock is set back to before it was registered" {
   with_server(() => {
     (agent, owner) = (web1_with(port_22), owner_of("shop"))
