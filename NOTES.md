@@ -106,7 +106,8 @@
   report may get 413 too if handling it takes over 768 MiB of memory. An agent may check in
   1,200 times an hour, in bursts of 300.
 - A caller may request 5,000 exceptions a day, in one burst if they like. A host may have 2,000
-  that are pending or in force, and the next request gets 409.
+  that are pending or in force, and the next request gets 409. A retired host's don't count toward
+  its successor's, whatever the clock says.
 - A request for a role makes an ordinary pending exception for each host that has the role as it's
   saved.
 - Each new exception uses one of the caller's 5,000, and a restart refills them. A request that's

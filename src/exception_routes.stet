@@ -106,7 +106,7 @@ const request_rate = rate.Rate { name: "exceptions", n: max_per_day, per: 24h, b
 const max_open_per_host = 2000
 
 fn is_full(state: State, host: Str, now: Moment) -> Bool {
-  state.unended_count(host, now) >= max_open_per_host
+  state.has_open_exceptions(host, max_open_per_host, now)
 }
 
 type Target = host(Text) | role(Text)
@@ -191,7 +191,7 @@ fn add_for_role(
       (old state).exceptions.row(one.id) is none
         and state.exceptions.row(one.id) is some(saved)
         and is_as_asked(saved, one.host, new)
-        and (old state).unended_count(one.host, tx.now) < 2000
+        and not (old state).has_open_exceptions(one.host, 2000, tx.now)
     }
   }
 

@@ -185,13 +185,17 @@ fn State.indexed_exception(self, id: Str) -> Exception {
 }
 
 // The ids of the exceptions under this host's name that aren't canceled and haven't ended.
-pub fn State.unended_exceptions(self, host: Str, now: Moment) -> List<Text> {
+fn State.unended_exceptions(self, host: Str, now: Moment) -> List<Text> {
   @exceptions.all_by(it => it.uncanceled).under(host).after((host, now)).keys()
 }
 
-// How many of those there are. It doesn't visit them.
-pub fn State.unended_count(self, host: Str, now: Moment) -> Size {
-  @exceptions.all_by(it => it.uncanceled).under(host).after((host, now)).count()
+// Whether the host has at least this many that are pending or in force. The quick count may include
+// a retired host's, if the clock has been set back.
+pub fn State.has_open_exceptions(self, host: Str, count: Size, now: Moment) -> Bool {
+  most = @exceptions.all_by(it => it.uncanceled).under(host).after((host, now)).count()
+  if most < count { return false }
+  registration = @hosts.get(host)?.registration else return false
+  @unended_exceptions(host, now).count(id => id > registration) >= count
 }
 
 // The watch, with the reversals on disk if it has none of its own.
