@@ -1,10 +1,7 @@
 # Notes
 
 ## Open questions about the spec
-- Should a team owner's request for a role reach other teams' hosts? The ticket says "every host that
-  has that role", but rule 7 lets an owner speak only for their team's. So it covers just those, and
-  the others count for nothing, even in a refusal, which would show that they exist. An
-  administrator's request covers every team's.
+None.
 
 ## Rules that must always hold
 1. Every desired value can be traced to the layers that supplied it, and a correction never asks for
@@ -35,6 +32,7 @@
 ## Other rules
 - `unknown_name` names the first such name. It comes after 401, and after the 403 of a route that's
   only for administrators, but before any other check. `/healthz` ignores its query.
+- `/healthz` doesn't check the history's files, so it answers 200 even if one is damaged.
 - A `DELETE` of a layer gets 400 if it has a body, even an empty one that's sent in chunks.
 - Two roles that both extend a list don't disagree. Their items go in the order of the roles' names.
   One that sets a list does disagree with one that extends it.
@@ -57,7 +55,10 @@
 - A setting that a report leaves out, or gives as null, is one that the host doesn't have. A setting
   that no layer mentions is ignored, and no correction ever removes one.
 - A reported value that no layer could hold, such as a fraction or an object, counts as the text of
-  its JSON. So `0.5` matches a layer's `"0.5"`, and differs from anything else.
+  its JSON. So `0.5` matches a layer's `"0.5"`, and differs from anything else. But `1.0` is the
+  integer 1.
+- A report's `applied` may be left out, but can't be null. A malformed or repeated name refuses the
+  whole report, even if no layer mentions it.
 - A correction is undone if the host had the value, or the agent said that it applied it, and the
   host now has any other. That doesn't count if a check-in since has found another desired value or
   none, or an exception has been approved. A correction that's never made is sent again, and is
@@ -71,7 +72,8 @@
 - Check-ins ignore `idempotency-key`, since a stored answer could hold a correction that's now
   barred.
 - Any other write that repeats an `idempotency-key` within a day gets the first answer, even if the
-  caller's team has since lost the host. A revoked key gets 401.
+  caller's team has since lost the host. A revoked key gets 401. A repeated `POST /keys` gets 409
+  `already_done`, since a key is shown only once.
 - An exception needs an administrator's approval, and corrections go on until then.
 - A request whose `until` is more than 366 days of 24 hours away gets 400 `too_long`, whoever asks.
   A longer exception that's already saved keeps its end, and can be approved if it's pending.
@@ -80,6 +82,7 @@
 - An exception may name a setting that no layer has yet. An administrator may approve their own
   request. It stays with the host if that changes team, or if the requester's key is revoked.
 - Approving or canceling an exception whose host is gone gets 404.
+- Records' times and lengths go by the server's clock, right or wrong.
 - A difference goes on through an exception, a contest or a new desired value. It ends at a check-in
   that finds the setting matching, in conflict or in no layer, or when the host is retired. It goes
   on for as long as a host is silent.
@@ -109,7 +112,8 @@
   that are pending or in force, and the next request gets 409. A retired host's don't count toward
   its successor's, whatever the clock says.
 - A request for a role makes an ordinary pending exception for each host that has the role as it's
-  saved.
+  saved. An owner's covers only their team's hosts, and the others count for nothing, even in a
+  refusal. An administrator's covers every team's.
 - Each new exception uses one of the caller's 5,000, and a restart refills them. A request that's
   refused or is a repeat uses none, and gets its own answer even if none are left. One that fails and
   may have been saved uses all that it asked for.

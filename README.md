@@ -43,7 +43,8 @@ anyone has written that layer since. A restore writes an earlier version's setti
 
 **An agent** reports all its values as `actual`, and applies the corrections that it gets back. In
 its next check-in it lists their ids as `applied`. That's how the service tells a correction that
-was undone between two check-ins from one that never arrived. A check-in is safe to retry.
+was undone between two check-ins from one that never arrived. A check-in is safe to retry, but
+only until the next one. After that, a late copy can count as a reversal.
 
 **A value is contested** once three corrections to it have been undone within 30 days. It gets no
 more until an administrator or the host's team owner releases it.
@@ -96,6 +97,8 @@ and `last` sightings have `sources`, the versions of the layers that supplied th
 An owner reaches only their team's hosts, and has to give `?host=` where a list takes it. Lists take
 `?limit=` (up to 200) and `?from=`, which is the previous page's `next`. Go on until there's no
 `next`, since a page of `/conflicts` or a preview examines up to `limit` hosts and may find nothing.
+Any other query name gets 400 `unknown_name`, with that name as `field`, and changes nothing. But a
+preview ignores `?based_on=`, and `/healthz` its whole query.
 
 ## Limits and disk space
 
@@ -104,9 +107,17 @@ A difference that goes on or ends costs nothing. A report that would begin more 
 429 `too_many_differences`, with a `retry-after` that says when it would fit, and saves nothing.
 All of a host's keys share its allowance. A new host's is full, and a restart refills them all.
 
-**So one host can add at most about 500 MB of history a day,** or 1 GB on a day that it begins with
-a full allowance. That's at 25 KB for a difference with the largest names and values, of which 7 KB
-is 13 sources in each sighting. The history is kept for good.
+**A host may have 20,000 releases at once,** whoever makes them. That's a separate allowance, which
+refills in the same way. Past it, a release gets 429 `too_many_releases` with a `retry-after`.
+
+**So one host can add at most about 820 MB of history a day,** or 1.6 GB on a day that it begins
+with full allowances. That's with the largest names and values, at 16 KB for a release and 25 KB for
+a difference, of which 7 KB is 13 sources in each sighting. The history is on disk, and is kept for
+good. A release that has an `idempotency-key` takes as much again for a day.
+
+**A setting that has left the layers costs a check-in nothing,** after the first that finds it gone.
+Its reversals take up to 13 KB of disk, until its contest is released or its host is retired. An
+open contest also takes about 1 KB of memory. Exceptions are all kept in memory, at up to 3 KB each.
 
 **Keep 5 GB of disk spare for each agent's burst, or 20 GB if layers have very long names,** since
 every check-in rewrites the host's open differences. 290 reports of 4 MB took 4.7 GB without
@@ -121,8 +132,13 @@ nothing differs. Nothing limits their number. They're on disk, and a check-in re
 setting's names, the texts in its reversals and 8 bytes for each item of a list. That's about 10,000
 contests with the longest texts, 4,000 with the longest lists, or 130,000 with numbers. Past that,
 whenever they were saved, it gets 409 `too_many_contests` and changes nothing, so release some
-first. The largest retirements hold up other writes for up to 10 seconds, and need memory for a
-second copy of the contests.
+first. The largest retirements hold up other writes for up to 15 seconds, and need memory for a copy
+of the contests. A retirement also deletes former settings' reversals, at a second for 7,000 with
+the longest lists or 80,000 with numbers, and it fails if it takes over 25 seconds.
+
+**The first start on an earlier build's data** moves its released contests and reversals to the
+disk, which took 7 seconds for 16,000 large ones. That build can't open the data again, so back it
+up first.
 
 ## What's proved, and what's only tested
 
@@ -154,7 +170,7 @@ compiler checks that its route saves nothing.
   changes nothing. Otherwise it uses just that many, and no other host's (8, 9). The rest of this
   list is about one that's accepted.
 - Between restarts, a host begins at most 20,000 differences, and 20,000 more a day, however its
-  reports are spaced (8). That limits only differences, and not the records of released contests.
+  reports are spaced (8). The same goes for its releases.
 - A setting gets a correction exactly when it has a desired value that the host lacks, has no
   exception in force, and isn't contested. The correction asks for the merged value (1, 2, 3, 5).
 - `left_alone` has just the settings that are in conflict, or that differ and are excepted or
@@ -178,23 +194,28 @@ compiler checks that its route saves nothing.
 once each, just the hosts that have the role and that the caller looks after. Each gets a new
 exception with the given terms, neither approved nor canceled, and no other is added or changed.
 
+**Proved of a release** (8, 9): it's refused for the allowance exactly when the setting is contested
+and its host has none left. That changes nothing, and nor does a setting that isn't contested.
+Otherwise it uses just one of that host's releases, and nothing of any other allowance.
+
 **Proved of a retirement:** if it's refused, it changes nothing (9). Otherwise it leaves none of the
-host's agent keys, open contests, remembered corrections, open differences or used allowance. Its
-exceptions are never again pending or in force, even for a new host with its name.
+host's agent keys, open contests, remembered corrections and reversals, open differences or used
+allowances. Its exceptions are never again pending or in force, even for a new host with its name.
 
 **Proved of every route,** and also checked on every change to the store:
 - Only administrators change layers, hosts and keys, or approve exceptions (7). Changing a host's
   site, roles or team doesn't count as registering a new host.
-- Only a host's own agent checks in for it or uses its allowance, and no other agent changes its
-  reversals or differences. Only an administrator or its team's owner changes its exceptions or ends
-  its contests (7, 8).
+- Only a host's own agent checks in for it or uses its allowance of differences, and no other agent
+  changes its reversals or differences. Only an administrator or its team's owner changes its
+  exceptions, ends its contests or uses its releases (7, 8).
 - A version is never changed or removed. A layer only changes by gaining one, and the one that it
   had can still be read. A new version has the next number, its writer's name and the change's time,
   and matches the layer as it now stands (10). A layer is never saved under another's name.
 - A new exception ends within 366 days of the change that saves it. Its terms never change, and no
   correction is saved while it's in force (3).
 - A contest keeps its date and its reversals. When it ends, it leaves a record that has them. No
-  such record is made otherwise, or is ever changed (4).
+  such record is made otherwise, or is ever changed or removed (4, 9). A change that makes one uses
+  one of the host's releases, unless it retires the host (8).
 - A difference begins at the time of the change that opens it. Its beginning never moves, its last
   sighting never moves back, and it never forgets that it was excepted or contested. It only ends by
   going into the history as it was, with the time of that change, or of its last sighting if the
@@ -211,23 +232,28 @@ the draft and the time as given.
 - That the ranks go company, site, role, host. The proofs take that order from the code.
 - That each new correction gets a new id, which keeps a retried report from counting as a second
   reversal.
-- That `retry-after` is when a refused report would fit. The figures for disk space aren't tested.
-  They were worked out from the limits, and checked by hand.
+- That each route refuses just the query names that it doesn't take (14).
+- That releases and former settings don't fill the memory or slow a check-in (15). The compiler
+  checks that the records of contests and differences, and versions, are on disk.
+- That `retry-after` is when a refused report or release would fit, and that a repeated release uses
+  none. The figures for disk space, memory and time aren't tested. They were worked out from the
+  limits, and checked by hand.
 - The order of a list's items and of a trace, how layers are labeled, the values that are kept in a
   sighting or a reversal, the reason that's saved for a difference's end, and whose name is on a
   record.
 - That a preview's pages cover every host, in order, and agree with a real write or deletion. That a
   restore writes the version that was asked for, and that a difference's sources can be read back.
   Opening an earlier build's data, and a check-in's speed with 40,000 versions, were checked by hand.
-- When a request for a role is refused and with what, the order of its hosts, how much of the
-  caller's 5,000 it uses, and what a repeat gets. That a kill leaves all of its exceptions or none
-  rests on its being one change to the store.
+- When a request for an exception is refused and with what, which exceptions count toward a host's
+  2,000, the order of a role's hosts, how much of the caller's 5,000 a request uses, and what a
+  repeat gets. That a kill leaves all of a role's exceptions or none rests on its being one change
+  to the store.
 - That an approval forgets the last correction, and that a release starts the count again.
 - That retiring a host marks its open exceptions as canceled, and leaves other hosts alone.
 - That a record made before a host was registered is told apart from one made since. The proofs
   compare their ids, and rely on the store's ids only going up.
 - That a retirement is refused just when its contests are over the limit, and otherwise fits in one
-  change. That lists stay quick, and that old contests cost a check-in no memory.
+  change. That lists stay quick.
 - Who may read what. The checks for one host and for its records are proved, but not that each route
   makes them. Two tests run the server with and without another team's host, in use or retired, and
   compare all that an outsider is sent.
@@ -235,4 +261,5 @@ the draft and the time as given.
 The tests include a plain model of two hosts with two settings, which move, change roles and retire.
 It's compared on answers, traces, previews, conflicts, differences, their sources and contests. There
 are also simultaneous requests, crashes and disk faults, and the largest inputs on the built server.
-The gate doesn't run slow/retirement.py, which tries the largest retirements.
+The gate doesn't run the scripts in slow/, which try the largest retirements, 120,000 releases, and
+large contests on former settings.

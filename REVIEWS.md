@@ -1,5 +1,8 @@
 # Reviews
 
+The bugs below have since been fixed, or settled by the owner along with the questions. NOTES.md and
+README.md say what holds today.
+
 ## 2027-01-07, of 6a6ffab
 
 I read all of the code, and tried these on the built server. Nothing panicked.
