@@ -389,6 +389,18 @@ pub fn State.retire(edit self, edit tx: Tx, host: Str) {
     }
   }
 
+  // It only cancels exceptions, and a watch that it leaves is as it was. `State.rules` needs both.
+  claim every id: Text {
+    @exceptions.row(id) == (old self).exceptions.row(id)
+      or is_next_step((old self).exceptions.row(id), @exceptions.row(id), false)
+  }
+
+  claim every key: (Text, Text) {
+    @watches.row(key) is none
+      or (@watches.row(key) == (old self).watches.row(key)
+        and @reversals.row(key) == (old self).reversals.row(key))
+  }
+
   if @has_too_many_contests(host) {
     fail error.conflict(
       "That host has more contests than one retirement can close. Release some first.",
