@@ -117,7 +117,7 @@ good. A release that has an `idempotency-key` takes as much again for a day.
 
 **A setting that has left the layers costs a check-in nothing,** after the first that finds it gone.
 Its reversals take up to 13 KB of disk, until its contest is released or its host is retired. An
-open contest also takes about 1 KB of memory. Exceptions are all kept in memory, at up to 3 KB each.
+open contest also takes about 1 KB of memory. Exceptions are all kept in memory, at up to 4 KB each.
 
 **Keep 5 GB of disk spare for each agent's burst, or 20 GB if layers have very long names,** since
 every check-in rewrites the host's open differences. 290 reports of 4 MB took 4.7 GB without

@@ -65,7 +65,16 @@ pub fn all_settings(state: State, name: Str, host: Host, now: Moment) -> List<Ex
   }
 
   stack = state.stack_for(name, host)
-  merge.settings_in(stack).map(setting => explanation(state, name, stack, setting, now))
+  settings = merge.settings_in(stack)
+
+  // Without this step, only the prover's longer search finds the first claim's proof.
+  prove every setting: Text {
+    if merge.contributions_to(stack, setting).first() is some(one) {
+      merge.contributions_to(stack, setting).has(one) and settings.has(setting)
+    }
+  }
+
+  settings.map(setting => explanation(state, name, stack, setting, now))
 }
 
 pub fn conflicts(state: State, name: Str, host: Host, now: Moment) -> List<Explanation> {
