@@ -7,56 +7,15 @@ import server/request_search
 import server/scenarios { Reply, TestClient, anonymous, as_user, kill, start, wait }
 import server/two_worlds
 import ./model { Fleet, Machine, Place, Posting, Ration, Saying, Setting, Site }
+import ./scenes/helpers {
+  admin, agent_of, approve, ask_exception, ask_for_role, auditor, complaint, count_exceptions,
+  count_listed, fetch, grant_exception, holder_of, host_body, issue_key, layer_body, made, orders,
+  owner_of, port_22, port_of, preview, previewed, put_host, put_layer, refusal, release, report,
+  restore, retry_after, role_body, second_admin, set_up_roles, sources_in, trace_at, trail_of,
+  undo_port, versions_of, web1_with, with_server,
+}
 
 with scenarios
-
-const admin_token = "the-token-of-ada-for-tests"
-const second_admin_token = "the-token-of-bo-for-tests"
-
-fn with_server(scene: fn()) {
-  scenarios.run(main, settings: ["ADMIN_TOKENS=ada:{admin_token},bo:{second_admin_token}"], scene)
-}
-
-fn admin() -> TestClient {
-  as_user("ada").with_header("authorization", "Bearer {admin_token}")
-}
-
-fn second_admin() -> TestClient {
-  as_user("bo").with_header("authorization", "Bearer {second_admin_token}")
-}
-
-fn layer_body(entries: Str) -> Text { "\{\"settings\":{entries}}" }
-
-fn put_layer(label: Str, entries: Str) -> Reply {
-  admin().put("/layers/{label}", layer_body(entries))
-}
-
-fn preview(label: Str, entries: Str, query: Str = "") -> Reply {
-  admin()
-    .with_header("idempotency-key", "preview")
-    .post("/layers/{label}/preview{query}", layer_body(entries))
-}
-
-fn put_host(name: Str, roles: [Text] = [], site: Str = "oslo", team: Str = "shop") -> Reply {
-  body = json.object().put("site", site).put("roles", copy roles).put("team", team).finish()
-  admin().put("/hosts/{name}", body)
-}
-
-fn issue_key(holder: Str, grant: Str) -> Reply {
-  admin().post("/keys", "\{\"holder\":\"{holder}\",\"grant\":{grant}}")
-}
-
-fn holder_of(key: Reply) -> TestClient {
-  as_user(key.text_at("holder")).with_header("authorization", "Bearer {key.text_at("key")}")
-}
-
-fn auditor() -> TestClient { holder_of(issue_key("ida", `"auditor"`)) }
-
-fn owner_of(team: Str) -> TestClient {
-  holder_of(issue_key("{team}-owner", "\{\"owner\":\"{team}\"}"))
-}
-
-fn agent_of(host: Str) -> TestClient { holder_of(issue_key(host, "\{\"agent\":\"{host}\"}")) }
 
 // Layers
 
@@ -107,22 +66,6 @@ test "a malformed layer is refused" {
 
 // Versions
 
-// As in "3:bo:from1 2:ada:deleted 1:ada", from all of the pages.
-fn versions_of(label: Str) -> Text {
-  var all = List<Text>(), cursor = ""
-  loop {
-    page = fetch("/layers/{label}/versions?limit=2&from={cursor}")
-    for version in page.at("versions").items() {
-      var line = "{version.at("version").int()}:{version.at("written_by").text()}"
-      if version.at("deleted").bool() { line += ":deleted" }
-      if version.at("restored_from").opt_int() is some(number) { line += ":from{number}" }
-      all.push(line)
-    }
-
-    cursor = page.at("next").opt_text() else return all.join(" ")
-  }
-}
-
 test "each write saves a version, which outlasts the layer's deletion and a crash" {
   with_server(() => {
     label = each("company", "site/oslo", "role/versions", "host/web1")
@@ -170,10 +113,6 @@ test "an unknown version gets 404, and a malformed one 400" {
   })
 }
 
-fn restore(label: Str, version: Int, query: Str = "") -> Reply {
-  second_admin().post("/layers/{label}/restore{query}", "\{\"version\":{version}}")
-}
-
 test "a write that isn't based on the latest version changes nothing" {
   with_server(() => {
     label = each("company", "role/web")
@@ -204,12 +143,6 @@ test "a write that isn't based on the latest version changes nothing" {
 
     expect admin().get("/layers/{label}/versions").int_at("versions.size") == 3
   })
-}
-
-// As in "400 unknown_name basedon".
-fn complaint(reply: Reply) -> Text {
-  expect reply.status() >= 400
-  "{refusal(reply)} {reply.text_at("field")}"
 }
 
 test "a write whose `based_on` is misspelled or misplaced changes nothing" {
@@ -294,8 +227,6 @@ test "a deleted layer can be restored, but a deletion can't" {
   })
 }
 
-fn port_of(number: Int) -> Text { "\{\"port\":\{\"set\":{number}}}" }
-
 test "of ten writes at once that are based on one version, one succeeds" {
   set_time_limit(2m)
   with_server(() => {
@@ -311,15 +242,6 @@ test "of ten writes at once that are based on one version, one succeeds" {
 }
 
 // Hosts and their settings
-
-// As in "company:overridden site/oslo:supplied".
-fn trace_at(reply: Reply, path: Str) -> Text {
-  List
-    .filled_by(reply.int_at("{path}.trace.size"), at => {
-      "{reply.text_at("{path}.trace.{at}.layer")}:{reply.text_at("{path}.trace.{at}.effect")}"
-    })
-    .join(" ")
-}
 
 test "each of a host's values is traced to its own layers, and to no others" {
   with_server(() => {
@@ -372,31 +294,6 @@ test "a conflict is listed for the hosts that have both roles, until the roles a
 }
 
 // Check-ins
-
-// Registers web1 under a company layer with these entries, and returns its agent.
-fn web1_with(entries: Str) -> TestClient {
-  _ = put_layer("company", entries)
-  _ = put_host("web1", ["web", "db"])
-  agent_of("web1")
-}
-
-fn report(agent: TestClient, actual: Str, applied: [Text] = []) -> Reply {
-  body = "\{\"actual\":{actual},\"applied\":{json.encode(copy applied)}}"
-  agent.post("/hosts/{agent.name}/check-ins", body)
-}
-
-// As in "port=22 swap:conflict", for one correction and one setting that's left alone.
-fn orders(reply: Reply) -> Text {
-  corrections = List.filled_by(reply.int_at("corrections.size"), at => {
-    "{reply.text_at("corrections.{at}.setting")}={reply.json_at("corrections.{at}.value")}"
-  })
-
-  left_alone = List.filled_by(reply.int_at("left_alone.size"), at => {
-    "{reply.text_at("left_alone.{at}.setting")}:{reply.text_at("left_alone.{at}.reason")}"
-  })
-
-  (corrections + left_alone).join(" ")
-}
 
 test "an agent gets just the corrections that it needs" {
   with_server(() => {
@@ -455,18 +352,6 @@ test "a runaway agent is slowed down, and others aren't" {
 
 // Exceptions
 
-fn ask_exception(owner: TestClient, setting: Str, span: Duration, host: Str = "web1") -> Reply {
-  body = json.object().put("host", host).put("setting", setting).put("reason", "a migration")
-  owner.post("/exceptions", body.put("until", Clock.now() + span).finish())
-}
-
-fn approve(id: Str) -> Reply { admin().post("/exceptions/{id}/approve", "") }
-
-// Returns the id of an exception that's in force.
-fn grant_exception(setting: Str, span: Duration) -> Text {
-  approve(ask_exception(admin(), setting, span).text_at("id")).text_at("id")
-}
-
 test "an exception stops corrections from its approval to its end, for one setting of one host" {
   with_server(() => {
     agent = web1_with(`{"port":{"set":22},"swap":{"set":5}}`).with_header("idempotency-key", "same")
@@ -516,9 +401,6 @@ test "an exception needs an end in the future, and can't be approved once it's o
     expect approve(late).status() == 409 and approve(denied).status() == 409
   })
 }
-
-// As in "400 too_long".
-fn refusal(reply: Reply) -> Text { "{reply.status()} {reply.text_at("error")}" }
 
 test "an exception is requested for 366 days at most, whoever asks" {
   with_server(() => {
@@ -579,36 +461,6 @@ test "an exception that's withdrawn as it's approved ends up canceled" {
 }
 
 // Exceptions for a role
-
-// Returns olga, who owns all four hosts.
-fn set_up_roles() -> TestClient {
-  _ = put_layer("company", `{"tls":{"set":"1.3"}}`)
-  for name in ["w2", "w10"] { _ = put_host(name, ["web"]) }
-  _ = put_host("w1", ["web", "pci"])
-  _ = put_host("d1", ["db"])
-  holder_of(issue_key("olga", `{"owner":"shop"}`))
-}
-
-fn role_body(role: Str, span: Duration = 1h, setting: Str = "tls") -> Text {
-  body = json.object().put("role", role).put("setting", setting).put("reason", "old clients")
-  body.put("until", Clock.now() + span).finish()
-}
-
-fn host_body(host: Str, span: Duration = 1h) -> Text {
-  role_body(host, span).replace(`"role"`, `"host"`)
-}
-
-fn ask_for_role(asker: TestClient, role: Str, span: Duration = 1h) -> Reply {
-  asker.post("/exceptions", role_body(role, span))
-}
-
-// That field of each exception that a request for a role made.
-fn made(reply: Reply, field: Str) -> List<Text> {
-  expect reply.status() == 201
-  List.filled_by(reply.int_at("exceptions.size"), at => reply.text_at("exceptions.{at}.{field}"))
-}
-
-fn count_exceptions(query: Str = "") -> Int { count_listed("/exceptions?{query}", "exceptions") }
 
 test "a request for a role makes an ordinary exception for each host that has it then" {
   with_server(() => {
@@ -867,20 +719,6 @@ test "a request for a role is charged for just what it makes, even as the role's
 
 // Contested values
 
-const port_22 = `{"port":{"set":22}}`
-
-// The port is corrected, is seen to be right, and changes back, this many times. Returns the last
-// answer.
-fn undo_port(agent: TestClient, times: Int) -> Text {
-  var answer = orders(report(agent, `{"port":80}`))
-  for _ in 0..times {
-    expect orders(report(agent, `{"port":22}`)) == ""
-    answer = orders(report(agent, `{"port":80}`))
-  }
-
-  answer
-}
-
 test "the third undone correction makes a value contested, and it stays so" {
   with_server(() => {
     agent = web1_with(port_22)
@@ -944,11 +782,6 @@ test "a change that's made under an exception isn't a reversal" {
     wait(2h)
     expect orders(report(agent, `{"port":80}`)) == "port=22"
   })
-}
-
-fn release(person: TestClient, setting: Str, host: Str = "web1") -> Reply {
-  body = json.object().put("host", host).put("setting", setting).put("note", "It was cron.")
-  person.post("/contests/release", body.finish())
 }
 
 test "a person sees the evidence and releases a contest, and the count starts again" {
@@ -1049,16 +882,6 @@ test "each time that a value changes back is a difference of its own" {
   })
 }
 
-// As in "company@1 role/web@2".
-fn sources_in(sighting: json.Node) -> Text {
-  var sources = List<Text>()
-  for source in sighting.at("sources").items() {
-    sources.push("{source.at("layer").text()}@{source.at("version").int()}")
-  }
-
-  sources.join(" ")
-}
-
 test "a difference names the versions that supplied its desired value, even if that's abridged" {
   with_server(() => {
     agent = web1_with(`{"dns":{"set":["overridden"]}}`)
@@ -1099,25 +922,6 @@ fn set_up_shop() {
   _ = approve(ask_exception(admin(), "tls", 1h, "w1").text_at("id"))
   agent = agent_of("w1")
   for workers in [2, 4, 2, 4, 2, 4, 2] { _ = report(agent, "\{\"workers\":{workers}}") }
-}
-
-// A line such as `w1 port {} {"value":22} excepted` for each change, from all of the pages.
-fn previewed(label: Str, entries: Str, limit: Int = 50) -> List<Text> {
-  var lines = List<Text>(), cursor = ""
-  loop {
-    page = json.parse(preview(label, entries, "?limit={limit}&from={cursor}").body)
-    for host in page.at("hosts").items() {
-      expect host.at("changes").items().count() > 0
-      for change in host.at("changes").items() {
-        var line = "{host.at("host").text()} {change.at("setting").text()}"
-        line += " {change.at("before").json()} {change.at("after").json()}"
-        if change.at("left_alone").opt_text() is some(reason) { line += " {reason}" }
-        lines.push(line)
-      }
-    }
-
-    cursor = page.at("next").opt_text() else return lines
-  }
 }
 
 test "a preview lists each host's changes, and makes none" {
@@ -1172,10 +976,6 @@ fn cited(viewer: TestClient, host: Str, setting: Str) -> List<Text> {
   found
 }
 
-fn trail_of(difference: json.Node) -> Text {
-  "{sources_in(difference.at("first"))} to {sources_in(difference.at("last"))}"
-}
-
 test "a change is made and taken back, and leaves a trail" {
   with_server(() => {
     set_up_shop()
@@ -1226,20 +1026,6 @@ fn report_wrong(agent: TestClient, count: Int) -> Reply {
 fn new_host(name: Str) -> TestClient {
   expect put_host(name).status() == 201
   agent_of(name)
-}
-
-fn retry_after(reply: Reply) -> Int {
-  reply.header("retry-after").to_int() else panic("it's a number of seconds")
-}
-
-// How many items a list has, on all of its pages.
-fn count_listed(path: Str, field: Str) -> Int {
-  var count = 0, cursor = ""
-  loop {
-    page = fetch("{path}&limit=200&from={cursor}")
-    count += page.at(field).items().count()
-    cursor = page.at("next").opt_text() else return count
-  }
 }
 
 fn count_differences(path: Str) -> Int { count_listed(path, "differences") }
@@ -2071,12 +1857,6 @@ fn lasted(shown: json.Node) -> Text {
   flags = "excepted={was_excepted} contested={was_contested}"
   spell = "{shown.at("seconds").int() / 3600}h {flags} {trail_of(shown)}"
   if shown.at("ending").opt_text() is some(ending) { "{spell} {ending}" } else { spell }
-}
-
-fn fetch(path: Str) -> json.Doc {
-  reply = admin().get(path)
-  expect reply.status() == 200
-  json.parse(reply.body)
 }
 
 fn expect_same_settings(fleet: Fleet) {
