@@ -58,20 +58,28 @@ pub fn retry_after(reply: Reply) -> Int {
   reply.header("retry-after").to_int() else panic("it's a number of seconds")
 }
 
-pub fn fetch(path: Str) -> json.Doc {
-  reply = admin().get(path)
+fn parsed(reply: Reply) -> json.Doc {
   expect reply.status() == 200
   json.parse(reply.body)
 }
 
+pub fn fetch(path: Str) -> json.Doc { parsed(admin().get(path)) }
+
+// All of a list's pages. `get_page` is given each cursor in turn.
+fn pages(get_page: fn(Str) -> Reply) -> List<json.Doc> {
+  var all = List<json.Doc>(), cursor = ""
+  loop {
+    page = parsed(get_page(cursor))
+    next = page.at("next").opt_text()
+    all.push(page)
+    cursor = next else return all
+  }
+}
+
 // How many items a list has, on all of its pages.
 pub fn count_listed(path: Str, field: Str) -> Int {
-  var count = 0, cursor = ""
-  loop {
-    page = fetch("{path}&limit=200&from={cursor}")
-    count += page.at(field).items().count()
-    cursor = page.at("next").opt_text() else return count
-  }
+  pages(cursor => admin().get("{path}&limit=200&from={cursor}"))
+    .sum(page => page.at(field).items().count())
 }
 
 // As in "company:overridden site/oslo:supplied".
@@ -115,18 +123,17 @@ pub fn restore(label: Str, version: Int, query: Str = "") -> Reply {
 
 // As in "3:bo:from1 2:ada:deleted 1:ada", from all of the pages.
 pub fn versions_of(label: Str) -> Text {
-  var all = List<Text>(), cursor = ""
-  loop {
-    page = fetch("/layers/{label}/versions?limit=2&from={cursor}")
+  var all = List<Text>()
+  for page in pages(cursor => admin().get("/layers/{label}/versions?limit=2&from={cursor}")) {
     for version in page.at("versions").items() {
       var line = "{version.at("version").int()}:{version.at("written_by").text()}"
       if version.at("deleted").bool() { line += ":deleted" }
       if version.at("restored_from").opt_int() is some(number) { line += ":from{number}" }
       all.push(line)
     }
-
-    cursor = page.at("next").opt_text() else return all.join(" ")
   }
+
+  all.join(" ")
 }
 
 pub fn preview(label: Str, entries: Str, query: Str = "") -> Reply {
@@ -137,9 +144,8 @@ pub fn preview(label: Str, entries: Str, query: Str = "") -> Reply {
 
 // A line such as `w1 port {} {"value":22} excepted` for each change, from all of the pages.
 pub fn previewed(label: Str, entries: Str, limit: Int = 50) -> List<Text> {
-  var lines = List<Text>(), cursor = ""
-  loop {
-    page = json.parse(preview(label, entries, "?limit={limit}&from={cursor}").body)
+  var lines = List<Text>()
+  for page in pages(cursor => preview(label, entries, "?limit={limit}&from={cursor}")) {
     for host in page.at("hosts").items() {
       expect host.at("changes").items().count() > 0
       for change in host.at("changes").items() {
@@ -149,9 +155,9 @@ pub fn previewed(label: Str, entries: Str, limit: Int = 50) -> List<Text> {
         lines.push(line)
       }
     }
-
-    cursor = page.at("next").opt_text() else return lines
   }
+
+  lines
 }
 
 // Hosts, check-ins and contests
@@ -205,18 +211,22 @@ pub fn release(person: TestClient, setting: Str, host: Str = "web1") -> Reply {
 
 // Exceptions
 
-pub fn role_body(role: Str, span: Duration = 1h, setting: Str = "tls") -> Text {
-  body = json.object().put("role", role).put("setting", setting).put("reason", "old clients")
+// `field` is "host" or "role".
+fn exception_body(field: Str, name: Str, span: Duration, setting: Str) -> Text {
+  body = json.object().put(field, name).put("setting", setting).put("reason", "old clients")
   body.put("until", Clock.now() + span).finish()
 }
 
-pub fn host_body(host: Str, span: Duration = 1h) -> Text {
-  role_body(host, span).replace(`"role"`, `"host"`)
+pub fn host_body(host: Str, span: Duration = 1h, setting: Str = "tls") -> Text {
+  exception_body("host", host, span, setting)
 }
 
-pub fn ask_exception(owner: TestClient, setting: Str, span: Duration, host: Str = "web1") -> Reply {
-  body = json.object().put("host", host).put("setting", setting).put("reason", "a migration")
-  owner.post("/exceptions", body.put("until", Clock.now() + span).finish())
+pub fn role_body(role: Str, span: Duration = 1h, setting: Str = "tls") -> Text {
+  exception_body("role", role, span, setting)
+}
+
+pub fn ask_exception(asker: TestClient, setting: Str, span: Duration, host: Str = "web1") -> Reply {
+  asker.post("/exceptions", host_body(host, span, setting))
 }
 
 pub fn ask_for_role(asker: TestClient, role: Str, span: Duration = 1h) -> Reply {
