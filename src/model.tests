@@ -85,7 +85,7 @@ fn Model.merged(self) -> Text {
   }
 }
 
-// What a person should be shown, as `explained` in main.tests writes it.
+// What a person should be shown, as the scenes' `explained` writes it.
 pub fn Model.explanation(self) -> Text {
   desired = @desired()
   var words = List<Text>()
@@ -118,7 +118,7 @@ pub fn Model.explanation(self) -> Text {
   words.join(" ")
 }
 
-// The open difference, as `lasted` in main.tests writes it.
+// The open difference, as the scenes' `lasted` writes it.
 pub fn Model.open_spell(self) -> Text? {
   spell = try @spell
   flags = "excepted={spell.was_excepted} contested={spell.was_contested}"
@@ -150,7 +150,7 @@ pub fn Model.retire(edit self) {
   self = Model { hour: @hour, releases: @releases, past_spells: @past_spells }
 }
 
-// Returns what the agent should be told, as `orders` in main.tests writes it after the setting.
+// Returns what the agent should be told, as the scenes' `orders` writes it after the setting.
 pub fn Model.report(edit self, actual: Str, says_applied: Bool) -> Text {
   desired = @desired()
   if @asked_for != some(desired) { @asked_for = none }
@@ -245,7 +245,7 @@ pub fn Fleet.with_role(self, role: Str) -> List<Machine> {
   Machine.all.filter(machine => @postings[Int(machine)].roles().has(role))
 }
 
-// What a preview should have listed, as `previewed` in main.tests writes it.
+// What a preview should have listed, as the scenes' `previewed` writes it.
 pub fn Fleet.changes_since(self, earlier: Fleet) -> List<Text> {
   var lines = List<Text>()
   for machine in Machine.all {
