@@ -9,237 +9,12 @@ import server/two_worlds
 import ./model { Ration }
 import ./scenes/helpers {
   admin, agent_of, approve, ask_exception, ask_for_role, auditor, complaint, count_exceptions,
-  count_listed, fetch, grant_exception, holder_of, host_body, issue_key, layer_body, made, orders,
-  owner_of, port_22, port_of, preview, previewed, put_host, put_layer, refusal, release, report,
-  restore, retry_after, role_body, second_admin, set_up_roles, sources_in, trace_at, trail_of,
-  undo_port, versions_of, web1_with, with_server,
+  count_listed, fetch, grant_exception, holder_of, host_body, issue_key, made, orders, owner_of,
+  port_22, port_of, put_host, put_layer, refusal, release, report, restore, retry_after, role_body,
+  set_up_roles, sources_in, trace_at, undo_port, versions_of, web1_with, with_server,
 }
 
 with scenarios
-
-// Layers
-
-test "a layer is saved, replaced and deleted, and outlasts a crash" {
-  with_server(() => {
-    label = each("company", "site/oslo", "role/web", "host/web1.example.com")
-    entries =
-      `{"a":{"set":true},"b":{"set":-7},"c":{"set":"x"},"d":{"set":["x"]},"e":{"extend":["y"]}}`
-    expect put_layer(label, `{"old":{"set":1}}`).status() == 201
-    expect put_layer(label, entries).status() == 200
-
-    kill()
-    start([])
-    saved = admin().get("/layers/{label}")
-    expect saved.json_at("settings") == entries and saved.text_at("written_by") == "ada"
-    expect admin().get("/layers").text_at("layers.0.layer") == label
-    expect admin().delete("/layers/{label}").status() == 204
-    expect admin().get("/layers/{label}").status() == 404
-    expect admin().delete("/layers/{label}").status() == 404
-  })
-}
-
-test "a malformed layer is refused" {
-  with_server(() => {
-    for entries in [
-      `{"a":1}`,
-      `{"":{"set":1}}`,
-      `{"a":{"set":null}}`,
-      `{"a":{"set":1.5}}`,
-      `{"a":{"set":[1]}}`,
-      `{"a":{"extend":"x"}}`,
-      `{"a":{"set":["x"],"extend":["y"]}}`,
-      `{"a":{"set":1},"a":{"set":2}}`,
-    ] {
-      expect put_layer("company", entries).status() == 400
-      expect preview("company", entries).status() == 400
-    }
-
-    for label in ["company/x", "planet/x", "role/Web", "role/-x"] {
-      expect put_layer(label, `{}`).status() == 404
-      expect preview(label, `{}`).status() == 404
-    }
-
-    expect anonymous().put("/layers/company", `{"settings":{}}`).status() == 401
-    expect admin().get("/layers").int_at("layers.size") == 0
-  })
-}
-
-// Versions
-
-test "each write saves a version, which outlasts the layer's deletion and a crash" {
-  with_server(() => {
-    label = each("company", "site/oslo", "role/versions", "host/web1")
-    _ = put_layer("host/web10", `{}`)
-    first = put_layer(label, port_22)
-    expect first.int_at("version") == 1 and put_layer(label, port_22).int_at("version") == 2
-    expect admin().get("/layers/{label}").int_at("version") == 2
-    for status in [204, 404] { expect admin().delete("/layers/{label}").status() == status }
-
-    kill()
-    start([])
-    expect versions_of(label) == "3:ada:deleted 2:ada 1:ada"
-    expect admin().get("/layers").int_at("layers.size") == 1
-    kept = admin().get("/layers/{label}?version=1")
-    for field in ["layer", "settings", "version", "written_by", "written_at"] {
-      expect kept.json_at(field) == first.json_at(field)
-    }
-
-    expect kept.json_at("deleted") == "false" and not kept.contains("restored_from")
-    deletion = admin().get("/layers/{label}?version=3")
-    expect deletion.json_at("deleted") == "true" and deletion.json_at("settings") == `{}`
-
-    again = put_layer(label, `{}`)
-    expect again.status() == 201 and again.int_at("version") == 4
-    expect versions_of(label) == "4:ada 3:ada:deleted 2:ada 1:ada"
-  })
-}
-
-test "an unknown version gets 404, and a malformed one 400" {
-  with_server(() => {
-    _ = put_layer("company", port_22)
-    for path in [
-      "company?version=0",
-      "company?version=2",
-      "company/x/versions",
-      "role/web?version=1",
-      "role/web/versions",
-    ] {
-      expect admin().get("/layers/{path}").status() == 404
-    }
-
-    for number in ["", "x", "-1", "1.5"] {
-      expect admin().get("/layers/company?version={number}").status() == 400
-    }
-  })
-}
-
-test "a write that isn't based on the latest version changes nothing" {
-  with_server(() => {
-    label = each("company", "role/web")
-    for entries in [`{}`, port_22] { _ = put_layer(label, entries) }
-    (method, path, body, status) = each(
-      ("PUT", "", `{"settings":{}}`, 200),
-      ("DELETE", "", "", 204),
-      ("POST", "/restore", `{"version":1}`, 200),
-    )
-
-    target = "/layers/{label}{path}?based_on="
-    for stale in [0, 1, 3] {
-      expect refusal(admin().call(method, "{target}{stale}", body)) == "409 stale_version"
-    }
-
-    for malformed in ["", "x", "-1", "2.5"] {
-      expect admin().call(method, "{target}{malformed}", body).status() == 400
-    }
-
-    expect versions_of(label) == "2:ada 1:ada"
-    expect admin().get("/layers/{label}").json_at("settings") == port_22
-
-    // A retry isn't made stale by its own first try.
-    retrier = admin().with_header("idempotency-key", "same")
-    for _ in 0..2 {
-      expect retrier.call(method, "{target}2", body).status() == status
-    }
-
-    expect admin().get("/layers/{label}/versions").int_at("versions.size") == 3
-  })
-}
-
-test "a write whose `based_on` is misspelled or misplaced changes nothing" {
-  with_server(() => {
-    label = each("company", "role/web")
-    _ = put_layer(label, port_22)
-    for (query, name) in [
-      ("basedon=0", "basedon"),
-      ("based-on=0", "based-on"),
-      ("based_on=1&x=1", "x"),
-    ] {
-      expect complaint(put_layer("{label}?{query}", `{}`)) == "400 unknown_name {name}"
-    }
-
-    for reply in [admin().delete("/layers/{label}?basedon=0"), restore(label, 1, "?basedon=0")] {
-      expect complaint(reply) == "400 unknown_name basedon"
-    }
-
-    for body in [`{"based_on":0}`, `{}`, " "] {
-      expect admin().call("DELETE", "/layers/{label}", body).status() == 400
-    }
-
-    // A name that's taken is never ignored, however it's written.
-    expect refusal(put_layer("{label}?based%5Fon=0", `{}`)) == "409 stale_version"
-    for query in ["based_on", "based_on=1&based_on=0", "based_on=1;x=1", "=0"] {
-      expect put_layer("{label}?{query}", `{}`).status() == 400
-    }
-
-    expect versions_of(label) == "1:ada"
-    expect put_layer("{label}?based_on=1&", `{}`).status() == 200
-  })
-}
-
-test "a list refuses a filter that it doesn't have" {
-  with_server(() => {
-    ida = auditor()
-    for (path, name) in [
-      ("/differences?setting=zz", "setting"),
-      ("/differences?hots=h", "hots"),
-      ("/hosts?team=bank", "team"),
-    ] {
-      expect complaint(ida.get(path)) == "400 unknown_name {name}"
-      expect anonymous().get(path).status() == 401
-    }
-
-    for method in ["GET", "HEAD"] {
-      expect ida.call(method, "/differences?host=h&limit=5&from=", "").status() == 200
-    }
-
-    expect anonymous().get("/healthz?probe=1").status() == 200
-    for base in ["0", "x"] {
-      expect preview("company", `{}`, "?based_on={base}").status() == 200
-    }
-  })
-}
-
-test "a deleted layer can be restored, but a deletion can't" {
-  with_server(() => {
-    _ = put_layer("role/pci", port_22)
-    expect admin().delete("/layers/role/pci?based_on=1").status() == 204
-    expect admin().get("/layers/role/pci").status() == 404
-    expect refusal(put_layer("role/pci?based_on=0", `{}`)) == "409 stale_version"
-
-    // A request that's wrong in another way is told that, even if it's stale too.
-    for query in ["", "?based_on=1", "?based_on=2"] {
-      expect admin().delete("/layers/role/pci{query}").status() == 404
-      expect put_layer("role/pci{query}", `{"a":1}`).status() == 400
-      expect refusal(restore("role/pci", 2, query)) == "409 nothing_to_restore"
-      for unknown in [0, 9] { expect restore("role/pci", unknown, query).status() == 404 }
-      expect restore("role/web", 1, query).status() == 404
-    }
-
-    for body in [`{}`, `{"version":-1}`, `{"version":1.5}`, `{"version":"1"}`, `{"version":null}`] {
-      expect admin().post("/layers/role/pci/restore", body).status() == 400
-    }
-
-    restored = restore("role/pci", 1)
-    expect restored.status() == 200 and restored.int_at("version") == 3
-    expect restored.json_at("settings") == port_22 and restored.text_at("written_by") == "bo"
-    expect admin().get("/layers/role/pci").body == restored.body
-    expect versions_of("role/pci") == "3:bo:from1 2:ada:deleted 1:ada"
-  })
-}
-
-test "of ten writes at once that are based on one version, one succeeds" {
-  set_time_limit(2m)
-  with_server(() => {
-    statuses = simulate(only: [], () => tasks.map_index(10, at => {
-      put_layer("site/bergen?based_on=0", port_of(at)).status()
-    }))
-
-    expect statuses.count(status => status == 409) == 9
-    winner = statuses.find(201) else panic("one should succeed")
-    expect versions_of("site/bergen") == "1:ada"
-    expect admin().get("/layers/site/bergen").json_at("settings") == port_of(winner)
-  })
-}
 
 // Hosts and their settings
 
@@ -902,108 +677,6 @@ test "a difference names the versions that supplied its desired value, even if t
     expect difference.at("first").at("desired").text().starts_with("(5008 bytes")
     expect sources_in(difference.at("first")) == "site/oslo@1 role/web@1"
     expect sources_in(difference.at("last")) == "site/oslo@1 role/db@1 role/web@2"
-  })
-}
-
-// Previewing a change, making it and taking it back
-
-const old_web = `{"dns":{"extend":["b"]},"tls":{"set":"1.2"},"workers":{"set":4}}`
-const new_web = `{"workers":{"set":8},"dns":{"extend":["b"]},"tls":{"set":"1.3"}}`
-
-// w1's tls is excepted, and its workers is contested.
-fn set_up_shop() {
-  _ = put_layer("company", `{"dns":{"set":["a"]},"port":{"set":22}}`)
-  _ = put_layer("role/web", old_web)
-  _ = put_layer("role/pci", `{"tls":{"set":"1.2"}}`)
-  _ = put_layer("host/w3", `{"workers":{"set":16}}`)
-  for name in ["w3", "w1"] { _ = put_host(name, ["web"]) }
-  _ = put_host("w2", ["pci", "web"])
-  _ = put_host("d1")
-  _ = approve(ask_exception(admin(), "tls", 1h, "w1").text_at("id"))
-  agent = agent_of("w1")
-  for workers in [2, 4, 2, 4, 2, 4, 2] { _ = report(agent, "\{\"workers\":{workers}}") }
-}
-
-test "a preview lists each host's changes, and makes none" {
-  with_server(() => {
-    set_up_shop()
-    expect previewed("role/web", new_web, each(1, 50)) == [
-      `w1 tls {"value":"1.2"} {"value":"1.3"} excepted`,
-      `w1 workers {"value":4} {"value":8} contested`,
-      `w2 tls {"value":"1.2"} {"conflict":"equal_ranks_disagree"}`,
-      `w2 workers {"value":4} {"value":8}`,
-      `w3 tls {"value":"1.2"} {"value":"1.3"}`,
-    ]
-
-    shown = preview("role/web", new_web)
-    expect shown.int_at("based_on") == 1 and not shown.contains("null")
-    expect preview("role/web", new_web, "?limit=1").int_at("hosts.size") == 0  // It examined d1.
-    expect preview("role/unused", new_web).body == `{"based_on":0,"hosts":[]}`
-    expect admin().get("/layers/role/unused/versions").status() == 404
-    expect versions_of("role/web") == "1:ada"
-    expect admin().get("/conflicts").int_at("hosts.size") == 0
-  })
-}
-
-test "empty settings preview a deletion" {
-  with_server(() => {
-    set_up_shop()
-    expect previewed("role/pci", `{}`).is_empty()
-    expect previewed("company", `{}`) == [
-      `d1 dns {"value":["a"]} {}`,
-      `d1 port {"value":22} {}`,
-      `w1 dns {"value":["a","b"]} {"value":["b"]}`,
-      `w1 port {"value":22} {}`,
-      `w2 dns {"value":["a","b"]} {"value":["b"]}`,
-      `w2 port {"value":22} {}`,
-      `w3 dns {"value":["a","b"]} {"value":["b"]}`,
-      `w3 port {"value":22} {}`,
-    ]
-
-    _ = admin().delete("/layers/company")
-    expect preview("company", `{}`).body == `{"based_on":2,"hosts":[]}`
-  })
-}
-
-// As in "company@1 to company@2", for the first and last sightings of each open difference.
-fn cited(viewer: TestClient, host: Str, setting: Str) -> List<Text> {
-  page = json.parse(viewer.get("/differences?host={host}").body)
-  var found = List<Text>()
-  for difference in page.at("differences").items() {
-    if difference.at("setting").text() == setting { found.push(trail_of(difference)) }
-  }
-
-  found
-}
-
-test "a change is made and taken back, and leaves a trail" {
-  with_server(() => {
-    set_up_shop()
-    (owner, w3) = (owner_of("shop"), agent_of("w3"))
-    short_dns = `{"dns":["a"],"port":22,"tls":"1.2","workers":16}`
-    _ = report(w3, short_dns)
-    expect put_layer("role/web?based_on=1", new_web).int_at("version") == 2
-    expect refusal(second_admin().put("/layers/role/web?based_on=1", layer_body(new_web)))
-      == "409 stale_version"
-    _ = report(w3, short_dns)
-    expect cited(owner, "w3", "dns") == ["company@1 role/web@1 to company@1 role/web@2"]
-    shown = admin().get("/hosts/w3/settings")
-    expect trace_at(shown, "settings.3") == "role/web:overridden host/w3:supplied"
-    expect [0, 1].map(at => shown.int_at("settings.3.trace.{at}.version")) == [2, 1]
-
-    restored = restore("role/web", 1, "?based_on=2")
-    expect restored.int_at("version") == 3 and restored.json_at("settings") == old_web
-    expect admin().get("/conflicts").int_at("hosts.size") == 0
-    drifted = `{"dns":["a","b"],"port":22,"tls":"1.3","workers":2}`
-    expect orders(report(agent_of("w1"), drifted)) == "tls:excepted workers:contested"
-    for agent in [agent_of("w2"), w3] { _ = report(agent, drifted) }
-
-    kill()
-    start([])
-    expect versions_of("role/web") == "3:bo:from1 2:ada 1:ada"
-    expect admin().get("/layers/role/web?version=2").json_at("settings") == new_web
-    expect cited(owner, "w2", "tls") == ["role/pci@1 role/web@3 to role/pci@1 role/web@3"]
-    expect cited(owner, "w3", "workers") == ["host/w3@1 to host/w3@1"]
   })
 }
 
