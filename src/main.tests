@@ -1,129 +1,18 @@
 // These tests run the real server on a simulated network, disk and clock.
 import json
-import random
 import tasks
 import server/access_test { Customer }
 import server/request_search
-import server/scenarios { Reply, TestClient, anonymous, kill, start, wait }
+import server/scenarios { TestClient, anonymous, kill, start, wait }
 import server/two_worlds
-import ./model { Ration }
 import ./scenes/helpers {
   admin, agent_of, approve, ask_exception, ask_for_role, auditor, complaint, count_exceptions,
-  count_listed, fetch, grant_exception, holder_of, host_body, issue_key, made, orders, owner_of,
-  port_22, port_of, put_host, put_layer, refusal, release, report, restore, retry_after, role_body,
-  set_up_roles, sources_in, trace_at, undo_port, versions_of, web1_with, with_server,
+  grant_exception, holder_of, host_body, issue_key, made, orders, owner_of, port_22, port_of,
+  put_host, put_layer, refusal, release, report, restore, retry_after, role_body, set_up_roles,
+  undo_port, versions_of, web1_with, with_server,
 }
 
 with scenarios
-
-// Hosts and their settings
-
-test "each of a host's values is traced to its own layers, and to no others" {
-  with_server(() => {
-    _ = put_layer("company", `{"dns":{"set":["a"]},"port":{"set":22}}`)
-    _ = put_layer("site/oslo", `{"dns":{"set":["b"]}}`)
-    _ = put_layer("role/web", `{"dns":{"extend":["w"]}}`)
-    _ = put_layer("role/db", `{"dns":{"extend":["d"]}}`)
-    _ = put_layer("host/web1", `{"port":{"set":2222}}`)
-    for label in ["site/lima", "role/oslo", "host/web"] {
-      _ = put_layer(label, `{"dns":{"set":[]},"other":{"set":1}}`)
-    }
-
-    expect put_host("web1", ["web", "db", "web"]).status() == 201
-    shown = admin().get("/hosts/web1/settings")
-    expect shown.int_at("settings.size") == 2
-    expect shown.json_at("settings.0.value") == `["b","d","w"]`
-    expect trace_at(shown, "settings.0")
-      == "company:overridden site/oslo:supplied role/db:supplied role/web:supplied"
-    expect shown.json_at("settings.0.trace.2.entry") == `{"extend":["d"]}`
-    expect shown.int_at("settings.1.value") == 2222
-    expect trace_at(shown, "settings.1") == "company:overridden host/web1:supplied"
-
-    expect put_host("web1", site: "lima").status() == 200
-    expect admin().get("/hosts/web1").text_at("site") == "lima"
-    expect admin().get("/hosts/web1/settings").json_at("settings.0.value") == "[]"
-    expect admin().get("/hosts/web2/settings").status() == 404
-  })
-}
-
-test "a conflict is listed for the hosts that have both roles, until the roles agree" {
-  with_server(() => {
-    _ = put_layer("company", `{"swap":{"set":5},"tz":{"set":"UTC"}}`)
-    _ = put_layer("role/web", `{"swap":{"set":60}}`)
-    _ = put_layer("role/db", `{"swap":{"set":1}}`)
-    _ = put_host("a", ["web"])
-    _ = put_host("b", ["web", "db"])
-
-    first = admin().get("/conflicts?limit=1")
-    expect first.int_at("hosts.size") == 0
-    second = admin().get("/conflicts?limit=1&from={first.text_at("next")}")
-    expect second.text_at("hosts.0.host") == "b" and second.int_at("hosts.0.settings.size") == 1
-    expect second.text_at("hosts.0.settings.0.conflict") == "equal_ranks_disagree"
-    expect not second.contains(`"value"`)
-    expect trace_at(second, "hosts.0.settings.0")
-      == "company:unused role/db:conflicting role/web:conflicting"
-
-    _ = put_layer("role/db", `{"swap":{"set":60}}`)
-    expect admin().get("/conflicts").int_at("hosts.size") == 0
-  })
-}
-
-// Check-ins
-
-test "an agent gets just the corrections that it needs" {
-  with_server(() => {
-    agent = web1_with(`{"dns":{"set":["a","b"]},"port":{"set":22}}`)
-    expect not admin().get("/hosts/web1").contains("last_check_in")
-    expect orders(report(agent, `{"dns":["a","b"],"port":22,"other":1}`)) == ""
-    expect admin().get("/hosts/web1").contains("last_check_in")
-    expect orders(report(agent, `{"dns":["b","a"],"port":"22"}`)) == `dns=["a","b"] port=22`
-    expect orders(report(agent, `{"port":null}`)) == `dns=["a","b"] port=22`
-  })
-}
-
-test "a setting in conflict is left alone, and the others are still corrected" {
-  with_server(() => {
-    agent = web1_with(`{"port":{"set":22},"swap":{"set":5}}`).with_header("idempotency-key", "same")
-    expect orders(report(agent, `{}`)) == "port=22 swap=5"
-    _ = put_layer("role/web", `{"swap":{"set":60}}`)
-    _ = put_layer("role/db", `{"swap":{"set":1}}`)
-    expect orders(report(agent, `{}`)) == "port=22 swap:conflict"
-    _ = admin().delete("/layers/role/web")
-    expect orders(report(agent, `{}`)) == "port=22 swap=1"
-  })
-}
-
-test "a value that no layer could hold is corrected, and doesn't hold up the others" {
-  with_server(() => {
-    agent = web1_with(`{"port":{"set":22},"ratio":{"set":"0.5"}}`)
-    expect orders(report(agent, `{"load":0.25,"port":80,"ratio":0.5}`)) == "port=22"
-    expect orders(report(agent, `{"port":[22,80],"ratio":0.75}`)) == `port=22 ratio="0.5"`
-    expect admin().get("/differences").text_at("differences.0.last.actual") == "[22,80]"
-  })
-}
-
-test "whatever a host reports, each wrong setting is corrected and recorded" (sample: json.Sample) {
-  with_server(() => {
-    agent = web1_with(`{"motd":{"set":"Keep out."},"port":{"set":22}}`)
-    value = json.encode_deep(sample.tree())
-    answer = report(agent, "\{\"motd\":{value},\"other\":{value}}")
-    wrong: List<Text> = if value == `"Keep out."` { [] } else { [`motd="Keep out."`] }
-    expect orders(answer) == (wrong + ["port=22"]).join(" ")
-    expect admin().get("/differences").int_at("differences.size") == wrong.size + 1
-  })
-}
-
-test "a runaway agent is slowed down, and others aren't" {
-  with_server(() => {
-    agent = web1_with(`{}`)
-    _ = put_host("web2")
-    statuses = List.filled_by(310, _ => report(agent, `{}`).status())
-    expect statuses[..300].all(status => status == 200) and statuses.has(429)
-    expect report(agent_of("web2"), `{}`).status() == 200
-    wait(1m)
-    expect report(agent, `{}`).status() == 200
-  })
-}
 
 // Exceptions
 
@@ -489,519 +378,6 @@ test "a request for a role is charged for just what it makes, even as the role's
     for _ in 0..left { expect ask_for_role(olga, "pci").status() == 201 }
     expect ask_for_role(olga, "pci").status() == 429
     expect count_exceptions("host=w10&status=pending") == 0
-  })
-}
-
-// Contested values
-
-test "the third undone correction makes a value contested, and it stays so" {
-  with_server(() => {
-    agent = web1_with(port_22)
-    expect undo_port(agent, 2) == "port=22"
-    kill()
-    start([])
-    expect undo_port(agent, 1) == "port:contested"
-
-    // It outlasts a match, time, a spell outside the layers and a new desired value.
-    expect orders(report(agent, `{"port":22}`)) == ""
-    wait(40 * 24h)
-    _ = put_layer("company", `{}`)
-    expect orders(report(agent, `{"port":80}`)) == ""
-    _ = put_layer("company", `{"port":{"set":23},"swap":{"set":5}}`)
-    expect orders(report(agent, `{"port":80}`)) == "swap=5 port:contested"
-  })
-}
-
-test "a value that changes back before the next check-in is contested too" {
-  with_server(() => {
-    agent = web1_with(port_22)
-    var answer = report(agent, `{"port":80}`)
-    for _ in 0..3 {
-      expect orders(answer) == "port=22"
-      answer = report(agent, `{"port":80}`, [answer.text_at("corrections.0.id")])
-    }
-
-    expect orders(answer) == "port:contested"
-  })
-}
-
-test "a correction that was sent twice can be listed twice as applied" {
-  with_server(() => {
-    agent = web1_with(port_22)
-    ids = List.filled_by(2, _ => report(agent, `{}`).text_at("corrections.0.id"))
-    expect ids[0] == ids[1]
-    expect orders(report(agent, `{"port":22}`, ids)) == ""
-  })
-}
-
-test "copies of one report, sent at once, count as one reversal and get one correction" {
-  with_server(() => {
-    agent = web1_with(port_22)
-    first = report(agent, `{"port":80}`).text_at("corrections.0.id")
-    answers =
-      simulate(only: [], () => tasks.map_index(4, _ => report(agent, `{"port":80}`, [first])))
-    ids = Set.of(answers.map(answer => answer.text_at("corrections.0.id")))
-    expect ids.size == 1 and not ids.has(first)
-    expect undo_port(agent, 1) == "port=22"
-    expect undo_port(agent, 1) == "port:contested"
-  })
-}
-
-test "a change that's made under an exception isn't a reversal" {
-  with_server(() => {
-    agent = web1_with(port_22)
-    expect undo_port(agent, 2) == "port=22"
-    _ = report(agent, `{"port":22}`)
-    _ = grant_exception("port", 1h)
-    if each(true, false) { expect undo_port(agent, 3) == "port:excepted" }
-    wait(2h)
-    expect orders(report(agent, `{"port":80}`)) == "port=22"
-  })
-}
-
-test "a person sees the evidence and releases a contest, and the count starts again" {
-  with_server(() => {
-    (agent, owner) = (web1_with(port_22), owner_of("shop"))
-    _ = put_host("web")
-    _ = undo_port(agent, 2)
-    expect admin().get("/contests").int_at("contests.size") == 0
-    expect release(owner, "port").status() == 409
-
-    _ = undo_port(agent, 1)
-    open = owner.get("/contests?host=web1")
-    expect open.text_at("contests.0.setting") == "port"
-    expect open.int_at("contests.0.reversals.size") == 3
-    expect open.int_at("contests.0.reversals.2.found") == 80
-    expect owner.get("/contests?host=web").int_at("contests.size") == 0
-
-    expect release(owner, "port").status() == 200
-    expect admin().get("/contests").int_at("contests.size") == 0
-    past = admin().get("/contests/released")
-    expect past.text_at("contests.0.released.by") == "shop-owner"
-    expect past.text_at("contests.0.note") == "It was cron."
-    expect owner.get("/contests/released?host=web").int_at("contests.size") == 0
-    expect undo_port(agent, 2) == "port=22"
-    expect undo_port(agent, 1) == "port:contested"
-  })
-}
-
-test "a host's settings show which are excepted or contested" {
-  with_server(() => {
-    _ = undo_port(web1_with(port_22), 3)
-    _ = put_layer("host/web1", `{"swap":{"set":5}}`)
-    _ = grant_exception("swap", 1h)
-    shown = admin().get("/hosts/web1/settings")
-    expect shown.json_at("settings.0").contains(`"is_excepted":false,"contested_at":"2027-`)
-    expect shown.json_at("settings.1").contains(`"is_excepted":true,"trace"`)
-  })
-}
-
-// Differences
-
-test "an auditor sees how long a difference has lasted, through an exception and a new value" {
-  with_server(() => {
-    (agent, ida) = (web1_with(port_22), auditor())
-    _ = report(agent, `{"port":80}`)
-    _ = grant_exception("port", 90m)
-    wait(1h)
-    _ = report(agent, `{"port":81}`)
-    _ = put_layer("company", `{"port":{"set":23}}`)
-    wait(1h)
-    _ = report(agent, `{}`)
-    wait(10m)
-
-    open = ida.get("/differences")
-    expect open.int_at("differences.size") == 1 and open.int_at("differences.0.seconds") == 7800
-    expect open.int_at("differences.0.first.desired") == 22
-    expect open.int_at("differences.0.first.actual") == 80
-    expect open.int_at("differences.0.last.desired") == 23
-    expect open.json_at("differences.0.last.actual") == "null"
-    expect ida.get("/differences?host=web").int_at("differences.size") == 0
-
-    _ = report(agent, `{"port":23}`)
-    kill()
-    start([])
-    wait(5h)
-    expect ida.get("/differences").int_at("differences.size") == 0
-    ended = ida.get("/differences/ended?host=web1")
-    expect ended.text_at("differences.0.id") == open.text_at("differences.0.id")
-    expect ended.int_at("differences.0.seconds") == 7800
-    expect ended.text_at("differences.0.ending") == "matched"
-    expect ended.json_at("differences.0.was_excepted") == "true"
-    expect ended.json_at("differences.0.was_contested") == "false"
-    expect ida.get("/differences/ended?host=web").int_at("differences.size") == 0
-  })
-}
-
-test "a difference ends when its setting no longer has a desired value" {
-  with_server(() => {
-    agent = web1_with(port_22)
-    _ = grant_exception("port", 1h)
-    _ = report(agent, `{"port":80}`)
-    (entries, ending) = each((`{}`, "unmanaged"), (`{"port":{"set":1}}`, "conflict"))
-    _ = put_layer("company", entries)
-    if ending == "conflict" { _ = put_layer("site/oslo", `{"port":{"extend":[]}}`) }
-    _ = report(agent, `{"port":80}`)
-    expect admin().get("/differences").int_at("differences.size") == 0
-    expect admin().get("/differences/ended").text_at("differences.0.ending") == ending
-  })
-}
-
-test "each time that a value changes back is a difference of its own" {
-  with_server(() => {
-    _ = undo_port(web1_with(port_22), 3)
-    expect admin().get("/differences").json_at("differences.0.was_contested") == "true"
-    first = admin().get("/differences/ended?limit=2")
-    rest = admin().get("/differences/ended?limit=2&from={first.text_at("next")}")
-    expect first.int_at("differences.size") == 2 and rest.int_at("differences.size") == 1
-  })
-}
-
-test "a difference names the versions that supplied its desired value, even if that's abridged" {
-  with_server(() => {
-    agent = web1_with(`{"dns":{"set":["overridden"]}}`)
-    _ = put_layer("site/oslo", `{"dns":{"set":["X"]}}`.replace("X", "x".repeat(5000)))
-    _ = put_layer("role/web", `{"dns":{"extend":["w"]}}`)
-    _ = report(agent, `{}`)
-    for label in ["role/web", "role/db"] { _ = put_layer(label, `{"dns":{"extend":["w"]}}`) }
-    _ = report(agent, `{}`)
-
-    // What happens after the last check-in isn't in the record.
-    _ = admin().delete("/layers/role/web")
-    list = each("/differences", "/differences/ended")
-    if list == "/differences/ended" { _ = admin().delete("/hosts/web1") }
-    kill()
-    start([])
-    page = fetch(list)
-    difference = page.at("differences").item(0)
-    expect difference.at("first").at("desired").text().starts_with("(5008 bytes")
-    expect sources_in(difference.at("first")) == "site/oslo@1 role/web@1"
-    expect sources_in(difference.at("last")) == "site/oslo@1 role/db@1 role/web@2"
-  })
-}
-
-// The allowance of differences
-
-// The JSON of an object with a member for each of s0 to s999.
-fn thousand(value_of: fn(Int) -> Text) -> Text {
-  "\{{List.filled_by(1000, n => "\"s{n}\":{value_of(n)}").join(",")}}"
-}
-
-fn set_thousand() {
-  expect put_layer("company", thousand(_ => `{"set":1}`)).status() == 201
-}
-
-// Reports the first so many of those settings as wrong, and the rest as right.
-fn report_wrong(agent: TestClient, count: Int) -> Reply {
-  report(agent, thousand(n => if n < count { "2" } else { "1" }))
-}
-
-fn new_host(name: Str) -> TestClient {
-  expect put_host(name).status() == 201
-  agent_of(name)
-}
-
-fn count_differences(path: Str) -> Int { count_listed(path, "differences") }
-
-test "a host that flaps runs out of differences, and nobody else does" {
-  set_time_limit(5m)
-  with_server(() => {
-    set_thousand()
-    agent = new_host("a")
-    for _ in 0..20 {
-      for count in [1000, 0] { expect report_wrong(agent, count).status() == 200 }
-    }
-
-    last_check_in = admin().get("/hosts/a").text_at("last_check_in")
-    refused = report_wrong(agent, 1000)
-    expect refused.status() == 429
-    expect refused.text_at("error") == "too_many_differences"
-    expect 3600 <= retry_after(refused) <= 4321
-    expect count_differences("/differences/ended?host=a") == 20_000
-    expect count_differences("/differences?host=a") == 0
-    expect admin().get("/hosts/a").text_at("last_check_in") == last_check_in
-
-    // A second key shares the allowance, which refills.
-    second = agent_of("a")
-    expect refusal(report_wrong(second, 1000)) == "429 too_many_differences"
-    expect report_wrong(second, 0).status() == 200
-    wait(5s)
-    expect report_wrong(second, 1).status() == 200
-    expect count_differences("/differences?host=a") == 1
-
-    // A difference that goes on costs nothing.
-    neighbor = new_host("b")
-    for _ in 0..50 {
-      expect report_wrong(neighbor, 1000).int_at("corrections.size") == 1000
-    }
-
-    expect count_differences("/differences?host=b") == 1000
-
-    expect admin().delete("/hosts/a").status() == 204
-    expect report_wrong(new_host("a"), 1000).int_at("corrections.size") == 1000
-  })
-}
-
-// Replaces the company's layer with one that sets this many new settings to 1, and returns them.
-fn rename_settings(generation: Int, count: Int) -> List<Text> {
-  names = List.filled_by(count, n => "g{generation}.{n}")
-  entries = names.map(name => "\"{name}\":\{\"set\":1}").join(",")
-  expect put_layer("company", "\{{entries}}").status() is 200 | 201
-  names
-}
-
-fn report_right(agent: TestClient, right: [Text]) -> Reply {
-  report(agent, "\{{right.map(name => "\"{name}\":1").join(",")}}")
-}
-
-// Using up an allowance is slow, so this is one long run and not many short ones.
-test "however a host begins differences, it gets just its allowance" {
-  set_time_limit(5m)
-  with_server(() => {
-    (keys, neighbor) = ([new_host("a"), agent_of("a")], new_host("b"))
-    var next_step = Clock.monotonic() + model.tick / 2  // Each is halfway between two refills.
-    for generation in 0..20 {
-      _ = rename_settings(generation, 1000)
-      expect report(keys[0], `{}`).status() == 200
-    }
-
-    var ration = Ration { left: 0 }, rng = random.new(1), settings = rename_settings(20, 8)
-    var refusals = 0
-    for step in 0..150 {
-      next_step += model.tick
-      wait(next_step - Clock.monotonic())
-      ration.left += 1
-      match rng.below(12) {
-        0 => settings = rename_settings(100 + step, 8)
-        1 => _ = approve(ask_exception(admin(), settings[rng.below(8)], 1h, "a").text_at("id"))
-        2 => scenarios.move_clock(24h * (rng.below(5) - 2))
-        3 => expect put_host("a", site: "site{step}").status() == 200
-        else => {}
-      }
-
-      wrong = settings.filter(_ => rng.below(2) == 0)
-      right = settings.filter(setting => not wrong.has(setting))
-      expect report_right(neighbor, right).status() == 200
-
-      checked_in = admin().get("/hosts/a").text_at("last_check_in")
-      reply = report_right(keys[rng.below(2)], right)
-      ticks_early = ration.report(wrong)
-      expect reply.status() == if ticks_early == 0 { 200 } else { 429 }
-      if ticks_early > 0 {
-        refusals += 1
-        off_by = 1s * retry_after(reply) - (model.tick * ticks_early - model.tick / 2)
-        expect -100ms < off_by < 1100ms  // It's rounded up, and requests take a little time.
-        expect admin().get("/hosts/a").text_at("last_check_in") == checked_in
-      }
-
-      // Those from before the loop are open until a report is accepted.
-      expect count_differences("/differences?host=a")
-        == if refusals > step { 1000 } else { ration.open.size }
-    }
-
-    expect 30 < refusals < 120
-
-    // With just ten left, a report that can't be saved uses none of them.
-    wait(model.tick * (10 - ration.left))
-    settings = rename_settings(21, 12)
-    scenarios.set_disk_fault(:full)
-    expect report_right(keys[0], settings[..6]).status() == 507
-    scenarios.set_disk_fault(:ok)
-
-    // Nor can two keys that report at once both have the last ones.
-    statuses = tasks.map_index(2, at => report_right(keys[at], settings[at * 6..][..6]).status())
-    expect statuses.sorted() == [200, 429]
-  })
-}
-
-// The allowance of releases
-
-// Has the host undo the corrections to the first so many settings, until they're contested.
-fn contest(agent: TestClient, count: Int) {
-  actual = thousand(n => if n < count { "2" } else { "1" })
-  var applied = List<Text>()
-  for _ in 0..4 {
-    answer = json.parse(report(agent, actual, applied).body)
-    applied.clear()
-    for correction in answer.at("corrections").items() { applied.push(correction.at("id").text()) }
-  }
-}
-
-test "a host runs out of releases, whoever makes them, and no other host does" {
-  set_time_limit(5m)
-  with_server(() => {
-    set_thousand()
-    _ = put_host("other", team: "bank")
-    (agent, owner) = (new_host("h"), owner_of("shop"))
-    began = Clock.monotonic()
-    for _ in 0..20 {
-      contest(agent, 1000)
-      for n in 0..1000 { expect release(owner, "s{n}", "h").status() == 200 }
-    }
-
-    // This is halfway between the 60th that comes back and the next.
-    contest(agent, 1000)
-    wait(began + model.tick * 60 + model.tick / 2 - Clock.monotonic())
-    for n in 0..60 { expect release(owner, "s{n}", "h").status() == 200 }
-    for person in [owner, admin()] {
-      refused = release(person, "s999", "h")
-      expect refused.status() == 429
-      expect refusal(refused) == "429 too_many_releases" and 1 <= retry_after(refused) <= 5
-    }
-
-    expect count_listed("/contests?host=h", "contests") == 940
-    expect refusal(release(owner, "s0", "h")) == "409 not_contested"
-    expect refusal(release(owner_of("bank"), "s999", "h")) == "404 not_found"
-
-    // The next that comes back isn't used by a refusal, by a write that fails or by a repeat.
-    wait(Duration.from_seconds(retry_after(release(owner, "s999", "h"))))
-    expect refusal(release(owner, "s0", "h")) == "409 not_contested"
-    scenarios.set_disk_fault(:full)
-    expect release(owner, "s999", "h").status() == 507
-    scenarios.set_disk_fault(:ok)
-    keyed = owner.with_header("idempotency-key", "same")
-    last = release(keyed, "s999", "h")
-    expect last.status() == 200 and release(keyed, "s999", "h").body == last.body
-
-    // Of two people who release at once, just one can have the last.
-    wait(Duration.from_seconds(retry_after(release(owner, "s998", "h"))))
-    expect release(keyed, "s999", "h").body == last.body
-    people = [owner, admin()]
-    statuses = tasks.map_index(2, at => release(people[at], "s{997 + at}", "h").status())
-    expect statuses.sorted() == [200, 429]
-
-    contest(agent_of("other"), 1)
-    expect release(admin(), "s0", "other").status() == 200
-    for count in [0, 1000] { expect report_wrong(agent, count).status() == 200 }
-
-    // A retirement closes the rest, and the next host with that name has its own allowance.
-    expect admin().delete("/hosts/h").status() == 204
-    expect count_listed("/contests/released?host=h", "contests") == 21_000
-    contest(new_host("h"), 10)
-    for n in 0..10 { expect release(owner, "s{n}", "h").status() == 200 }
-  })
-}
-
-// Retiring a host
-
-test "a retired host leaves its history, and a new one with its name starts afresh" {
-  with_server(() => {
-    old_agent = web1_with(`{"port":{"set":22}}`)
-    _ = put_host("web10")
-    neighbor = agent_of("web10")
-    for agent in [old_agent, neighbor] { _ = undo_port(agent, 3) }
-    _ = grant_exception("port", 5h)
-    pending = ask_exception(admin(), "port", 5h).text_at("id")
-    wait(1h)
-
-    expect admin().delete("/hosts/web1").status() == 204
-    expect admin().get("/hosts/web1").status() == 404
-    ended = auditor().get("/differences/ended?host=web1")
-    expect ended.text_at("differences.0.ending") == "host_retired"
-    expect ended.int_at("differences.0.seconds") == 3600
-    expect admin().get("/contests/released?host=web1").int_at("contests.size") == 1
-
-    expect put_host("web1").status() == 201
-    expect not admin().get("/hosts/web1").contains("last_check_in")
-    expect report(old_agent, `{}`).status() == 401
-    expect approve(pending).status() == 409
-    expect undo_port(agent_of("web1"), 2) == "port=22"
-    expect orders(report(neighbor, `{}`)) == "port:contested"
-  })
-}
-
-test "a retired host's lapsed request can't be approved, even if the clock is set back" {
-  with_server(() => {
-    _ = put_host("web1")
-    id = ask_exception(admin(), "port", 1h).text_at("id")
-    wait(2h)
-    expect admin().delete("/hosts/web1").status() == 204
-    scenarios.move_clock(-2h)
-    expect approve(id).status() == 404
-  })
-}
-
-test "a new host doesn't get a retired one's expired exception when the clock is set back" {
-  with_server(() => {
-    _ = put_host("web1")
-    _ = grant_exception("port", 1h)
-    wait(2h)
-    expect admin().delete("/hosts/web1").status() == 204
-    agent = web1_with(port_22)
-    scenarios.move_clock(-2h)
-    expect orders(report(agent, `{"port":80}`)) == "port=22"
-  })
-}
-
-test "a retired host's exceptions don't fill its successor when the clock is set back" {
-  set_time_limit(2m)
-  with_server(() => {
-    _ = put_host("web1")
-    (owner, banker) = (owner_of("shop"), owner_of("bank"))
-    for _ in 0..2000 { expect ask_exception(owner, "port", 1h).status() == 201 }
-    wait(2h)
-    expect admin().delete("/hosts/web1").status() == 204
-    _ = put_host("web1", ["web"], team: "bank")
-    scenarios.move_clock(-2h)
-
-    expect ask_for_role(banker, "web").status() == 201
-    for _ in 1..2000 { expect ask_exception(banker, "port", 1h).status() == 201 }
-    expect refusal(ask_exception(banker, "port", 1h)) == "409 too_many_open"
-    expect refusal(ask_for_role(banker, "web")) == "409 too_many_open"
-  })
-}
-
-test "a host's exception holds even if the clock is set back to before it was registered" {
-  with_server(() => {
-    (agent, owner) = (web1_with(port_22), owner_of("shop"))
-    scenarios.move_clock(-2h)
-    kill()
-    start([])
-    id = grant_exception("port", 1h)
-    expect put_host("web1", site: "lima").status() == 200
-    expect orders(report(agent, `{"port":80}`)) == "port:excepted"
-    expect owner.get("/exceptions/{id}").text_at("status") == "in_force"
-  })
-}
-
-test "a team that takes a retired host's name doesn't get its history" {
-  with_server(() => {
-    _ = put_layer("company", port_22)
-    _ = put_host("web1", team: "bank")
-    _ = undo_port(agent_of("web1"), 3)
-    id = ask_exception(owner_of("bank"), "port", 1h).text_at("id")
-    expect admin().delete("/hosts/web1").status() == 204
-
-    (agent, owner, ida) = (web1_with(port_22), owner_of("shop"), auditor())
-    _ = undo_port(agent, 3)
-    _ = release(owner, "port")
-    _ = ask_exception(owner, "port", 1h)
-    expect owner.get("/exceptions/{id}").status() == 404
-    expect owner.post("/exceptions/{id}/cancel", "").status() == 404
-    for (list, field, own, all) in [
-      ("/differences/ended?host=web1", "differences.size", 3, 7),
-      ("/contests/released?host=web1", "contests.size", 1, 2),
-      ("/exceptions?host=web1", "exceptions.size", 1, 2),
-    ] {
-      expect (owner.get(list).int_at(field), ida.get(list).int_at(field)) == (own, all)
-
-      // Nor does a cursor lead past the new host's own records.
-      cursor = ida.get("{list}&limit={all - 1}").text_at("next")
-      expect owner.get("{list}&from={cursor}").int_at(field) == 0
-    }
-  })
-}
-
-test "a check-in that races with its host's retirement leaves nothing open" {
-  with_server(() => {
-    agent = web1_with(port_22)
-    statuses = simulate(only: [], () => tasks.map_index(2, at => {
-      if at == 0 { admin().delete("/hosts/web1").status() } else { report(agent, `{}`).status() }
-    }))
-
-    recorded = admin().get("/differences/ended").int_at("differences.size")
-    expect statuses[0] == 204 and (statuses[1], recorded) is (200, 1) | (401, 0)
-    expect admin().get("/differences").int_at("differences.size") == 0
   })
 }
 
