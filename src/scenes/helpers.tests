@@ -8,7 +8,7 @@ with scenarios
 
 // The server, and its callers
 
-const admin_token = "the-token-of-ada-for-tests"
+pub const admin_token = "the-token-of-ada-for-tests"
 const second_admin_token = "the-token-of-bo-for-tests"
 
 pub fn with_server(scene: fn()) {
