@@ -11,6 +11,16 @@ fn is_allowed(before: State, user_id: Str, role: Int, make_edit: fn(edit State))
   tx.broken_rule is none
 }
 
+// The administrator is ada.
+fn admin_may(before: State, make_edit: fn(edit State)) -> Bool {
+  is_allowed(before, "ada", access.admin_role, make_edit)
+}
+
+// The same, for someone who isn't an administrator and has the key with this id.
+fn holder_may(before: State, key_id: Str, make_edit: fn(edit State)) -> Bool {
+  is_allowed(before, key_id, 0, make_edit)
+}
+
 fn by_ada() -> Version {
   Version { entries: some(Map()), written_by: "ada", written_at: Moment.epoch() }
 }
@@ -22,12 +32,12 @@ fn save_company(edit state: State, version: Version) {
 fn add_layer(edit state: State) { save_company(edit state, by_ada()) }
 
 test "only an administrator changes a layer" {
-  expect is_allowed(State {}, "ada", access.admin_role, add_layer)
-  expect not is_allowed(State {}, "bo", 0, add_layer)
+  expect admin_may(State {}, add_layer)
+  expect not holder_may(State {}, "bo", add_layer)
 }
 
 test "a layer is saved under its own id" {
-  expect not is_allowed(State {}, "ada", access.admin_role, state => {
+  expect not admin_may(State {}, state => {
     add_layer(edit state)
     _ = state.layers.update(layer_key(layers.company()), layer => layer.id.rank = :host)
   })
@@ -39,8 +49,8 @@ test "a version is never changed or lost" {
   var before = State {}
   for _ in 0..2 { add_layer(edit before) }
   key: (Text, Text, Int) = ("company", "", each(1, 2))
-  expect not is_allowed(before, "ada", 1, state => state.versions.remove(key))
-  expect not is_allowed(before, "ada", 1, state => {
+  expect not admin_may(before, state => state.versions.remove(key))
+  expect not admin_may(before, state => {
     expect state.versions.update(key, version => version.restored_from = 1)
   })
 }
@@ -48,20 +58,20 @@ test "a version is never changed or lost" {
 test "a layer and its latest version only change together" {
   var before = State {}
   add_layer(edit before)
-  expect is_allowed(before, "ada", 1, add_layer)
-  expect not is_allowed(before, "ada", 1, state => state.layers.remove(company))
-  expect not is_allowed(before, "ada", 1, state => state.versions.put(("company", "", 2), by_ada()))
-  expect not is_allowed(before, "ada", 1, state => {
+  expect admin_may(before, add_layer)
+  expect not admin_may(before, state => state.layers.remove(company))
+  expect not admin_may(before, state => state.versions.put(("company", "", 2), by_ada()))
+  expect not admin_may(before, state => {
     add_layer(edit state)
     state.layers.remove(company)
   })
 }
 
 test "a new version comes next, and has its writer's name and time" {
-  expect not is_allowed(State {}, "bo", 1, add_layer)
+  expect not is_allowed(State {}, "bo", access.admin_role, add_layer)
   late = Version { ..by_ada(), written_at: Moment.epoch() + 1h }
-  expect not is_allowed(State {}, "ada", 1, state => save_company(edit state, late))
-  expect not is_allowed(State {}, "ada", 1, state => {
+  expect not admin_may(State {}, state => save_company(edit state, late))
+  expect not admin_may(State {}, state => {
     state.versions.put(("company", "", 2), Version { ..by_ada(), entries: none })
   })
 }
@@ -76,8 +86,8 @@ test "a layer from before versions were kept is version 1, and can't be lost" {
   expect company_versions(state) == [(1, first)]
 
   next = each(by_ada(), Version { ..by_ada(), entries: none })
-  expect is_allowed(state, "ada", 1, after => save_company(edit after, next))
-  expect not is_allowed(state, "ada", 1, after => {
+  expect admin_may(state, after => save_company(edit after, next))
+  expect not admin_may(state, after => {
     save_company(edit after, next)
     after.versions.put(("company", "", 1), next)
   })
@@ -95,16 +105,16 @@ fn add_host(edit state: State) {
 }
 
 test "only an administrator changes a host" {
-  expect is_allowed(State {}, "ada", access.admin_role, add_host)
-  expect not is_allowed(State {}, "bo", 0, add_host)
+  expect admin_may(State {}, add_host)
+  expect not holder_may(State {}, "bo", add_host)
 }
 
 test "a host keeps its registration until it's retired" {
-  expect is_allowed(one_host(), "ada", 1, state => {
+  expect admin_may(one_host(), state => {
     expect state.hosts.update("web1", host => host.team = "bank")
   })
 
-  expect not is_allowed(one_host(), "ada", 1, state => {
+  expect not admin_may(one_host(), state => {
     expect state.hosts.update("web1", host => host.registration = "later")
   })
 }
@@ -120,8 +130,8 @@ fn add_key(edit state: State, id: Str, grant: access.Grant) {
 }
 
 test "only an administrator changes a key" {
-  expect is_allowed(State {}, "ada", access.admin_role, state => add_key(edit state, "k", :auditor))
-  expect not is_allowed(State {}, "bo", 0, state => add_key(edit state, "k", :auditor))
+  expect admin_may(State {}, state => add_key(edit state, "k", :auditor))
+  expect not holder_may(State {}, "bo", state => add_key(edit state, "k", :auditor))
 }
 
 const port: (Text, Text) = ("web1", "port")
@@ -138,7 +148,7 @@ fn one_host() -> State {
 
 test "only its own agent checks in for a host" {
   who = each("agent", "owner", "stranger", "")
-  expect is_allowed(one_host(), who, 0, state => state.last_check_ins.put("web1", Moment.epoch()))
+  expect holder_may(one_host(), who, state => state.last_check_ins.put("web1", Moment.epoch()))
     == (who == "agent")
 }
 
@@ -146,40 +156,38 @@ test "only its own agent uses a host's allowance, and only its retirement remove
   who = each("agent", "owner", "stranger", "")
   var state = one_host()
   used = Allowance { debt: 1h }
-  expect is_allowed(state, who, 0, after => after.allowances.put("web1", used)) == (who == "agent")
+  expect holder_may(state, who, after => after.allowances.put("web1", used)) == (who == "agent")
   state.allowances.put("web1", used)
-  expect not is_allowed(state, who, 0, after => after.allowances.remove("web1"))
+  expect not holder_may(state, who, after => after.allowances.remove("web1"))
 }
 
 test "only those who look after a host use its releases, and only its retirement removes them" {
   who = each("agent", "owner", "stranger", "")
   var state = one_host()
   used = Allowance { debt: 1h }
-  expect is_allowed(state, who, 0, after => after.release_allowances.put("web1", used))
+  expect holder_may(state, who, after => after.release_allowances.put("web1", used))
     == (who == "owner")
   state.release_allowances.put("web1", used)
-  expect not is_allowed(state, who, 0, after => after.release_allowances.remove("web1"))
+  expect not holder_may(state, who, after => after.release_allowances.remove("web1"))
 }
 
 test "an agent changes only its own host's watches, and an owner only clears their team's" {
   who = each("agent", "owner", "stranger", "")
   var state = one_host()
   watch = Watch { correction: drift.Issued { id: "c", value: :number(22) } }
-  expect is_allowed(state, who, 0, after => after.watches.put(port, watch)) == (who == "agent")
+  expect holder_may(state, who, after => after.watches.put(port, watch)) == (who == "agent")
   state.watches.put(port, watch)
-  expect is_allowed(state, who, 0, after => after.watches.remove(port))
-    == (who is "agent" | "owner")
+  expect holder_may(state, who, after => after.watches.remove(port)) == (who is "agent" | "owner")
 
-  expect is_allowed(state, who, 0, after => after.reversals.put(port, one_reversal()))
+  expect holder_may(state, who, after => after.reversals.put(port, one_reversal()))
     == (who == "agent")
   state.reversals.put(port, one_reversal())
-  expect is_allowed(state, who, 0, after => after.reversals.remove(port))
-    == (who is "agent" | "owner")
+  expect holder_may(state, who, after => after.reversals.remove(port)) == (who is "agent" | "owner")
 }
 
 test "only an administrator or a host's own agent changes its differences" {
   who = each("agent", "owner", "stranger", "")
-  expect is_allowed(one_host(), who, 0, state => state.differences.put(port, seen_at(0, 0)))
+  expect holder_may(one_host(), who, state => state.differences.put(port, seen_at(0, 0)))
     == (who == "agent")
 }
 
@@ -202,39 +210,23 @@ fn edit_exception(edit state: State, change: fn(edit Exception)) {
 
 test "only those who look after a host change its exceptions" {
   who = each("agent", "owner", "stranger", "")
-  expect is_allowed(one_host(), who, 0, add_exception) == (who == "owner")
+  expect holder_may(one_host(), who, add_exception) == (who == "owner")
 }
 
 test "an exception keeps its terms, and only an administrator approves it" {
   var before = one_host()
   add_exception(edit before)
-  expect is_allowed(
-    before,
-    "ada",
-    1,
-    state => edit_exception(edit state, row => row.approved = stamp()),
-  )
-  expect not is_allowed(
+  expect admin_may(before, state => edit_exception(edit state, row => row.approved = stamp()))
+  expect not holder_may(
     before,
     "owner",
-    0,
     state => edit_exception(edit state, row => row.approved = stamp()),
   )
-  expect not is_allowed(
-    before,
-    "ada",
-    1,
-    state => edit_exception(edit state, row => row.until += 1h),
-  )
-  expect not is_allowed(before, "ada", 1, state => state.exceptions.remove("e"))
+  expect not admin_may(before, state => edit_exception(edit state, row => row.until += 1h))
+  expect not admin_may(before, state => state.exceptions.remove("e"))
 
   edit_exception(edit before, row => row.canceled = stamp())
-  expect not is_allowed(
-    before,
-    "ada",
-    1,
-    state => edit_exception(edit state, row => row.canceled = none),
-  )
+  expect not admin_may(before, state => edit_exception(edit state, row => row.canceled = none))
 }
 
 test "a new exception ends within 366 days, and a longer one that's saved can be approved" {
@@ -244,17 +236,12 @@ test "a new exception ends within 366 days, and a longer one that's saved can be
   add_exception(edit saved)
   edit_exception(edit saved, row => row.until = Moment.epoch() + span)
   request = saved.exceptions.get("e") else panic("it was just added")
-  expect is_allowed(one_host(), "ada", 1, state => state.exceptions.put("e", request)) == is_short
-  expect is_allowed(
-    saved,
-    "ada",
-    1,
-    state => edit_exception(edit state, row => row.approved = stamp()),
-  )
+  expect admin_may(one_host(), state => state.exceptions.put("e", request)) == is_short
+  expect admin_may(saved, state => edit_exception(edit state, row => row.approved = stamp()))
 }
 
 test "an exception can't be saved already approved" {
-  expect not is_allowed(one_host(), "owner", 0, state => {
+  expect not holder_may(one_host(), "owner", state => {
     add_exception(edit state)
     edit_exception(edit state, row => row.approved = stamp())
   })
@@ -264,9 +251,9 @@ test "no correction is saved for a setting while its exception is in force" {
   var before = one_host()
   add_exception(edit before)
   watch = Watch { correction: drift.Issued { id: "c", value: :number(22) } }
-  expect is_allowed(before, "agent", 0, state => state.save_watch("web1", "port", watch))
+  expect holder_may(before, "agent", state => state.save_watch("web1", "port", watch))
   edit_exception(edit before, row => row.approved = stamp())
-  expect not is_allowed(before, "agent", 0, state => state.save_watch("web1", "port", watch))
+  expect not holder_may(before, "agent", state => state.save_watch("web1", "port", watch))
 }
 
 fn release_setting(edit state: State, setting: Str) {
@@ -280,11 +267,11 @@ fn release_port(edit state: State) { release_setting(edit state, "port") }
 test "only a person who looks after the host ends a contest, and its record stays" {
   var before = one_host()
   before.save_watch("web1", "port", Watch { contested_at: Moment.epoch() })
-  expect is_allowed(before, "owner", 0, release_port)
-  expect not is_allowed(before, "agent", 0, release_port)
+  expect holder_may(before, "owner", release_port)
+  expect not holder_may(before, "agent", release_port)
 
   release_port(edit before)
-  expect not is_allowed(before, "ada", 1, state => state.past_contests.remove("c"))
+  expect not admin_may(before, state => state.past_contests.remove("c"))
 }
 
 fn one_reversal() -> List<Reversal> { [Reversal { at: Moment.epoch(), found: none }] }
@@ -304,8 +291,8 @@ test "the reversals that an earlier build kept in memory can be moved to the dis
   contested_at = each(none, some(Moment.epoch()))
   state.watches.put(port, Watch { reversals: one_reversal(), contested_at })
   expect state.unmoved_watches() == [port]
-  expect is_allowed(state, "", 0, after => after.move_reversals("web1", "port"))
-  expect not is_allowed(state, "", 0, after => {
+  expect holder_may(state, "", after => after.move_reversals("web1", "port"))
+  expect not holder_may(state, "", after => {
     after.move_reversals("web1", "port")
     after.reversals.put(port, one_reversal() + one_reversal())
   })
@@ -316,7 +303,7 @@ test "the reversals that an earlier build kept in memory can be moved to the dis
 }
 
 fn may_edit_watch(before: State, change: fn(edit Watch)) -> Bool {
-  is_allowed(before, "ada", 1, state => { expect state.watches.update(port, change) })
+  admin_may(before, state => { expect state.watches.update(port, change) })
 }
 
 test "not even an administrator can rewrite a contest, or end it with no record" {
@@ -329,11 +316,11 @@ test "not even an administrator can rewrite a contest, or end it with no record"
     start_contest(edit before)
   }
 
-  expect not is_allowed(before, "ada", 1, state => state.watches.remove(port))
+  expect not admin_may(before, state => state.watches.remove(port))
   expect not may_edit_watch(before, watch => watch.contested_at = none)
   expect not may_edit_watch(before, watch => watch.contested_at = Moment.epoch() + 1h)
   expect not may_edit_watch(before, watch => watch.reversals = one_reversal() + one_reversal())
-  expect not is_allowed(before, "ada", 1, state => {
+  expect not admin_may(before, state => {
     expect state.watches.update(port, watch => watch.reversals = [])
     state.reversals.remove(port)
   })
@@ -342,7 +329,7 @@ test "not even an administrator can rewrite a contest, or end it with no record"
 fn may_release(change: fn(edit State, edit PastContest)) -> Bool {
   var before = one_host()
   start_contest(edit before)
-  is_allowed(before, "owner", 0, state => {
+  holder_may(before, "owner", state => {
     release_port(edit state)
     var past = state.past_contests.get("c") else panic("it was just released")
     change(edit state, edit past)
@@ -371,19 +358,18 @@ test "a difference can't be lost, restarted or rewritten" {
   key: (Text, Text) = ("web1", "port")
   sighting = differences.Sighting { at: Moment.epoch(), desired: some(:number(22)), actual: none }
   before.differences.put(key, Difference { id: "d", first: sighting, last: sighting })
-  expect is_allowed(
+  expect holder_may(
     before,
     "agent",
-    0,
     state => state.end_difference("web1", "port", :matched, Moment.epoch()),
   )
-  expect not is_allowed(before, "ada", 1, state => state.differences.remove(key))
-  expect not is_allowed(before, "ada", 1, state => {
+  expect not admin_may(before, state => state.differences.remove(key))
+  expect not admin_may(before, state => {
     _ = state.differences.update(key, open => open.first.at += 1h)
   })
 
   before.end_difference("web1", "port", :matched, Moment.epoch())
-  expect not is_allowed(before, "ada", 1, state => state.past_differences.remove("d"))
+  expect not admin_may(before, state => state.past_differences.remove("d"))
 }
 
 // It was first and last seen at these hours, and was both excepted and contested.
@@ -405,7 +391,7 @@ fn differing(difference: Difference) -> State {
 }
 
 fn may_save(before: State, difference: Difference) -> Bool {
-  is_allowed(before, "agent", 0, state => state.differences.put(port, difference))
+  holder_may(before, "agent", state => state.differences.put(port, difference))
 }
 
 test "a difference begins now, and only gets longer" {
@@ -425,7 +411,7 @@ test "a difference keeps its id, and that it was excepted or contested" {
 }
 
 fn may_end(before: State, change: fn(edit PastDifference)) -> Bool {
-  is_allowed(before, "agent", 0, state => {
+  holder_may(before, "agent", state => {
     state.end_difference("web1", "port", :matched, Moment.epoch())
     expect state.past_differences.update("d", change)
   })
@@ -451,10 +437,10 @@ test "the history can't gain a difference that's made up, still open, or listed 
   }
 
   for before in [one_host(), differing(difference)] {
-    expect not is_allowed(before, "ada", 1, state => state.past_differences.put("d", past))
+    expect not admin_may(before, state => state.past_differences.put("d", past))
   }
 
-  expect not is_allowed(differing(difference), "agent", 0, state => {
+  expect not holder_may(differing(difference), "agent", state => {
     state.differences.remove(port)
     for id in ["d", "again"] { state.past_differences.put(id, past) }
   })
