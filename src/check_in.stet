@@ -6,7 +6,7 @@ import ./drift { Observation, Verdict, Watch }
 import ./hosts { Host }
 import ./layers { Layer, Value }
 import ./merge { Contribution }
-import ./state { State, is_next_sighting }
+import ./state { State, WatchUpdate, is_next_sighting }
 
 pub data CheckIn {
   id: Text,
@@ -23,12 +23,11 @@ pub data LeftAlone { setting: Text, reason: Reason }
 pub data Answer { corrections: List<Correction>, left_alone: List<LeftAlone> }
 pub Answer is Json
 
-// What a check-in makes of one setting, and what to remember about it afterward. The watch has the
-// reversals from the disk only if it has just gained one.
+// What a check-in makes of one setting, and what to remember about it afterward.
 data Finding {
   setting: Text,
   verdict: Verdict,
-  watch: Watch,
+  update: WatchUpdate,
   progress: Progress,
   is_new_difference: Bool,
 }
@@ -282,20 +281,21 @@ fn observation(state: State, stack: [Layer], check_in: CheckIn, setting: Str) ->
 
 // The finding has the right verdict for what was seen, and the right things to save.
 spec fn is_sound(finding: Finding, before: State, host: Str, seen: Observation) -> Bool {
-  Finding { setting, verdict, watch, progress, .. } = finding
+  Finding { setting, verdict, update, progress, .. } = finding
+  watch = update.applied_to(before.watch(host, setting))
   (verdict is :correct(_)) == (drift.is_wrong(seen) and watch.contested_at is none)
     and (if verdict is :correct(issued) { watch.correction == some(issued) })
     and (verdict is :conflict) == is_left_alone(seen, watch, :conflict)
     and (verdict is :excepted) == is_left_alone(seen, watch, :excepted)
     and (verdict is :contested) == is_left_alone(seen, watch, :contested)
-    and drift.remembers(before.watch(host, setting), seen, before.completed(host, setting, watch))
+    and drift.remembers(before.watch(host, setting), seen, watch)
     and is_recorded(before.differences.row((host, setting)), seen, watch, progress.open())
 }
 
 // What `State.rules` asks of a finding's rows.
 spec fn may_be_saved(finding: Finding, before: State, check_in: CheckIn) -> Bool {
-  Finding { setting, watch, progress, .. } = finding
-  (watch.correction is none or not before.is_excepted(check_in.host, setting, check_in.at))
+  Finding { setting, update, progress, .. } = finding
+  (update.correction is none or not before.is_excepted(check_in.host, setting, check_in.at))
     and if progress is :lasts(new) {
       is_next_sighting(before.differences.row((check_in.host, setting)), new, check_in.at)
     }
@@ -306,7 +306,7 @@ fn assess(state: State, stack: [Layer], check_in: CheckIn, setting: Str) -> Find
   claim result.is_new_difference == begins(state, stack, check_in, setting)
 
   // Nothing else stops a correction, but for a contest that begins with this check-in.
-  claim if result.watch.contested_at is none
+  claim if result.update.contested_at is none
       and merge.resolve(merge.contributions_to(stack, setting)) is :desired(desired) {
     (result.verdict is :correct(_)) == is_justified(
       state,
@@ -330,18 +330,17 @@ fn assess(state: State, stack: [Layer], check_in: CheckIn, setting: Str) -> Find
   claim is_sound(result, state, check_in.host, observation(state, stack, check_in, setting))
 
   seen = observation(state, stack, check_in, setting)
-  var watch = state.watches.get((check_in.host, setting)) else Watch {}
-  if watch.is_reversed_by(seen) { watch.reversals = state.reversals_of(check_in.host, setting) }
   new_id = "{check_in.id}:{setting}"
-  verdict = watch.observe(seen, new_id)
+  (verdict, update) = state.observe(check_in.host, setting, seen, new_id)
   open = state.differences.get((check_in.host, setting))
   progress = differences.advance(open, seen, verdict, new_id)
   is_new_difference = open is none and progress is :lasts(_)
-  Finding { setting, verdict, watch, progress, is_new_difference }
+  Finding { setting, verdict, update, progress, is_new_difference }
 }
 
 spec fn is_saved(before: State, after: State, host: Str, finding: Finding) -> Bool {
-  after.watch(host, finding.setting) == before.completed(host, finding.setting, finding.watch)
+  after.watch(host, finding.setting)
+      == finding.update.applied_to(before.watch(host, finding.setting))
     and after.differences.row((host, finding.setting)) == finding.progress.open()
 }
 
@@ -392,7 +391,7 @@ fn record(edit state: State, check_in: CheckIn, findings: [Finding]) {
         or is_untouched(old state, state, key)
     }
 
-    state.save_watch(check_in.host, finding.setting, finding.watch)
+    state.save_watch(check_in.host, finding.setting, finding.update)
     match finding.progress {
       :lasts(difference) => state.differences.put((check_in.host, finding.setting), difference)
       :over(ending) => state.end_difference(check_in.host, finding.setting, ending, check_in.at)

@@ -1,7 +1,7 @@
 import json
 import tasks
 import ./layers { Entry, SettingName }
-import ./state { layer_key }
+import ./state { WatchRow, layer_key }
 
 type LayerSize = Int where 1 <= it <= 1000
 type RoleCount = Int where 0 <= it <= 10
@@ -84,7 +84,7 @@ test "whatever a setting went through, it leaves the memory and the check-ins wi
 
   // All that may stay is the date of a contest, until a person releases it.
   if state.watches.get(("web1", "old")) is some(watch) {
-    expect watch == Watch { contested_at: Moment.epoch() }
+    expect watch == WatchRow { contested_at: Moment.epoch() }
   }
 }
 
@@ -104,7 +104,7 @@ test "settings that have left the layers don't use up a check-in's memory" (
   contested_at = if times_undone == 3 { some(Moment.epoch()) } else { none }
   var state = State {}
   for n in 0..count {
-    state.watches.put(("web1", "old{n}"), Watch { reversals, contested_at })
+    state.watches.put(("web1", "old{n}"), WatchRow { old_reversals: reversals, contested_at })
   }
 
   stack = [company_with(["port"])]

@@ -5,11 +5,11 @@ import server/http { Request, Response, SignedIn }
 import server/verbs { Verbs }
 import ./access
 import ./allowance { TooMany }
-import ./drift { PastContest, Reversal, Watch }
+import ./drift { PastContest, Reversal }
 import ./exceptions { Remark, Stamp }
 import ./layers { Name, SettingName }
 import ./paging { OfHost }
-import ./state { State, database }
+import ./state { State, WatchRow, database }
 
 pub fn add_routes(edit router: http.Router<Text>) {
   router.read("GET /contests", list_open)
@@ -28,7 +28,7 @@ data ContestView is Json {
 
 data ContestPage is Json { contests: List<ContestView>, next: Text? }
 
-fn open_view(state: State, key: (Text, Text), watch: Watch) -> ContestView? {
+fn open_view(state: State, key: (Text, Text), watch: WatchRow) -> ContestView? {
   ContestView {
     host: key.0,
     setting: key.1,

@@ -16,6 +16,7 @@ pub data Reversal { at: Moment, found: Value? }
 pub Reversal is Json { writes_null = true }
 
 // What's remembered about one setting of one host, from one check-in to the next.
+// state/watches.stet says how it's saved.
 pub data Watch {
   correction: Issued? = none,
   reversals: List<Reversal> = [],

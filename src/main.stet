@@ -8,7 +8,6 @@ import system
 import server/auth
 import server/config
 import server/http
-import server/rules
 import server/saved_state
 import server/saved_state_disk
 import ./access
@@ -19,7 +18,7 @@ import ./host_routes
 import ./key_routes
 import ./layer_routes
 import ./queries
-import ./state { database, store_options }
+import ./state { database, move_old_reversals, store_options }
 
 fn add_routes(edit router: http.Router<Text>) {
   // Any write may have to help compact what the largest check-ins have just written.
@@ -44,21 +43,6 @@ fn sign_in(admins: config.Tokens, request: http.SignInRequest) -> auth.SignIn<Te
     (id, _) = database.state().keys.find(it => it.hash, codec.hex(hash)) else return :unknown
     :found(id, 0)
   })
-}
-
-// Frees the memory in which earlier builds kept reversals. The service works without that, so a
-// failure is left for the next start.
-fn move_old_reversals() {
-  keys = database.state().unmoved_watches()
-  for batch in keys.chunks(100) {
-    database.change(rules.no_caller(), (state, tx) => {
-      tx.allow_when_full()
-      for (host, setting) in batch { state.move_reversals(host, setting) }
-    }) catch e {
-      Log.line("couldn't move reversals to the disk: {e}")
-      return
-    }
-  }
 }
 
 fn main() {

@@ -1,20 +1,21 @@
 // The stored data: its tables and their indexes. Each part in state/ reads and edits one kind of
 // row, and state/rules.stet has the rules that every change has to pass.
 import error
+import server/rules
 import server/saved_state { Tx }
 import server/store
 import ./access { Actor, Key }
 import ./allowance { Allowance }
 import ./differences { Difference, Ending, PastDifference }
-import ./drift { PastContest, Reversal, Watch }
+import ./drift { Issued, Observation, PastContest, Reversal, Verdict, Watch }
 import ./exceptions { Exception, Remark, Stamp, Status }
 import ./hosts { Host }
 import ./layers { Layer, LayerId, Version }
 import ./merge { Contribution }
 import ./versions
 
-part state/layers, state/exceptions, state/watches, state/contests, state/differences
-part state/retirement, state/rules
+part state/layers, state/exceptions, state/watches, state/old_watches, state/contests
+part state/differences, state/retirement, state/rules
 
 pub type State {
   pub layers: store.Table<(Text, Text), Layer> = store.Table(),  // by `layer_key`
@@ -26,9 +27,8 @@ pub type State {
   pub allowances: store.Table<Text, Allowance, store.Unsaved> = store.Table(),          // by host
   pub release_allowances: store.Table<Text, Allowance, store.Unsaved> = store.Table(),  // by host
   pub exceptions: store.Table<Text, Exception, store.InMemory, ExceptionIndexes> = store.Table(),
-  // A watch's reversals are large, and outlast its setting, so they're saved apart from it. Only a
-  // row from an earlier build has its own. Both tables are by host and setting.
-  pub watches: store.Table<(Text, Text), Watch, store.InMemory, WatchIndexes> = store.Table(),
+  // These two have the watches, by host and setting.
+  pub watches: store.Table<(Text, Text), WatchRow, store.InMemory, WatchIndexes> = store.Table(),
   pub reversals: store.Table<(Text, Text), List<Reversal>, store.OnDisk> = store.Table(),
   pub past_contests: store.Table<Text, PastContest, store.OnDisk, ContestIndexes> = store.Table(),
   pub differences: store.Table<(Text, Text), Difference> = store.Table(),  // by host and setting
@@ -84,8 +84,8 @@ pub ExceptionIndexes is store.Indexes<Text, Exception> {
 // Watches outlast their settings, so a check-in looks only for those that have a correction.
 pub data WatchIndexes { contested: store.Index<(Text, Text)>, corrected: store.Index<Text> }
 
-pub WatchIndexes is store.Indexes<(Text, Text), Watch> {
-  fn add_keys(edit self, host_and_setting: (Text, Text), watch: Watch) {
+pub WatchIndexes is store.Indexes<(Text, Text), WatchRow> {
+  fn add_keys(edit self, host_and_setting: (Text, Text), watch: WatchRow) {
     if watch.contested_at is not none { @contested.add(host_and_setting) }
     if watch.correction is not none { @corrected.add(host_and_setting.0) }
   }

@@ -174,7 +174,7 @@ test "only those who look after a host use its releases, and only its retirement
 test "an agent changes only its own host's watches, and an owner only clears their team's" {
   who = each("agent", "owner", "stranger", "")
   var state = one_host()
-  watch = Watch { correction: drift.Issued { id: "c", value: :number(22) } }
+  watch = WatchRow { correction: Issued { id: "c", value: :number(22) } }
   expect holder_may(state, who, after => after.watches.put(port, watch)) == (who == "agent")
   state.watches.put(port, watch)
   expect holder_may(state, who, after => after.watches.remove(port)) == (who is "agent" | "owner")
@@ -250,7 +250,7 @@ test "an exception can't be saved already approved" {
 test "no correction is saved for a setting while its exception is in force" {
   var before = one_host()
   add_exception(edit before)
-  watch = Watch { correction: drift.Issued { id: "c", value: :number(22) } }
+  watch = WatchUpdate { correction: Issued { id: "c", value: :number(22) } }
   expect holder_may(before, "agent", state => state.save_watch("web1", "port", watch))
   edit_exception(edit before, row => row.approved = stamp())
   expect not holder_may(before, "agent", state => state.save_watch("web1", "port", watch))
@@ -266,7 +266,7 @@ fn release_port(edit state: State) { release_setting(edit state, "port") }
 
 test "only a person who looks after the host ends a contest, and its record stays" {
   var before = one_host()
-  before.save_watch("web1", "port", Watch { contested_at: Moment.epoch() })
+  before.save_watch("web1", "port", WatchUpdate { contested_at: Moment.epoch() })
   expect holder_may(before, "owner", release_port)
   expect not holder_may(before, "agent", release_port)
 
@@ -278,31 +278,15 @@ fn one_reversal() -> List<Reversal> { [Reversal { at: Moment.epoch(), found: non
 
 // An earlier build saved the reversals in the watch's own row.
 fn start_contest(edit state: State) {
-  watch = Watch { reversals: one_reversal(), contested_at: Moment.epoch() }
+  (reversals, contested_at) = (one_reversal(), Moment.epoch())
   if each(false, true) {
-    state.watches.put(port, watch)
+    state.watches.put(port, WatchRow { old_reversals: reversals, contested_at })
   } else {
-    state.save_watch("web1", "port", watch)
+    state.save_watch("web1", "port", WatchUpdate { reversals, contested_at })
   }
 }
 
-test "the reversals that an earlier build kept in memory can be moved to the disk, as they are" {
-  var state = one_host()
-  contested_at = each(none, some(Moment.epoch()))
-  state.watches.put(port, Watch { reversals: one_reversal(), contested_at })
-  expect state.unmoved_watches() == [port]
-  expect holder_may(state, "", after => after.move_reversals("web1", "port"))
-  expect not holder_may(state, "", after => {
-    after.move_reversals("web1", "port")
-    after.reversals.put(port, one_reversal() + one_reversal())
-  })
-
-  state.move_reversals("web1", "port")
-  expect state.unmoved_watches().is_empty() and state.reversals.get(port) == some(one_reversal())
-  expect state.watches.get(port) == contested_at.map(at => Watch { contested_at: at })
-}
-
-fn may_edit_watch(before: State, change: fn(edit Watch)) -> Bool {
+fn may_edit_watch(before: State, change: fn(edit WatchRow)) -> Bool {
   admin_may(before, state => { expect state.watches.update(port, change) })
 }
 
@@ -319,9 +303,9 @@ test "not even an administrator can rewrite a contest, or end it with no record"
   expect not admin_may(before, state => state.watches.remove(port))
   expect not may_edit_watch(before, watch => watch.contested_at = none)
   expect not may_edit_watch(before, watch => watch.contested_at = Moment.epoch() + 1h)
-  expect not may_edit_watch(before, watch => watch.reversals = one_reversal() + one_reversal())
+  expect not may_edit_watch(before, watch => watch.old_reversals = one_reversal() + one_reversal())
   expect not admin_may(before, state => {
-    expect state.watches.update(port, watch => watch.reversals = [])
+    expect state.watches.update(port, watch => watch.old_reversals = [])
     state.reversals.remove(port)
   })
 }
@@ -487,12 +471,15 @@ test "a retirement closes 128 MiB of its host's contests, and past that changes 
     }
 
     reversals: List<drift.Reversal> = [drift.Reversal { at: Moment.epoch(), found }]
-    state.watches.put(("web1", "s{n.zero_pad(3)}"), Watch { reversals, contested_at: tx.now })
+    state.watches.put(("web1", "s{n.zero_pad(3)}"), WatchRow {
+      old_reversals: reversals,
+      contested_at: tx.now,
+    })
   }
 
   // Another host's contests don't count, and nor does a setting that isn't contested.
-  state.watches.put(("web10", "port"), Watch { contested_at: tx.now })
-  state.watches.put(port, Watch { correction: drift.Issued { id: "c", value: :number(22) } })
+  state.watches.put(("web10", "port"), WatchRow { contested_at: tx.now })
+  state.watches.put(port, WatchRow { correction: Issued { id: "c", value: :number(22) } })
 
   if extra > 0 {
     expect state.retire(edit tx, "web1") fails error.Error { status: 409, .. }

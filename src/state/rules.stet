@@ -35,7 +35,6 @@ fn may(state: State, caller: Actor?, host: Str, action: access.Action) -> Bool {
   caller is some(actor) and actor.may(state, host, action)
 }
 
-// Anyone may move its reversals to the disk, since that changes nothing that's remembered.
 fn may_change_watch(
   before: State,
   after: State,
@@ -44,12 +43,9 @@ fn may_change_watch(
   is_cleared: Bool,
 ) -> Bool {
   (host, setting) = key
-  if may(before, caller, host, :check_in) { return true }
-  if is_cleared and may(before, caller, host, :look_after) { return true }
-  (was, new) = (before.watches.get(key), after.watches.get(key))
-  new?.correction == was?.correction
-    and new?.contested_at == was?.contested_at
-    and after.reversals_of(host, setting) == before.reversals_of(host, setting)
+  may(before, caller, host, :check_in)
+    or (is_cleared and may(before, caller, host, :look_after))
+    or only_moves_reversals(before, after, host, setting)
 }
 
 // Whether the setting's contest, if it has one that goes on, is as it was.
