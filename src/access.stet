@@ -142,7 +142,7 @@ pub fn Actor.records_begin(self, state: State, host: Str?) -> Text {
   claim succeeds == (oversees or (host is some(name) and @is_entitled(state, name, :see)))
   claim if succeeds and oversees { result == "" }
   claim if succeeds and host is some(name) and not oversees {
-    every id: Text { (id > result) == state.is_current(name, id) }
+    every id: Text { (id > result) == state.is_about_present_host(name, id) }
   }
 
   if @sees_all() { return "" }

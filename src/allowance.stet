@@ -41,24 +41,24 @@ pub fn Allowance.is_one_less(self, earlier: Allowance) -> Bool {
 
 // Nothing calls this. It claims that however a host spaces its records, and whatever it had left,
 // it adds no more than 20,000, and 20,000 more for each day from `start` to `end`.
-pub fn most_begun(
+pub fn most_added(
   first: Allowance,
-  reports: [(Size, MonotonicTime)],
+  additions: [(Size, MonotonicTime)],
   start: MonotonicTime,
   end: MonotonicTime,
 ) -> Int {
   require start <= end
   claim (result - 20_000) * 24h.micros() <= 20_000 * (end - start).micros()
 
-  var allowance = first, begun = 0, now = start
-  for (count, at) in reports {
+  var allowance = first, added = 0, now = start
+  for (count, at) in additions {
     invariant start <= now <= end
-    invariant parts(begun) + allowance.parts_left(now) <= parts(20_000) + (now - start).micros()
+    invariant parts(added) + allowance.parts_left(now) <= parts(20_000) + (now - start).micros()
 
     now = min(max(at, now), end)
     allowance = allowance.spend(count, now) catch _ { continue }
-    begun += count
+    added += count
   }
 
-  begun
+  added
 }

@@ -33,7 +33,8 @@ data Finding {
 }
 
 // What has to be true of every correction that goes out. The setting has no exception in force, no
-// contest and no tie, the host differs, and the value comes from its layers.
+// contest and no tie, and the host lacks the value. That this is the merged value is a separate
+// claim.
 spec fn is_justified(
   state: State,
   said: [Contribution],
@@ -170,13 +171,17 @@ pub fn run(edit state: State, host: Host, check_in: CheckIn) -> Answer {
   // they don't fit, nothing changes.
   spec begun = settings_to_assess(old state, stack_before, check_in.host)
     .count(setting => begins(old state, stack_before, check_in, setting))
-  spec had = (old state).allowance(check_in.host).parts_left(check_in.steady_at)
+  spec had = (old state).difference_allowance(check_in.host).parts_left(check_in.steady_at)
   claim succeeds == (allowance.parts(begun) <= had)
   claim if succeeds {
-    state.allowance(check_in.host).parts_left(check_in.steady_at) == had - allowance.parts(begun)
+    state.difference_allowance(check_in.host).parts_left(check_in.steady_at)
+      == had - allowance.parts(begun)
   }
 
-  claim state.allowances.differs_only_at((old state).allowances, check_in.host)
+  claim state.difference_allowances.differs_only_at(
+    (old state).difference_allowances,
+    check_in.host,
+  )
   claim if fails { identical(state, old state) }
 
   stack = state.stack_for(check_in.host, host)
@@ -199,8 +204,8 @@ pub fn run(edit state: State, host: Host, check_in: CheckIn) -> Answer {
 
   prove count == begun
   if count > 0 {
-    left = state.allowance(check_in.host).spend(count, check_in.steady_at)
-    state.allowances.put(check_in.host, left)
+    left = state.difference_allowance(check_in.host).spend(count, check_in.steady_at)
+    state.difference_allowances.put(check_in.host, left)
   }
 
   record(edit state, check_in, findings)
@@ -359,7 +364,7 @@ spec fn is_in_history(before: State, after: State, key: (Text, Text)) -> Bool {
 }
 
 // Whether what has become of this setting's rows is as `State.rules` asks.
-spec fn is_next_step(before: State, after: State, key: (Text, Text), now: Moment) -> Bool {
+spec fn rows_pass_rules(before: State, after: State, key: (Text, Text), now: Moment) -> Bool {
   is_untouched(before, after, key)
     or ((after.watches.row(key)?.correction is none or not before.is_excepted(key.0, key.1, now))
       and if after.differences.row(key) is some(new) {
@@ -375,7 +380,7 @@ fn record(edit state: State, check_in: CheckIn, findings: [Finding]) {
   }
 
   proved require every finding in findings { may_be_saved(finding, state, check_in) }
-  claim every key: (Text, Text) { is_next_step(old state, state, key, check_in.at) }
+  claim every key: (Text, Text) { rows_pass_rules(old state, state, key, check_in.at) }
   claim every finding in findings { is_saved(old state, state, check_in.host, finding) }
   claim every key: (Text, Text) {
     (key.0 == check_in.host and any finding in findings { finding.setting == key.1 })
@@ -384,7 +389,7 @@ fn record(edit state: State, check_in: CheckIn, findings: [Finding]) {
 
   state.last_check_ins.put(check_in.host, check_in.at)
   for at, finding in findings {
-    invariant every key: (Text, Text) { is_next_step(old state, state, key, check_in.at) }
+    invariant every key: (Text, Text) { rows_pass_rules(old state, state, key, check_in.at) }
     invariant every i in 0..at { is_saved(old state, state, check_in.host, findings[i]) }
     invariant every key: (Text, Text) {
       (key.0 == check_in.host and any i in 0..at { findings[i].setting == key.1 })

@@ -52,7 +52,7 @@ pub spec fn differs(seen: Observation) -> Bool {
 pub spec fn is_wrong(seen: Observation) -> Bool { differs(seen) and not seen.is_excepted }
 
 // Whether the watch has a correction to today's desired value, which no exception has voided.
-spec fn is_current(watch: Watch, seen: Observation) -> Bool {
+spec fn has_live_correction(watch: Watch, seen: Observation) -> Bool {
   seen.resolution is :desired(desired)
     and not seen.is_excepted
     and watch.correction?.value == some(desired.value)
@@ -61,7 +61,7 @@ spec fn is_current(watch: Watch, seen: Observation) -> Bool {
 // Whether such a correction was made, and the value is wrong again.
 spec fn is_undone(watch: Watch, seen: Observation) -> Bool {
   is_wrong(seen)
-    and is_current(watch, seen)
+    and has_live_correction(watch, seen)
     and (watch.correction?.has_landed == some(true) or seen.is_applied)
 }
 
@@ -92,9 +92,10 @@ spec fn counts_reversals(was: Watch, seen: Observation, now: Watch) -> Bool {
 
 // A correction is kept until it's undone or void, and has landed once the host is seen with it.
 spec fn follows_correction(was: Watch, seen: Observation, now: Watch) -> Bool {
-  if is_current(was, seen) and was.correction is some(issued) and not is_wrong(seen) {
+  if has_live_correction(was, seen) and was.correction is some(issued) and not is_wrong(seen) {
     now.correction == some(Issued { ..issued, has_landed: true })
-  } else if is_current(was, seen) and (was.contested_at is not none or not is_undone(was, seen)) {
+  } else if has_live_correction(was, seen)
+      and (was.contested_at is not none or not is_undone(was, seen)) {
     now.correction == was.correction
   } else if is_wrong(seen) and now.contested_at is none {
     seen.resolution is :desired(desired)
@@ -134,7 +135,8 @@ pub fn Watch.observe(edit self, seen: Observation, new_id: Str) -> Verdict {
   claim remembers(old self, seen, self)
   claim if result is :correct(issued) {
     @correction == some(issued)
-      and (issued.id == new_id or (is_current(old self, seen) and not is_undone(old self, seen)))
+      and (issued.id == new_id
+        or (has_live_correction(old self, seen) and not is_undone(old self, seen)))
   }
 
   claim if (old @contested_at) is none and is_undone(old self, seen) {

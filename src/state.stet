@@ -18,20 +18,25 @@ part state/layers, state/exceptions, state/watches, state/old_watches, state/con
 part state/differences, state/retirement, state/rules
 
 pub type State {
-  pub layers: store.Table<(Text, Text), Layer> = store.Table(),  // by `layer_key`
-  // by `layer_key` and number
+  // A layer is found by its `layer_key`, and a version by that and its number.
+  pub layers: store.Table<(Text, Text), Layer> = store.Table(),
   pub versions: store.Table<(Text, Text, Int), Version, store.OnDisk> = store.Table(),
+
+  // These are found by a host's name.
   pub hosts: store.Table<Text, Host, store.InMemory, HostIndexes> = store.Table(),
-  pub keys: store.Table<Text, Key, store.InMemory, KeyIndexes> = store.Table(),
-  pub last_check_ins: store.Table<Text, Moment> = store.Table(),                        // by host
-  pub allowances: store.Table<Text, Allowance, store.Unsaved> = store.Table(),          // by host
-  pub release_allowances: store.Table<Text, Allowance, store.Unsaved> = store.Table(),  // by host
-  pub exceptions: store.Table<Text, Exception, store.InMemory, ExceptionIndexes> = store.Table(),
-  // These two have the watches, by host and setting.
+  pub last_check_ins: store.Table<Text, Moment> = store.Table(),
+  pub difference_allowances: store.Table<Text, Allowance, store.Unsaved> = store.Table(),
+  pub release_allowances: store.Table<Text, Allowance, store.Unsaved> = store.Table(),
+
+  // These are found by host and setting. The first two have the watches.
   pub watches: store.Table<(Text, Text), WatchRow, store.InMemory, WatchIndexes> = store.Table(),
   pub reversals: store.Table<(Text, Text), List<Reversal>, store.OnDisk> = store.Table(),
+  pub differences: store.Table<(Text, Text), Difference> = store.Table(),
+
+  // These are found by id.
+  pub keys: store.Table<Text, Key, store.InMemory, KeyIndexes> = store.Table(),
+  pub exceptions: store.Table<Text, Exception, store.InMemory, ExceptionIndexes> = store.Table(),
   pub past_contests: store.Table<Text, PastContest, store.OnDisk, ContestIndexes> = store.Table(),
-  pub differences: store.Table<(Text, Text), Difference> = store.Table(),  // by host and setting
   pub past_differences: store.Table<Text, PastDifference, store.OnDisk, PastIndexes> =
     store.Table(),
 }

@@ -156,9 +156,10 @@ test "only its own agent uses a host's allowance, and only its retirement remove
   who = each("agent", "owner", "stranger", "")
   var state = one_host()
   used = Allowance { debt: 1h }
-  expect holder_may(state, who, after => after.allowances.put("web1", used)) == (who == "agent")
-  state.allowances.put("web1", used)
-  expect not holder_may(state, who, after => after.allowances.remove("web1"))
+  expect holder_may(state, who, after => after.difference_allowances.put("web1", used))
+    == (who == "agent")
+  state.difference_allowances.put("web1", used)
+  expect not holder_may(state, who, after => after.difference_allowances.remove("web1"))
 }
 
 test "only those who look after a host use its releases, and only its retirement removes them" {

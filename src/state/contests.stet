@@ -29,7 +29,7 @@ pub fn State.release(
   }
 
   claim @release_allowances.differs_only_at((old self).release_allowances, host)
-  claim identical(@allowances, (old self).allowances)
+  claim identical(@difference_allowances, (old self).difference_allowances)
 
   if @watches.get((host, setting))?.contested_at is none { return none }
   left = @release_allowance(host).spend(1, steady_at)

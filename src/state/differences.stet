@@ -18,7 +18,9 @@ pub fn State.settings_on_record(self, host: Str) -> List<Text> {
 }
 
 // A host that has begun no difference since the server started has no row.
-pub fn State.allowance(self, host: Str) -> Allowance { @allowances.get(host) else Allowance {} }
+pub fn State.difference_allowance(self, host: Str) -> Allowance {
+  @difference_allowances.get(host) else Allowance {}
+}
 
 // Moves the setting's open difference, if it has one, into the history.
 pub fn State.end_difference(edit self, host: Str, setting: Str, ending: Ending, now: Moment) {

@@ -2,16 +2,16 @@
 part of state
 
 // Whether the record with this id is about the host that has this name now.
-pub spec fn State.is_current(self, name: Str, id: Str) -> Bool {
+pub spec fn State.is_about_present_host(self, name: Str, id: Str) -> Bool {
   @hosts.row(name) is some(host) and id > host.registration
 }
 
 // A retired host's exceptions stay over, even if the clock is set back to before their end.
 pub fn State.exception_status(self, id: Str, exception: Exception, now: Moment) -> Status {
   claim (result is :in_force)
-    == (@is_current(exception.host, id) and exceptions.protects(exception, now))
+    == (@is_about_present_host(exception.host, id) and exceptions.protects(exception, now))
   claim if result is :pending | :in_force {
-    @is_current(exception.host, id) and exception.canceled is none
+    @is_about_present_host(exception.host, id) and exception.canceled is none
   }
 
   if @hosts.get(exception.host) is some(host) and id > host.registration {
@@ -26,7 +26,7 @@ pub spec fn State.has_exception(self, host: Str, setting: Str, now: Moment) -> B
     @exceptions.row(id) is some(row)
       and row.host == host
       and row.setting == setting
-      and @is_current(host, id)
+      and @is_about_present_host(host, id)
       and exceptions.protects(row, now)
   }
 }

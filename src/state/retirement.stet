@@ -20,7 +20,10 @@ fn State.has_too_many_contests(self, host: Str) -> Bool {
 // key, exception or contest. Its history and its layer are kept. Fails if it has too many contests.
 pub fn State.retire(edit self, edit tx: Tx, host: Str) {
   claim if fails { identical(self, old self) }
-  claim if succeeds { @hosts.row(host) is none and @allowances.row(host) is none }
+  claim if succeeds {
+    @hosts.row(host) is none and @difference_allowances.row(host) is none
+  }
+
   claim if succeeds { @release_allowances.row(host) is none }
   claim if succeeds {
     every id: Text {
@@ -39,7 +42,7 @@ pub fn State.retire(edit self, edit tx: Tx, host: Str) {
   // It only cancels exceptions, and a watch that it leaves is as it was. `State.rules` needs both.
   claim every id: Text {
     @exceptions.row(id) == (old self).exceptions.row(id)
-      or is_next_step((old self).exceptions.row(id), @exceptions.row(id), false)
+      or keeps_exception_terms((old self).exceptions.row(id), @exceptions.row(id), false)
   }
 
   claim every key: (Text, Text) {
@@ -105,7 +108,7 @@ pub fn State.retire(edit self, edit tx: Tx, host: Str) {
   }
 
   @last_check_ins.remove(host)
-  @allowances.remove(host)
+  @difference_allowances.remove(host)
   @release_allowances.remove(host)
   @hosts.remove(host)
 }

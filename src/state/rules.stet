@@ -15,15 +15,15 @@ pub State is saved_state.Stored {
       layers: _,
       versions: _,
       hosts: _,
-      keys: _,
       last_check_ins: _,
-      allowances: _,
+      difference_allowances: _,
       release_allowances: _,
-      exceptions: _,
       watches: _,
       reversals: _,
-      past_contests: _,
       differences: _,
+      keys: _,
+      exceptions: _,
+      past_contests: _,
       past_differences: _,
     } = after
 
@@ -141,25 +141,28 @@ fn host_rules(before: State, after: State, edit tx: Tx, by_admin: Bool, caller: 
 // Allowances
 
 fn allowance_rules(before: State, after: State, edit tx: Tx, caller: Actor?) {
-  kept_own_allowances = tx.keeps_rule(
+  kept_own_difference_allowances = tx.keeps_rule(
     "only its own agent uses a host's allowance, and only its retirement removes it",
-    after.allowances.all_changes(before.allowances, (host, _, new) => if new is none {
-      not after.hosts.has(host)
-    } else {
-      may(before, caller, host, :check_in)
-    }),
+    after.difference_allowances.all_changes(
+      before.difference_allowances,
+      (host, _, new) => if new is none {
+        not after.hosts.has(host)
+      } else {
+        may(before, caller, host, :check_in)
+      },
+    ),
   )
-  proved require kept_own_allowances
+  proved require kept_own_difference_allowances
 
-  kept_own_releases = tx.keeps_rule(
+  kept_own_release_allowances = tx.keeps_rule(
     "only those who look after a host use its releases, and only its retirement removes them",
     after.release_allowances.all_changes(before.release_allowances, (host, _, new) => {
       if new is none { not after.hosts.has(host) } else { may(before, caller, host, :look_after) }
     }),
   )
-  proved require kept_own_releases
+  proved require kept_own_release_allowances
 
-  kept_rationed = tx.keeps_rule(
+  kept_release_used = tx.keeps_rule(
     "a contest's record uses one of its host's releases, unless the host is retired",
     after.past_contests.all_changes(before.past_contests, (_, _, new) => {
       past = new else return true
@@ -167,14 +170,14 @@ fn allowance_rules(before: State, after: State, edit tx: Tx, caller: Actor?) {
         or after.release_allowance(past.host).is_one_less(before.release_allowance(past.host))
     }),
   )
-  proved require kept_rationed
+  proved require kept_release_used
 }
 
 // Exceptions
 
 // An exception is never removed or reworded. All that can happen is its approval, by an
 // administrator, and its cancellation.
-fn is_next_step(earlier: Exception?, later: Exception?, by_admin: Bool) -> Bool {
+fn keeps_exception_terms(earlier: Exception?, later: Exception?, by_admin: Bool) -> Bool {
   new = later else return false
   was = earlier else return new.approved is none and new.canceled is none
   was.canceled is none
@@ -196,7 +199,7 @@ fn exception_rules(before: State, after: State, edit tx: Tx, by_admin: Bool, cal
     "an exception keeps its terms, and only an administrator approves it",
     after.exceptions.all_changes(
       before.exceptions,
-      (_, was, new) => is_next_step(was, new, by_admin),
+      (_, was, new) => keeps_exception_terms(was, new, by_admin),
     ),
   )
   proved require kept_terms
@@ -297,7 +300,7 @@ fn contest_rules(before: State, after: State, edit tx: Tx, caller: Actor?) {
     }
   }
 
-  kept_releases = tx.keeps_rule(
+  kept_evidence = tx.keeps_rule(
     "a contest's record has its evidence, and is made as it ends",
     after.past_contests.all_changes(before.past_contests, (_, _, new) => {
       past = new else return true
@@ -308,7 +311,7 @@ fn contest_rules(before: State, after: State, edit tx: Tx, caller: Actor?) {
         and past.released.at == tx.now
     }),
   )
-  proved require kept_releases
+  proved require kept_evidence
 
   kept_past_contests = tx.keeps_rule(
     "a past contest is never changed",
