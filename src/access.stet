@@ -38,14 +38,18 @@ pub fn find_actor(state: State, id: Str, role: Int) -> Actor? {
   Actor { name: key.holder, standing: :granted(key.grant) }
 }
 
+// Fails if the caller's key has been revoked since their request was signed in.
+pub fn require_actor(state: State, id: Str, role: Int) -> Actor {
+  find_actor(state, id, role) else fail error.new(401, code: "key_revoked")
+}
+
+// Who a read is being made for.
 pub fn actor(state: State, caller: SignedIn<Text>) -> Actor {
-  find_actor(state, caller.id, caller.role) else fail error.new(401, code: "key_revoked")
+  require_actor(state, caller.id, caller.role)
 }
 
 // Who a change is being made for. `State.rules` judges the same caller.
-pub fn writer(state: State, tx: Tx) -> Actor {
-  find_actor(state, tx.user_id, tx.role) else fail error.new(401, code: "key_revoked")
-}
+pub fn writer(state: State, tx: Tx) -> Actor { require_actor(state, tx.user_id, tx.role) }
 
 pub fn Actor.stamp(self, now: Moment) -> Stamp { Stamp { by: @name, at: now } }
 
@@ -148,6 +152,12 @@ pub fn Actor.records_begin(self, state: State, host: Str?) -> Text {
   if @sees_all() { return "" }
   name = host else fail error.forbidden("Name a host of yours with ?host=.", code: "not_allowed")
   @host(state, name, :see).registration
+}
+
+// Fails unless the actor may see the open contests and differences of this host, or of all hosts if
+// it's none. A retirement closes those, so none is from before the actor's records begin.
+pub fn Actor.check_sees_open_records(self, state: State, host: Str?) {
+  _ = @records_begin(state, host)
 }
 
 // Returns the exception, if the actor may see it.

@@ -8,7 +8,7 @@ import ./allowance { TooMany }
 import ./drift { PastContest, Reversal }
 import ./exceptions { Remark, Stamp }
 import ./layers { Name, SettingName }
-import ./paging { OfHost }
+import ./paging { RecordQuery }
 import ./state { State, WatchRow, database }
 
 pub fn add_routes(edit router: http.Router<Text>) {
@@ -42,27 +42,21 @@ fn past_view(past: PastContest) -> ContestView {
   ContestView { host, setting, contested_at, reversals, released, note }
 }
 
-fn list_open(caller: SignedIn<Text>, request: Request, wanted: OfHost) -> ContestPage {
+fn list_open(caller: SignedIn<Text>, request: Request, query: RecordQuery) -> ContestPage {
   database.read(request, state => {
-    _ = access.actor(state, caller).records_begin(state, wanted.host)  // No retired host has any.
+    access.actor(state, caller).check_sees_open_records(state, query.host)
     var rows = state.watches.all_by(it => it.contested)
-    if wanted.host is some(host) { rows = rows.under(host) }
-    page = rows.page(wanted.from, wanted.limit, (key, watch) => open_view(state, key, watch))
+    if query.host is some(host) { rows = rows.under(host) }
+    page = rows.page(query.from, query.limit, (key, watch) => open_view(state, key, watch))
     ContestPage { contests: page.items, next: page.next }
   })
 }
 
-fn list_released(caller: SignedIn<Text>, request: Request, wanted: OfHost) -> ContestPage {
+fn list_released(caller: SignedIn<Text>, request: Request, query: RecordQuery) -> ContestPage {
   database.read(request, state => {
-    begin = access.actor(state, caller).records_begin(state, wanted.host)
-    page = if wanted.host is some(host) {
-      rows = state.past_contests.all_with_key(it => it.host, host).after(begin).reversed()
-      rows.page(wanted.from, wanted.limit, (_, past) => past_view(past))
-    } else {
-      rows = state.past_contests.all().reversed()
-      rows.page(wanted.from, wanted.limit, (_, past) => past_view(past))
-    }
-
+    begin = access.actor(state, caller).records_begin(state, query.host)
+    page =
+      query.newest_first(state.past_contests, it => it.host, begin, (_, past) => past_view(past))
     ContestPage { contests: page.items, next: page.next }
   })
 }

@@ -10,7 +10,7 @@ import ./allowance { TooMany }
 import ./check_in { CheckIn }
 import ./differences { Difference, Ending, PastDifference, Sighting }
 import ./layers { Name, Value }
-import ./paging { OfHost }
+import ./paging { RecordQuery }
 import ./state { database }
 
 pub fn add_routes(edit router: http.Router<Text>) {
@@ -92,29 +92,27 @@ fn ended_view(past: PastDifference) -> DifferenceView {
   DifferenceView { ..lasted, ending: past.ending, ended_at: past.ended_at }
 }
 
-fn list_open(caller: SignedIn<Text>, request: Request, wanted: OfHost) -> DifferencePage {
+fn list_open(caller: SignedIn<Text>, request: Request, query: RecordQuery) -> DifferencePage {
   now = Clock.now()
   database.read(request, state => {
-    _ = access.actor(state, caller).records_begin(state, wanted.host)  // No retired host has any.
+    access.actor(state, caller).check_sees_open_records(state, query.host)
     var rows = state.differences.all()
-    if wanted.host is some(host) { rows = rows.under(host) }
-    page = rows.page(wanted.from, wanted.limit, (key, open) => view(key.0, key.1, open, now))
+    if query.host is some(host) { rows = rows.under(host) }
+    page = rows.page(query.from, query.limit, (key, open) => view(key.0, key.1, open, now))
     DifferencePage { differences: page.items, next: page.next }
   })
 }
 
 // Those that began last come first.
-fn list_ended(caller: SignedIn<Text>, request: Request, wanted: OfHost) -> DifferencePage {
+fn list_ended(caller: SignedIn<Text>, request: Request, query: RecordQuery) -> DifferencePage {
   database.read(request, state => {
-    begin = access.actor(state, caller).records_begin(state, wanted.host)
-    page = if wanted.host is some(host) {
-      rows = state.past_differences.all_with_key(it => it.host, host).after(begin).reversed()
-      rows.page(wanted.from, wanted.limit, (_, past) => ended_view(past))
-    } else {
-      rows = state.past_differences.all().reversed()
-      rows.page(wanted.from, wanted.limit, (_, past) => ended_view(past))
-    }
-
+    begin = access.actor(state, caller).records_begin(state, query.host)
+    page = query.newest_first(
+      state.past_differences,
+      it => it.host,
+      begin,
+      (_, past) => ended_view(past),
+    )
     DifferencePage { differences: page.items, next: page.next }
   })
 }

@@ -9,7 +9,7 @@ import server/verbs { Verbs }
 import ./access { Actor }
 import ./exceptions { Exception, Remark, Stamp, Status }
 import ./layers { Name, SettingName }
-import ./paging { PageSize }
+import ./paging { PageSize, RecordQuery }
 import ./state { State, database }
 
 pub fn add_routes(edit router: http.Router<Text>) {
@@ -47,25 +47,24 @@ fn view(state: State, id: Str, exception: Exception, now: Moment) -> ExceptionVi
   }
 }
 
-data Wanted is http.Query { host: Name?, status: Status?, from: Text = "", limit: PageSize = 50 }
-data ExceptionPage is Json { exceptions: List<ExceptionView>, next: Text? }
-
-fn Wanted.pick(self, take shown: ExceptionView) -> ExceptionView? {
-  if @status is some(status) and status != shown.status { return none }
-  shown
+data ExceptionQuery is http.Query {
+  host: Name?,
+  status: Status?,
+  from: Text = "",
+  limit: PageSize = 50,
 }
 
-fn list(caller: SignedIn<Text>, request: Request, wanted: Wanted) -> ExceptionPage {
+data ExceptionPage is Json { exceptions: List<ExceptionView>, next: Text? }
+
+fn list(caller: SignedIn<Text>, request: Request, query: ExceptionQuery) -> ExceptionPage {
   now = Clock.now()
+  records = RecordQuery { host: query.host, from: query.from, limit: query.limit }
   database.read(request, state => {
-    begin = access.actor(state, caller).records_begin(state, wanted.host)
-    page = if wanted.host is some(host) {
-      rows = state.exceptions.all_with_key(it => it.host, host).after(begin).reversed()
-      rows.page(wanted.from, wanted.limit, (id, row) => wanted.pick(view(state, id, row, now)))
-    } else {
-      rows = state.exceptions.all().reversed()
-      rows.page(wanted.from, wanted.limit, (id, row) => wanted.pick(view(state, id, row, now)))
-    }
+    begin = access.actor(state, caller).records_begin(state, query.host)
+    page = records.newest_first(state.exceptions, it => it.host, begin, (id, exception) => {
+      shown = view(state, id, exception, now)
+      if query.status is some(status) and status != shown.status { none } else { some(shown) }
+    })
 
     ExceptionPage { exceptions: page.items, next: page.next }
   })

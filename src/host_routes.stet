@@ -8,7 +8,7 @@ import ./access
 import ./explain { Explanation }
 import ./hosts { Host, Roles }
 import ./layers { Name }
-import ./paging { Wanted }
+import ./paging { PageQuery }
 import ./state { State, database }
 
 pub fn add_routes(edit router: http.Router<Text>) {
@@ -43,20 +43,20 @@ fn view(state: State, name: Str, host: Host) -> HostView {
 fn page_of_hosts<T: Owned>(
   state: State,
   caller: SignedIn<Text>,
-  wanted: Wanted,
+  query: PageQuery,
   to_item: fn(Str, Host) -> T,
 ) -> store.Page<T> {
   if access.actor(state, caller).listed_team() is some(team) {
     rows = state.hosts.all_with_key(it => it.team, team)
-    return rows.page(wanted.from, wanted.limit, (name, host) => some(to_item(name, host)))
+    return rows.page(query.from, query.limit, (name, host) => some(to_item(name, host)))
   }
 
-  state.hosts.all().page(wanted.from, wanted.limit, (name, host) => some(to_item(name, host)))
+  state.hosts.all().page(query.from, query.limit, (name, host) => some(to_item(name, host)))
 }
 
-fn list(caller: SignedIn<Text>, request: Request, wanted: Wanted) -> HostPage {
+fn list(caller: SignedIn<Text>, request: Request, query: PageQuery) -> HostPage {
   database.read(request, state => {
-    page = page_of_hosts(state, caller, wanted, (name, host) => view(state, name, host))
+    page = page_of_hosts(state, caller, query, (name, host) => view(state, name, host))
     HostPage { hosts: page.items, next: page.next }
   })
 }
@@ -101,10 +101,10 @@ data ConflictPage is Json { hosts: List<HostSettings>, next: Text? }
 // `limit` counts the hosts that are examined, so that one request never merges a whole fleet. A
 // page can therefore be empty and still have a `next`. It also ends once its items are large, so
 // each item has the layers that were merged for it.
-fn list_conflicts(caller: SignedIn<Text>, request: Request, wanted: Wanted) -> ConflictPage {
+fn list_conflicts(caller: SignedIn<Text>, request: Request, query: PageQuery) -> ConflictPage {
   now = Clock.now()
   database.read(request, state => {
-    page = page_of_hosts(state, caller, wanted, (name, host) => {
+    page = page_of_hosts(state, caller, query, (name, host) => {
       found = HostSettings { host: name, settings: explain.conflicts(state, name, host, now) }
       (found, state.stack_for(name, host))
     })

@@ -7,7 +7,7 @@ import server/http { Request, Response, Staff }
 import server/verbs { Verbs }
 import ./access { Grant, Key }
 import ./layers { Name }
-import ./paging { Wanted }
+import ./paging { PageQuery }
 import ./state { database }
 
 pub fn add_routes(edit router: http.Router<Text>) {
@@ -30,9 +30,9 @@ fn view(id: Str, key: Key) -> KeyView {
   }
 }
 
-fn list(_: Staff<Text>, request: Request, wanted: Wanted) -> KeyPage {
+fn list(_: Staff<Text>, request: Request, query: PageQuery) -> KeyPage {
   database.read(request, state => {
-    page = state.keys.all().page(wanted.from, wanted.limit, (id, key) => view(id, key))
+    page = state.keys.all().page(query.from, query.limit, (id, key) => view(id, key))
     KeyPage { keys: page.items, next: page.next }
   })
 }

@@ -6,7 +6,7 @@ import server/http { Request, Response, SignedIn, Staff }
 import server/verbs { Verbs }
 import ./access
 import ./layers { Entries, Layer, LayerId, Name, Rank, Version }
-import ./paging { Wanted }
+import ./paging { PageQuery }
 import ./preview { Change }
 import ./state { database, layer_key }
 import ./versions
@@ -83,10 +83,10 @@ fn named(rank: Rank, name: Name) -> LayerId {
   LayerId { rank, name }
 }
 
-fn list(caller: SignedIn<Text>, request: Request, wanted: Wanted) -> LayerPage {
+fn list(caller: SignedIn<Text>, request: Request, query: PageQuery) -> LayerPage {
   database.read(request, state => {
     access.actor(state, caller).check_sees_all()
-    page = state.layers.all().page(wanted.from, wanted.limit, (_, layer) => view(layer))
+    page = state.layers.all().page(query.from, query.limit, (_, layer) => view(layer))
     LayerPage { layers: page.items, next: page.next }
   })
 }
@@ -119,8 +119,12 @@ fn show(caller: SignedIn<Text>, request: Request, id: LayerId, at: AtVersion) ->
   })
 }
 
-fn list_company_versions(caller: SignedIn<Text>, request: Request, wanted: Wanted) -> VersionPage {
-  list_versions(caller, request, layers.company(), wanted)
+fn list_company_versions(
+  caller: SignedIn<Text>,
+  request: Request,
+  query: PageQuery,
+) -> VersionPage {
+  list_versions(caller, request, layers.company(), query)
 }
 
 fn list_named_versions(
@@ -128,20 +132,20 @@ fn list_named_versions(
   request: Request,
   rank: Rank,
   name: Name,
-  wanted: Wanted,
+  query: PageQuery,
 ) -> VersionPage {
-  list_versions(caller, request, named(rank, name), wanted)
+  list_versions(caller, request, named(rank, name), query)
 }
 
 fn list_versions(
   caller: SignedIn<Text>,
   request: Request,
   id: LayerId,
-  wanted: Wanted,
+  query: PageQuery,
 ) -> VersionPage {
   database.read(request, state => {
     access.actor(state, caller).check_sees_all()
-    page = versions.page(state, layer_key(id), wanted, version_view)
+    page = versions.page(state, layer_key(id), query, version_view)
     VersionPage { versions: page.items, next: page.next }
   })
 }
@@ -241,10 +245,10 @@ data PreviewPage is Json { based_on: Int, hosts: List<HostChanges>, next: Text? 
 fn preview_company(
   admin: Staff<Text>,
   request: Request,
-  wanted: Wanted,
+  query: PageQuery,
   new: NewLayer,
 ) -> PreviewPage {
-  show_preview(admin, request, layers.company(), wanted, new)
+  show_preview(admin, request, layers.company(), query, new)
 }
 
 fn preview_named(
@@ -252,10 +256,10 @@ fn preview_named(
   request: Request,
   rank: Rank,
   name: Name,
-  wanted: Wanted,
+  query: PageQuery,
   new: NewLayer,
 ) -> PreviewPage {
-  show_preview(admin, request, named(rank, name), wanted, new)
+  show_preview(admin, request, named(rank, name), query, new)
 }
 
 // As for /conflicts, `limit` counts the hosts that are examined, and each item has the layers that
@@ -264,7 +268,7 @@ fn show_preview(
   admin: Staff<Text>,
   request: Request,
   id: LayerId,
-  wanted: Wanted,
+  query: PageQuery,
   new: NewLayer,
 ) -> PreviewPage {
   now = Clock.now()
@@ -279,8 +283,8 @@ fn show_preview(
     }
 
     page = state.hosts.all().page<(HostChanges, List<Layer>)>(
-      wanted.from,
-      wanted.limit,
+      query.from,
+      query.limit,
       (name, host) => {
         if not host.layer_ids(name).has(id) { return (HostChanges { host: name, changes: [] }, []) }
         changes = preview.changes(state, name, host, draft, now)

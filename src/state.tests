@@ -97,7 +97,7 @@ test "a layer from before versions were kept is version 1, and can't be lost" {
 }
 
 fn company_versions(state: State) -> List<(Int, Version)> {
-  versions.page(state, company, paging.Wanted {}, (number, version) => (number, version)).items
+  versions.page(state, company, paging.PageQuery {}, (number, version) => (number, version)).items
 }
 
 fn add_host(edit state: State) {

@@ -6,7 +6,7 @@
 import error
 import server/store
 import ./layers { Layer, LayerId, Version }
-import ./paging { Wanted }
+import ./paging { PageQuery }
 import ./state { State, layer_key }
 
 spec fn count_of(state: State, key: (Text, Text)) -> Int {
@@ -43,7 +43,7 @@ pub fn find(state: State, key: (Text, Text), number: Int) -> Version? {
 pub fn page<T: Owned>(
   state: State,
   key: (Text, Text),
-  wanted: Wanted,
+  query: PageQuery,
   to_item: fn(Int, Version) -> T,
 ) -> store.Page<T> {
   if state.versions.count_under(key) == 0 {
@@ -51,7 +51,7 @@ pub fn page<T: Owned>(
   }
 
   rows = state.versions.all().under(key).reversed()
-  rows.page(wanted.from, wanted.limit, ((_, _, number), version) => some(to_item(number, version)))
+  rows.page(query.from, query.limit, ((_, _, number), version) => some(to_item(number, version)))
 }
 
 // Whether a layer, or the lack of one, is what this version says.

@@ -4,9 +4,7 @@ part of state
 pub State is saved_state.Stored {
   // A key can be revoked while a request that used it is waiting for its turn.
   fn check_caller(self, user: saved_state.AppUser, _now: Moment) {
-    if access.find_actor(self, user.id, user.role) is none {
-      fail error.new(401, code: "key_revoked")
-    }
+    _ = access.require_actor(self, user.id, user.role)
   }
 
   fn rules(before: State, after: State, edit tx: Tx) {
