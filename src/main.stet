@@ -13,6 +13,7 @@ import server/saved_state_disk
 import ./access
 import ./contest_routes
 import ./drift_routes
+import ./exception_requests
 import ./exception_routes
 import ./host_routes
 import ./key_routes
@@ -27,6 +28,7 @@ fn add_routes(edit router: http.Router<Text>) {
     host_routes.add_routes(edit group)
     key_routes.add_routes(edit group)
     drift_routes.add_routes(edit group)
+    exception_requests.add_routes(edit group)
     exception_routes.add_routes(edit group)
     contest_routes.add_routes(edit group)
   })
