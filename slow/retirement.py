@@ -5,15 +5,13 @@ Run it in an empty folder, with PROGRAM, PORT and URL set as for the scripts in 
 """
 import os
 import pathlib
-import shutil
 import sys
 import tempfile
-import time
-from concurrent.futures import ThreadPoolExecutor
 
 sys.path.append(str(pathlib.Path(__file__).parent.parent / "test"))
-from client import call, check_in, every, kill, restart, start
-from most_sources import LAYERS, add_host, open_differences
+from client import add_host, call, check_in, days_ahead, every, in_parallel, restart, running_server
+from client import undo, write_layers
+from most_sources import LAYERS, ROLES, SITE, open_differences
 
 # Each has the length of its names, a reported value, how many layers and settings in each are
 # contested at once, and how many times over.
@@ -26,32 +24,27 @@ SHAPES = {
 }
 
 
-def write_layers(prefix, name_size, layers, per_layer):
-    names = []
-    for n, layer in enumerate(LAYERS[:layers]):
-        settings = {f"{prefix}.{n}.{i}".ljust(name_size, "s"): {"set": 1} for i in range(per_layer)}
-        assert call("PUT", f"/layers/{layer}", {"settings": settings}, status=None) in (200, 201)
-        names += settings
-    return names
+def replace_settings(prefix, name_size, layers, per_layer):
+    """Returns the names of the new settings."""
+    names = [[f"{prefix}.{n}.{i}".ljust(name_size, "s") for i in range(per_layer)] for n in range(layers)]
+    write_layers(LAYERS[:layers], lambda n: dict.fromkeys(names[n], {"set": 1}))
+    return sum(names, [])
 
 
 def fill(host, name_size, value, layers, per_layer, generations):
     """Returns the settings that are contested."""
-    key, contested = add_host(host), []
+    key, contested = add_host(host, ROLES, SITE), []
     for generation in range(generations):
         restart()
-        names, corrections = write_layers(generation, name_size, layers, per_layer), []
-        for _ in range(4):
-            corrections = check_in(host, key, dict.fromkeys(names, value), corrections)["corrections"]
+        names = replace_settings(generation, name_size, layers, per_layer)
+        undo(host, key, dict.fromkeys(names, value), times=3)
         contested += names
 
     # The same change has to close these differences and exceptions too.
     restart()
     check_in(host, key, dict.fromkeys(open_differences(host, key), "x" * 320))
-    until = time.strftime("%Y-%m-%dT%H:%M:%SZ", time.gmtime(time.time() + 86_400))
-    request = {"host": host, "setting": "s" * 255, "reason": "x" * 2000, "until": until}
-    with ThreadPoolExecutor(8) as pool:
-        list(pool.map(lambda _: call("POST", "/exceptions", request, status=201), range(2000)))
+    request = {"host": host, "setting": "s" * 255, "reason": "x" * 2000, "until": days_ahead(1)}
+    in_parallel(lambda _: call("POST", "/exceptions", request, status=201), range(2000))
     return contested
 
 
@@ -64,8 +57,7 @@ def retire(host, contested):
     assert call("DELETE", f"/hosts/{host}", status=409)["error"] == "too_many_contests"
     left, status = list(contested), 409
     while status == 409:
-        with ThreadPoolExecutor(8) as pool:
-            list(pool.map(release, [left.pop() for _ in range(len(contested) // 200)]))
+        in_parallel(release, [left.pop() for _ in range(len(contested) // 200)])
         status = call("DELETE", f"/hosts/{host}", status=None)
     assert status == 204, status
 
@@ -76,11 +68,8 @@ def retire(host, contested):
 
 
 for shape, (name_size, *rest) in SHAPES.items():
-    os.environ["DATA"] = tempfile.mkdtemp(dir=".")
-    start()
-    try:
-        host = "h".ljust(name_size, "h")
-        print(f"{shape}: one retirement closed {retire(host, fill(host, name_size, *rest))}")
-    finally:
-        kill()
-        shutil.rmtree(os.environ["DATA"])
+    with tempfile.TemporaryDirectory(dir=".") as data:
+        os.environ["DATA"] = data
+        with running_server():
+            host = "h".ljust(name_size, "h")
+            print(f"{shape}: one retirement closed {retire(host, fill(host, name_size, *rest))}")

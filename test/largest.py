@@ -2,9 +2,9 @@
 """Runs the built server with the largest layers and reports that it accepts, and with a kill."""
 import time
 from collections import Counter
-from concurrent.futures import ThreadPoolExecutor
 
-from client import add_host, call, check_in, every, kill, restart, start, stop
+from client import add_host, call, check_in, days_ahead, every, in_parallel, issue_key, pages
+from client import restart, running_server, undo, write_layers
 
 ROLES = [f"r{n}" for n in range(10)]
 LAYERS = ["company", "site/oslo", *(f"role/{role}" for role in ROLES), "host/big"]
@@ -16,11 +16,6 @@ def values(corrections):
     return {correction["setting"]: correction["value"] for correction in corrections}
 
 
-def write_layers(entries_of, status=200):
-    for n, layer in enumerate(LAYERS):
-        call("PUT", f"/layers/{layer}", {"settings": entries_of(n)}, status=status)
-
-
 def preview(layer, settings, cursor="", status=200):
     return call("POST", f"/layers/{layer}/preview?limit=200&from={cursor}", {"settings": settings}, status=status)
 
@@ -28,31 +23,28 @@ def preview(layer, settings, cursor="", status=200):
 def most_settings(key):
     # Replacing every setting at once ends as many differences as it opens.
     for padding, status in [("w", 201), ("x", 200)]:
-        write_layers(lambda n: {f"{n}.{i}".ljust(110, padding): {"set": i} for i in range(1000)}, status)
+        write_layers(LAYERS, lambda n: {f"{n}.{i}".ljust(110, padding): {"set": i} for i in range(1000)}, [status])
         restart()
-        corrections = check_in("big", key, {})["corrections"]
+        answer = check_in("big", key, {})
+        corrections = answer["corrections"]
         assert len(corrections) == 13_000
     assert len(call("GET", "/hosts/big/settings")["settings"]) == 13_000
     assert check_in("big", key, values(corrections), corrections)["corrections"] == []
     assert call("POST", "/hosts/big/check-ins", {"actual": {}}, key, 429)["error"] == "too_many_differences"
     restart()
-    for _ in range(3):
-        answer = check_in("big", key, {}, corrections)
-        corrections = answer["corrections"]
-    assert len(answer["left_alone"]) == 13_000
+    assert len(undo("big", key, {}, times=3, answer=answer)["left_alone"]) == 13_000
     assert len(every("/contests?host=big", "contests")) == 13_000
     call("DELETE", "/hosts/big", status=204)
 
 
 def fullest_records(key):
     # No one report can hold a large value for every setting, but the records add up over several.
-    write_layers(lambda n: {f"{n}.{i}".ljust(110, "y"): {"set": i} for i in range(1000)})
+    write_layers(LAYERS, lambda n: {f"{n}.{i}".ljust(110, "y"): {"set": i} for i in range(1000)}, [200])
     actual = values(call("GET", "/hosts/big/settings")["settings"])
     names = list(actual)
     for at in range(0, len(names), 1500):
-        large, corrections = dict.fromkeys(names[at : at + 1500], "x" * 4090), []
-        for _ in range(4):
-            corrections = check_in("big", key, actual | large, corrections)["corrections"]
+        large = dict.fromkeys(names[at : at + 1500], "x" * 4090)
+        undo("big", key, actual | large, times=3)
         actual |= dict.fromkeys(large, "wrong")
     assert len(every("/contests?host=big", "contests")) == 13_000
     call("DELETE", "/hosts/big", status=204)
@@ -63,7 +55,7 @@ def longest_lists(n):
 
 
 def longest_list(key):
-    write_layers(longest_lists)
+    write_layers(LAYERS, longest_lists, [200])
     corrections = check_in("big", key, {"list": "x" * 8_000_000})["corrections"]
     assert len(corrections[0]["value"]) == 208_000
     assert check_in("big", key, values(corrections))["corrections"] == []
@@ -71,7 +63,7 @@ def longest_list(key):
 
 
 def most_conflicts():
-    write_layers(lambda n: {f"s{i}": {"set": n} for i in range(1000)})
+    write_layers(LAYERS, lambda n: {f"s{i}": {"set": n} for i in range(1000)}, [200])
     assert len(call("GET", "/conflicts")["hosts"][0]["settings"]) == 1000
 
 
@@ -83,7 +75,7 @@ def over_the_limits():
 
 
 def fleet():
-    write_layers(lambda n: {f"s{n}.{i}": {"set": i} for i in range(50)})
+    write_layers(LAYERS, lambda n: {f"s{n}.{i}": {"set": i} for i in range(50)}, [200])
 
     def converge(n):
         key = add_host(f"h{n}", ROLES[:2])
@@ -91,22 +83,19 @@ def fleet():
         assert len(corrections) == 200
         assert check_in(f"h{n}", key, values(corrections), corrections)["corrections"] == []
 
-    with ThreadPoolExecutor(8) as pool:
-        list(pool.map(converge, range(200)))
+    in_parallel(converge, range(200))
     assert every("/conflicts?", "hosts") == []
 
 
 def request_exceptions(hosts):
     """A new owner makes a request for each of these, several at once. Counts the statuses."""
-    key = call("POST", "/keys", {"holder": "bo", "grant": {"owner": "shop"}}, status=201)["key"]
-    until = time.strftime("%Y-%m-%dT%H:%M:%SZ", time.gmtime(time.time() + 365 * 86_400))
-    terms = {"setting": "s0.0", "reason": "x" * 2000, "until": until}
+    key = issue_key("bo", {"owner": "shop"})
+    terms = {"setting": "s0.0", "reason": "x" * 2000, "until": days_ahead(365)}
 
     def request(host):
         return call("POST", "/exceptions", terms | {"host": host}, key, status=None)
 
-    with ThreadPoolExecutor(8) as pool:
-        return Counter(pool.map(request, hosts))
+    return Counter(in_parallel(request, hosts))
 
 
 def most_exceptions():
@@ -115,7 +104,7 @@ def most_exceptions():
     assert 5000 <= statuses[201] <= 5010 and set(statuses) == {201, 429}, statuses
 
     # Nor can requests pile up on one host, from day to day or from key to key.
-    key = add_host("busy", [])
+    key = add_host("busy")
     assert request_exceptions(["busy"] * 1500) == {201: 1500}
     assert request_exceptions(["busy"] * 600) == {201: 500, 409: 100}
     assert len(check_in("busy", key, {})["corrections"]) == 100
@@ -132,7 +121,7 @@ def large_fleet():
         lambda n: {f"s{i}": {"extend": [f"{n}.{j}" for j in range(14)]} for i in range(1000)},
         lambda n: {f"s{i}": {"set": n} for i in range(1000)},
     ]:
-        write_layers(entries_of)
+        write_layers(LAYERS, entries_of, [200])
         for path in LISTS:
             began = time.monotonic()
             call("GET", f"{path}?limit=200")
@@ -144,13 +133,10 @@ def large_fleet():
         assert time.monotonic() - began < 10
 
     # Pages that end early skip no host.
-    write_layers(lambda n: {"padding": {"set": "x" * 20_000}, "s": {"set": n}})
+    write_layers(LAYERS, lambda n: {"padding": {"set": "x" * 20_000}, "s": {"set": n}}, [200])
     assert len(every("/conflicts?", "hosts")) == 201
-    hosts, cursor = [], ""
-    while cursor is not None:
-        page = preview("company", {"new": {"set": 1}}, cursor)
-        hosts += [found["host"] for found in page["hosts"]]
-        cursor = page.get("next")
+    previews = pages(lambda cursor: preview("company", {"new": {"set": 1}}, cursor))
+    hosts = [found["host"] for page in previews for found in page["hosts"]]
     assert hosts == sorted(["big", *(f"h{n}" for n in range(200))])
 
 
@@ -165,8 +151,7 @@ def largest_versions():
     assert call("GET", "/layers/role/old?version=1")["settings"] == settings
 
 
-start()
-try:
+with running_server():
     most_settings(add_host("big", ROLES))
     fullest_records(add_host("big", ROLES))
     agent_key = add_host("big", ROLES)
@@ -181,6 +166,3 @@ try:
     restart()
     assert len(every("/differences/ended?host=big", "differences")) == 4 * 13_000 + 1
     assert len(every("/differences/ended?host=h199", "differences")) == 200
-    assert stop() == 0
-finally:
-    kill()

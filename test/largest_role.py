@@ -3,37 +3,30 @@
 import time
 from concurrent.futures import ThreadPoolExecutor
 
-from client import call, every, kill, restart, start, stop
+from client import call, days_ahead, every, in_parallel, issue_key, register, restart, running_server
 
 ROLE = "r" * 253
 HOSTS = sorted(f"{n}".ljust(253, "h") for n in range(5000))
-UNTIL = time.strftime("%Y-%m-%dT%H:%M:%SZ", time.gmtime(time.time() + 86_400))
+UNTIL = days_ahead(1)
 BODY = {"role": ROLE, "setting": "s" * 255, "reason": "x" * 2000, "until": UNTIL}
 
 
-def register(name, team="shop"):
-    call("PUT", f"/hosts/{name}", {"site": "oslo", "roles": [ROLE], "team": team}, status=201)
-
-
 def new_owner():
-    return call("POST", "/keys", {"holder": "o" * 253, "grant": {"owner": "shop"}}, status=201)["key"]
+    return issue_key("o" * 253, {"owner": "shop"})
 
 
 def request(owner):
     return call("POST", "/exceptions", BODY, owner, 201, idempotency_key="same")["exceptions"]
 
 
-start()
-try:
-    with ThreadPoolExecutor(8) as pool:
-        list(pool.map(register, HOSTS))
+with running_server():
+    in_parallel(lambda name: register(name, [ROLE]), HOSTS)
 
     # One more is too many for an administrator, but doesn't count for another team's owner.
-    register("pay1", team="bank")
+    register("pay1", [ROLE], team="bank")
     assert call("POST", "/exceptions", BODY, status=409)["error"] == "too_many_hosts"
     owner = new_owner()
-    with ThreadPoolExecutor(4) as pool:
-        first, *copies = pool.map(request, [owner] * 4)
+    first, *copies = in_parallel(request, [owner] * 4)
     assert [one["host"] for one in first] == HOSTS and copies == [first] * 3
     call("POST", "/exceptions", BODY, owner, 429)
 
@@ -49,11 +42,7 @@ try:
 
     # Too many hosts comes before a full one.
     for_host = {"host": "pay1", "setting": "s", "reason": "x", "until": UNTIL}
-    with ThreadPoolExecutor(8) as pool:
-        list(pool.map(lambda _: call("POST", "/exceptions", for_host, status=201), range(2000)))
+    in_parallel(lambda _: call("POST", "/exceptions", for_host, status=201), range(2000))
     assert call("POST", "/exceptions", BODY, status=409)["error"] == "too_many_hosts"
     call("DELETE", f"/hosts/{HOSTS[0]}", status=204)
     assert call("POST", "/exceptions", BODY, status=409)["error"] == "too_many_open"
-    assert stop() == 0
-finally:
-    kill()

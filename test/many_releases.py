@@ -1,9 +1,6 @@
 #!/usr/bin/env python3
 """Runs the built server with a host whose released contests come to more than its memory."""
-import os
-from concurrent.futures import ThreadPoolExecutor
-
-from client import add_host, call, check_in, kill, restart, start, stop
+from client import add_host, call, check_in, each_listed, in_parallel, issue_key, restart, running_server, undo
 
 SETTINGS = [f"s{i}" for i in range(1000)]
 VALUE, NOTE = "x" * 4000, "n" * 2000
@@ -13,30 +10,23 @@ def contest_and_release(agent, owner):
     def release(setting):
         call("POST", "/contests/release", {"host": "h", "setting": setting, "note": NOTE}, owner)
 
-    corrections = []
-    for _ in range(4):
-        corrections = check_in("h", agent, dict.fromkeys(SETTINGS, VALUE), corrections)["corrections"]
-    with ThreadPoolExecutor(8) as pool:
-        list(pool.map(release, SETTINGS))
+    undo("h", agent, dict.fromkeys(SETTINGS, VALUE), times=3)
+    in_parallel(release, SETTINGS)
 
 
 def count_released():
-    count, cursor = 0, ""
-    while cursor is not None:
-        page = call("GET", f"/contests/released?host=h&limit=200&from={cursor}")
-        for past in page["contests"]:
-            assert [one["found"] for one in past["reversals"]] == [VALUE] * 3 and past["note"] == NOTE
-        count, cursor = count + len(page["contests"]), page.get("next")
+    count = 0
+    for past in each_listed("/contests/released?host=h", "contests"):
+        assert [one["found"] for one in past["reversals"]] == [VALUE] * 3 and past["note"] == NOTE
+        count += 1
     return count
 
 
 def run(memory, rounds):
-    os.environ["STET_MEMORY"] = memory
-    start()
-    try:
+    with running_server(memory):
         call("PUT", "/layers/company", {"settings": dict.fromkeys(SETTINGS, {"set": 1})}, status=201)
-        agent, other = add_host("h", []), add_host("other", [], team="bank")
-        owner = call("POST", "/keys", {"holder": "olga", "grant": {"owner": "shop"}}, status=201)["key"]
+        agent, other = add_host("h"), add_host("other", team="bank")
+        owner = issue_key("olga", {"owner": "shop"})
         for done in range(1, rounds + 1):
             contest_and_release(agent, owner)
             if done % 20 == 0:
@@ -44,9 +34,6 @@ def run(memory, rounds):
 
         assert len(check_in("other", other, dict.fromkeys(SETTINGS, 1) | {"s0": 2})["corrections"]) == 1
         assert count_released() == rounds * 1000
-        assert stop() == 0
-    finally:
-        kill()
 
 
 if __name__ == "__main__":

@@ -1,6 +1,6 @@
 #!/usr/bin/env python3
 """Runs the built server with a host whose differences have the most sources, with the longest names."""
-from client import call, check_in, kill, restart, start, stop
+from client import add_host, call, check_in, restart, running_server, write_layers
 
 HOST, SITE = "h" * 253, "s" * 253
 ROLES = [f"{n}".ljust(253, "r") for n in range(10)]
@@ -8,15 +8,10 @@ LAYERS = ["company", f"site/{SITE}", *(f"role/{role}" for role in ROLES)]
 ROUNDS = 24
 
 
-def add_host(name):
-    call("PUT", f"/hosts/{name}", {"site": SITE, "roles": ROLES, "team": "shop"}, status=201)
-    return call("POST", "/keys", {"holder": name, "grant": {"agent": name}}, status=201)["key"]
-
-
-def write_layers(host, spread, shared):
-    for n, layer in enumerate(LAYERS + [f"host/{host}"]):
-        settings = {name: {"extend": []} for name in spread[n::13] + shared}
-        assert call("PUT", f"/layers/{layer}", {"settings": settings}, status=None) in (200, 201)
+def spread_over_layers(host, spread, shared):
+    """Each setting in `spread` goes in one of the host's 13 layers, and those in `shared` go in all."""
+    layers = LAYERS + [f"host/{host}"]
+    write_layers(layers, lambda n: {name: {"extend": []} for name in spread[n::13] + shared})
 
 
 def open_differences(host, key):
@@ -24,14 +19,14 @@ def open_differences(host, key):
     names = []
     for generation in range(ROUNDS):
         new = [f"{generation}.{i}".ljust(110, "x") for i in range((13_000 - len(names)) // 13)]
-        write_layers(host, names, new)
+        spread_over_layers(host, names, new)
         names += new
         assert len(check_in(host, key, {})["corrections"]) == len(names)
     return names
 
 
 def most_sources():
-    agent_key = add_host(HOST)
+    agent_key = add_host(HOST, ROLES, SITE)
     assert len(open_differences(HOST, agent_key)) > 11_000
     restart()
     oldest = call("GET", "/differences?limit=200")["differences"][0]
@@ -41,7 +36,7 @@ def most_sources():
 
     # This ends them all and begins 13,000, with about the largest report that fitted without sources.
     replacements = [f"z{i}".ljust(110, "x") for i in range(13_000)]
-    write_layers(HOST, replacements, [])
+    spread_over_layers(HOST, replacements, [])
     answer = check_in(HOST, agent_key, dict.fromkeys(replacements, [""] * 64))
     assert len(answer["corrections"]) == 13_000
     assert len(call("GET", "/differences/ended?limit=200")["differences"][0]["first"]["sources"]) == 13
@@ -49,9 +44,5 @@ def most_sources():
 
 
 if __name__ == "__main__":
-    start()
-    try:
+    with running_server():
         most_sources()
-        assert stop() == 0
-    finally:
-        kill()

@@ -1,22 +1,16 @@
 #!/usr/bin/env python3
-"""Runs the built server with hosts whose contests have outlasted their settings."""
-from client import add_host, call, check_in, every, kill, restart, start, stop
+"""Retires a host whose contests have outlasted their settings, and tries one that has too many."""
+from client import add_host, call, check_in, every, replace_layer, restart, running_server, undo
 
 
 def contest(host, key, generation, value):
     """Replaces the company's settings with new ones, and has the host undo each three times."""
-    names = [f"g{generation}.{i}" for i in range(1000)]
-    settings = {name: {"set": 1} for name in names}
-    assert call("PUT", "/layers/company", {"settings": settings}, status=None) in (200, 201)
-    corrections = []
-    for _ in range(4):
-        answer = check_in(host, key, dict.fromkeys(names, value), corrections)
-        corrections = answer["corrections"]
-    assert len(answer["left_alone"]) == 1000
+    names = replace_layer("company", f"g{generation}.", 1)
+    assert len(undo(host, key, dict.fromkeys(names, value), times=3)["left_alone"]) == 1000
 
 
 def retired():
-    key = add_host("h", [])
+    key = add_host("h")
     for generation in range(8):
         contest("h", key, generation, "x" * 4000)
     assert len(every("/contests?host=h", "contests")) == 8000
@@ -30,7 +24,7 @@ def retired():
 
 
 def too_many():
-    key = add_host("old", [])
+    key = add_host("old")
     for generation in range(19):
         contest("old", key, generation, "x" * 4000)
 
@@ -44,10 +38,6 @@ def too_many():
     assert len(check_in("old", key, {})["corrections"]) == 1
 
 
-start()
-try:
+with running_server():
     retired()
     too_many()
-    assert stop() == 0
-finally:
-    kill()
