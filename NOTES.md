@@ -30,28 +30,46 @@ None.
     stop its own.
 
 ## Other rules
-- `unknown_name` names the first such name. It comes after 401, and after the 403 of a route that's
-  only for administrators, but before any other check. `/healthz` ignores its query.
+These are the ones that neither SPEC.md nor README.md gives.
+
+### Requests and keys
+- Names of hosts, sites, roles, teams and key holders are up to 253 lower-case letters, digits,
+  dots, dashes and underscores. A setting's name is any 1 to 255 bytes, and its case matters.
+- Of several unknown query names, the first is reported. That comes after 401, and after the 403 of a
+  route that's only for administrators, but before any other check.
+- A write that repeats an `idempotency-key` within a day gets the first answer, even if the caller's
+  team has since lost the host, but a revoked key gets 401. A repeated `POST /keys` gets 409
+  `already_done`, since a key is shown only once. Check-ins ignore the header, since a stored answer
+  could hold a correction that's now barred.
+- A refusal or a repeat uses none of a host's releases or a caller's 5,000 exceptions, and gets its
+  own answer even if none are left. A retirement uses no releases. A request for exceptions that
+  fails, but may have been saved, uses all that it asked for.
+- Keys outlast the administrator who issued them, and `GET /keys` shows who that was.
+- Records' times and lengths, and an exception's end, go by the server's clock, right or wrong. So
+  setting it back revives an expired exception, unless its host has been retired. It doesn't affect
+  an allowance.
 - `/healthz` doesn't check the history's files, so it answers 200 even if one is damaged.
-- A `DELETE` of a layer gets 400 if it has a body, even an empty one that's sent in chunks.
-- Two roles that both extend a list don't disagree. Their items go in the order of the roles' names.
-  One that sets a list does disagree with one that extends it.
+
+### Layers
+- Two roles that both extend a list don't disagree, and their items go in the order of the roles'
+  names. One that sets a list does disagree with one that extends it.
 - A conflict between roles stands even under the host's own layer, until the roles agree or the host
   loses one of them.
 - Extending adds only the items that the list lacks, and starts from an empty list if nothing is
   below. The order of a list's items matters when it's compared.
 - There's one layer for each site, role or host. It may be written before any host uses it, and
   `PUT` replaces all of it. The last writer wins, unless they give `based_on`.
-- Each accepted `PUT`, `DELETE` or restore saves the layer's next version, even if nothing differs.
-  A layer from before versions were kept is version 1, and one that was deleted by then has none.
-- `stale_version` is the last refusal. Deleting a layer that isn't there, or restoring an unknown
-  version or a deletion, gets its own answer whatever number `based_on` is.
-- A `based_on` or a `version` that's empty, or too large for a 64-bit integer, gets 400.
-- A restore is a `PUT` of an earlier version's settings, but answers 200 even for a deleted layer.
-- A preview compares only merged results. It doesn't list a value that just gets other sources, or a
-  conflict that keeps its reason. It ignores `?based_on=`, and each page is of its own moment.
-- `based_on` covers only its own layer. Other layers, hosts, exceptions and contests may have changed
-  since the preview.
+- `stale_version` is a write's last refusal. Deleting a layer that isn't there, or restoring an
+  unknown version or a deletion, gets its own answer whatever `based_on` is.
+- A `based_on` or a `version` that's empty, or too large for a 64-bit integer, gets 400. So does a
+  layer's `DELETE` that has a body, even an empty one that's sent in chunks.
+- A restore answers 200, even for a deleted layer.
+- A layer from before versions were kept is version 1, and one that was deleted by then has none.
+- A preview doesn't list a value that just gets other sources, or a conflict that keeps its reason.
+  Each page is of its own moment, and `based_on` covers only its own layer, so other layers, hosts,
+  exceptions and contests may change before the write.
+
+### Check-ins, contests and differences
 - A setting that a report leaves out, or gives as null, is one that the host doesn't have. A setting
   that no layer mentions is ignored, and no correction ever removes one.
 - A reported value that no layer could hold, such as a fraction or an object, counts as the text of
@@ -59,65 +77,36 @@ None.
   integer 1.
 - A report's `applied` may be left out, but can't be null. A malformed or repeated name refuses the
   whole report, even if no layer mentions it.
+- A report that's over its host's allowance gets no corrections and ends no differences, but still
+  counts toward the limit on check-ins an hour.
 - A correction is undone if the host had the value, or the agent said that it applied it, and the
   host now has any other. That doesn't count if a check-in since has found another desired value or
-  none, or an exception has been approved. A correction that's never made is sent again, and is
-  never contested.
-- A contest is three undone corrections within 30 days. One that's only repeated doesn't count, so
-  an agent that never sends `applied` and is never seen with the value is corrected for good.
-- A contest outlasts a match, a new desired value and the setting's removal from the layers.
-  Releasing it starts the count of reversals again.
-- A setting that leaves the layers keeps its reversals, and those of the last 30 days count if it
-  comes back.
-- Check-ins ignore `idempotency-key`, since a stored answer could hold a correction that's now
-  barred.
-- Any other write that repeats an `idempotency-key` within a day gets the first answer, even if the
-  caller's team has since lost the host. A revoked key gets 401. A repeated `POST /keys` gets 409
-  `already_done`, since a key is shown only once.
-- An exception needs an administrator's approval, and corrections go on until then.
-- A request whose `until` is more than 366 days of 24 hours away gets 400 `too_long`, whoever asks.
-  A longer exception that's already saved keeps its end, and can be approved if it's pending.
-- An exception's end goes by the server's clock. So setting that back revives one that has expired,
-  unless its host has been retired.
-- An exception may name a setting that no layer has yet. An administrator may approve their own
-  request. It stays with the host if that changes team, or if the requester's key is revoked.
-- Approving or canceling an exception whose host is gone gets 404.
-- Records' times and lengths go by the server's clock, right or wrong.
-- A difference goes on through an exception, a contest or a new desired value. It ends at a check-in
-  that finds the setting matching, in conflict or in no layer, or when the host is retired. It goes
-  on for as long as a host is silent.
-- A report that's over its host's allowance is as if the host had been silent, so it gets no
-  corrections and ends no differences. It still counts toward the limit on check-ins an hour.
-- `too_many_releases` is a release's last refusal. A refusal, a repeat or a retirement uses none of
-  the host's releases.
-- An allowance refills as time passes, and setting the server's clock doesn't affect it.
+  none, or an exception has been approved.
+- A contest outlasts a match and a new desired value. A setting that leaves the layers keeps its
+  contest, and its reversals of the last 30 days count if it comes back. A release starts the count
+  again.
+- A difference goes on through an exception, a contest, a new desired value or a host's silence. It
+  ends at a check-in that finds the setting matching, in conflict or in no layer.
 - A difference's `was_excepted` and `was_contested` say why a check-in left it alone. An exception
   that no check-in met isn't shown there, and an exception hides a contest.
 - Records of differences and reversals keep only the size and beginning of a value over 4 KiB. If a
   host's layers have over 1,024 entries in all, the limit is 4 MiB divided by their number. A
-  sighting's sources are never abridged, so merging them gives the whole desired value.
-- Retiring a host revokes its agents' keys, cancels its exceptions, and closes its contests and
-  differences. Its history stays under its name, for administrators and auditors alone. A host that
-  only changes team takes its history with it.
-- A retired host's layer stays, since a rebuilt machine needs it. The next host with that name gets
-  those values, and its owner sees them, even in another team.
-- Keys outlast the administrator who issued them. They work until they're revoked, and `GET /keys`
-  shows who issued each.
-- Names of hosts, sites, roles, teams and key holders are up to 253 lower-case letters, digits,
-  dots, dashes and underscores. A setting's name is any 1 to 255 bytes, and its case matters.
-- A layer has at most 1,000 settings and 128 KiB, a host 10 roles, and a report 8 MiB. A smaller
-  report may get 413 too if handling it takes over 768 MiB of memory. An agent may check in
-  1,200 times an hour, in bursts of 300.
-- A caller may request 5,000 exceptions a day, in one burst if they like. A host may have 2,000
-  that are pending or in force, and the next request gets 409. A retired host's don't count toward
-  its successor's, whatever the clock says.
-- A request for a role makes an ordinary pending exception for each host that has the role as it's
-  saved. An owner's covers only their team's hosts, and the others count for nothing, even in a
-  refusal. An administrator's covers every team's.
-- Each new exception uses one of the caller's 5,000, and a restart refills them. A request that's
-  refused or is a repeat uses none, and gets its own answer even if none are left. One that fails and
-  may have been saved uses all that it asked for.
-- A request for a role is refused in this order: 403 for an auditor or any agent, 404 if it covers no
-  host, 400 for its `until`, 409 `too_many_hosts` for over 5,000 hosts, 409 `too_many_open`, which
-  names the first full host, and 429 if the exceptions don't all fit in what's left of the 5,000.
+  sighting's sources are never abridged.
+
+### Exceptions
 - A request needs just one of `host` and `role`. One that's null counts as left out.
+- A request for a role is refused in this order: 403 for an auditor or any agent, 404 if it covers no
+  host, 400 for its `until`, 409 `too_many_hosts`, 409 `too_many_open`, which names the first full
+  host, and 429 if its exceptions don't all fit. Other teams' hosts count for nothing in an owner's
+  request, even in a refusal.
+- An exception may name a setting that no layer has yet, and an administrator may approve their own
+  request. It outlasts its requester's key.
+- The limit of 366 days applies to administrators too. A longer exception that's already saved keeps
+  its end, and can be approved if it's pending.
+
+### Hosts that move or retire
+- A host that changes team takes its exceptions and its history with it.
+- Retiring a host revokes its agents' keys, cancels its exceptions, and closes its contests and
+  differences. Its history stays under its name, for administrators and auditors alone.
+- Approving or canceling an exception whose host is gone gets 404. A retired host's exceptions don't
+  count toward its successor's 2,000, whatever the clock says.
